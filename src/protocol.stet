@@ -1,0 +1,27 @@
+// What a client and the daemon say to each other. A client sends one request as a line of JSON, and
+// then reads replies, a line each, until the daemon hangs up.
+import json { Json }
+import net
+import sockets
+import unix
+
+// Linux allows a command 6 MB of arguments and variables, and JSON may take six bytes for each.
+pub const max_request_bytes = 40 << 20
+
+pub type Request = status
+pub type Reply = status(Text) | refused(Text)
+
+pub Request is Json
+pub Reply is Json
+
+// Asks the kernel who is at the other end. Both ends check, since a client has to trust the daemon
+// with its command.
+pub fn is_own_user(connection: net.Conn) -> Bool {
+  claim if result {
+    any Sockets.peer_credentials(_) returned answer {
+      answer is :known(peer) and Process.user returned peer.user
+    }
+  }
+
+  Sockets.peer_credentials(connection) is :known(peer) and peer.user == Process.user()
+}

@@ -1,0 +1,67 @@
+"""Helpers for the scripts that run the built program, $PROGRAM, on the real kernel."""
+import os
+import subprocess
+import tempfile
+import time
+
+PROGRAM = os.environ["PROGRAM"]
+
+
+def eventually(condition, what, seconds=20):
+    deadline = time.monotonic() + seconds
+    while not (result := condition()):
+        assert time.monotonic() < deadline, f"never happened: {what}"
+        time.sleep(0.01)
+    return result
+
+
+def read(path):
+    with open(path, errors="replace") as file:
+        return file.read()
+
+
+def throttle(*arguments, **options):
+    return subprocess.run([PROGRAM, *arguments], capture_output=True, text=True, timeout=60, **options)
+
+
+class Scene:
+    """A fresh working folder. Whatever is started in it is killed at the end."""
+
+    def __enter__(self):
+        self.folder = tempfile.TemporaryDirectory()
+        self.children = []
+        os.chdir(self.folder.name)
+        os.environ["THROTTLE_DIR"] = os.path.abspath("home")
+        return self
+
+    def __exit__(self, failure, *_):
+        if failure and os.path.exists("daemon.log"):
+            print(read("daemon.log"))
+        for child in self.children:
+            child.kill()
+            child.wait()
+        os.chdir("/")
+        self.folder.cleanup()
+
+    def spawn(self, *command, **options):
+        self.children.append(subprocess.Popen(command, start_new_session=True, **options))
+        return self.children[-1]
+
+    def serve(self, *options, stderr=None):
+        with open("daemon.log", "a") as log:
+            daemon = self.spawn(PROGRAM, "serve", *options, stderr=stderr or log)
+        eventually(lambda: throttle("status").returncode == 0, "the daemon answers")
+        return daemon
+
+    def status(self):
+        result = throttle("status")
+        assert result.returncode == 0, result
+        return result.stdout
+
+
+def run_tests(names):
+    for name, test in list(names.items()):
+        if name.startswith("test_"):
+            print(name, flush=True)
+            with Scene() as scene:
+                test(scene)
