@@ -1,0 +1,63 @@
+// Reads processes from /proc.
+import io
+
+// A pid may be reused, but with its start time it names one process until the machine restarts.
+pub data ProcessId { pid: Int, start_time: Int }
+
+// A process is `running` even while it sleeps, and `exited` until its parent has reaped it.
+pub type State = running | stopped | exited
+
+pub data Details { id: ProcessId, name: Text, state: State, session: Int, thread_count: Int }
+
+// Every process that this user may see.
+pub fn all() -> List<Details> {
+  var found = List<Details>()
+  for name in io.list_names("/proc") {
+    if name.to_int() is some(pid) and find(pid) is some(process) { found.push(process) }
+  }
+
+  found
+}
+
+fn find(pid: Int) -> Details? {
+  path: Path = "/proc/{pid}/stat"
+  stat = try read_if_visible(path)
+  parse_stat(stat) else fail io.error(path, :invalid)
+}
+
+// Reads a file in a process's folder. Returns none if it's hidden from this user, or has gone.
+fn read_if_visible(path: Path) -> List<u8>? {
+  io.read(path) catch e {
+    if is_out_of_sight(e, path) { return none }
+    fail e
+  }
+}
+
+// A process that exits in the middle of a read causes other errors than `missing`.
+fn is_out_of_sight(failure: io.Error, path: Path) -> Bool {
+  failure.reason is :missing | :denied or not io.exists(path)
+}
+
+// The line is `PID (NAME) STATE …`. A process chooses its own name, which may have any bytes in it.
+fn parse_stat(stat: [u8]) -> Details? {
+  (pid, after_pid) = stat.cut_bytes(" (")
+  (name, after_name) = (try after_pid).cut_last(')')
+  fields = (try after_name).words().list()
+  if fields.size < 20 { return none }
+
+  thread_count = try fields[17].to_int()
+  state: State = match fields[0][0] {
+    'T' | 't' => :stopped
+    // The state is that of the first thread, which may end before the others.
+    'Z' | 'X' if thread_count <= 1 => :exited
+    else => :running
+  }
+
+  Details {
+    id: ProcessId { pid: try pid.to_int(), start_time: try fields[19].to_int() },
+    name: name.utf8_lossy(),
+    state,
+    session: try fields[3].to_int(),
+    thread_count,
+  }
+}

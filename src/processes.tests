@@ -1,0 +1,39 @@
+import system { FakeDisk }
+import unix
+
+with Fs, Disk, FileInfo, FileControl = FakeDisk.new()
+
+fn stat_line(name: [u8], state: Str, thread_count: Int) -> List<u8> {
+  rest = "7 41 40 0 -1 4194304 101 0 0 0 0 0 0 0 20 0 {thread_count} 0 6284 3133440 417\n"
+  concat(["42 (", name, ") {state} {rest}"])
+}
+
+test "a line of stat is read" {
+  expect parse_stat(stat_line("cat", "R", 1)) == Details {
+    id: ProcessId { pid: 42, start_time: 6284 },
+    name: "cat",
+    state: :running,
+    session: 40,
+    thread_count: 1,
+  }
+
+  expect parse_stat(stat_line("cat", each("T", "t"), 1))?.state == :stopped
+  expect parse_stat(stat_line("cat", "Z", 1))?.state == :exited
+  expect parse_stat(stat_line("cat", "Z", 2))?.state == :running
+  expect parse_stat("42 (cat) R 7") is none
+}
+
+test "no name lets a process pose as a member of another session" (name: List<u8>) {
+  posing = concat([name, ") S 1 9 9 (\n", name])
+  expect parse_stat(stat_line(posing, "S", 1))?.session == 40
+}
+
+test "a process that has gone is left out, but a line that can't be read is a failure" {
+  Fs.files["/proc/42/stat"] = stat_line("cat", "S", 1)
+  Fs.files["/proc/43/status"] = []
+  Fs.files["/proc/locks"] = []
+  expect all().map(process => process.id.pid) == [42]
+
+  Fs.files["/proc/43/stat"] = copy "43 (".bytes
+  expect all() fails io.Error { reason: :invalid, .. }
+}
