@@ -5,3 +5,6 @@ limits src/main.stet
   may connect to $HOME/.local/state/throttle, $THROTTLE_DIR, $XDG_RUNTIME_DIR/throttle
   may listen on $HOME/.local/state/throttle, $THROTTLE_DIR, $XDG_RUNTIME_DIR/throttle
   may edit $HOME/.local/state/throttle, $THROTTLE_DIR, $XDG_RUNTIME_DIR/throttle
+  may read ., /proc
+  may run anything
+  only src/launcher may use exec.any_program

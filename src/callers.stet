@@ -45,10 +45,15 @@ pub fn Callers.next_request(edit self) -> (CallerId, Request)? {
   none
 }
 
-// Sends the last reply, and hangs up. A caller that has gone just misses it.
+// A caller that has gone just misses the reply.
+pub fn Callers.send(edit self, caller: CallerId, reply: Reply) {
+  _ = @connections.send(caller, "{json.encode(reply)}\n")
+}
+
+// Sends the last reply, and hangs up.
 pub fn Callers.finish(edit self, caller: CallerId, reply: Reply) {
   _ = @unfinished.swap_remove(caller)
-  _ = @connections.send(caller, "{json.encode(reply)}\n")
+  @send(caller, reply)
   @connections.close(caller)
 }
 

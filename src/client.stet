@@ -5,7 +5,19 @@ import json
 import net
 import streams
 import system
-import ./protocol { Reply, Request }
+import ./jobs { Priority }
+import ./protocol { CommandLine, Launch, Reply, Request }
+
+// Has the command run as it would here: in this folder, and with these variables.
+pub fn launch(folder: Path, priority: Priority, command: CommandLine, waits: Bool) -> u8 {
+  :ok(here) = Disk.real_path(".") else fail error.other("the working folder can't be found")
+  var variables = Map<Text, Text>()
+  for name in Env.names() {
+    if Env.get_any(name) is some(value) { variables[name] = "{value}" }
+  }
+
+  call(folder, :launch(Launch { priority, command, folder: here, variables, waits }))
+}
 
 // Sends the request, prints the replies, and returns the exit code.
 pub fn call(folder: Path, request: Request) -> u8 {
@@ -19,6 +31,11 @@ pub fn call(folder: Path, request: Request) -> u8 {
   var lines = streams.LineReader.new(system.no_limit)
   while daemon.next_line(edit lines) {
     match json.decode<Reply>(lines.line()) {
+      :started(id, pid, log) => {
+        io.write_stdout("job {Int(id)} has pid {pid}, and writes to {log}\n")
+        if request is :launch(Launch { waits: false, .. }) { return 0 }
+      }
+      :ended(exit_code) => return exit_code
       :status(text) => {
         io.write_stdout(text)
         return 0

@@ -7,10 +7,24 @@ import ./home
 
 // Holds background jobs back, unless their file locks are delaying foreground work.
 type Command =
-  | serve   // run the daemon
-  | status  // explain who is being favored, and on whose behalf
+  | serve       // run the daemon
+  | fg(Launch)  // launch a foreground job
+  | bg(Launch)  // launch a background job
+  | status      // explain who is being favored, and on whose behalf
+
+data Launch {
+  wait: Bool,  // wait for the job to end, and exit with its code
+  program: cli.Setting,
+  arguments: cli.Rest,
+}
 
 Command is cli.Cli
+
+Launch is cli.Cli {
+  wait as "-w --wait", program as "PROGRAM", arguments as "ARGUMENT"
+}
+
+fn Launch.command(self) -> List<Text> { [Text(@program.text())] + @arguments.texts() }
 
 fn run(command: Command) -> u8 {
   folder = home.find()
@@ -19,6 +33,8 @@ fn run(command: Command) -> u8 {
       daemon.serve(folder)
       0
     }
+    :fg(launch) => client.launch(folder, :foreground, launch.command(), launch.wait)
+    :bg(launch) => client.launch(folder, :background, launch.command(), launch.wait)
     :status => client.call(folder, :status)
   }
 }

@@ -2,7 +2,13 @@
 import server/scenarios { CommandResult, HostProcess, becomes_true, run_command, start_command }
 
 fn with_machine(scene: fn()) {
-  scenarios.run(main, autostart: false, settings: ["THROTTLE_DIR=/run/throttle"], scene)
+  scenarios.run(
+    main,
+    autostart: false,
+    settings: ["THROTTLE_DIR=/run/throttle"],
+    files: [("/proc/locks", "")],
+    scene,
+  )
 }
 
 fn start_daemon() -> HostProcess {

@@ -4,12 +4,28 @@ import json { Json }
 import net
 import sockets
 import unix
+import ./jobs { JobId, Priority }
 
 // Linux allows a command 6 MB of arguments and variables, and JSON may take six bytes for each.
 pub const max_request_bytes = 40 << 20
 
-pub type Request = status
-pub type Reply = status(Text) | refused(Text)
+pub type Request = launch(Launch) | status
+pub type CommandLine = List<Text> where it.size > 0
+
+// With `waits`, the daemon stays on the line until the job has ended.
+pub data Launch {
+  priority: Priority,
+  command: CommandLine,
+  folder: Text,
+  variables: Map<Text, Text>,
+  waits: Bool,
+}
+
+pub type Reply =
+  | started(id: JobId, pid: Int, log: Text)
+  | ended(exit_code: u8)
+  | status(Text)
+  | refused(Text)
 
 pub Request is Json
 pub Reply is Json

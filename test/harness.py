@@ -1,5 +1,7 @@
 """Helpers for the scripts that run the built program, $PROGRAM, on the real kernel."""
+import contextlib
 import os
+import signal
 import subprocess
 import tempfile
 import time
@@ -24,12 +26,28 @@ def throttle(*arguments, **options):
     return subprocess.run([PROGRAM, *arguments], capture_output=True, text=True, timeout=60, **options)
 
 
+def processes():
+    """The pid, state and session of each live process."""
+    for name in filter(str.isdigit, os.listdir("/proc")):
+        with contextlib.suppress(FileNotFoundError, ProcessLookupError):
+            fields = read(f"/proc/{name}/stat").rpartition(")")[2].split()
+            if fields[0] not in "ZX":
+                yield int(name), fields[0], int(fields[3])
+
+
+class Job:
+    def __init__(self, announcement):
+        words = announcement.replace(",", "").split()
+        self.id, self.pid, self.log = int(words[1]), int(words[4]), words[-1]
+
+
 class Scene:
     """A fresh working folder. Whatever is started in it is killed at the end."""
 
     def __enter__(self):
         self.folder = tempfile.TemporaryDirectory()
         self.children = []
+        self.jobs = []
         os.chdir(self.folder.name)
         os.environ["THROTTLE_DIR"] = os.path.abspath("home")
         return self
@@ -37,8 +55,12 @@ class Scene:
     def __exit__(self, failure, *_):
         if failure and os.path.exists("daemon.log"):
             print(read("daemon.log"))
+        sessions = {each.pid for each in self.jobs + self.children}
+        while left := [pid for pid, _, session in processes() if session in sessions]:
+            for pid in left:
+                with contextlib.suppress(ProcessLookupError):
+                    os.kill(pid, signal.SIGKILL)
         for child in self.children:
-            child.kill()
             child.wait()
         os.chdir("/")
         self.folder.cleanup()
@@ -52,6 +74,12 @@ class Scene:
             daemon = self.spawn(PROGRAM, "serve", *options, stderr=stderr or log)
         eventually(lambda: throttle("status").returncode == 0, "the daemon answers")
         return daemon
+
+    def launch(self, priority, *command):
+        result = throttle(priority, *command)
+        assert result.returncode == 0, result
+        self.jobs.append(Job(result.stdout))
+        return self.jobs[-1]
 
     def status(self):
         result = throttle("status")

@@ -1,0 +1,36 @@
+// What a job is, and which processes are in it.
+import json { Json }
+import ./processes { Details }
+
+pub type JobId = distinct Int
+pub type Priority = foreground | background
+
+pub JobId is Json
+pub Priority is Json
+
+// A job is the session that its command was started in. No process can join a session from outside,
+// and the number can't be reused until the launcher has reaped that command.
+pub type Job {
+  pub readonly id: JobId,
+  pub readonly priority: Priority,
+  pub readonly command: List<Text>,
+  pub readonly session: Int,
+  pub readonly members: List<Details> = [],
+  was_empty: Bool = false,
+}
+  claim every member in @members { member.session == @session }
+
+pub fn Job.new(id: JobId, priority: Priority, command: [Text], session: Int) -> Job {
+  Job { id, priority, command: copy command, session }
+}
+
+// Takes the job's members from a list of all processes, and returns whether the job is over.
+//
+// A listing of /proc can miss a process that's born while its parent exits, so a job is only over
+// once it has been empty twice in a row.
+pub fn Job.update(edit self, everyone: [Details]) -> Bool {
+  @members = everyone.filter(process => process.session == @session and process.state != :exited)
+  is_over = @was_empty and @members.is_empty()
+  @was_empty = @members.is_empty()
+  is_over
+}
