@@ -1,8 +1,11 @@
 // Reads processes from /proc.
 import io
+import json { Json }
 
 // A pid may be reused, but with its start time it names one process until the machine restarts.
 pub data ProcessId { pid: Int, start_time: Int }
+
+pub ProcessId is Json
 
 // A process is `running` even while it sleeps, and `exited` until its parent has reaped it.
 pub type State = running | stopped | exited

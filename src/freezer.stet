@@ -1,0 +1,107 @@
+// Stops and continues processes, and keeps a record from which a later daemon can thaw them. This
+// is the only module that sends a signal.
+import io
+import json { Json }
+import unix { SignalKind }
+import ./processes { Details, ProcessId }
+
+pub type Freezer {
+  record_file: Path,
+  boot_id: Text,
+  // What has been stopped and not yet continued, in the order that it was stopped.
+  pub readonly stopped: List<ProcessId>,
+}
+
+// Pids and start times begin again at each boot, so a record only holds for the boot that wrote it.
+data Record { boot_id: Text, stopped: List<ProcessId> } where stopped.all(id => id.pid > 1)
+
+Record is Json { is_saved = true }
+
+pub data SignalFailed { pid: Int, cause: Text }
+
+pub SignalFailed is Shown {
+  fn text(self) -> LogLine { "can't signal process {@pid}: {@cause}" }
+}
+
+// Takes over whatever an earlier daemon left stopped.
+pub fn Freezer.open(record_file: Path) -> Freezer {
+  boot_id = Text(io.read_text("/proc/sys/kernel/random/boot_id").trim())
+  var freezer = Freezer { record_file, boot_id, stopped: [] }
+  saved = io.read(record_file) catch io.Error { reason: :missing, .. } { return freezer }
+
+  // A kill can't damage the record. A power cut can, but it leaves nothing to thaw.
+  record = json.decode<Record>(saved) catch e {
+    Log.line("ignoring {record_file.display()}, which is damaged: {e}")
+    return freezer
+  }
+
+  if record.boot_id == boot_id { freezer.stopped = record.stopped }
+  freezer
+}
+
+// Stops these processes, and continues any others that it had stopped. Returns those that this user
+// may not stop.
+pub fn Freezer.freeze_only(edit self, wanted: [Details]) -> List<ProcessId> {
+  @thaw_except(Set.of(wanted.map(process => process.id)))
+
+  // One that someone else has stopped is left out, so it isn't continued later either. Parents go
+  // first, so that a shell doesn't see its child stop and take that for Ctrl-Z.
+  var running = wanted.filter(process => process.state == :running).map(process => process.id)
+  running.sort_by(id => (id.start_time, id.pid))
+  if running.is_empty() { [] } else { @stop(running) }
+}
+
+pub fn Freezer.thaw_all(edit self) { @thaw_except(Set()) }
+
+fn Freezer.stop(edit self, ids: [ProcessId]) -> List<ProcessId> {
+  known = Set.of(@stopped)
+  stopped = @stopped + ids.filter(id => not known.has(id))
+  save_record(@record_file, @boot_id, stopped)
+  @stopped = stopped
+
+  var denied = List<ProcessId>()
+  for id in ids {
+    if send(id, :stop) == :denied { denied.push(id) }
+  }
+
+  denied
+}
+
+// A process that can't be continued doesn't hold up the others, and is tried again next time.
+fn Freezer.thaw_except(edit self, kept: Set<ProcessId>) {
+  if @stopped.all(id => kept.has(id)) { return }
+
+  var thawed = Set<ProcessId>()
+  var failure: SignalFailed? = none
+  for id in reverse @stopped {
+    if kept.has(id) { continue }
+    _ = send(id, :cont) catch e {
+      failure = e
+      continue
+    }
+
+    thawed.add(id)
+  }
+
+  @stopped.retain(id => not thawed.has(id))
+  if failure is some(first) { fail first }
+  save_record(@record_file, @boot_id, @stopped)
+}
+
+// Nothing is synced, since the record only has to outlast the daemon and not the machine.
+fn save_record(file: Path, boot_id: Str, stopped: [ProcessId]) {
+  if stopped.is_empty() { return io.remove(file, durable: false) }
+  io.save(file, json.encode(Record { boot_id, stopped: copy stopped }), durable: false)
+}
+
+type Delivery = sent | gone | denied
+
+// The start time is checked too, so a process that has inherited the pid is never reached.
+fn send(id: ProcessId, signal: SignalKind) -> Delivery {
+  match ProcessControl.signal_exact(id.pid, id.start_time, signal) {
+    :done => :sent
+    :failed(:missing) => :gone
+    :failed(:denied) => :denied
+    :failed(cause) => fail SignalFailed { pid: id.pid, cause: "{cause}" }
+  }
+}

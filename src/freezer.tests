@@ -1,0 +1,114 @@
+import exec { FakeChildren, FakeExec, Scripts }
+import system { Disks, FakeDisk, FakeLog }
+import unix { Children, FakeProcess }
+import ./processes { State }
+
+const boot_file = "/proc/sys/kernel/random/boot_id"
+
+fn disk() -> FakeDisk {
+  var fake = FakeDisk.new()
+  fake.files[boot_file] = copy "first\n".bytes
+  fake
+}
+
+with Fs, Disk, Disks, FileInfo, FileControl = disk(),
+  Exec, Scripts = FakeExec.new(),
+  Children = FakeChildren.new(),
+  Process, ProcessControl = FakeProcess { live_pids: [10, 11, 12] },
+  Log = FakeLog.new()
+
+fn process(pid: Int, state: State = :running) -> Details {
+  Details {
+    id: ProcessId { pid, start_time: pid },
+    name: "sh",
+    state,
+    session: 10,
+    thread_count: 1,
+  }
+}
+
+fn signals() -> Text {
+  Process.sent_signals.map(sent => "{sent.what.name} {sent.pid}").join(", ")
+}
+
+fn frozen(pids: [Int]) -> Freezer {
+  var freezer = Freezer.open("stopped")
+  _ = freezer.freeze_only(pids.map(pid => process(pid)))
+  freezer
+}
+
+fn restart() {
+  var next = Freezer.open("stopped")
+  next.thaw_all()
+}
+
+test "parents are stopped first and continued last" {
+  var freezer = frozen([12, 10, 11])
+  _ = freezer.freeze_only([process(11, :stopped)])
+  expect signals() == "stop 10, stop 11, stop 12, cont 12, cont 10"
+
+  freezer.thaw_all()
+  expect signals().ends_with("cont 10, cont 11") and not Fs.files.has("stopped")
+}
+
+test "a process that someone else stopped is left alone" {
+  var freezer = frozen([])
+  _ = freezer.freeze_only([process(10, :stopped)])
+  freezer.thaw_all()
+  expect signals() == ""
+}
+
+test "a process that someone else continued is stopped again" {
+  var freezer = frozen([10])
+  _ = freezer.freeze_only([process(10)])
+  freezer.thaw_all()
+  expect signals() == "stop 10, stop 10, cont 10"
+}
+
+test "a restart thaws what was still stopped, and only once" {
+  var freezer = frozen([10, 11])
+  _ = freezer.freeze_only([process(11, :stopped)])
+  restart()
+  restart()
+  expect signals() == "stop 10, stop 11, cont 10, cont 11"
+}
+
+test "a restart signals nobody who has only inherited a pid" (has_rebooted: Bool) {
+  _ = frozen([10])
+  if has_rebooted {
+    Fs.files[boot_file] = copy "second\n".bytes
+  } else {
+    Process.start_times[10] = 99
+  }
+
+  restart()
+  expect signals() == "stop 10"
+}
+
+test "a damaged record is reported, and nobody is signaled for it" {
+  init = `{"boot_id":"first","stopped":[{"pid":1,"start_time":1}]}`
+  Fs.files["stopped"] = copy each("", `{"boot_id":"fir`, init).bytes
+  restart()
+  expect signals() == "" and Log.lines.any(line => line.contains("damaged"))
+}
+
+test "nothing is stopped unless it could be recorded" {
+  var freezer = Freezer.open("missing/stopped")
+  expect freezer.freeze_only([process(10)]) fails io.Error { .. }
+  expect signals() == "" and freezer.stopped.is_empty()
+}
+
+test "a failed signal doesn't keep the others frozen, and is tried again" {
+  var freezer = frozen([10, 11])
+  ProcessControl.signal_exact.answer_next(:failed(:other))
+  expect freezer.thaw_all() fails SignalFailed { pid: 11, .. }
+  restart()
+  expect signals().starts_with("stop 10, stop 11, cont 10, cont 11")
+}
+
+test "a process that may not be stopped is returned" {
+  var freezer = frozen([])
+  ProcessControl.signal_exact.answer_next(:failed(:denied))
+  expect freezer.freeze_only([process(10), process(11)]) == [process(10).id]
+  expect signals() == "stop 11"
+}
