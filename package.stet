@@ -7,4 +7,5 @@ limits src/main.stet
   may edit $HOME/.local/state/throttle, $THROTTLE_DIR, $XDG_RUNTIME_DIR/throttle
   may read ., /proc
   may run anything
+  only src/freezer may use ProcessControl
   only src/launcher may use exec.any_program

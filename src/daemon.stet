@@ -1,30 +1,33 @@
-// The daemon's life: it takes the folder, serves from one loop, and ends at a signal.
+// The daemon's life: it takes the folder, serves from one loop, and thaws its jobs at the end.
 import error
 import io
 import serving
 import sockets
+import system
 import tasks
 import unix { SignalKind }
 import ./callers { CallerId, Callers }
+import ./freezer { Freezer }
 import ./home
-import ./jobs { Job, JobId }
+import ./jobs { JobId }
 import ./launcher { Launcher }
 import ./processes
 import ./protocol { Launch, Reply }
+import ./rhythm { Rhythm }
 import ./status
-
-// The time between two looks at /proc.
-const look_interval = 50ms
+import ./throttler { Throttler }
 
 type Daemon {
-  callers: Callers,
+  throttler: Throttler,
   launcher: Launcher,
-  jobs: List<Job> = [],
+  callers: Callers,
   // The callers that are waiting for a job to end.
   waiting: Map<JobId, CallerId> = Map(),
+  // The warnings of the last look, so that each is only logged when it's new.
+  warnings: Set<Text> = Set(),
 }
 
-pub fn serve(folder: Path) {
+pub fn serve(folder: Path, rhythm: Rhythm) {
   home.make_private(folder)
 
   // The system releases the lock however this process ends, so it's never left stale.
@@ -33,41 +36,76 @@ pub fn serve(folder: Path) {
   }
 
   sockets.receive_signals(SignalKind.all.filter(signal => signal.can_be_received), signals => {
-    // With this, a log that nobody reads can't hold the loop up.
+    // With this, a log that nobody reads can't hold the loop up while jobs are stopped.
     _serving = serving.begin()
-    var daemon = Daemon {
-      launcher: Launcher.new("{folder}/logs"),
-      callers: Callers.listen("{folder}/socket"),
-    }
 
-    Log.line("listening in {folder.display()}")
-    daemon.run(signals)
+    // A panic loses what the loop knew, so its jobs are thawed from the record.
+    tasks.isolated(() => run(folder, rhythm, signals)) catch tasks.StopReport(report) {
+      _ = thaw_recorded(folder)
+      fail report
+    }
   })
 }
 
-// Every signal that can be caught is, so that none ends the daemon before it has cleaned up.
-// Ctrl-Z is ignored, since a suspended daemon would leave its jobs frozen.
+// Thaws whatever the record says is stopped, and returns a freezer that holds nothing.
+fn thaw_recorded(folder: Path) -> Freezer {
+  var recovered = Freezer.open("{folder}/stopped.json")
+  count = recovered.stopped.size
+  recovered.thaw_all()
+  if count > 0 {
+    Log.line("thawed the processes that had been left stopped: {count}")
+  }
+
+  recovered
+}
+
+fn run(folder: Path, rhythm: Rhythm, signals: sockets.SignalQueue) {
+  var daemon = Daemon {
+    throttler: Throttler.new(rhythm, thaw_recorded(folder)),
+    launcher: Launcher.new("{folder}/logs"),
+    callers: Callers.listen("{folder}/socket"),
+  }
+
+  Log.line("listening in {folder.display()}")
+  while daemon.wait(signals) { daemon.do_round() }
+  daemon.throttler.thaw_all()
+}
+
+// Every signal that can be caught is, so that none ends the daemon before it has thawed its jobs.
+// Ctrl-Z is ignored, since a suspended daemon would leave them frozen.
 table ends_daemon(signal: SignalKind) -> Bool {
   :chld or :cont or :tstp or :winch => false
   else                              => true
 }
 
-fn Daemon.run(edit self, signals: sockets.SignalQueue) {
-  while not tasks.is_canceled() {
-    nap = if @jobs.is_empty() { forever } else { look_interval }
-    (_, signal) = tasks.race(() => @callers.wait(), () => signals.next(wait: nap))
-    if signal is some(kind) and ends_daemon(kind) { return }
+// Waits for a caller, a signal or the time of the next look. Returns false if it's time to exit.
+fn Daemon.wait(edit self, signals: sockets.SignalQueue) -> Bool {
+  nap = @throttler.time_to_next_look(Clock.monotonic())
+  (_, signal) = tasks.race(() => @callers.wait(), () => signals.next(wait: nap))
+  not (tasks.is_canceled() or (signal is some(kind) and ends_daemon(kind)))
+}
 
-    var askers = List<CallerId>()
-    while @callers.next_request() is some((caller, request)) {
-      match request {
-        :launch(launch) => @launch(caller, launch)
-        :status => askers.push(caller)
-      }
+fn Daemon.do_round(edit self) {
+  var askers = List<CallerId>()
+  while @callers.next_request() is some((caller, request)) {
+    match request {
+      :launch(launch) => @launch(caller, launch)
+      :status => askers.push(caller)
     }
+  }
 
-    @update_jobs()
-    for caller in askers { @callers.finish(caller, :status(status.text(@jobs))) }
+  // A daemon that can't see the locks, or can't keep its record, mustn't hold anything back.
+  @look() catch e {
+    @throttler.thaw_all() catch thaw_failure { Log.line("can't thaw: {thaw_failure}") }
+    trouble = "throttling is suspended: {e}"
+    @log_new([trouble])
+    for caller in askers { @callers.finish(caller, :refused(trouble)) }
+    return
+  }
+
+  @log_new([])
+  for caller in askers {
+    @callers.finish(caller, :status(status.text(@throttler.jobs, @throttler.unstoppable)))
   }
 }
 
@@ -82,21 +120,25 @@ fn Daemon.launch(edit self, caller: CallerId, launch: Launch) {
     @callers.finish(caller, started)
   }
 
-  @jobs.push(job)
+  @throttler.add(job)
 }
 
-// Finds each job's processes, and drops the jobs that are over.
-fn Daemon.update_jobs(edit self) {
+fn Daemon.look(edit self) {
   everyone = processes.all()
-  var over = List<JobId>()
-  for edit job in @jobs {
-    if job.update(everyone) { over.push(job.id) }
-  }
-
-  for id in over {
+  for id in @throttler.update_jobs(everyone) {
     exit_code = @launcher.reap(id) else continue
-    @jobs.retain(job => job.id != id)
+    @throttler.remove(id)
     Log.line("job {Int(id)} ended with exit code {exit_code}")
     if @waiting.swap_remove(id) is some(caller) { @callers.finish(caller, :ended(exit_code)) }
   }
+
+  @throttler.throttle(Clock.monotonic())
+}
+
+fn Daemon.log_new(edit self, warnings: [Text]) {
+  for warning in warnings {
+    if not @warnings.has(warning) { Log.line(system.unquoted_line(warning)) }
+  }
+
+  @warnings = Set.of(warnings)
 }

@@ -34,3 +34,5 @@ pub fn Job.update(edit self, everyone: [Details]) -> Bool {
   @was_empty = @members.is_empty()
   is_over
 }
+
+pub fn has_foreground(jobs: [Job]) -> Bool { jobs.any(job => job.priority == :foreground) }

@@ -4,13 +4,19 @@ import io
 import ./client
 import ./daemon
 import ./home
+import ./rhythm { Rhythm, TurnLength }
 
 // Holds background jobs back, unless their file locks are delaying foreground work.
 type Command =
-  | serve       // run the daemon
-  | fg(Launch)  // launch a foreground job
-  | bg(Launch)  // launch a background job
-  | status      // explain who is being favored, and on whose behalf
+  | serve(Serve)  // run the daemon
+  | fg(Launch)    // launch a foreground job
+  | bg(Launch)    // launch a background job
+  | status        // explain who is being favored, and on whose behalf
+
+data Serve {
+  pause: TurnLength = 400ms,  // how long throttled jobs are stopped at a time
+  run: TurnLength = 100ms,    // how long they run in between
+}
 
 data Launch {
   wait: Bool,  // wait for the job to end, and exit with its code
@@ -19,6 +25,7 @@ data Launch {
 }
 
 Command is cli.Cli
+Serve is cli.Cli
 
 Launch is cli.Cli {
   wait as "-w --wait", program as "PROGRAM", arguments as "ARGUMENT"
@@ -29,8 +36,8 @@ fn Launch.command(self) -> List<Text> { [Text(@program.text())] + @arguments.tex
 fn run(command: Command) -> u8 {
   folder = home.find()
   match command {
-    :serve => {
-      daemon.serve(folder)
+    :serve(options) => {
+      daemon.serve(folder, Rhythm { pause: options.pause, run: options.run })
       0
     }
     :fg(launch) => client.launch(folder, :foreground, launch.command(), launch.wait)

@@ -6,7 +6,7 @@ fn with_machine(scene: fn()) {
     main,
     autostart: false,
     settings: ["THROTTLE_DIR=/run/throttle"],
-    files: [("/proc/locks", "")],
+    files: [("/proc/locks", ""), ("/proc/sys/kernel/random/boot_id", "boot\n")],
     scene,
   )
 }

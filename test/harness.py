@@ -17,6 +17,13 @@ def eventually(condition, what, seconds=20):
     return result
 
 
+def steadily(condition, what, seconds=0.4):
+    deadline = time.monotonic() + seconds
+    while time.monotonic() < deadline:
+        assert condition(), f"didn't last: {what}"
+        time.sleep(0.01)
+
+
 def read(path):
     with open(path, errors="replace") as file:
         return file.read()
@@ -39,6 +46,15 @@ class Job:
     def __init__(self, announcement):
         words = announcement.replace(",", "").split()
         self.id, self.pid, self.log = int(words[1]), int(words[4]), words[-1]
+
+    def states(self):
+        return [state for _, state, session in processes() if session == self.pid]
+
+    def is_frozen(self):
+        return set(self.states()) == {"T"}
+
+    def is_free(self):
+        return "T" not in self.states()
 
 
 class Scene:

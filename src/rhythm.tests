@@ -1,0 +1,18 @@
+const usual = Rhythm { pause: 400ms, run: 100ms }
+
+test "a pause comes first, and then the turns alternate" {
+  start = Clock.monotonic()
+  first = usual.turn_at(start, none)
+  expect first == Turn { phase: :pause, ends: start + 400ms }
+  expect usual.turn_at(start + 399ms, first) == first
+
+  second = usual.turn_at(start + 400ms, first)
+  expect second == Turn { phase: :run, ends: start + 500ms }
+  expect usual.turn_at(start + 500ms, second) == Turn { phase: :pause, ends: start + 900ms }
+}
+
+test "however late the daemon is, the jobs get a whole turn" (late_ms: u32) {
+  pause = usual.turn_at(Clock.monotonic(), none)
+  now = pause.ends + Duration.from_ms(late_ms)
+  expect usual.turn_at(now, pause) == Turn { phase: :run, ends: now + 100ms }
+}

@@ -1,0 +1,136 @@
+#!/usr/bin/env python3
+"""Stopping and continuing real processes. With a pause of an hour, a throttled job stays stopped."""
+import os
+import shutil
+import signal
+import subprocess
+import sys
+import time
+
+from harness import eventually, read, run_tests, steadily, throttle
+
+
+def frozen_job(scene):
+    """Starts foreground work, and returns a job of four processes in two groups once it's stopped."""
+    job = scene.launch("bg", "sh", "-c", "sleep 600 & timeout 600 sleep 600 & wait")
+    eventually(lambda: len(job.states()) == 4, "the job starts its children")
+    scene.launch("fg", "sleep", "600")
+    eventually(job.is_frozen, "the job is stopped")
+    return job
+
+
+def test_jobs_are_only_stopped_while_foreground_work_runs(scene):
+    scene.serve("--pause", "1h")
+    job = scene.launch("bg", "sleep", "600")
+    steadily(job.is_free, "it runs with no foreground work")
+
+    urgent = [scene.launch("fg", "sleep", "600") for _ in range(2)]
+    eventually(job.is_frozen, "it's stopped")
+    assert "throttled" in scene.status()
+    os.kill(urgent[0].pid, signal.SIGKILL)
+    steadily(lambda: job.is_frozen() and urgent[1].is_free(), "one foreground job is enough")
+    os.kill(urgent[1].pid, signal.SIGKILL)
+    eventually(job.is_free, "it's continued")
+
+
+def test_a_throttled_job_runs_for_about_a_fifth_of_the_time(scene):
+    scene.serve()
+    job = scene.launch("bg", "sleep", "600")
+    scene.launch("fg", "sleep", "600")
+    samples = []
+    for _ in range(500):
+        samples.append(") T " not in read(f"/proc/{job.pid}/stat"))
+        time.sleep(0.01)
+    assert 0.1 < sum(samples) / len(samples) < 0.35, sum(samples)
+
+
+def test_threads_that_outlive_the_first_are_throttled(scene):
+    scene.serve("--pause", "1h")
+    code = "import ctypes, threading, time; threading.Thread(target=time.sleep, args=[600]).start(); "
+    job = scene.launch("bg", sys.executable, "-c", code + "ctypes.CDLL(None).pthread_exit(0)")
+    eventually(lambda: ") Z " in read(f"/proc/{job.pid}/stat"), "the first thread ends")
+    [thread] = set(os.listdir(f"/proc/{job.pid}/task")) - {str(job.pid)}
+    is_stopped = lambda: ") T " in read(f"/proc/{job.pid}/task/{thread}/stat")
+    try:
+        urgent = scene.launch("fg", "sleep", "600")
+        eventually(is_stopped, "the other thread is stopped")
+        os.kill(urgent.pid, signal.SIGKILL)
+        eventually(lambda: not is_stopped(), "it's continued")
+    finally:
+        os.kill(job.pid, signal.SIGKILL)
+
+
+def test_no_way_of_exiting_leaves_a_job_frozen(scene):
+    for name in ["TERM", "INT", "HUP", "QUIT", "USR1", "ALRM", "XCPU"]:
+        daemon = scene.serve("--pause", "1h")
+        job = frozen_job(scene)
+        daemon.send_signal(getattr(signal, f"SIG{name}"))
+        assert daemon.wait(20) == 0
+        assert job.is_free() and len(job.states()) == 4, name
+
+
+def test_an_exit_thaws_even_if_the_folder_was_removed(scene):
+    daemon = scene.serve("--pause", "1h")
+    job = frozen_job(scene)
+    shutil.rmtree("home")
+    daemon.terminate()
+    daemon.wait(20)
+    assert job.is_free()
+
+
+def test_a_restart_thaws_what_a_killed_daemon_had_stopped_and_nothing_else(scene):
+    daemon = scene.serve("--pause", "1h")
+    by_hand = scene.launch("bg", "sleep", "600")
+    os.kill(by_hand.pid, signal.SIGSTOP)
+    eventually(by_hand.is_frozen, "the operator stops a job")
+    headless = scene.launch("bg", "sh", "-c", "sleep 600 & wait")
+    eventually(lambda: len(headless.states()) == 2, "the job starts its child")
+    job = frozen_job(scene)
+    daemon.kill()
+    daemon.wait()
+    steadily(lambda: job.is_frozen() and headless.is_frozen(), "they stay stopped")
+
+    # This job has one group. Linux would hang up on a second, stopped one that lost its parent.
+    os.kill(headless.pid, signal.SIGKILL)
+    scene.serve()
+    assert job.is_free() and len(job.states()) == 4 and by_hand.is_frozen()
+    eventually(lambda: headless.states() == ["S"], "a job that has lost its command is thawed too")
+
+
+def test_a_kill_at_any_moment_is_recovered_from(scene):
+    for round in range(20):
+        daemon = scene.serve("--pause", "10ms", "--run", "10ms")
+        assert all(job.is_free() for job in scene.jobs)
+        scene.launch("bg", "sh", "-c", "for n in $(seq 50); do sleep 0.01 & sleep 0.003; done; sleep 600")
+        scene.launch("fg", "sleep", "600")
+        time.sleep(0.003 * round)
+        daemon.kill()
+        daemon.wait()
+    scene.serve()
+    assert all(job.is_free() for job in scene.jobs)
+
+
+def test_ctrl_z_and_an_unread_log_dont_hold_the_daemon_up(scene):
+    daemon = scene.serve("--pause", "1h", stderr=subprocess.PIPE)
+    daemon.send_signal(signal.SIGTSTP)
+    with open(f"/proc/{daemon.pid}/fd/2", "wb", buffering=0) as log:
+        os.set_blocking(log.fileno(), False)
+        while log.write(b"x"):
+            pass
+    job = frozen_job(scene)
+    daemon.terminate()
+    eventually(job.is_free, "the job is thawed")
+
+
+def test_nothing_is_stopped_while_the_record_cant_be_kept(scene):
+    scene.serve("--pause", "1h")
+    os.mkdir("home/stopped.json")
+    job = scene.launch("bg", "sleep", "600")
+    scene.launch("fg", "sleep", "600")
+    steadily(job.is_free, "it isn't stopped")
+    assert "throttling is suspended" in throttle("status").stderr
+    os.rmdir("home/stopped.json")
+    eventually(job.is_frozen, "throttling resumes")
+
+
+run_tests(globals())
