@@ -29,11 +29,21 @@ fn find(pid: Int) -> Details? {
 }
 
 // Reads a file in a process's folder. Returns none if it's hidden from this user, or has gone.
-fn read_if_visible(path: Path) -> List<u8>? {
+pub fn read_if_visible(path: Path) -> List<u8>? {
   io.read(path) catch e {
     if is_out_of_sight(e, path) { return none }
     fail e
   }
+}
+
+// Lists a process's descriptors or threads. There are none if it's hidden, or has gone.
+pub fn list_numbers(folder: Path) -> List<Int> {
+  names = io.list_names(folder) catch e {
+    if is_out_of_sight(e, folder) { return [] }
+    fail e
+  }
+
+  names.filter_map(name => name.to_int())
 }
 
 // A process that exits in the middle of a read causes other errors than `missing`.

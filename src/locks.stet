@@ -1,0 +1,136 @@
+// Reads file locks from /proc, and says which of them are in each other's way.
+import io
+import ./processes
+
+pub table Kind | title: Str {
+  flock        | "flock"
+  posix        | "POSIX lock"
+  ofd          | "OFD lock"
+  lease        | "lease"
+}
+
+pub data FileId { device: Text, inode: u64 }
+
+// A lock that's held, or a request for one. It covers the bytes from `first` to `last`.
+//
+// `pid` is the process that asked for it. An OFD lock has -1 there, and a flock may have passed to
+// others since, because both belong to an open file and not to a process.
+pub data Lock { kind: Kind, is_exclusive: Bool, pid: Int, file: FileId, first: Int, last: Int }
+
+pub data Listing { held: List<Lock> = [], requests: List<Lock> = [] }
+
+// One of a process's open files, with the locks that are held through it.
+pub data Descriptor { number: Int, inode: u64, locks: List<Lock> }
+
+// The kernel lists a request under just one lock, though several readers may be in its way.
+pub fn Lock.blocks(self, request: Lock) -> Bool {
+  @file == request.file
+    and (@is_exclusive or request.is_exclusive)
+    and @first <= request.last
+    and request.first <= @last
+    and can_clash(@kind, request.kind)
+    and not (@kind == :posix and request.kind == :posix and @pid == request.pid)
+}
+
+table can_clash(held: Kind, wanted: Kind) -> Bool {
+  :flock         | :flock         => true
+  :lease         | :lease         => true
+  :posix or :ofd | :posix or :ofd => true
+  _              | _              => false
+}
+
+pub fn read_listing() -> Listing { parse_listing(io.read_text("/proc/locks")) }
+
+// A held lock is `1: FLOCK  ADVISORY  WRITE 2096 fe:00:9977916 0 EOF`, and the requests that wait
+// for it follow, with `->` after the number. Kinds of lock that aren't known here are left out.
+fn parse_listing(text: Str) -> Listing {
+  var listing = Listing {}
+  var above: FileId? = none
+  for line in text.lines() {
+    words = line.words().list()
+    if words is [_, "->", ..] {
+      if parse_lock(words[2..], above) is some(request) { listing.requests.push(request) }
+    } else if not words.is_empty() {
+      lock = parse_lock(words[1..], none)
+      above = lock?.file
+      if lock is some(held) { listing.held.push(held) }
+    }
+  }
+
+  listing
+}
+
+// A request to break a lease names no file, so it takes the file of the lock that it's listed
+// under.
+fn parse_lock(fields: [Str], above: FileId?) -> Lock? {
+  [class, _, access, pid, file, first, last] = fields else return none
+  kind: Kind = match class {
+    "FLOCK" => :flock
+    "POSIX" => :posix
+    "OFDLCK" => :ofd
+    "LEASE" | "DELEG" => :lease
+    else => return none
+  }
+
+  Lock {
+    kind,
+    // A lease that's being broken shows what it has to become, and not what it is.
+    is_exclusive: access == "WRITE" or kind == :lease,
+    pid: try pid.to_int(),
+    file: try (parse_file(file) else above),
+    first: try first.to_int(),
+    last: if last == "EOF" { Int.max_value() } else { try last.to_int() },
+  }
+}
+
+fn parse_file(text: Str) -> FileId? {
+  (device, inode) = text.cut_last(':')
+  if device == "<none>" { return none }
+  FileId { device, inode: try (try inode).to_u64() }
+}
+
+// The descriptors that a process has open on these inodes. A hidden process seems to have none.
+pub fn read_descriptors(pid: Int, inodes: Set<u64>) -> List<Descriptor> {
+  var found = List<Descriptor>()
+  for number in processes.list_numbers("/proc/{pid}/fdinfo") {
+    info = processes.read_if_visible("/proc/{pid}/fdinfo/{number}") else continue
+    if parse_descriptor(number, info.utf8_lossy()) is some(descriptor)
+        and inodes.has(descriptor.inode) {
+      found.push(descriptor)
+    }
+  }
+
+  found
+}
+
+fn parse_descriptor(number: Int, info: Str) -> Descriptor? {
+  var inode: u64? = none
+  var locks = List<Lock>()
+  for line in info.lines() {
+    words = line.words().list()
+    match words {
+      ["ino:", digits] => inode = digits.to_u64()
+      ["lock:", _, ..] => if parse_lock(words[2..], none) is some(lock) { locks.push(lock) }
+      else => {}
+    }
+  }
+
+  Descriptor { number, inode: try inode, locks }
+}
+
+// Whether a thread of this process is waiting for an OFD lock on this descriptor. The listing
+// doesn't say who is. It's also true if the system hides what the threads are doing, since needless
+// relief does less harm than none.
+pub fn may_await_ofd_lock(pid: Int, descriptor: Int) -> Bool {
+  processes.list_numbers("/proc/{pid}/task").any(thread => {
+    call = io.read_text("/proc/{pid}/task/{thread}/syscall") catch e { return e.reason is :denied }
+    is_ofd_wait(call, descriptor)
+  })
+}
+
+// The call is fcntl(descriptor, F_OFD_SETLKW), whose number is 72 on x86-64, 25 on other 64-bit
+// systems and 221 on 32-bit ones.
+fn is_ofd_wait(call: Str, descriptor: Int) -> Bool {
+  call.words().list()[..] is ["72" | "25" | "221", target, "0x26", ..]
+    and target == "0x{descriptor.hex(1)}"
+}
