@@ -1,0 +1,108 @@
+import file_details
+import system { FakeDisk }
+import tasks
+import unix
+import ./processes { State }
+
+with Fs, Disk, FileInfo, FileControl = FakeDisk.new()
+
+// Processes 10 to 19 are in job 1, and 20 to 29 in job 2. The rest are outsiders.
+fn process(pid: Int, state: State = :running) -> Details {
+  id = ProcessId { pid, start_time: 1 }
+  Details { id, name: "sh", state, session: pid / 10 * 10, thread_count: 1 }
+}
+
+fn list_locks(lines: [Str]) {
+  Fs.files["/proc/locks"] = lines.map(line => "1: {line}\n").join("").into_bytes()
+}
+
+fn open_file(pid: Int, lock: Str? = none) {
+  held = if lock is some(line) { "lock:\t1: {line}\n" } else { "" }
+  Fs.files["/proc/{pid}/fdinfo/3"] = concat(["pos:\t0\nino:\t5\n", held])
+}
+
+fn Tracer.look(edit self, everyone: [Details]) -> Text {
+  var all = [1, 2].map(number => Job.new(JobId(number), :background, ["sh"], number * 10))
+  for edit job in all { _ = job.update(everyone) }
+  found = @trace(everyone, all, Clock.monotonic())
+  found
+    .map(wait => "{describe(wait.waiter)} > {wait.holder.map(describe) else "unknown"}")
+    .join(", ")
+}
+
+fn describe(actor: Actor) -> Text {
+  "{actor.process.id.pid}{if actor.party is :job(_) { "" } else { " outside" }}"
+}
+
+fn look_once(pids: [Int]) -> Text {
+  var tracer = Tracer.new()
+  tracer.look(pids.map(pid => process(pid)))
+}
+
+test "a writer waits for every reader that's in its way" {
+  list_locks([
+    "POSIX ADVISORY READ 20 fe:00:5 0 9",
+    "-> POSIX ADVISORY WRITE 10 fe:00:5 5 14",
+    "POSIX ADVISORY READ 30 fe:00:5 10 19",
+    "POSIX ADVISORY READ 21 fe:00:5 15 19",
+  ])
+  expect look_once([10, 20, 21, 30]) == "10 > 20, 10 > 30 outside"
+}
+
+test "a flock is traced to whoever has its descriptor, and not to the pid in the listing" {
+  held = "FLOCK ADVISORY WRITE 30 fe:00:5 0 EOF"
+  list_locks([held, "-> FLOCK ADVISORY WRITE 10 fe:00:5 0 EOF"])
+  open_file(21)
+  expect look_once([10, 21]) == "10 > unknown"
+  expect look_once([10, 21, 30]) == "10 > 30 outside"
+
+  open_file(20, held)
+  expect look_once([10, 20, 21, 30]) == "10 > 20"
+}
+
+test "an OFD request is traced to the process that's in the call" {
+  held = "OFDLCK ADVISORY WRITE -1 fe:00:5 0 EOF"
+  list_locks([held, "-> {held}"])
+  open_file(20, held)
+  for pid in [10, 11] { open_file(pid) }
+  Fs.files["/proc/10/task/10/syscall"] = copy "running\n".bytes
+  Fs.files["/proc/11/task/12/syscall"] = copy "72 0x3 0x26 0x7ffe15b1171c\n".bytes
+  expect look_once([10, 11, 20]) == "11 > 20"
+}
+
+test "a process whose calls are hidden is taken to be waiting, if it has the file open" {
+  held = "OFDLCK ADVISORY WRITE -1 fe:00:5 0 EOF"
+  list_locks([held, "-> {held}"])
+  open_file(20, held)
+  open_file(10)
+  for pid in [10, 11, 20] {
+    Fs.files["/proc/{pid}/task/{pid}/syscall"] = []
+    file_details.chmod("/proc/{pid}/task/{pid}/syscall", 0)
+  }
+
+  expect look_once([10, 11, 20]) == "10 > 20"
+}
+
+test "a wait is remembered while its process is stopped, until it or the lock is gone" {
+  var tracer = Tracer.new()
+  held = "POSIX ADVISORY WRITE 20 fe:00:5 0 EOF"
+  list_locks([held, "-> POSIX ADVISORY WRITE 10 fe:00:5 0 EOF"])
+  expect tracer.look([process(10), process(20)]) == "10 > 20"
+
+  list_locks([held])
+  _ = tasks.sleep(1h)
+  expect tracer.look([process(10, :stopped), process(20)]) == "10 > 20"
+  expect tracer.look([process(10), process(20)]) == "10 > 20"
+
+  var waiter = process(10, :stopped)
+  match each("gave up", "released", "pid reused") {
+    "gave up" => {
+      waiter.state = :running
+      _ = tasks.sleep(200ms)
+    }
+    "released" => list_locks([])
+    else => waiter.id.start_time = 2
+  }
+
+  expect tracer.look([waiter, process(20)]) == ""
+}
