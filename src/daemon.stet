@@ -105,7 +105,10 @@ fn Daemon.do_round(edit self) {
 
   @log_new([])
   for caller in askers {
-    @callers.finish(caller, :status(status.text(@throttler.jobs, @throttler.unstoppable)))
+    @callers.finish(
+      caller,
+      :status(status.text(@throttler.jobs, @throttler.waits, @throttler.unstoppable)),
+    )
   }
 }
 
@@ -132,7 +135,7 @@ fn Daemon.look(edit self) {
     if @waiting.swap_remove(id) is some(caller) { @callers.finish(caller, :ended(exit_code)) }
   }
 
-  @throttler.throttle(Clock.monotonic())
+  @throttler.throttle(everyone, Clock.monotonic())
 }
 
 fn Daemon.log_new(edit self, warnings: [Text]) {

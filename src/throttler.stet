@@ -2,7 +2,9 @@
 import ./freezer { Freezer }
 import ./jobs { Job, JobId }
 import ./processes { Details }
+import ./relief
 import ./rhythm { Rhythm, Turn }
+import ./waits { Tracer, Wait }
 
 // How long the daemon may wait between two looks at /proc, with and without foreground work.
 const busy_interval = 50ms
@@ -11,7 +13,9 @@ const idle_interval = 1s
 pub type Throttler {
   rhythm: Rhythm,
   freezer: Freezer,
+  tracer: Tracer,
   pub readonly jobs: List<Job> = [],
+  pub readonly waits: List<Wait> = [],
   // This is none while there's no foreground work.
   turn: Turn? = none,
   // The jobs that have had a process that this user may not stop, such as one under sudo.
@@ -19,7 +23,7 @@ pub type Throttler {
 }
 
 pub fn Throttler.new(rhythm: Rhythm, take freezer: Freezer) -> Throttler {
-  Throttler { rhythm, freezer }
+  Throttler { rhythm, freezer, tracer: Tracer.new() }
 }
 
 pub fn Throttler.add(edit self, take job: Job) { @jobs.push(job) }
@@ -39,11 +43,12 @@ pub fn Throttler.update_jobs(edit self, everyone: [Details]) -> List<JobId> {
   over
 }
 
-pub fn Throttler.throttle(edit self, now: MonotonicTime) {
+pub fn Throttler.throttle(edit self, everyone: [Details], now: MonotonicTime) {
+  @waits = @tracer.trace(everyone, @jobs, now)
   @turn = if jobs.has_foreground(@jobs) { @rhythm.turn_at(now, @turn) } else { none }
   if @turn?.phase != :pause { return @freezer.thaw_all() }
 
-  throttled = @jobs.filter(job => job.priority == :background)
+  throttled = relief.throttled(@jobs, @waits)
   for denied in @freezer.freeze_only(throttled.flat_map(job => job.members)) {
     for job in throttled {
       if job.members.any(member => member.id == denied) { @unstoppable.add(job.id) }

@@ -3,6 +3,7 @@ import contextlib
 import os
 import signal
 import subprocess
+import sys
 import tempfile
 import time
 
@@ -27,6 +28,15 @@ def steadily(condition, what, seconds=0.4):
 def read(path):
     with open(path, errors="replace") as file:
         return file.read()
+
+
+def touch(path):
+    open(path, "w").close()
+
+
+def locker(*steps):
+    """A command that takes these steps, which locker.py describes."""
+    return [sys.executable, "-S", os.path.join(os.path.dirname(__file__), "locker.py"), *steps]
 
 
 def throttle(*arguments, **options):
@@ -96,6 +106,13 @@ class Scene:
         assert result.returncode == 0, result
         self.jobs.append(Job(result.stdout))
         return self.jobs[-1]
+
+    def holder(self, kind, file, *steps):
+        """Launches a background job, and returns once it has this lock."""
+        ready = f"ready{len(self.jobs)}"
+        job = self.launch("bg", *locker(f"{kind} {file}", f"touch {ready}", *steps))
+        eventually(lambda: os.path.exists(ready), f"{file} is locked")
+        return job
 
     def status(self):
         result = throttle("status")

@@ -3,7 +3,7 @@
 import os
 from concurrent.futures import ThreadPoolExecutor
 
-from harness import Job, eventually, read, run_tests, throttle
+from harness import Job, eventually, read, run_tests, throttle, touch
 
 
 def output_of(*command, **options):
@@ -66,7 +66,7 @@ def test_jobs_outlive_the_daemon_and_keep_their_logs(scene):
 
     scene.serve()
     assert scene.launch("bg", "echo", "other").id == job.id + 1
-    open("go", "w").close()
+    touch("go")
     eventually(lambda: read(job.log) == "done\n", "the job finishes")
 
 
