@@ -16,15 +16,15 @@ import ./protocol { Launch, Reply }
 import ./rhythm { Rhythm }
 import ./status
 import ./throttler { Throttler }
+import ./warnings { Warnings }
 
 type Daemon {
   throttler: Throttler,
   launcher: Launcher,
   callers: Callers,
+  warnings: Warnings,
   // The callers that are waiting for a job to end.
   waiting: Map<JobId, CallerId> = Map(),
-  // The warnings of the last look, so that each is only logged when it's new.
-  warnings: Set<Text> = Set(),
 }
 
 pub fn serve(folder: Path, rhythm: Rhythm) {
@@ -64,6 +64,7 @@ fn run(folder: Path, rhythm: Rhythm, signals: sockets.SignalQueue) {
     throttler: Throttler.new(rhythm, thaw_recorded(folder)),
     launcher: Launcher.new("{folder}/logs"),
     callers: Callers.listen("{folder}/socket"),
+    warnings: Warnings.new(),
   }
 
   Log.line("listening in {folder.display()}")
@@ -98,18 +99,19 @@ fn Daemon.do_round(edit self) {
   @look() catch e {
     @throttler.thaw_all() catch thaw_failure { Log.line("can't thaw: {thaw_failure}") }
     trouble = "throttling is suspended: {e}"
-    @log_new([trouble])
+    @warn([trouble])
     for caller in askers { @callers.finish(caller, :refused(trouble)) }
     return
   }
 
-  @log_new([])
-  for caller in askers {
-    @callers.finish(
-      caller,
-      :status(status.text(@throttler.jobs, @throttler.waits, @throttler.unstoppable)),
-    )
+  Throttler { jobs: all, waits, unstoppable, .. } = @throttler
+  warnings = status.warnings(all, waits, unstoppable)
+  if not askers.is_empty() {
+    reply = Reply.status(status.text(all, waits, unstoppable))
+    for caller in askers { @callers.finish(caller, reply) }
   }
+
+  @warn(warnings)
 }
 
 fn Daemon.launch(edit self, caller: CallerId, launch: Launch) {
@@ -138,10 +140,8 @@ fn Daemon.look(edit self) {
   @throttler.throttle(everyone, Clock.monotonic())
 }
 
-fn Daemon.log_new(edit self, warnings: [Text]) {
-  for warning in warnings {
-    if not @warnings.has(warning) { Log.line(system.unquoted_line(warning)) }
+fn Daemon.warn(edit self, seen: [Text]) {
+  for warning in @warnings.confirm(seen, Clock.monotonic()) {
+    Log.line(system.unquoted_line(warning))
   }
-
-  @warnings = Set.of(warnings)
 }

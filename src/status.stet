@@ -2,6 +2,7 @@
 import printf
 import shlex
 import unicode
+import ./deadlocks
 import ./jobs { Job, JobId }
 import ./locks { Lock }
 import ./relief
@@ -10,14 +11,28 @@ import ./waits { Actor, Party, Wait }
 pub fn text(jobs: [Job], waits: [Wait], unstoppable: Set<JobId>) -> Text {
   if jobs.is_empty() { return "No jobs are running.\n" }
 
-  var notes = waits_to_show(jobs, waits).map(wait => describe_wait(wait))
-  for id in unstoppable {
-    notes.push("job {Int(id)} has had a process that the daemon isn't allowed to stop")
-  }
-
+  among_jobs = waits_to_show(jobs, waits).filter(wait => is_held_by_job(wait))
+  notes = among_jobs.map(wait => describe_wait(wait)) + warnings(jobs, waits, unstoppable)
   table_text = job_table(jobs, waits)
   if notes.is_empty() { table_text } else { "{table_text}\n{notes.join("\n")}\n" }
 }
+
+// What the daemon can't put right by itself. These lines go in its log too.
+pub fn warnings(jobs: [Job], waits: [Wait], unstoppable: Set<JobId>) -> List<Text> {
+  var lines = List<Text>()
+  for wait in waits_to_show(jobs, waits) {
+    if not is_held_by_job(wait) { lines.push("outside holder: {describe_wait(wait)}") }
+  }
+
+  for circle in deadlocks.find(waits_behind(jobs, waits)) { lines.push(describe_deadlock(circle)) }
+  for id in unstoppable {
+    lines.push("job {Int(id)} has had a process that the daemon isn't allowed to stop")
+  }
+
+  lines
+}
+
+fn is_held_by_job(wait: Wait) -> Bool { wait.holder?.party is some(:job(_)) }
 
 fn job_table(jobs: [Job], waits: [Wait]) -> Text {
   throttled = Set.of(relief.throttled(jobs, waits).map(job => job.id))
@@ -44,19 +59,34 @@ fn job_table(jobs: [Job], waits: [Wait]) -> Text {
   unicode.format_table(rows, [])
 }
 
-// The waits that hold a job up, with one for each pair of parties and each lock.
-fn waits_to_show(jobs: [Job], waits: [Wait]) -> List<Wait> {
+// The waits that hold some job up. Those that are just among outsiders are none of our business.
+fn waits_behind(jobs: [Job], waits: [Wait]) -> List<Wait> {
   involved = relief.follow(jobs.map(job => Party.job(job.id)), waits)
+  waits.filter(wait => involved.has(wait.waiter.party))
+}
+
+// The same, with only one for each pair of parties and each lock.
+fn waits_to_show(jobs: [Job], waits: [Wait]) -> List<Wait> {
   var seen = Set<(Party, Party?, Lock)>()
   var shown = List<Wait>()
-  for wait in waits {
-    if involved.has(wait.waiter.party)
-        and seen.add((wait.waiter.party, wait.holder?.party, wait.lock)) {
-      shown.push(wait)
-    }
+  for wait in waits_behind(jobs, waits) {
+    if seen.add((wait.waiter.party, wait.holder?.party, wait.lock)) { shown.push(wait) }
   }
 
   shown
+}
+
+fn describe_deadlock(circle: [Party]) -> Text {
+  names = circle.map(party => name_of(party)).sorted()
+  if names is [only] { return "deadlock: {only} is waiting for itself" }
+  "deadlock: {names.join(", ")} are waiting for each other"
+}
+
+fn name_of(party: Party) -> Text {
+  match party {
+    :job(id) => "job {Int(id)}"
+    :outsider(pid) => "outside process {pid}"
+  }
 }
 
 fn describe_wait(wait: Wait) -> Text {

@@ -28,3 +28,18 @@ test "a process's name can't control the terminal" {
   hostile.waiter.process.name = "\u{1b}[2J\nx"
   expect describe_wait(hostile).chars.all(c => not c.is_unsafe_to_print())
 }
+
+test "outside holders and deadlocks are reported, if they hold a job up" {
+  all = jobs_of([:foreground, :background, :background, :background])
+  circles: List<Wait> = [wait(20, 30), wait(30, 20), wait(40, 40), wait(200, 201), wait(201, 200)]
+  found = [wait(10, 100), wait(100, none)] + circles
+  expected: List<Text> = [
+    "outside holder: job 1 (pid 10, sh) waits for an outside process (pid 100, sh): flock on inode 100 of device fe:00",
+    "outside holder: an outside process (pid 100, sh) waits for an unknown process: flock on inode 0 of device fe:00",
+    "deadlock: job 2, job 3 are waiting for each other",
+    "deadlock: job 4 is waiting for itself",
+  ]
+
+  expect warnings(all, found, Set()) == expected
+  expect text(all, found, Set()).ends_with("{expected.join("\n")}\n")
+}

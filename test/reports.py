@@ -1,0 +1,57 @@
+#!/usr/bin/env python3
+"""Deadlocks and outside holders, with real locks."""
+import os
+import signal
+import time
+
+from harness import eventually, locker, processes, read, run_tests, steadily, touch
+
+
+def expect_report(scene, text):
+    eventually(lambda: text in scene.status(), f"the status has: {text}")
+    eventually(lambda: text in read("daemon.log"), f"the log has: {text}")
+
+
+def test_a_deadlock_stays_reported_while_its_jobs_are_throttled(scene):
+    scene.serve()
+    scene.holder("flock", "a", "await go", "ofd b")
+    scene.holder("ofd", "b", "flock a")
+    assert "deadlock" not in scene.status()
+    touch("go")
+    report = "deadlock: job 1, job 2 are waiting for each other"
+    expect_report(scene, report)
+
+    scene.launch("fg", "sleep", "600")
+    steadily(lambda: report in scene.status(), "the deadlock is reported", seconds=1.5)
+    assert read("daemon.log").count("deadlock") == 1
+
+    scene.launch("fg", "flock", "a", "true")
+    eventually(lambda: scene.status().count("favored for job 4") == 2, "both jobs are favored")
+
+
+def test_a_job_that_waits_for_its_own_lock(scene):
+    scene.serve()
+    scene.launch("bg", "flock", "a", "flock", "a", "true")
+    expect_report(scene, "deadlock: job 1 is waiting for itself")
+
+
+def test_an_outside_holder_is_reported_and_never_signaled(scene):
+    scene.serve("--pause", "20ms", "--run", "20ms")
+    outsider = scene.spawn(*locker("flock a", "ofd b", "touch ready"))
+    eventually(lambda: os.path.exists("ready"), "the outsider has the locks")
+    state = lambda: next(state for pid, state, _ in processes() if pid == outsider.pid)
+    scene.launch("bg", "sleep", "600")
+    scene.launch("fg", *locker("ofd b"))
+    expect_report(scene, "waits for an unknown process: OFD lock")
+    scene.launch("fg", "flock", "a", "true")
+    expect_report(scene, f"waits for an outside process (pid {outsider.pid}, ")
+    assert f"flock on inode {os.stat('a').st_ino} " in scene.status()
+    steadily(lambda: state() != "T", "it isn't stopped")
+
+    outsider.send_signal(signal.SIGSTOP)
+    eventually(lambda: state() == "T", "its owner stops it")
+    time.sleep(0.3)
+    assert state() == "T" and "favored" not in scene.status()
+
+
+run_tests(globals())
