@@ -11,7 +11,7 @@ import ./freezer { Freezer }
 import ./home
 import ./jobs { JobId }
 import ./launcher { Launcher }
-import ./processes
+import ./processes { Scanner }
 import ./protocol { Launch, Reply }
 import ./rhythm { Rhythm }
 import ./status
@@ -20,6 +20,7 @@ import ./warnings { Warnings }
 
 type Daemon {
   throttler: Throttler,
+  scanner: Scanner,
   launcher: Launcher,
   callers: Callers,
   warnings: Warnings,
@@ -62,6 +63,7 @@ fn thaw_recorded(folder: Path) -> Freezer {
 fn run(folder: Path, rhythm: Rhythm, signals: sockets.SignalQueue) {
   var daemon = Daemon {
     throttler: Throttler.new(rhythm, thaw_recorded(folder)),
+    scanner: Scanner.new(),
     launcher: Launcher.new("{folder}/logs"),
     callers: Callers.listen("{folder}/socket"),
     warnings: Warnings.new(),
@@ -129,7 +131,7 @@ fn Daemon.launch(edit self, caller: CallerId, launch: Launch) {
 }
 
 fn Daemon.look(edit self) {
-  everyone = processes.all()
+  everyone = @scanner.scan(Set.of(@throttler.jobs.map(job => job.session)), Clock.monotonic())
   for id in @throttler.update_jobs(everyone) {
     exit_code = @launcher.reap(id) else continue
     @throttler.remove(id)

@@ -12,13 +12,32 @@ pub type State = running | stopped | exited
 
 pub data Details { id: ProcessId, name: Text, state: State, session: Int, thread_count: Int }
 
-// Every process that this user may see.
-pub fn all() -> List<Details> {
-  var found = List<Details>()
-  for name in io.list_names("/proc") {
-    if name.to_int() is some(pid) and find(pid) is some(process) { found.push(process) }
+// A workstation has hundreds of processes, and reading them all at each look would slow the
+// foreground down. So those in other sessions are only read again after this long.
+const refresh_interval = 1s
+
+pub type Scanner { known: Map<Int, Details> = Map(), refreshed: MonotonicTime? = none }
+
+pub fn Scanner.new() -> Scanner { Scanner {} }
+
+// Every process that this user may see. Those in the `watched` sessions are always up to date.
+pub fn Scanner.scan(edit self, watched: Set<Int>, now: MonotonicTime) -> List<Details> {
+  if not (@refreshed is some(time) and now - time < refresh_interval) {
+    @known.clear()
+    @refreshed = now
   }
 
+  var found = List<Details>()
+  for name in io.list_names("/proc") {
+    pid = name.to_int() else continue
+    if @known.get(pid) is some(process) and not watched.has(process.session) {
+      found.push(process)
+    } else if find(pid) is some(process) {
+      found.push(process)
+    }
+  }
+
+  @known = Map.of(found, process => (process.id.pid, process))
   found
 }
 

@@ -32,8 +32,23 @@ test "a process that has gone is left out, but a line that can't be read is a fa
   Fs.files["/proc/42/stat"] = stat_line("cat", "S", 1)
   Fs.files["/proc/43/status"] = []
   Fs.files["/proc/locks"] = []
-  expect all().map(process => process.id.pid) == [42]
+  var scanner = Scanner.new()
+  expect scanner.scan(Set(), Clock.monotonic()).map(process => process.id.pid) == [42]
 
   Fs.files["/proc/43/stat"] = copy "43 (".bytes
-  expect all() fails io.Error { reason: :invalid, .. }
+  expect scanner.scan(Set(), Clock.monotonic()) fails io.Error { reason: :invalid, .. }
+}
+
+test "only the watched sessions are read at every scan" {
+  var scanner = Scanner.new()
+  start = Clock.monotonic()
+  Fs.files["/proc/42/stat"] = stat_line("cat", "S", 1)
+  _ = scanner.scan(Set(), start)
+
+  Fs.files["/proc/42/stat"] = stat_line("cat", "T", 1)
+  expect scanner.scan(Set(), start + 999ms)[0].state == :running
+  expect scanner.scan(Set.of([40]), start + 999ms)[0].state == :stopped
+
+  Fs.files["/proc/42/stat"] = stat_line("cat", "Z", 1)
+  expect scanner.scan(Set(), start + 1s)[0].state == :exited
 }
