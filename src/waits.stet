@@ -9,7 +9,7 @@ pub type Party = job(JobId) | outsider(pid: Int)
 pub data Actor { party: Party, process: Details }
 
 // `lock` is the one that's held, and `holder` is none if its owner can't be found. A lock that
-// several processes share has a Wait for each of them.
+// several parties share has a Wait for each of them.
 pub data Wait { waiter: Actor, holder: Actor?, lock: Lock }
 
 // A stopped process drops out of the kernel's queue, and joins it again once it has been continued.
@@ -40,7 +40,9 @@ pub fn Tracer.trace(edit self, everyone: [Details], jobs: [Job], now: MonotonicT
     }
   }
 
-  holders = holders_by_lock(contested, descriptors, actors)
+  var holders = holders_by_lock(contested, descriptors, actors)
+  waiters = Set.of(@last_seen.keys().map(((id, _)) => id))
+  for lock in contested { holders[lock] = representatives(holders[lock], waiters) }
   @last_seen.keys().flat_map(((id, lock)) => waits_of(actors[id.pid], lock, holders[lock]))
 }
 
@@ -155,6 +157,18 @@ fn holders_by_lock(
   }
 
   holders
+}
+
+// Hundreds of a job's processes may have inherited a lock. The first stands for them all, apart
+// from those that are waiting too, which may be in a deadlock.
+fn representatives(holders: [Actor], waiters: Set<ProcessId>) -> List<Actor> {
+  var parties = Set<Party>()
+  var kept = List<Actor>()
+  for holder in holders {
+    if parties.add(holder.party) or waiters.has(holder.process.id) { kept.push(holder) }
+  }
+
+  kept
 }
 
 fn waits_of(waiter: Actor, lock: Lock, holders: [Actor]) -> List<Wait> {

@@ -106,3 +106,10 @@ test "a wait is remembered while its process is stopped, until it or the lock is
 
   expect tracer.look([waiter, process(20)]) == ""
 }
+
+test "one process stands for a job's holders, unless another is waiting too" {
+  held = "FLOCK ADVISORY WRITE 20 fe:00:5 0 EOF"
+  list_locks([held, "-> FLOCK ADVISORY WRITE 22 fe:00:5 0 EOF"])
+  for pid in [10, 20, 21, 22] { open_file(pid, held) }
+  expect look_once([10, 20, 21, 22]) == "22 > 10, 22 > 20, 22 > 22"
+}
