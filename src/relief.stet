@@ -6,19 +6,119 @@ import ./waits { Party, Wait }
 // The background jobs that no foreground job is waiting for, however indirectly. There are none
 // unless there's foreground work.
 pub fn throttled(jobs: [Job], waits: [Wait]) -> List<Job> {
+  claim every job in result { jobs.has(job) and job.priority == :background }
+  claim if jobs.all(job => job.priority == :background) { result.is_empty() }
+
+  // The foreground never waits for a throttled job, through any chain of waits.
+  claim every chain: [Party] {
+    if is_foreground_chain(chain, jobs, waits) {
+      every job in result { not chain.has(:job(job.id)) }
+    }
+  }
+
+  // Nobody else is let off. Take any group that has the foreground in it, and waits for nobody
+  // outside itself. While there's foreground work, each job that's outside the group is throttled.
+  claim every group: Set<Party> {
+    if jobs.any(job => job.priority == :foreground)
+        and has_all_foreground(group, jobs)
+        and is_closed(group, waits) {
+      every job in jobs { group.has(:job(job.id)) or result.has(job) }
+    }
+  }
+
   foreground = jobs.filter(job => job.priority == :foreground).map(job => Party.job(job.id))
   if foreground.is_empty() { return [] }
 
   needed = follow(foreground, waits)
+  prove has_all_foreground(needed, jobs)
+  prove every chain: [Party] {
+    if is_foreground_chain(chain, jobs, waits) {
+      every party in chain { needed.has(party) }
+    }
+  } by {
+    chain_stays_inside(chain, needed, waits)
+  }
+
   jobs.filter(job => not needed.has(:job(job.id)))
 }
 
 // These parties, and everyone at any link of a chain of waits that begins with one of them. A chain
 // goes on through an outsider, who may be waiting for a job in turn.
 pub fn follow(starts: [Party], waits: [Wait]) -> Set<Party> {
-  graph.reachable(starts, party => awaited_by(party, waits))
+  claim every start in starts { result.has(start) }
+  claim is_closed(result, waits)
+  claim every group: Set<Party> {
+    if starts.all(start => group.has(start)) and is_closed(group, waits) {
+      every party in result { group.has(party) }
+    }
+  }
+
+  found = graph.reachable(starts, party => awaited_by(party, waits))
+  spec order = found.keys()
+  prove is_each_awaited(order, starts, waits)
+  prove every group: Set<Party> {
+    if starts.all(start => group.has(start)) and is_closed(group, waits) {
+      every party in order { group.has(party) }
+    }
+  } by {
+    search_stays_inside(order, starts, group, waits)
+  }
+
+  found
 }
 
 fn awaited_by(party: Party, waits: [Wait]) -> List<Party> {
   waits.filter(wait => wait.waiter.party == party).filter_map(wait => wait.holder?.party)
+}
+
+spec fn waits_for(waiter: Party, holder: Party, waits: [Wait]) -> Bool {
+  any wait in waits {
+    wait.waiter.party == waiter and wait.holder is some(actor) and actor.party == holder
+  }
+}
+
+spec fn is_chain(chain: [Party], waits: [Wait]) -> Bool {
+  every at in 1..chain.size { waits_for(chain[at - 1], chain[at], waits) }
+}
+
+spec fn is_foreground_chain(chain: [Party], jobs: [Job], waits: [Wait]) -> Bool {
+  chain.size > 0
+    and (any job in jobs { job.priority == :foreground and chain[0] == :job(job.id) })
+    and is_chain(chain, waits)
+}
+
+spec fn has_all_foreground(group: Set<Party>, jobs: [Job]) -> Bool {
+  every job in jobs {
+    if job.priority == :foreground { group.has(:job(job.id)) }
+  }
+}
+
+// Nobody in the group waits for anyone outside it.
+spec fn is_closed(group: Set<Party>, waits: [Wait]) -> Bool {
+  every wait in waits {
+    if group.has(wait.waiter.party) and wait.holder is some(holder) { group.has(holder.party) }
+  }
+}
+
+proof fn chain_stays_inside(chain: [Party], group: Set<Party>, waits: [Wait]) {
+  require chain.size > 0 and group.has(chain[0]), is_chain(chain, waits), is_closed(group, waits)
+  claim every party in chain { group.has(party) }
+
+  if chain.size > 1 { chain_stays_inside(chain[..chain.size - 1], group, waits) }
+}
+
+spec fn is_each_awaited(order: [Party], starts: [Party], waits: [Wait]) -> Bool {
+  every at, party in order {
+    starts.has(party) or any earlier in 0..at { waits_for(order[earlier], party, waits) }
+  }
+}
+
+proof fn search_stays_inside(order: [Party], starts: [Party], group: Set<Party>, waits: [Wait]) {
+  require is_each_awaited(order, starts, waits), is_closed(group, waits)
+  require starts.all(start => group.has(start))
+  claim every party in order { group.has(party) }
+
+  if order.size > 0 {
+    search_stays_inside(order[..order.size - 1], starts, group, waits)
+  }
 }
