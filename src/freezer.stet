@@ -42,6 +42,24 @@ pub fn Freezer.open(record_file: Path) -> Freezer {
 // Stops these processes, and continues any others that it had stopped. Returns those that this user
 // may not stop.
 pub fn Freezer.freeze_only(edit self, wanted: [Details]) -> List<ProcessId> {
+  claim before ProcessControl.signal_exact(pid, start_time, signal) {
+    if signal == :stop {
+      wanted.any(process => process.id == ProcessId { pid, start_time })
+    } else {
+      signal == :cont and (old @stopped).has(ProcessId { pid, start_time })
+    }
+  }
+
+  // Whatever isn't wanted any more is continued, and nothing is forgotten until it has been.
+  claim every id in old @stopped {
+    wanted.any(process => process.id == id) or send(id, :cont) called
+  }
+
+  claim every id in old @stopped { @stopped.has(id) or send(id, :cont) returned _ }
+  claim every id in @stopped {
+    (old @stopped).has(id) or wanted.any(process => process.id == id)
+  }
+
   @thaw_except(Set.of(wanted.map(process => process.id)))
 
   // One that someone else has stopped is left out, so it isn't continued later either. Parents go
@@ -51,9 +69,25 @@ pub fn Freezer.freeze_only(edit self, wanted: [Details]) -> List<ProcessId> {
   if running.is_empty() { [] } else { @stop(running) }
 }
 
-pub fn Freezer.thaw_all(edit self) { @thaw_except(Set()) }
+pub fn Freezer.thaw_all(edit self) {
+  claim before send(id, signal) { signal == :cont and (old @stopped).has(id) }
+  claim every id in old @stopped { send(id, :cont) called }
+  claim if succeeds { @stopped.is_empty() }
+
+  @thaw_except(Set())
+}
 
 fn Freezer.stop(edit self, ids: [ProcessId]) -> List<ProcessId> {
+  // A process is on record before it's stopped, along with all that are stopped already.
+  claim before send(id, _) {
+    last save_record(_, _, saved) returned _
+      and saved.has(id)
+      and (old @stopped).all(each => saved.has(each))
+  }
+
+  claim every send(id, _) returned _ { @stopped.has(id) }
+  claim every id in old @stopped { @stopped.has(id) }
+
   known = Set.of(@stopped)
   stopped = @stopped + ids.filter(id => not known.has(id))
   save_record(@record_file, @boot_id, stopped)
@@ -69,11 +103,19 @@ fn Freezer.stop(edit self, ids: [ProcessId]) -> List<ProcessId> {
 
 // A process that can't be continued doesn't hold up the others, and is tried again next time.
 fn Freezer.thaw_except(edit self, kept: Set<ProcessId>) {
+  claim every id in old @stopped { @stopped.has(id) or send(id, :cont) returned _ }
+  claim every id in @stopped { (old @stopped).has(id) and (fails or kept.has(id)) }
+
   if @stopped.all(id => kept.has(id)) { return }
 
   var thawed = Set<ProcessId>()
   var failure: SignalFailed? = none
-  for id in reverse @stopped {
+  for at, id in reverse @stopped {
+    invariant every each in thawed { send(each, :cont) returned _ }
+    invariant every i in at..@stopped.size {
+      kept.has(@stopped[i]) or thawed.has(@stopped[i]) or failure is not none
+    }
+
     if kept.has(id) { continue }
     _ = send(id, :cont) catch e {
       failure = e
@@ -84,7 +126,7 @@ fn Freezer.thaw_except(edit self, kept: Set<ProcessId>) {
   }
 
   @stopped.retain(id => not thawed.has(id))
-  if failure is some(first) { fail first }
+  if failure is some(latest) { fail latest }
   save_record(@record_file, @boot_id, @stopped)
 }
 
@@ -98,6 +140,13 @@ type Delivery = sent | gone | denied
 
 // The start time is checked too, so a process that has inherited the pid is never reached.
 fn send(id: ProcessId, signal: SignalKind) -> Delivery {
+  proved require signal is :stop | :cont
+  claim before ProcessControl.signal_exact(pid, start_time, kind) {
+    pid == id.pid and start_time == id.start_time and kind == signal
+  }
+
+  claim ProcessControl.signal_exact called
+
   match ProcessControl.signal_exact(id.pid, id.start_time, signal) {
     :done => :sent
     :failed(:missing) => :gone

@@ -1,10 +1,14 @@
 // throttle: holds background jobs back, unless their file locks are delaying foreground work.
 import cli
 import io
+import unix
 import ./client
 import ./daemon
+import ./freezer
 import ./home
 import ./rhythm { Rhythm, TurnLength }
+
+claim never uses ProcessControl except [freezer.send]
 
 // Holds background jobs back, unless their file locks are delaying foreground work.
 type Command =

@@ -9,6 +9,14 @@ pub data Turn { phase: Phase, ends: MonotonicTime }
 // Returns the turn that it is now. A turn is timed from when it really begins, so a daemon that's
 // late doesn't skip the jobs' turn to run.
 pub fn Rhythm.turn_at(self, now: MonotonicTime, last: Turn?) -> Turn {
+  claim if last is some(turn) {
+    if now < turn.ends { result == turn } else { result.phase != turn.phase }
+  }
+
+  claim if result != last {
+    result.ends == now + if result.phase == :run { @run } else { @pause }
+  }
+
   match last {
     some(turn) if now < turn.ends => turn
     some(Turn { phase: :pause, .. }) => Turn { phase: :run, ends: now + @run }

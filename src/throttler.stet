@@ -1,7 +1,8 @@
 // Keeps the jobs, decides at each look which of them to pause, and has the freezer do it.
+import unix
 import ./freezer { Freezer }
 import ./jobs { Job, JobId }
-import ./processes { Details }
+import ./processes { Details, ProcessId }
 import ./relief
 import ./rhythm { Rhythm, Turn }
 import ./waits { Tracer, Wait }
@@ -44,6 +45,21 @@ pub fn Throttler.update_jobs(edit self, everyone: [Details]) -> List<JobId> {
 }
 
 pub fn Throttler.throttle(edit self, everyone: [Details], now: MonotonicTime) {
+  // Only the processes of throttled background jobs are stopped, and only for foreground work.
+  claim before ProcessControl.signal_exact(pid, start_time, signal) {
+    if signal == :stop {
+      last relief.throttled(_, _) returned chosen
+        and (old @jobs).any(job => job.priority == :foreground)
+        and any job in chosen {
+          (old @jobs).has(job)
+            and job.priority == :background
+            and job.members.any(member => member.id == ProcessId { pid, start_time })
+        }
+    } else {
+      signal == :cont and (old @freezer.stopped).has(ProcessId { pid, start_time })
+    }
+  }
+
   @waits = @tracer.trace(everyone, @jobs, now)
   @turn = if jobs.has_foreground(@jobs) { @rhythm.turn_at(now, @turn) } else { none }
   if @turn?.phase != :pause { return @freezer.thaw_all() }
