@@ -1,4 +1,7 @@
 // These tests run the real main on a simulated machine. The scripts in test/ use the real kernel.
+import exec { Script }
+import sim
+import unix
 import server/scenarios { CommandResult, HostProcess, becomes_true, run_command, start_command }
 
 fn with_machine(scene: fn()) {
@@ -11,8 +14,8 @@ fn with_machine(scene: fn()) {
   )
 }
 
-fn start_daemon() -> HostProcess {
-  server = start_command("serve")
+fn start_daemon(options: Str = "") -> HostProcess {
+  server = start_command("serve {options}")
   expect becomes_true(5s, () => server.stderr().contains("listening"))
   server
 }
@@ -39,5 +42,48 @@ test "a second daemon refuses to start, but one can follow a hard kill" with sce
     _ = first.wait_for_exit(5s)
     _ = start_daemon()
     expect run_command("status").exit_code == 0
+  })
+}
+
+// Launches a job, puts it in /proc, and returns its pid.
+fn launch(class: Str) -> Int {
+  words = run_command("{class} work").stdout.replace(",", "")
+  pid = (words.words().get(4) else "").to_int() else panic("it wasn't launched")
+  scenarios.write_file("/proc/{pid}/stat", "{pid} (work) R 2 {pid} {pid}{" 0".repeat(13)} 1 0 7\n")
+  pid
+}
+
+fn last_signal() -> (Int, unix.SignalKind)? {
+  ProcessControl.signal_exact.calls.last().map(call => (call.args.pid, call.args.what))
+}
+
+test "even a panic leaves no job frozen" with scenarios {
+  sim.allow_panics(1)
+  with_machine(() => {
+    Exec.register("work", Script { steps: [:sleep(1h)] })
+    server = start_daemon("--pause 1h")
+    background = launch("bg")
+    _ = launch("fg")
+    expect becomes_true(5s, () => last_signal() == (background, :stop))
+
+    // The launcher panics if it finds that a command has been reaped behind its back.
+    Exec.register("true", Script {})
+    Exec.wait.answer_next(:closed)
+    _ = run_command("bg true")
+    expect server.wait_for_exit(5s) == 1
+    expect last_signal() == (background, :cont)
+  })
+}
+
+test "a job that can't be stopped is reported" with scenarios {
+  with_machine(() => {
+    Exec.register("work", Script { steps: [:sleep(1h)] })
+    server = start_daemon()
+    _ = launch("bg")
+    ProcessControl.signal_exact.answer_next(:failed(:denied))
+    _ = launch("fg")
+    report = "job 1 has had a process that the daemon isn't allowed to stop"
+    expect becomes_true(5s, () => server.stderr().contains(report))
+    expect run_command("status").stdout.contains(report)
   })
 }
