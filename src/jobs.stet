@@ -5,6 +5,9 @@ import ./processes { Details }
 pub type JobId = distinct Int
 pub type Priority = foreground | background
 
+// Sessions 0 and 1 are the kernel's and init's, so no job can have them.
+pub type Session = Int where it > 1
+
 pub JobId is Json
 pub Priority is Json
 
@@ -14,13 +17,13 @@ pub type Job {
   pub readonly id: JobId,
   pub readonly priority: Priority,
   pub readonly command: List<Text>,
-  pub readonly session: Int,
+  pub readonly session: Session,
   pub readonly members: List<Details> = [],
   was_empty: Bool = false,
 }
   claim every member in @members { member.session == @session }
 
-pub fn Job.new(id: JobId, priority: Priority, command: [Text], session: Int) -> Job {
+pub fn Job.new(id: JobId, priority: Priority, command: [Text], session: Session) -> Job {
   Job { id, priority, command: copy command, session }
 }
 
