@@ -12,3 +12,33 @@
 4. Every other background job stays throttled while foreground work runs, and still gets its turns.
 5. No job is left frozen when the daemon exits. After a hard kill, a restart thaws whatever it had stopped.
 6. Nobody but the daemon's own user can launch a job or see the status.
+
+## Other rules
+### Jobs
+- A job lasts until the last process in its session has ended, and its exit code is its command's. A process that starts a session of its own becomes an outsider.
+- Interrupting `--wait` leaves the job running. To end a job, signal it yourself, as with `pkill -s PID`. If you kill just its command during a pause, Linux sends SIGHUP to any other process groups that it had made.
+- A job gets the daemon's umask and resource limits, and not its caller's.
+- Job numbers go on from the highest log in the folder. Logs are never removed.
+- A process that someone else has stopped is never continued, even if the foreground is waiting for it.
+- A process that the daemon may not signal, such as one under sudo, runs on, and its job is reported.
+
+### Locks
+- The daemon looks every 50 ms while there's foreground work, and every second otherwise. Throttling begins with a pause.
+- A job is favored as a whole, and so is whatever any of its processes waits for. A chain goes on through an outside process that's waiting for a job.
+- Only a blocking request counts as a wait. A program that retries a lock in a loop, as SQLite does, earns its holder no relief.
+- A wait counts while its process is stopped, and for 200 ms after it was last seen, unless the lock is released first.
+- A deadlock is a circle of waits among jobs and outside processes, or among one job's processes. It's reported and never broken, and a timeout may yet end it. Its jobs are only favored if the foreground is in it or waits for it.
+- A warning is logged when two looks have shown it, and not again until it has been gone for 10 seconds.
+- A lock is named by its inode and device. `lslocks` shows the path.
+
+### Locks whose owner is unclear
+- A flock, an OFD lock or a lease is held by every process that has its descriptor. The daemon looks in its jobs' processes, and in those that /proc/locks names. If it finds none, it takes the pid in /proc/locks, if that's alive.
+- Failing that, the lock is reported as an unknown outside holder's, and nobody is favored for it. If it's really a job's, that job still gets its usual turns.
+- Linux doesn't say who waits for an OFD lock, so the daemon asks what each process with the file open is doing. If that's hidden, the process is taken to be waiting.
+- In a PID namespace, Linux leaves a flock out of /proc/locks once the process that took it has exited. It earns no relief there.
+
+### The daemon
+- It ignores Ctrl-Z, since that would leave jobs frozen. Any other signal that would end it and can be caught makes it thaw them and exit with 0.
+- If it can't read /proc or save its record, it thaws everything, says so in the log and to `status`, and keeps trying.
+- It refuses a folder that other users can enter, or that another daemon is using.
+- Log lines that nobody reads in time are dropped.
