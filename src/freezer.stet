@@ -66,6 +66,7 @@ pub fn Freezer.freeze_only(edit self, wanted: [Details]) -> List<ProcessId> {
   // first, so that a shell doesn't see its child stop and take that for Ctrl-Z.
   var running = wanted.filter(process => process.state == :running).map(process => process.id)
   running.sort_by(id => (id.start_time, id.pid))
+  prove every id in running { wanted.any(process => process.id == id) }
   if running.is_empty() { [] } else { @stop(running) }
 }
 
@@ -87,6 +88,7 @@ fn Freezer.stop(edit self, ids: [ProcessId]) -> List<ProcessId> {
 
   claim every send(id, _) returned _ { @stopped.has(id) }
   claim every id in old @stopped { @stopped.has(id) }
+  claim every id in @stopped { (old @stopped).has(id) or ids.has(id) }
 
   known = Set.of(@stopped)
   stopped = @stopped + ids.filter(id => not known.has(id))
