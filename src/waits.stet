@@ -23,7 +23,7 @@ pub fn Tracer.new() -> Tracer { Tracer {} }
 pub fn Tracer.trace(edit self, everyone: [Details], jobs: [Job], now: MonotonicTime) -> List<Wait> {
   actors = actors_by_pid(everyone, jobs)
   listing = if jobs.is_empty() { Listing {} } else { locks.read_listing() }
-  @forget_ended_waits(actors, Set.of(listing.held), now)
+  @forget_ended_waits(actors, now)
   if @last_seen.is_empty() and not listing.requests.any(each => may_be_a_jobs(each, actors)) {
     return []
   }
@@ -31,7 +31,8 @@ pub fn Tracer.trace(edit self, everyone: [Details], jobs: [Job], now: MonotonicT
   conflicts = find_conflicts(listing)
   var contested = Set.of(conflicts.map(conflict => conflict.held))
   for (_, lock), _ in @last_seen { contested.add(lock) }
-  descriptors = inspect(actors, contested, listing.requests)
+  listed = Set.of(listing.held)
+  descriptors = inspect(actors, contested, listed, listing.requests)
 
   for request, blockers in conflicts.group_by(conflict => conflict.request) {
     for pid in requesters(request, descriptors) {
@@ -40,7 +41,12 @@ pub fn Tracer.trace(edit self, everyone: [Details], jobs: [Job], now: MonotonicT
     }
   }
 
-  var holders = holders_by_lock(contested, descriptors, actors)
+  var holders = holders_by_lock(contested, listed, descriptors, actors)
+
+  // The listing skips lines if other locks are released while it's read. So a lock only counts as
+  // released if no descriptor has it either.
+  @last_seen.retain(((_, lock), _) => listed.has(lock) or not holders[lock].is_empty())
+
   waiters = Set.of(@last_seen.keys().map(((id, _)) => id))
   for lock in contested { holders[lock] = representatives(holders[lock], waiters) }
   @last_seen.keys().flat_map(((id, lock)) => waits_of(actors[id.pid], lock, holders[lock]))
@@ -62,16 +68,11 @@ fn actors_by_pid(everyone: [Details], jobs: [Job]) -> Map<Int, Actor> {
   actors
 }
 
-fn Tracer.forget_ended_waits(
-  edit self,
-  actors: Map<Int, Actor>,
-  held: Set<Lock>,
-  now: MonotonicTime,
-) {
+fn Tracer.forget_ended_waits(edit self, actors: Map<Int, Actor>, now: MonotonicTime) {
   var kept = Map<(ProcessId, Lock), MonotonicTime>()
   for (id, lock), seen in @last_seen {
     waiter = actors.get(id.pid) else continue
-    if waiter.process.id != id or not held.has(lock) { continue }
+    if waiter.process.id != id { continue }
     if waiter.process.state == :stopped {
       kept[(id, lock)] = now
     } else if now - seen < memory_span {
@@ -101,15 +102,16 @@ fn find_conflicts(listing: Listing) -> List<Conflict> {
 }
 
 // Reads the descriptors on contested files, of every job's processes and of the outsiders that the
-// listing names. POSIX locks name their owners exactly, so they don't need this.
+// listing names. POSIX locks that are listed name their owners exactly, so they don't need this.
 fn inspect(
   actors: Map<Int, Actor>,
   contested: Set<Lock>,
+  listed: Set<Lock>,
   requests: [Lock],
 ) -> Map<Int, List<Descriptor>> {
   var found = Map<Int, List<Descriptor>>()
   involved = contested.keys() + requests
-  if involved.all(lock => lock.kind == :posix) { return found }
+  if involved.all(lock => lock.kind == :posix) and listed.has_all(contested) { return found }
 
   named = Set.of(involved.map(lock => lock.pid))
   inodes = Set.of(contested.map(lock => lock.file.inode))
@@ -140,6 +142,7 @@ fn requesters(request: Lock, descriptors: Map<Int, List<Descriptor>>) -> List<In
 // names a process that has exited, and the shell has the lock.
 fn holders_by_lock(
   contested: Set<Lock>,
+  listed: Set<Lock>,
   descriptors: Map<Int, List<Descriptor>>,
   actors: Map<Int, Actor>,
 ) -> Map<Lock, List<Actor>> {
@@ -151,7 +154,7 @@ fn holders_by_lock(
   }
 
   for lock in contested {
-    if holders[lock].is_empty() and actors.get(lock.pid) is some(named) {
+    if holders[lock].is_empty() and listed.has(lock) and actors.get(lock.pid) is some(named) {
       holders[lock].push(named)
     }
   }

@@ -113,3 +113,17 @@ test "one process stands for a job's holders, unless another is waiting too" {
   for pid in [10, 20, 21, 22] { open_file(pid, held) }
   expect look_once([10, 20, 21, 22]) == "22 > 10, 22 > 20, 22 > 22"
 }
+
+test "a lock that the listing skips is still held if a descriptor has it" {
+  var tracer = Tracer.new()
+  kind = each("POSIX", "FLOCK")
+  held = "{kind} ADVISORY WRITE 20 fe:00:5 0 EOF"
+  list_locks([held, "-> {kind} ADVISORY WRITE 10 fe:00:5 0 EOF"])
+  open_file(20, held)
+  expect tracer.look([process(10), process(20)]) == "10 > 20"
+
+  list_locks([])
+  expect tracer.look([process(10, :stopped), process(20)]) == "10 > 20"
+  open_file(20)
+  expect tracer.look([process(10, :stopped), process(20)]) == ""
+}

@@ -1,9 +1,10 @@
 #!/usr/bin/env python3
 """Many jobs at once, and processes that come and go while the daemon reads them."""
 import os
+import sys
 import time
 
-from harness import eventually, processes, read, run_tests, throttle
+from harness import eventually, processes, read, run_tests, steadily, throttle, touch
 
 
 def stopped_sessions():
@@ -25,7 +26,7 @@ def test_a_chain_of_200_jobs_is_favored_and_a_queue_of_100_is_not(scene):
     scene.launch("fg", "flock", "199", "touch", "done")
     eventually(lambda: stopped_sessions() & ours == queue, "just the chain runs")
     assert scene.status().count("favored for job 302") == 200
-    open("go", "w").close()
+    touch("go")
     eventually(lambda: os.path.exists("done"), "the chain unwinds", seconds=60)
 
     daemon.terminate()
@@ -42,6 +43,25 @@ def test_short_lived_processes_fight_over_a_lock(scene):
     for _ in range(15):
         assert throttle("fg", "--wait", "sh", "-c", "sleep 0.05; flock a flock b true").returncode == 0
     assert "suspended" not in read("daemon.log") and "deadlock" not in read("daemon.log")
+
+
+def test_a_wait_survives_a_listing_that_misses_its_lock(scene):
+    """/proc/locks is read a page at a time, so it skips lines when others are removed meanwhile."""
+    scene.serve("--pause", "1h")
+    scene.holder("posix", "a", "await go", "flock b")
+    scene.holder("flock", "b", "posix a")
+    touch("go")
+    eventually(lambda: "deadlock" in scene.status(), "the jobs are in a deadlock")
+    scene.launch("fg", "sleep", "600")
+    scene.spawn(sys.executable, "-c", """
+import fcntl, os
+files = [os.open(f"churn{n}", os.O_CREAT) for n in range(500)]
+while True:
+    for mode in fcntl.LOCK_EX, fcntl.LOCK_UN:
+        for file in files:
+            fcntl.flock(file, mode)
+""")
+    steadily(lambda: "deadlock" in scene.status(), "the stopped jobs' waits are kept", seconds=2)
 
 
 run_tests(globals())
