@@ -44,20 +44,24 @@ pub fn read_listing() -> Listing { parse_listing(io.read_text("/proc/locks")) }
 // A held lock is `1: FLOCK  ADVISORY  WRITE 2096 fe:00:9977916 0 EOF`, and the requests that wait
 // for it follow, with `->` after the number. Kinds of lock that aren't known here are left out.
 fn parse_listing(text: Str) -> Listing {
-  var listing = Listing {}
-  var above: FileId? = none
+  var held = List<Lock>()
+  var queued = List<(Lock, Lock?)>()
+  var above: Lock? = none
   for line in text.lines() {
     words = line.words().list()
     if words is [_, "->", ..] {
-      if parse_lock(words[2..], above) is some(request) { listing.requests.push(request) }
+      if parse_lock(words[2..], above?.file) is some(request) { queued.push((request, above)) }
     } else if not words.is_empty() {
-      lock = parse_lock(words[1..], none)
-      above = lock?.file
-      if lock is some(held) { listing.held.push(held) }
+      above = parse_lock(words[1..], none)
+      if above is some(lock) { held.push(lock) }
     }
   }
 
-  listing
+  // The kernel writes a page at a time, so a request that's granted meanwhile can be listed both as
+  // waiting and as held. It mustn't be taken to wait for itself. OFD locks have no pid to tell by.
+  granted = Set.of(held.filter(lock => lock.kind != :ofd))
+  queued.retain(((request, blocker)) => blocker == request or not granted.has(request))
+  Listing { held, requests: queued.map(((request, _)) => request) }
 }
 
 // A request to break a lease names no file, so it takes the file of the lock that it's listed

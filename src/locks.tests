@@ -66,3 +66,16 @@ test "no text upsets a parser" (text: Text) {
   _ = parse_listing(text)
   _ = parse_descriptor(0, text)
 }
+
+test "a request that was granted while the listing was read is left out" {
+  listing = parse_listing("""
+    1: FLOCK  ADVISORY  WRITE 70 fe:00:12 0 EOF
+    1: -> FLOCK  ADVISORY  WRITE 71 fe:00:12 0 EOF
+    2: FLOCK  ADVISORY  WRITE 71 fe:00:12 0 EOF
+    3: FLOCK  ADVISORY  WRITE 72 fe:00:13 0 EOF
+    3: -> FLOCK  ADVISORY  WRITE 72 fe:00:13 0 EOF
+    """)
+
+  // Process 72 really is waiting for its own lock, through a second descriptor.
+  expect listing.requests.map(request => request.pid) == [72]
+}
