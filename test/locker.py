@@ -1,4 +1,7 @@
-"""Takes the steps that its arguments give, such as `flock a` or `await go`, and then sleeps."""
+"""Takes the steps that its arguments give, such as `flock a` or `await go`, and then sleeps.
+
+A name that ends in a quote, as in `flock a'`, is the same file through a second descriptor.
+"""
 import fcntl
 import os
 import signal
@@ -9,31 +12,32 @@ import time
 files = {}
 
 
+def opened(name, flags=os.O_RDWR):
+    if name not in files:
+        files[name] = os.open(name.rstrip("'"), flags | os.O_CREAT)
+    return files[name]
+
+
 def lock(command, mode, file, start=0, length=0):
     fcntl.fcntl(file, command, struct.pack("hhqqi", mode, os.SEEK_SET, int(start), int(length), 0))
 
 
-def opened(name):
-    if name not in files:
-        files[name] = os.open(name, os.O_RDWR | os.O_CREAT)
-    return files[name]
-
-
-signal.signal(signal.SIGIO, signal.SIG_IGN)
-for step in sys.argv[1:]:
+def take(step, waits=True):
+    """Without `waits`, a step that would have to wait raises BlockingIOError."""
     action, name, *extent = step.split()
-    if action == "flock":
-        fcntl.flock(opened(name), fcntl.LOCK_EX)
-    elif action == "shared":
-        fcntl.flock(opened(name), fcntl.LOCK_SH)
-    elif action == "posix":
-        lock(fcntl.F_SETLKW, fcntl.F_WRLCK, opened(name), *extent)
-    elif action == "ofd":
-        lock(fcntl.F_OFD_SETLKW, fcntl.F_WRLCK, opened(name), *extent)
-    elif action == "lease":
-        fcntl.fcntl(opened(name), fcntl.F_SETLEASE, fcntl.F_WRLCK)
-    elif action in ("open", "touch"):
-        opened(name)
+    mode = fcntl.F_RDLCK if action.endswith("-read") else fcntl.F_WRLCK
+    access = os.O_RDONLY if action.endswith("-read") else os.O_RDWR
+    if action in ("flock", "shared"):
+        how = fcntl.LOCK_EX if action == "flock" else fcntl.LOCK_SH
+        fcntl.flock(opened(name), how if waits else how | fcntl.LOCK_NB)
+    elif action in ("posix", "posix-read"):
+        lock(fcntl.F_SETLKW if waits else fcntl.F_SETLK, mode, opened(name), *extent)
+    elif action in ("ofd", "ofd-read"):
+        lock(fcntl.F_OFD_SETLKW if waits else fcntl.F_OFD_SETLK, mode, opened(name), *extent)
+    elif action in ("lease", "lease-read"):
+        fcntl.fcntl(opened(name, access if waits else access | os.O_NONBLOCK), fcntl.F_SETLEASE, mode)
+    elif action in ("open", "open-read", "touch"):
+        opened(name, access if waits else access | os.O_NONBLOCK)
     elif action == "release":
         os.close(files.pop(name))
     elif action == "await":
@@ -41,4 +45,11 @@ for step in sys.argv[1:]:
             time.sleep(0.01)
     else:
         sys.exit(f"unknown step: {step}")
-time.sleep(600)
+
+
+# This is how a lease's holder is asked to give it up.
+signal.signal(signal.SIGIO, signal.SIG_IGN)
+if __name__ == "__main__":
+    for step in sys.argv[1:]:
+        take(step)
+    time.sleep(600)
