@@ -58,8 +58,9 @@ fn parse_listing(text: Str) -> Listing {
   }
 
   // The kernel writes a page at a time, so a request that's granted meanwhile can be listed both as
-  // waiting and as held. It mustn't be taken to wait for itself. OFD locks have no pid to tell by.
-  granted = Set.of(held.filter(lock => lock.kind != :ofd))
+  // waiting and as held. It mustn't be taken to wait for itself. OFD locks have no pid to tell by,
+  // and whoever breaks a lease doesn't get one.
+  granted = Set.of(held.filter(lock => lock.kind is :flock | :posix))
   queued.retain(((request, blocker)) => blocker == request or not granted.has(request))
   Listing { held, requests: queued.map(((request, _)) => request) }
 }

@@ -79,3 +79,12 @@ test "a request that was granted while the listing was read is left out" {
   // Process 72 really is waiting for its own lock, through a second descriptor.
   expect listing.requests.map(request => request.pid) == [72]
 }
+
+test "a lease's holder may be waiting for another's" {
+  listing = parse_listing("""
+    1: LEASE  BREAKING  UNLCK 70 fe:00:12 0 EOF
+    1: -> LEASE  BREAKER   WRITE 71 <none>:0 0 EOF
+    2: LEASE  BREAKING  UNLCK 71 fe:00:12 0 EOF
+    """)
+  expect listing.requests.map(request => request.pid) == [71]
+}

@@ -59,6 +59,9 @@ def would_wait(holder, party, step):
 
 def draw_step(draw, kinds, is_request):
     kind, file, is_shared = draw.choice(kinds), draw.choice("aaab"), draw.random() < 0.5
+    if kind == "lease":
+        action = "open" if is_request else "lease"
+        return f"{action}{'-read' * is_shared} leased-{file}" + "'" * is_request
     if kind == "flock":
         # Through the same descriptor, Linux would first take away the flock that the party has.
         return f"{'shared' if is_shared else 'flock'} {file}" + "'" * is_request
@@ -175,7 +178,7 @@ def check_mix(scene, seed):
     return expected
 
 
-MIXES = [["flock"], ["posix"], ["flock", "posix"]]
+MIXES = [["flock"], ["posix"], ["lease"], ["flock", "posix", "lease"]]
 
 first, last = map(int, sys.argv[1:] or [1, 30])
 results = []
