@@ -35,6 +35,8 @@
 - A flock, an OFD lock or a lease is held by every process that has its descriptor. The daemon looks in its jobs' processes, and in those that /proc/locks names. If it finds none, it takes the pid in /proc/locks, if that's alive.
 - Failing that, the lock is reported as an unknown outside holder's, and nobody is favored for it. If it's really a job's, that job still gets its usual turns.
 - Linux doesn't say who waits for an OFD lock, so the daemon asks what each process with the file open is doing. If that's hidden, the process is taken to be waiting.
+- Nor does it say which of a file's OFD requests is whose. So a process is taken to wait for whatever blocks any that it could have made, which may favor a job needlessly. A wait or a deadlock that rests on a guess is worded "may be waiting".
+- OFD read locks on the same bytes look alike. So an outsider's isn't reported while a job has one too, and a process that asks to write through one of its own isn't seen to wait for another of its own.
 - In a PID namespace, Linux leaves a flock out of /proc/locks once the process that took it has exited. It earns no relief there.
 
 ### The daemon

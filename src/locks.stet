@@ -123,14 +123,20 @@ fn parse_descriptor(number: Int, info: Str) -> Descriptor? {
   Descriptor { number, inode: try inode, locks }
 }
 
-// Whether a thread of this process is waiting for an OFD lock on this descriptor. The listing
-// doesn't say who is. It's also true if the system hides what the threads are doing, since needless
-// relief does less harm than none.
-pub fn may_await_ofd_lock(pid: Int, descriptor: Int) -> Bool {
-  processes.list_numbers("/proc/{pid}/task").any(thread => {
-    call = io.read_text("/proc/{pid}/task/{thread}/syscall") catch e { return e.reason is :denied }
-    is_ofd_wait(call, descriptor)
-  })
+// How many of this process's threads are waiting for an OFD lock on this descriptor. The listing
+// doesn't say who is. Returns none if the system hides what the threads are doing.
+pub fn count_ofd_waits(pid: Int, descriptor: Int) -> Int? {
+  var count = 0
+  for thread in processes.list_numbers("/proc/{pid}/task") {
+    call = io.read_text("/proc/{pid}/task/{thread}/syscall") catch e {
+      if e.reason is :denied { return none }
+      continue
+    }
+
+    if is_ofd_wait(call, descriptor) { count += 1 }
+  }
+
+  count
 }
 
 // The call is fcntl(descriptor, F_OFD_SETLKW), whose number is 72 on x86-64, 25 on other 64-bit

@@ -24,7 +24,7 @@ pub fn warnings(jobs: [Job], waits: [Wait], unstoppable: Set<JobId>) -> List<Tex
     if not is_held_by_job(wait) { lines.push("outside holder: {describe_wait(wait)}") }
   }
 
-  for circle in deadlocks.find(waits_behind(jobs, waits)) { lines.push(describe_deadlock(circle)) }
+  lines.append(describe_deadlocks(waits_behind(jobs, waits)))
   for id in unstoppable {
     lines.push("job {Int(id)} has had a process that the daemon isn't allowed to stop")
   }
@@ -76,10 +76,26 @@ fn waits_to_show(jobs: [Job], waits: [Wait]) -> List<Wait> {
   shown
 }
 
-fn describe_deadlock(circle: [Party]) -> Text {
+// A circle that rests on a guess says so, since the operator may kill a job because of it.
+fn describe_deadlocks(waits: [Wait]) -> List<Text> {
+  certain = deadlocks.find(waits.filter(wait => wait.is_certain))
+  var lines = certain.map(circle => describe_deadlock(circle, is_certain: true))
+  if waits.all(wait => wait.is_certain) { return lines }
+
+  for circle in deadlocks.find(waits) {
+    if not certain.any(known => Set.of(known) == Set.of(circle)) {
+      lines.push(describe_deadlock(circle, is_certain: false))
+    }
+  }
+
+  lines
+}
+
+fn describe_deadlock(circle: [Party], is_certain: Bool) -> Text {
   names = circle.map(party => name_of(party)).sorted()
-  if names is [only] { return "deadlock: {only} is waiting for itself" }
-  "deadlock: {names.join(", ")} are waiting for each other"
+  verb = if not is_certain { "may be" } else if names.size == 1 { "is" } else { "are" }
+  whom = if names.size == 1 { "itself" } else { "each other" }
+  "deadlock: {names.join(", ")} {verb} waiting for {whom}"
 }
 
 fn name_of(party: Party) -> Text {
@@ -92,7 +108,8 @@ fn name_of(party: Party) -> Text {
 fn describe_wait(wait: Wait) -> Text {
   holder = wait.holder.map(actor => describe_actor(actor)) else "an unknown process"
   Lock { kind, file, .. } = wait.lock
-  "{describe_actor(wait.waiter)} waits for {holder}: {kind.title} on inode {file.inode} of device {file.device}"
+  verb = if wait.is_certain { "waits" } else { "may be waiting" }
+  "{describe_actor(wait.waiter)} {verb} for {holder}: {kind.title} on inode {file.inode} of device {file.device}"
 }
 
 fn describe_actor(actor: Actor) -> Text {

@@ -43,3 +43,15 @@ test "outside holders and deadlocks are reported, if they hold a job up" {
   expect warnings(all, found, Set()) == expected
   expect text(all, found, Set()).ends_with("{expected.join("\n")}\n")
 }
+
+test "a guess is worded as one, and so is a deadlock that rests on it" {
+  all = jobs_of([:background, :background, :background])
+  guess = Wait { ..wait(20, 30), is_certain: false }
+  expect describe_wait(guess).starts_with("job 2 (pid 20, sh) may be waiting for job 3 ")
+
+  circle: List<Wait> = [wait(10, 20), wait(20, 10)]
+  certain: List<Text> = ["deadlock: job 1, job 2 are waiting for each other"]
+  expect warnings(all, circle + [guess], Set()) == certain
+  expect warnings(all, circle + [guess, wait(30, 10)], Set())
+    == certain + ["deadlock: job 1, job 2, job 3 may be waiting for each other"]
+}

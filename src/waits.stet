@@ -1,6 +1,7 @@
 // Traces locks to processes and jobs, to find who is waiting for whom.
 import ./jobs { Job, JobId }
 import ./locks { Descriptor, Listing, Lock }
+import ./ofd
 import ./processes { Details, ProcessId }
 
 // A job waits and holds as a whole, since its holder is often just waiting for a child to finish.
@@ -9,14 +10,18 @@ pub type Party = job(JobId) | outsider(pid: Int)
 pub data Actor { party: Party, process: Details }
 
 // `lock` is the one that's held, and `holder` is none if its owner can't be found. A lock that
-// several parties share has a Wait for each of them.
-pub data Wait { waiter: Actor, holder: Actor?, lock: Lock }
+// several parties share has a Wait for each of them. One that isn't certain is a guess at which OFD
+// request is whose.
+pub data Wait { waiter: Actor, holder: Actor?, lock: Lock, is_certain: Bool = true }
 
 // A stopped process drops out of the kernel's queue, and joins it again once it has been continued.
 // So a wait is remembered for as long as its process is stopped, and for this long afterward.
 const memory_span = 200ms
 
-pub type Tracer { last_seen: Map<(ProcessId, Lock), MonotonicTime> = Map() }
+// `may_be_own` is whether the waiter is in its own way, if it turns out to be among the holders.
+data Sighting { time: MonotonicTime, is_certain: Bool, may_be_own: Bool }
+
+pub type Tracer { last_seen: Map<(ProcessId, Lock), Sighting> = Map() }
 
 pub fn Tracer.new() -> Tracer { Tracer {} }
 
@@ -29,15 +34,18 @@ pub fn Tracer.trace(edit self, everyone: [Details], jobs: [Job], now: MonotonicT
   }
 
   conflicts = find_conflicts(listing)
-  var contested = Set.of(conflicts.map(conflict => conflict.held))
+  var contested = Set.of(conflicts.values().join([]))
   for (_, lock), _ in @last_seen { contested.add(lock) }
   listed = Set.of(listing.held)
   descriptors = inspect(actors, contested, listed, listing.requests)
 
-  for request, blockers in conflicts.group_by(conflict => conflict.request) {
-    for pid in requesters(request, descriptors) {
-      waiter = actors.get(pid) else continue
-      for conflict in blockers { @last_seen[(waiter.process.id, conflict.held)] = now }
+  @note_ofd_waits(listing.requests, conflicts, descriptors, actors, now)
+  for request, blockers in conflicts {
+    if request.kind == :ofd { continue }
+    waiter = actors.get(request.pid) else continue
+    for held in blockers {
+      may_be_own = may_wait_for_own(held, descriptors.get(request.pid) else [])
+      @last_seen[(waiter.process.id, held)] = Sighting { time: now, is_certain: true, may_be_own }
     }
   }
 
@@ -49,7 +57,12 @@ pub fn Tracer.trace(edit self, everyone: [Details], jobs: [Job], now: MonotonicT
 
   waiters = Set.of(@last_seen.keys().map(((id, _)) => id))
   for lock in contested { holders[lock] = representatives(holders[lock], waiters) }
-  @last_seen.keys().flat_map(((id, lock)) => waits_of(actors[id.pid], lock, holders[lock]))
+  var found = List<Wait>()
+  for (id, lock), seen in @last_seen {
+    found.append(waits_of(actors[id.pid], lock, holders[lock], seen))
+  }
+
+  found
 }
 
 fn actors_by_pid(everyone: [Details], jobs: [Job]) -> Map<Int, Actor> {
@@ -69,13 +82,13 @@ fn actors_by_pid(everyone: [Details], jobs: [Job]) -> Map<Int, Actor> {
 }
 
 fn Tracer.forget_ended_waits(edit self, actors: Map<Int, Actor>, now: MonotonicTime) {
-  var kept = Map<(ProcessId, Lock), MonotonicTime>()
+  var kept = Map<(ProcessId, Lock), Sighting>()
   for (id, lock), seen in @last_seen {
     waiter = actors.get(id.pid) else continue
     if waiter.process.id != id { continue }
     if waiter.process.state == :stopped {
-      kept[(id, lock)] = now
-    } else if now - seen < memory_span {
+      kept[(id, lock)] = Sighting { ..seen, time: now }
+    } else if now - seen.time < memory_span {
       kept[(id, lock)] = seen
     }
   }
@@ -87,15 +100,13 @@ fn may_be_a_jobs(request: Lock, actors: Map<Int, Actor>) -> Bool {
   request.kind == :ofd or actors.get(request.pid)?.party is some(:job(_))
 }
 
-data Conflict { request: Lock, held: Lock }
-
-fn find_conflicts(listing: Listing) -> List<Conflict> {
+// The locks that are in each request's way.
+fn find_conflicts(listing: Listing) -> Map<Lock, List<Lock>> {
   held_by_file = listing.held.group_by(lock => lock.file)
-  var conflicts = List<Conflict>()
+  var conflicts = Map<Lock, List<Lock>>()
   for request in Set.of(listing.requests) {
-    for held in held_by_file.get(request.file) else continue {
-      if held.blocks(request) { conflicts.push(Conflict { request, held }) }
-    }
+    same_file = held_by_file.get(request.file) else continue
+    conflicts[request] = same_file.filter(held => held.blocks(request))
   }
 
   conflicts
@@ -122,20 +133,44 @@ fn inspect(
   found
 }
 
-fn requesters(request: Lock, descriptors: Map<Int, List<Descriptor>>) -> List<Int> {
-  if request.kind != :ofd { return [request.pid] }
+fn Tracer.note_ofd_waits(
+  edit self,
+  requests: [Lock],
+  conflicts: Map<Lock, List<Lock>>,
+  descriptors: Map<Int, List<Descriptor>>,
+  actors: Map<Int, Actor>,
+  now: MonotonicTime,
+) {
+  if not requests.any(request => request.kind == :ofd) { return }
 
-  var pids = List<Int>()
-  for pid, open in descriptors {
-    for descriptor in open {
-      if descriptor.inode == request.file.inode
-          and locks.may_await_ofd_lock(pid, descriptor.number) {
-        pids.push(pid)
+  // A stopped process still seems to be in its call, though its request has left the queue.
+  var running = copy descriptors
+  running.retain((pid, _) => actors[pid].process.state == :running)
+  callers = ofd.find_callers(requests, running)
+
+  // A clear look replaces the earlier guesses, so that they don't earn relief for any longer.
+  clear =
+    Set.of(callers.filter(each => each.is_clear).map(each => (each.pid, each.descriptor.inode)))
+  @last_seen.retain(
+    ((id, lock), seen) => seen.is_certain or not clear.has((id.pid, lock.file.inode))
+  )
+
+  for caller in callers {
+    for (held, is_certain) in caller.blockers(conflicts) {
+      may_be_own = not caller.asks_through(held) and may_wait_for_own(held, descriptors[caller.pid])
+      @last_seen[(actors[caller.pid].process.id, held)] = Sighting {
+        time: now,
+        is_certain,
+        may_be_own,
       }
     }
   }
+}
 
-  pids
+// An OFD lock that a waiter is given looks like the one that it waited for. So it's only in its own
+// way if it has that lock already.
+fn may_wait_for_own(held: Lock, open: [Descriptor]) -> Bool {
+  held.kind != :ofd or open.any(descriptor => descriptor.locks.has(held))
 }
 
 // Descriptors are believed over the listing. After a script's `exec 9> file; flock 9`, the listing
@@ -174,11 +209,11 @@ fn representatives(holders: [Actor], waiters: Set<ProcessId>) -> List<Actor> {
   kept
 }
 
-fn waits_of(waiter: Actor, lock: Lock, holders: [Actor]) -> List<Wait> {
-  if holders.is_empty() { return [Wait { waiter, holder: none, lock }] }
+fn waits_of(waiter: Actor, lock: Lock, holders: [Actor], seen: Sighting) -> List<Wait> {
+  is_certain = seen.is_certain
+  if holders.is_empty() { return [Wait { waiter, holder: none, lock, is_certain }] }
 
-  // It isn't known which OFD request is whose, so a holder seems to have made its rivals' too.
   holders
-    .filter(holder => lock.kind != :ofd or holder.process.id != waiter.process.id)
-    .map(holder => Wait { waiter, holder, lock })
+    .filter(holder => seen.may_be_own or holder.process.id != waiter.process.id)
+    .map(holder => Wait { waiter, holder, lock, is_certain })
 }

@@ -26,7 +26,10 @@ fn Tracer.look(edit self, everyone: [Details]) -> Text {
   for edit job in all { _ = job.update(everyone) }
   found = @trace(everyone, all, Clock.monotonic())
   found
-    .map(wait => "{describe(wait.waiter)} > {wait.holder.map(describe) else "unknown"}")
+    .map(wait => {
+      arrow = if wait.is_certain { ">" } else { "?>" }
+      "{describe(wait.waiter)} {arrow} {wait.holder.map(describe) else "unknown"}"
+    })
     .join(", ")
 }
 
@@ -80,7 +83,7 @@ test "a process whose calls are hidden is taken to be waiting, if it has the fil
     file_details.chmod("/proc/{pid}/task/{pid}/syscall", 0)
   }
 
-  expect look_once([10, 11, 20]) == "10 > 20"
+  expect look_once([10, 11, 20]) == "10 ?> 20"
 }
 
 test "a wait is remembered while its process is stopped, until it or the lock is gone" {
@@ -126,4 +129,66 @@ test "a lock that the listing skips is still held if a descriptor has it" {
   expect tracer.look([process(10, :stopped), process(20)]) == "10 > 20"
   open_file(20)
   expect tracer.look([process(10, :stopped), process(20)]) == ""
+}
+
+fn await_ofd_lock(pid: Int) {
+  Fs.files["/proc/{pid}/task/{pid}/syscall"] = copy "72 0x3 0x26 0x7ffe15b1171c\n".bytes
+}
+
+const near = "OFDLCK ADVISORY WRITE -1 fe:00:5 0 9"
+const far = "OFDLCK ADVISORY WRITE -1 fe:00:5 10 19"
+
+test "a file's OFD waiters are guessed at, until one of them has been stopped" {
+  var tracer = Tracer.new()
+  list_locks([near, "-> {near}", far, "-> {far}"])
+  open_file(20, near)
+  open_file(21, far)
+  for pid in [10, 11] {
+    open_file(pid)
+    await_ofd_lock(pid)
+  }
+
+  guesses = "10 ?> 20, 10 ?> 21, 11 ?> 20, 11 ?> 21"
+  everyone = [10, 11, 20, 21].map(pid => process(pid))
+  expect tracer.look(everyone) == guesses
+
+  // Two are in the call and one request is listed, so nothing can be concluded yet.
+  list_locks([near, "-> {near}", far])
+  expect tracer.look(everyone) == guesses
+  expect tracer.look([process(10), process(11, :stopped), process(20), process(21)])
+    == "11 ?> 20, 11 ?> 21, 10 > 20"
+}
+
+test "a request that only a process's own open file is in the way of is someone else's" {
+  list_locks([near, "-> {near}", far, "-> {far}"])
+  open_file(10, near)
+  open_file(20, far)
+  for pid in [10, 20] { await_ofd_lock(pid) }
+  expect look_once([10, 20]) == "10 > 20, 20 > 10"
+}
+
+test "a process may wait for its own OFD lock, but not for one that it has just been given" {
+  list_locks([near, "-> POSIX ADVISORY WRITE 10 fe:00:5 0 EOF"])
+  open_file(10, near)
+  expect look_once([10]) == "10 > 10"
+
+  var tracer = Tracer.new()
+  list_locks([near, "-> {near}"])
+  open_file(10)
+  open_file(20, near)
+  await_ofd_lock(10)
+  expect tracer.look([process(10), process(20)]) == "10 > 20"
+
+  list_locks([near])
+  open_file(10, near)
+  open_file(20)
+  expect tracer.look([process(10), process(20)]) == ""
+}
+
+test "a reader that asks to write waits for another reader, whose lock looks like its own" {
+  shared = "OFDLCK ADVISORY READ -1 fe:00:5 0 9"
+  list_locks([shared, shared, "-> {near}"])
+  for pid in [10, 20] { open_file(pid, shared) }
+  await_ofd_lock(10)
+  expect look_once([10, 20]) == "10 > 20"
 }

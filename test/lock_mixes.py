@@ -15,6 +15,8 @@ from dataclasses import dataclass, field
 import locker as steps
 from harness import Scene, eventually, locker, touch
 
+MIXES = [["flock"], ["posix"], ["lease"], ["ofd"], ["posix", "ofd"], ["flock", "posix", "lease", "ofd"]]
+
 
 @dataclass
 class Party:
@@ -54,7 +56,7 @@ def would_wait(holder, party, step):
         return is_refused() if party is holder else in_child(is_refused)
 
     with tempfile.TemporaryDirectory() as spare:
-        return in_child(trial)
+        return bool(holder.holds) and in_child(trial)
 
 
 def draw_step(draw, kinds, is_request):
@@ -67,7 +69,7 @@ def draw_step(draw, kinds, is_request):
         return f"{'shared' if is_shared else 'flock'} {file}" + "'" * is_request
     action = kind + "-read" * is_shared
     file += "'" * (is_request and draw.random() < 0.3)
-    return f"{action} {file} {draw.randrange(8)} {draw.choice([1, 1, 2, 3, 0])}"
+    return f"{action} {file} {draw.randint(1, 8)} {draw.choice([1, 1, 2, 3, 0])}"
 
 
 def reachable(start, waits):
@@ -81,13 +83,16 @@ def reachable(start, waits):
 def draw_mix(seed):
     """Returns the parties, and the pairs of positions at which one will wait for the other."""
     draw = random.Random(seed)
-    kinds = draw.choice(MIXES)
+    kinds = MIXES[seed % len(MIXES)]
     roles = ["fg", "bg", "bg", "bg"] + draw.choices(["fg", "bg", "bg", "outside"], k=4)
     parties = [Party(role) for role in draw.sample(roles, len(roles))]
     for party in parties:
         for _ in range(2):
             step = draw_step(draw, kinds, is_request=False)
-            if not any(would_wait(holder, party, step) for holder in parties if holder.holds):
+            # NOTES.md says why an outsider's OFD lock isn't traced, and reports.py tests that.
+            if party.role == "outside":
+                step = step.replace("ofd", "posix")
+            if not any(would_wait(holder, party, step) for holder in parties):
                 party.holds.append(step)
 
     waits = set()
@@ -105,43 +110,82 @@ def draw_mix(seed):
     return parties, waits
 
 
-def expected_status(parties, waits):
-    jobs = [at for at, party in enumerate(parties) if party.role != "outside"]
-    behind = {at: reachable(at, waits) for at in range(len(parties))}
-    involved = set(jobs).union(*(behind[at] for at in jobs))
-    circles = {frozenset(n for n in behind[at] if at in behind[n]) for at in involved}
+def rivals(parties, at):
+    """Those whose OFD requests are on the same file as this party's, if that's an OFD request."""
+    files = [re.findall(r"^ofd\S* (\w)", party.request or "") for party in parties]
+    return [party for n, party in enumerate(parties) if n != at and files[at] and files[n] == files[at]]
+
+
+def possible_waits(parties, waits):
+    """Linux doesn't say which of a file's OFD requests is whose, so each may be any rival's."""
+    found = set(waits)
+    for at, party in enumerate(parties):
+        for rival in rivals(parties, at):
+            action, _, *extent = rival.request.split()
+            step = " ".join([action, party.request.split()[1], *extent])
+            found |= {(at, n) for n, holder in enumerate(parties) if would_wait(holder, party, step)}
+    return found
+
+
+def holding_jobs_up(parties, waits):
+    jobs = {at for at, party in enumerate(parties) if party.role != "outside"}
+    involved = jobs.union(*(reachable(at, waits) for at in jobs))
+    return {(waiter, holder) for waiter, holder in waits if waiter in involved}
+
+
+def favors(parties, waits):
     return {
-        "waits": {(a, b) for a, b in waits if a in involved},
-        "outside": {(a, b) for a, b in waits if a in involved and b not in jobs},
-        "favored": {
-            (at, urgent) for urgent in jobs for at in behind[urgent]
-            if parties[urgent].role == "fg" and parties[at].role == "bg"
-        },
-        "deadlocks": {circle for circle in circles if len(circle) > 1}
-        | {frozenset([a]) for a, b in waits if a == b and a in involved},
+        (at, urgent) for urgent, party in enumerate(parties) for at in reachable(urgent, waits)
+        if party.role == "fg" and parties[at].role == "bg"
     }
 
 
+def throttled(parties, waits):
+    favored = {at for at, _ in favors(parties, waits)}
+    return {at for at, party in enumerate(parties) if party.role == "bg"} - favored
+
+
+def circles(waits):
+    groups = {frozenset(n for n in reachable(at, waits) if at in reachable(n, waits)) for at, _ in waits}
+    return {group for group in groups if len(group) > 1} | {frozenset([a]) for a, b in waits if a == b}
+
+
 def parse_status(text, by_pid, by_id):
-    found = {"waits": set(), "outside": set(), "favored": set(), "deadlocks": set()}
+    topics = ["waits", "guessed waits", "outside", "favors", "deadlocks", "guessed deadlocks"]
+    found = {topic: set() for topic in topics}
     for line in text.splitlines():
         jobs = [by_id[int(id)] for id in re.findall(r"job (\d+)", line)]
+        guessed = "guessed " * ("may be" in line)
         if line.startswith("deadlock:"):
             outsiders = [by_pid[int(pid)] for pid in re.findall(r"process (\d+)", line)]
-            found["deadlocks"].add(frozenset(jobs + outsiders))
-        elif " waits for " in line:
+            found[guessed + "deadlocks"].add(frozenset(jobs + outsiders))
+        elif " on inode " in line:
             pair = tuple(by_pid[int(pid)] for pid in re.findall(r"pid (\d+)", line))
-            found["waits"].add(pair)
+            found[guessed + "waits"].add(pair)
             if line.startswith("outside holder:"):
                 found["outside"].add(pair)
         elif "favored for" in line:
-            found["favored"] |= {(by_id[int(line.split()[0])], urgent) for urgent in jobs}
+            found["favors"] |= {(by_id[int(line.split()[0])], urgent) for urgent in jobs}
     return found
+
+
+def is_right(seen, parties, waits, possible):
+    """Without two OFD requests on a file, `waits` and `possible` are the same, and this is exact."""
+    shown = seen["waits"] | seen["guessed waits"]
+    return (
+        holding_jobs_up(parties, waits) <= shown <= holding_jobs_up(parties, possible)
+        and seen["waits"] <= waits
+        and all(rivals(parties, waiter) for waiter, _ in seen["guessed waits"])
+        and seen["outside"] == {(a, b) for a, b in shown if parties[b].role == "outside"}
+        and seen["favors"] == favors(parties, shown)
+        and seen["deadlocks"] == circles(seen["waits"])
+        and seen["guessed deadlocks"] == circles(shown) - seen["deadlocks"]
+    )
 
 
 def check_mix(scene, seed):
     parties, waits = draw_mix(seed)
-    expected = expected_status(parties, waits)
+    possible = possible_waits(parties, waits)
     scene.serve("--pause", "80ms", "--run", "80ms")
     jobs, by_pid = {}, {}
     for at, party in enumerate(parties):
@@ -156,29 +200,25 @@ def check_mix(scene, seed):
     touch("go")
 
     by_id = {job.id: at for at, job in jobs.items()}
-    favored = {at for at, _ in expected["favored"]}
-    throttled = {at for at in jobs if parties[at].role == "bg"} - favored
     seen = {}
 
     def agrees_for_two_turns():
         stopped, end = set(), time.monotonic() + 0.2
         while time.monotonic() < end:
             seen.update(parse_status(scene.status(), by_pid, by_id))
-            if seen != expected:
+            if not is_right(seen, parties, waits, possible):
                 return False
             stopped |= {at for at, job in jobs.items() if not job.is_free()}
-        return stopped == throttled
+        return throttled(parties, possible) <= stopped <= throttled(parties, waits)
 
     try:
         eventually(agrees_for_two_turns, "the daemon agrees with the kernel")
         assert not os.path.exists("granted"), "a request didn't have to wait"
     except AssertionError:
-        print(f"seed {seed}", *enumerate(parties), f"expected {expected}", f"saw {seen}", sep="\n")
+        print(f"seed {seed}", *enumerate(parties), f"waits {waits}", f"saw {seen}", sep="\n")
         raise
-    return expected
+    return seen
 
-
-MIXES = [["flock"], ["posix"], ["lease"], ["flock", "posix", "lease"]]
 
 first, last = map(int, sys.argv[1:] or [1, 30])
 results = []
@@ -189,4 +229,4 @@ for seed in range(first, last + 1):
 # The draws are no use unless they have some of everything.
 counts = {topic: sum(bool(result[topic]) for result in results) for topic in results[0]}
 print(counts)
-assert sys.argv[1:] or min(counts.values()) >= 5
+assert sys.argv[1:] or all(counts[topic] >= 5 for topic in counts if "guessed" not in topic)
