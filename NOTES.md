@@ -26,7 +26,7 @@
 - The daemon looks every 50 ms while there's foreground work, and every second otherwise. Throttling begins with a pause.
 - A job is favored as a whole, and so is whatever any of its processes waits for. A chain goes on through an outside process that's waiting for a job.
 - Only a blocking request counts as a wait. A program that retries a lock in a loop, as SQLite does, earns its holder no relief.
-- A wait counts while its process is stopped, and for 200 ms after it was last seen, unless the lock is released first.
+- A wait counts for 200 ms after it was last seen, unless the lock is released first. Time for which its process is stopped doesn't count toward that.
 - A deadlock is a circle of waits among jobs and outside processes, or among one job's processes. It's reported and never broken, and a timeout may yet end it. Its jobs are only favored if the foreground is in it or waits for it.
 - A warning is logged when two looks have shown it, and not again until it has been gone for 10 seconds.
 - A lock is named by its inode and device. `lslocks` shows the path.

@@ -15,13 +15,17 @@ pub data Actor { party: Party, process: Details }
 pub data Wait { waiter: Actor, holder: Actor?, lock: Lock, is_certain: Bool = true }
 
 // A stopped process drops out of the kernel's queue, and joins it again once it has been continued.
-// So a wait is remembered for as long as its process is stopped, and for this long afterward.
+// So a wait is remembered until its process has run for this long without being seen to wait.
 const memory_span = 200ms
 
-// `may_be_own` is whether the waiter is in its own way, if it turns out to be among the holders.
-data Sighting { time: MonotonicTime, is_certain: Bool, may_be_own: Bool }
+// `age` leaves out the time for which the waiter has been stopped. `may_be_own` is whether it's in
+// its own way, if it turns out to be among the holders.
+data Sighting { age: Duration = 0s, is_certain: Bool, may_be_own: Bool }
 
-pub type Tracer { last_seen: Map<(ProcessId, Lock), Sighting> = Map() }
+pub type Tracer {
+  last_seen: Map<(ProcessId, Lock), Sighting> = Map(),
+  last_look: MonotonicTime? = none,
+}
 
 pub fn Tracer.new() -> Tracer { Tracer {} }
 
@@ -39,13 +43,13 @@ pub fn Tracer.trace(edit self, everyone: [Details], jobs: [Job], now: MonotonicT
   listed = Set.of(listing.held)
   descriptors = inspect(actors, contested, listed, listing.requests)
 
-  @note_ofd_waits(listing.requests, conflicts, descriptors, actors, now)
+  @note_ofd_waits(listing.requests, conflicts, descriptors, actors)
   for request, blockers in conflicts {
     if request.kind == :ofd { continue }
     waiter = actors.get(request.pid) else continue
     for held in blockers {
       may_be_own = may_wait_for_own(held, descriptors.get(request.pid) else [])
-      @last_seen[(waiter.process.id, held)] = Sighting { time: now, is_certain: true, may_be_own }
+      @last_seen[(waiter.process.id, held)] = Sighting { is_certain: true, may_be_own }
     }
   }
 
@@ -82,15 +86,14 @@ fn actors_by_pid(everyone: [Details], jobs: [Job]) -> Map<Int, Actor> {
 }
 
 fn Tracer.forget_ended_waits(edit self, actors: Map<Int, Actor>, now: MonotonicTime) {
+  elapsed = now - (@last_look else now)
+  @last_look = now
   var kept = Map<(ProcessId, Lock), Sighting>()
   for (id, lock), seen in @last_seen {
     waiter = actors.get(id.pid) else continue
     if waiter.process.id != id { continue }
-    if waiter.process.state == :stopped {
-      kept[(id, lock)] = Sighting { ..seen, time: now }
-    } else if now - seen.time < memory_span {
-      kept[(id, lock)] = seen
-    }
+    age = if waiter.process.state == :stopped { seen.age } else { seen.age + elapsed }
+    if age < memory_span { kept[(id, lock)] = Sighting { ..seen, age } }
   }
 
   @last_seen = kept
@@ -139,7 +142,6 @@ fn Tracer.note_ofd_waits(
   conflicts: Map<Lock, List<Lock>>,
   descriptors: Map<Int, List<Descriptor>>,
   actors: Map<Int, Actor>,
-  now: MonotonicTime,
 ) {
   if not requests.any(request => request.kind == :ofd) { return }
 
@@ -158,11 +160,7 @@ fn Tracer.note_ofd_waits(
   for caller in callers {
     for (held, is_certain) in caller.blockers(conflicts) {
       may_be_own = not caller.asks_through(held) and may_wait_for_own(held, descriptors[caller.pid])
-      @last_seen[(actors[caller.pid].process.id, held)] = Sighting {
-        time: now,
-        is_certain,
-        may_be_own,
-      }
+      @last_seen[(actors[caller.pid].process.id, held)] = Sighting { is_certain, may_be_own }
     }
   }
 }

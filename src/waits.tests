@@ -192,3 +192,18 @@ test "a reader that asks to write waits for another reader, whose lock looks lik
   await_ofd_lock(10)
   expect look_once([10, 20]) == "10 > 20"
 }
+
+test "a wait that has been given up is forgotten, however short the job's turns are" {
+  var tracer = Tracer.new()
+  held = "POSIX ADVISORY WRITE 20 fe:00:5 0 EOF"
+  list_locks([held, "-> POSIX ADVISORY WRITE 10 fe:00:5 0 EOF"])
+  expect tracer.look([process(10), process(20)]) == "10 > 20"
+
+  list_locks([held])
+  for turn in 1..=4 {
+    _ = tasks.sleep(400ms)
+    expect tracer.look([process(10, :stopped), process(20)]) == "10 > 20"
+    _ = tasks.sleep(50ms)
+    expect tracer.look([process(10), process(20)]) == if turn < 4 { "10 > 20" } else { "" }
+  }
+}

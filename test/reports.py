@@ -2,6 +2,7 @@
 """Deadlocks and outside holders, with real locks."""
 import os
 import signal
+import sys
 import time
 
 from harness import eventually, locker, processes, read, run_tests, steadily, touch
@@ -27,6 +28,27 @@ def test_a_deadlock_stays_reported_while_its_jobs_are_throttled(scene):
 
     scene.launch("fg", "flock", "a", "true")
     eventually(lambda: scene.status().count("favored for job 4") == 2, "both jobs are favored")
+
+
+def test_a_deadlock_that_a_timeout_ends_is_no_longer_reported(scene):
+    scene.serve()
+    scene.launch("fg", "sleep", "600")
+    scene.holder("flock", "b", "await go", "flock a")
+    code = """
+import fcntl, signal, time
+a, b = open("a", "w"), open("b", "w")
+fcntl.flock(a, fcntl.LOCK_EX)
+signal.signal(signal.SIGALRM, signal.default_int_handler)
+open("go", "w")
+try:
+    fcntl.flock(b, fcntl.LOCK_EX)
+except KeyboardInterrupt:
+    time.sleep(600)
+"""
+    job = scene.launch("bg", sys.executable, "-c", code)
+    eventually(lambda: "deadlock" in scene.status(), "the deadlock is reported")
+    os.kill(job.pid, signal.SIGALRM)
+    eventually(lambda: "deadlock" not in scene.status(), "it's over")
 
 
 def test_a_job_that_waits_for_its_own_lock(scene):
