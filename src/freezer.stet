@@ -23,6 +23,10 @@ pub SignalFailed is Shown {
   fn text(self) -> LogLine { "can't signal process {@pid}: {@cause}" }
 }
 
+pub spec fn was_sent(id: ProcessId, signal: SignalKind) -> Bool {
+  ProcessControl.signal_exact(id.pid, id.start_time, signal) called
+}
+
 // Takes over whatever an earlier daemon left stopped.
 pub fn Freezer.open(record_file: Path) -> Freezer {
   boot_id = Text(io.read_text("/proc/sys/kernel/random/boot_id").trim())
@@ -46,13 +50,21 @@ pub fn Freezer.freeze_only(edit self, wanted: [Details]) -> List<ProcessId> {
     if signal == :stop {
       wanted.any(process => process.id == ProcessId { pid, start_time })
     } else {
-      signal == :cont and (old @stopped).has(ProcessId { pid, start_time })
+      signal == :cont
+        and (old @stopped).has(ProcessId { pid, start_time })
+        and not wanted.any(process => process.id == ProcessId { pid, start_time })
+    }
+  }
+
+  claim if succeeds {
+    every process in wanted {
+      if process.state == :running { was_sent(process.id, :stop) }
     }
   }
 
   // Whatever isn't wanted any more is continued, and nothing is forgotten until it has been.
   claim every id in old @stopped {
-    wanted.any(process => process.id == id) or send(id, :cont) called
+    wanted.any(process => process.id == id) or was_sent(id, :cont)
   }
 
   claim every id in old @stopped { @stopped.has(id) or send(id, :cont) returned _ }
@@ -72,7 +84,7 @@ pub fn Freezer.freeze_only(edit self, wanted: [Details]) -> List<ProcessId> {
 
 pub fn Freezer.thaw_all(edit self) {
   claim before send(id, signal) { signal == :cont and (old @stopped).has(id) }
-  claim every id in old @stopped { send(id, :cont) called }
+  claim every id in old @stopped { was_sent(id, :cont) }
   claim if succeeds { @stopped.is_empty() }
 
   @thaw_except(Set())
@@ -84,6 +96,10 @@ fn Freezer.stop(edit self, ids: [ProcessId]) -> List<ProcessId> {
     last save_record(_, _, saved) returned _
       and saved.has(id)
       and (old @stopped).all(each => saved.has(each))
+  }
+
+  claim if succeeds {
+    every id in ids { was_sent(id, :stop) }
   }
 
   claim every send(id, _) returned _ { @stopped.has(id) }
@@ -147,7 +163,7 @@ fn send(id: ProcessId, signal: SignalKind) -> Delivery {
     pid == id.pid and start_time == id.start_time and kind == signal
   }
 
-  claim ProcessControl.signal_exact called
+  claim was_sent(id, signal)
 
   match ProcessControl.signal_exact(id.pid, id.start_time, signal) {
     :done => :sent

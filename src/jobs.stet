@@ -32,10 +32,24 @@ pub fn Job.new(id: JobId, priority: Priority, command: [Text], session: Session)
 // A listing of /proc can miss a process that's born while its parent exits, so a job is only over
 // once it has been empty twice in a row.
 pub fn Job.update(edit self, everyone: [Details]) -> Bool {
+  claim @is_update_of(old self, everyone)
+  claim if result { @members.is_empty() }
+
   @members = everyone.filter(process => process.session == @session and process.state != :exited)
   is_over = @was_empty and @members.is_empty()
   @was_empty = @members.is_empty()
   is_over
+}
+
+// It's the same job, and its members are just the live processes in its session.
+pub spec fn Job.is_update_of(self, before: Job, everyone: [Details]) -> Bool {
+  @id == before.id
+    and @priority == before.priority
+    and @session == before.session
+    and (every member in @members { everyone.has(member) and member.state != :exited })
+    and every process in everyone {
+      if process.session == @session and process.state != :exited { @members.has(process) }
+    }
 }
 
 pub fn has_foreground(jobs: [Job]) -> Bool { jobs.any(job => job.priority == :foreground) }

@@ -13,6 +13,7 @@ pub fn Rhythm.turn_at(self, now: MonotonicTime, last: Turn?) -> Turn {
     if now < turn.ends { result == turn } else { result.phase != turn.phase }
   }
 
+  claim if last is none { result.phase == :pause }
   claim if result != last {
     result.ends == now + if result.phase == :run { @run } else { @pause }
   }

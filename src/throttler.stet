@@ -1,6 +1,6 @@
 // Keeps the jobs, decides at each look which of them to pause, and has the freezer do it.
 import unix
-import ./freezer { Freezer }
+import ./freezer { Freezer, was_sent }
 import ./jobs { Job, JobId }
 import ./processes { Details, ProcessId }
 import ./relief
@@ -36,6 +36,9 @@ pub fn Throttler.remove(edit self, id: JobId) {
 
 // Finds each job's processes, and returns the jobs that are over.
 pub fn Throttler.update_jobs(edit self, everyone: [Details]) -> List<JobId> {
+  claim @jobs.size == (old @jobs).size
+  claim every at, job in @jobs { job.is_update_of((old @jobs)[at], everyone) }
+
   var over = List<JobId>()
   for edit job in @jobs {
     if job.update(everyone) { over.push(job.id) }
@@ -48,9 +51,9 @@ pub fn Throttler.throttle(edit self, everyone: [Details], now: MonotonicTime) {
   // Only the processes of throttled background jobs are stopped, and only for foreground work.
   claim before ProcessControl.signal_exact(pid, start_time, signal) {
     if signal == :stop {
-      last relief.throttled(_, _) returned chosen
+      last Tracer.trace(_, _, _, _) returned found
         and (old @jobs).any(job => job.priority == :foreground)
-        and any job in chosen {
+        and any job in relief.throttled(old @jobs, found) {
           (old @jobs).has(job)
             and job.priority == :background
             and job.members.any(member => member.id == ProcessId { pid, start_time })
@@ -60,21 +63,83 @@ pub fn Throttler.throttle(edit self, everyone: [Details], now: MonotonicTime) {
     }
   }
 
+  // It goes by this look's waits, and there are turns for just as long as there's foreground work.
+  claim identical(@jobs, old @jobs)
+  claim if succeeds {
+    last Tracer.trace(_, seen, traced, _) returned found
+      and seen == everyone
+      and traced == @jobs
+      and found == @waits
+  }
+
+  claim if succeeds {
+    if @jobs.any(job => job.priority == :foreground) {
+      @turn == @rhythm.turn_at(now, old @turn)
+    } else {
+      @turn is none
+    }
+  }
+
+  // In a pause, every running process of every throttled job is stopped, and none is continued.
+  claim if succeeds and @turn?.phase == :pause {
+    every job in relief.throttled(@jobs, @waits) {
+      every member in job.members {
+        if member.state == :running { was_sent(member.id, :stop) }
+      }
+    }
+  }
+
+  claim before ProcessControl.signal_exact(pid, start_time, signal) {
+    if signal == :cont and Rhythm.turn_at returned Turn { phase: :pause, .. } {
+      last Tracer.trace(_, _, _, _) returned found
+        and not is_in(ProcessId { pid, start_time }, relief.throttled(old @jobs, found))
+    }
+  }
+
+  // Anything else that was stopped is continued at this look. So that happens as soon as its job is
+  // favored, its turn has come or the foreground work is over.
+  claim if succeeds {
+    every id in old @freezer.stopped {
+      was_sent(id, :cont) or (@turn?.phase == :pause and is_in(id, relief.throttled(@jobs, @waits)))
+    }
+  }
+
+  // Outside a pause, nothing is left stopped.
+  claim if succeeds and @turn?.phase != :pause { @freezer.stopped.is_empty() }
+
   @waits = @tracer.trace(everyone, @jobs, now)
   @turn = if jobs.has_foreground(@jobs) { @rhythm.turn_at(now, @turn) } else { none }
   if @turn?.phase != :pause { return @freezer.thaw_all() }
 
   throttled = relief.throttled(@jobs, @waits)
-  for denied in @freezer.freeze_only(throttled.flat_map(job => job.members)) {
+  wanted = throttled.flat_map(job => job.members)
+  prove every job in throttled {
+    every member in job.members { wanted.has(member) }
+  }
+
+  for denied in @freezer.freeze_only(wanted) {
     for job in throttled {
       if job.members.any(member => member.id == denied) { @unstoppable.add(job.id) }
     }
   }
 }
 
+spec fn is_in(id: ProcessId, group: [Job]) -> Bool {
+  any job in group {
+    any member in job.members { member.id == id }
+  }
+}
+
 pub fn Throttler.thaw_all(edit self) { @freezer.thaw_all() }
 
 pub fn Throttler.time_to_next_look(self, now: MonotonicTime) -> Duration {
+  // The daemon doesn't sleep through the end of a turn, or for long while anything is stopped.
+  claim if @turn is some(turn) and not @jobs.is_empty() {
+    result <= 50ms and (now >= turn.ends or result <= turn.ends - now)
+  }
+
+  claim if not @jobs.is_empty() or not @freezer.stopped.is_empty() { result <= 1s }
+
   if @jobs.is_empty() and @freezer.stopped.is_empty() { return forever }
   if @turn is some(turn) and now < turn.ends { return min(busy_interval, turn.ends - now) }
 
