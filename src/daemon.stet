@@ -7,7 +7,7 @@ import system
 import tasks
 import unix { SignalKind }
 import ./callers { CallerId, Callers }
-import ./freezer { Freezer }
+import ./freezer { Freezer, forgets_none, is_thawed_except, sends_no_stop }
 import ./home
 import ./jobs { JobId }
 import ./launcher { Launcher }
@@ -39,17 +39,25 @@ pub fn serve(folder: Path, rhythm: Rhythm) {
   sockets.receive_signals(SignalKind.all.filter(signal => signal.can_be_received), signals => {
     // With this, a log that nobody reads can't hold the loop up while jobs are stopped.
     _serving = serving.begin()
-
-    // A panic loses what the loop knew, so its jobs are thawed from the record.
-    tasks.isolated(() => run(folder, rhythm, signals)) catch tasks.StopReport(report) {
-      _ = thaw_recorded(folder)
-      fail report
-    }
+    run_or_recover(folder, rhythm, signals)
   })
+}
+
+// A panic loses what the loop knew, so its jobs are thawed from the record. That also gives a last
+// thaw that failed a second try.
+fn run_or_recover(folder: Path, rhythm: Rhythm, signals: sockets.SignalQueue) {
+  claim if succeeds { run returned _ } else { thaw_recorded(folder) called }
+
+  tasks.isolated(() => run(folder, rhythm, signals)) catch e {
+    _ = thaw_recorded(folder)
+    fail e
+  }
 }
 
 // Thaws whatever the record says is stopped, and returns a freezer that holds nothing.
 fn thaw_recorded(folder: Path) -> Freezer {
+  claim sends_no_stop()
+
   var recovered = Freezer.open("{folder}/stopped.json")
   count = recovered.stopped.size
   recovered.thaw_all()
@@ -61,6 +69,9 @@ fn thaw_recorded(folder: Path) -> Freezer {
 }
 
 fn run(folder: Path, rhythm: Rhythm, signals: sockets.SignalQueue) {
+  // Whether it returns or fails, each process that it stopped has been sent a continue since.
+  claim is_thawed_except([])
+
   var daemon = Daemon {
     throttler: Throttler.new(rhythm, thaw_recorded(folder)),
     scanner: Scanner.new(),
@@ -70,7 +81,12 @@ fn run(folder: Path, rhythm: Rhythm, signals: sockets.SignalQueue) {
   }
 
   Log.line("listening in {folder.display()}")
-  while daemon.wait(signals) { daemon.do_round() }
+  while daemon.wait(signals) {
+    invariant is_thawed_except(daemon.throttler.freezer.stopped)
+
+    daemon.do_round()
+  }
+
   daemon.throttler.thaw_all()
 }
 
@@ -89,6 +105,9 @@ fn Daemon.wait(edit self, signals: sockets.SignalQueue) -> Bool {
 }
 
 fn Daemon.do_round(edit self) {
+  claim is_thawed_except(@throttler.freezer.stopped)
+  claim forgets_none(old @throttler.freezer.stopped, @throttler.freezer.stopped)
+
   var askers = List<CallerId>()
   while @callers.next_request() is some((caller, request)) {
     match request {
@@ -117,6 +136,8 @@ fn Daemon.do_round(edit self) {
 }
 
 fn Daemon.launch(edit self, caller: CallerId, launch: Launch) {
+  claim @throttler.freezer.stopped == old @throttler.freezer.stopped
+
   job = @launcher.start(launch) catch e { return @callers.finish(caller, :refused("{e}")) }
   Log.line("job {Int(job.id)} started in the {job.priority.name}, with pid {job.session}")
   started = Reply.started(job.id, job.session, @launcher.log_of(job.id).display())
@@ -131,6 +152,9 @@ fn Daemon.launch(edit self, caller: CallerId, launch: Launch) {
 }
 
 fn Daemon.look(edit self) {
+  claim is_thawed_except(@throttler.freezer.stopped)
+  claim forgets_none(old @throttler.freezer.stopped, @throttler.freezer.stopped)
+
   everyone = @scanner.scan(Set.of(@throttler.jobs.map(job => job.session)), Clock.monotonic())
   for id in @throttler.update_jobs(everyone) {
     exit_code = @launcher.reap(id) else continue

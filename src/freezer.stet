@@ -27,6 +27,24 @@ pub spec fn was_sent(id: ProcessId, signal: SignalKind) -> Bool {
   ProcessControl.signal_exact(id.pid, id.start_time, signal) called
 }
 
+pub spec fn sends_no_stop() -> Bool {
+  every ProcessControl.signal_exact(_, _, signal) returned _ { signal == :cont }
+}
+
+// Every process that was sent a stop has since been sent a continue, or else is one of `stopped`.
+pub spec fn is_thawed_except(stopped: [ProcessId]) -> Bool {
+  after ProcessControl.signal_exact(pid, start_time, signal) returned _ {
+    signal != :stop
+      or stopped.has(ProcessId { pid, start_time })
+      or ProcessControl.signal_exact(pid, start_time, SignalKind.cont) called
+  }
+}
+
+// Nothing has left the list of stopped processes without being sent a continue.
+pub spec fn forgets_none(before: [ProcessId], now: [ProcessId]) -> Bool {
+  every id in before { now.has(id) or was_sent(id, :cont) }
+}
+
 // Takes over whatever an earlier daemon left stopped.
 pub fn Freezer.open(record_file: Path) -> Freezer {
   boot_id = Text(io.read_text("/proc/sys/kernel/random/boot_id").trim())
@@ -72,6 +90,9 @@ pub fn Freezer.freeze_only(edit self, wanted: [Details]) -> List<ProcessId> {
     (old @stopped).has(id) or wanted.any(process => process.id == id)
   }
 
+  claim is_thawed_except(@stopped)
+  claim forgets_none(old @stopped, @stopped)
+
   @thaw_except(Set.of(wanted.map(process => process.id)))
 
   // One that someone else has stopped is left out, so it isn't continued later either. Parents go
@@ -86,6 +107,7 @@ pub fn Freezer.thaw_all(edit self) {
   claim before send(id, signal) { signal == :cont and (old @stopped).has(id) }
   claim every id in old @stopped { was_sent(id, :cont) }
   claim if succeeds { @stopped.is_empty() }
+  claim sends_no_stop()
 
   @thaw_except(Set())
 }
@@ -103,6 +125,7 @@ fn Freezer.stop(edit self, ids: [ProcessId]) -> List<ProcessId> {
   }
 
   claim every send(id, _) returned _ { @stopped.has(id) }
+  claim is_thawed_except(@stopped)
   claim every id in old @stopped { @stopped.has(id) }
   claim every id in @stopped { (old @stopped).has(id) or ids.has(id) }
 
@@ -123,6 +146,8 @@ fn Freezer.stop(edit self, ids: [ProcessId]) -> List<ProcessId> {
 fn Freezer.thaw_except(edit self, kept: Set<ProcessId>) {
   claim every id in old @stopped { @stopped.has(id) or send(id, :cont) returned _ }
   claim every id in @stopped { (old @stopped).has(id) and (fails or kept.has(id)) }
+  claim forgets_none(old @stopped, @stopped)
+  claim sends_no_stop()
 
   if @stopped.all(id => kept.has(id)) { return }
 
@@ -130,6 +155,7 @@ fn Freezer.thaw_except(edit self, kept: Set<ProcessId>) {
   var failure: SignalFailed? = none
   for at, id in reverse @stopped {
     invariant every each in thawed { send(each, :cont) returned _ }
+    invariant every each in thawed { was_sent(each, :cont) }
     invariant every i in at..@stopped.size {
       kept.has(@stopped[i]) or thawed.has(@stopped[i]) or failure is not none
     }

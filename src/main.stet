@@ -10,6 +10,9 @@ import ./rhythm { Rhythm, TurnLength }
 
 claim never uses ProcessControl except [freezer.send]
 
+// Each of these claims that it leaves nothing stopped.
+claim never uses freezer.send except [daemon.run, daemon.thaw_recorded]
+
 // Holds background jobs back, unless their file locks are delaying foreground work.
 type Command =
   | serve(Serve)  // run the daemon

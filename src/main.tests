@@ -87,3 +87,22 @@ test "a job that can't be stopped is reported" with scenarios {
     expect run_command("status").stdout.contains(report)
   })
 }
+
+test "a continue that fails as the daemon exits is tried again" with scenarios {
+  with_machine(() => {
+    Exec.register("work", Script { steps: [:sleep(1h)] })
+    server = start_daemon("--pause 1h")
+    background = launch("bg")
+    _ = launch("fg")
+    expect becomes_true(5s, () => last_signal() == (background, :stop))
+
+    // It shows as stopped now, so that the next signal is the exit's.
+    stat = scenarios.read_file("/proc/{background}/stat") else panic("it was written")
+    scenarios.write_file("/proc/{background}/stat", stat.replace(" R ", " T "))
+    scenarios.wait(1s)
+    ProcessControl.signal_exact.answer_next(:failed(:other))
+    server.signal(:term)
+    expect server.wait_for_exit(5s) == 1
+    expect ProcessControl.signal_exact.calls.count(call => call.args.what == :cont) == 2
+  })
+}

@@ -1,6 +1,6 @@
 // Keeps the jobs, decides at each look which of them to pause, and has the freezer do it.
 import unix
-import ./freezer { Freezer, was_sent }
+import ./freezer { Freezer, forgets_none, is_thawed_except, was_sent }
 import ./jobs { Job, JobId }
 import ./processes { Details, ProcessId }
 import ./relief
@@ -13,7 +13,7 @@ const idle_interval = 1s
 
 pub type Throttler {
   rhythm: Rhythm,
-  freezer: Freezer,
+  pub readonly freezer: Freezer,
   tracer: Tracer,
   pub readonly jobs: List<Job> = [],
   pub readonly waits: List<Wait> = [],
@@ -106,6 +106,9 @@ pub fn Throttler.throttle(edit self, everyone: [Details], now: MonotonicTime) {
 
   // Outside a pause, nothing is left stopped.
   claim if succeeds and @turn?.phase != :pause { @freezer.stopped.is_empty() }
+
+  claim is_thawed_except(@freezer.stopped)
+  claim forgets_none(old @freezer.stopped, @freezer.stopped)
 
   @waits = @tracer.trace(everyone, @jobs, now)
   @turn = if jobs.has_foreground(@jobs) { @rhythm.turn_at(now, @turn) } else { none }
