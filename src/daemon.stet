@@ -7,11 +7,11 @@ import system
 import tasks
 import unix { SignalKind }
 import ./callers { CallerId, Callers }
-import ./freezer { Freezer, forgets_none, is_thawed_except, sends_no_stop }
+import ./freezer { Freezer, forgets_none, is_thawed_except, sends_no_stop, was_sent }
 import ./home
 import ./jobs { JobId }
 import ./launcher { Launcher }
-import ./processes { Scanner }
+import ./processes { ProcessId, Scanner }
 import ./protocol { Launch, Reply }
 import ./rhythm { Rhythm }
 import ./status
@@ -57,6 +57,10 @@ fn run_or_recover(folder: Path, rhythm: Rhythm, signals: sockets.SignalQueue) {
 // Thaws whatever the record says is stopped, and returns a freezer that holds nothing.
 fn thaw_recorded(folder: Path) -> Freezer {
   claim sends_no_stop()
+  claim if succeeds { Freezer.open returned _ }
+  claim after Freezer.open(_) returned recorded {
+    every id in recorded.stopped { was_sent(id, :cont) }
+  }
 
   var recovered = Freezer.open("{folder}/stopped.json")
   count = recovered.stopped.size
@@ -71,6 +75,17 @@ fn thaw_recorded(folder: Path) -> Freezer {
 fn run(folder: Path, rhythm: Rhythm, signals: sockets.SignalQueue) {
   // Whether it returns or fails, each process that it stopped has been sent a continue since.
   claim is_thawed_except([])
+
+  // Should it never get that far, the record has each process from before it's stopped.
+  claim before ProcessControl.signal_exact(pid, start_time, signal) {
+    if signal == :stop {
+      last freezer.save_record(_, _, saved) returned _ and saved.has(ProcessId { pid, start_time })
+    }
+  }
+
+  // An earlier daemon's jobs are thawed first, so that no later failure can leave them frozen.
+  claim thaw_recorded(folder) called
+  claim before Callers.listen(_) { thaw_recorded(folder) returned _ }
 
   var daemon = Daemon {
     throttler: Throttler.new(rhythm, thaw_recorded(folder)),

@@ -47,6 +47,27 @@ pub spec fn forgets_none(before: [ProcessId], now: [ProcessId]) -> Bool {
 
 // Takes over whatever an earlier daemon left stopped.
 pub fn Freezer.open(record_file: Path) -> Freezer {
+  claim if succeeds {
+    result.record_file == record_file
+      and (io.read(record_file, _) returned _
+        or io.read(record_file, _) failed io.Error { reason: :missing, .. })
+  }
+
+  // It takes over just what the record lists, and only if that was written since the last boot.
+  claim if succeeds {
+    every io.read(_, _) returned saved {
+      every record: Record {
+        if json.spells(saved, record) {
+          if record.boot_id == result.boot_id {
+            result.stopped == record.stopped
+          } else {
+            result.stopped.is_empty()
+          }
+        }
+      }
+    }
+  }
+
   boot_id = Text(io.read_text("/proc/sys/kernel/random/boot_id").trim())
   var freezer = Freezer { record_file, boot_id, stopped: [] }
   saved = io.read(record_file) catch io.Error { reason: :missing, .. } { return freezer }
@@ -115,7 +136,9 @@ pub fn Freezer.thaw_all(edit self) {
 fn Freezer.stop(edit self, ids: [ProcessId]) -> List<ProcessId> {
   // A process is on record before it's stopped, along with all that are stopped already.
   claim before send(id, _) {
-    last save_record(_, _, saved) returned _
+    last save_record(file, boot_id, saved) returned _
+      and file == old @record_file
+      and boot_id == old @boot_id
       and saved.has(id)
       and (old @stopped).all(each => saved.has(each))
   }
@@ -149,6 +172,13 @@ fn Freezer.thaw_except(edit self, kept: Set<ProcessId>) {
   claim forgets_none(old @stopped, @stopped)
   claim sends_no_stop()
 
+  // A process stays on record until it has been continued.
+  claim before save_record(file, boot_id, saved) {
+    file == old @record_file
+      and boot_id == old @boot_id
+      and every id in old @stopped { saved.has(id) or send(id, :cont) returned _ }
+  }
+
   if @stopped.all(id => kept.has(id)) { return }
 
   var thawed = Set<ProcessId>()
@@ -176,6 +206,15 @@ fn Freezer.thaw_except(edit self, kept: Set<ProcessId>) {
 
 // Nothing is synced, since the record only has to outlast the daemon and not the machine.
 fn save_record(file: Path, boot_id: Str, stopped: [ProcessId]) {
+  claim before io.remove(_, _) { stopped.is_empty() }
+  claim before io.save(_, saved, _) {
+    any record: Record {
+      json.spells(saved, record) and record.boot_id == boot_id and record.stopped == stopped
+    }
+  }
+
+  claim if succeeds and not stopped.is_empty() { io.save(file, _, _) returned _ }
+
   if stopped.is_empty() { return io.remove(file, durable: false) }
   io.save(file, json.encode(Record { boot_id, stopped: copy stopped }), durable: false)
 }

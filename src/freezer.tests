@@ -1,4 +1,5 @@
 import exec { FakeChildren, FakeExec, Scripts }
+import sim
 import system { Disks, FakeDisk, FakeLog }
 import unix { Children, FakeProcess }
 import ./processes { State }
@@ -111,4 +112,23 @@ test "a process that may not be stopped is returned" {
   ProcessControl.signal_exact.answer_next(:failed(:denied))
   expect freezer.freeze_only([process(10), process(11)]) == [process(10).id]
   expect signals() == "stop 11"
+}
+
+fn is_frozen(pid: Int) -> Bool {
+  Process.sent_signals.last_where(sent => sent.pid == pid)?.what == :stop
+}
+
+test "whatever the disk does, and wherever the daemon is killed, a restart thaws everything" {
+  looks: List<List<Int>> = [[10], [10, 11], [11, 12], [], [12, 10]]
+  simulate(() => sim.with_crashes(() => {
+    var freezer = Freezer.open("stopped") catch _ { return }
+    freezer.thaw_all() catch _ { return }
+    for pids in looks {
+      wanted = pids.map(pid => process(pid, if is_frozen(pid) { :stopped } else { :running }))
+      _ = freezer.freeze_only(wanted) catch _ { [] }
+    }
+  }))
+
+  restart()
+  expect not [10, 11, 12].any(pid => is_frozen(pid))
 }

@@ -12,6 +12,7 @@ claim never uses ProcessControl except [freezer.send]
 
 // Each of these claims that it leaves nothing stopped.
 claim never uses freezer.send except [daemon.run, daemon.thaw_recorded]
+claim never uses freezer.save_record except [freezer.Freezer.stop, freezer.Freezer.thaw_except]
 
 // Holds background jobs back, unless their file locks are delaying foreground work.
 type Command =
