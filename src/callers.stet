@@ -13,8 +13,18 @@ pub type Callers {
   unfinished: Map<CallerId, List<u8>> = Map(),
   count: Int = 0,
 }
+  // Only a caller in `unfinished` can make a request, and the only way in is through the check.
+  claim every method {
+    every caller, _ in @unfinished { (old @unfinished).has(caller) or was_admitted(caller) }
+  }
+
+spec fn was_admitted(caller: CallerId) -> Bool {
+  any Conns<CallerId>.add(_, key, _) returned true { key == caller }
+}
 
 pub fn Callers.listen(socket: Path) -> Callers {
+  claim if succeeds { result.unfinished.is_empty() }
+
   // There's no idle timeout, since a caller may wait for a job, or be a throttled job itself.
   limits = conns.Limits {
     max_unsent_bytes: 1 << 20,
@@ -30,6 +40,8 @@ pub fn Callers.listen(socket: Path) -> Callers {
 pub fn Callers.wait(edit self) { @connections.wait_and_accept([@listener.id()]) }
 
 pub fn Callers.next_request(edit self) -> (CallerId, Request)? {
+  claim if result is some((caller, _)) { (old @unfinished).has(caller) or was_admitted(caller) }
+
   while @connections.next() is some(event) {
     match take event {
       :accepted(connection, _) => @admit(take connection)
@@ -59,6 +71,9 @@ pub fn Callers.finish(edit self, caller: CallerId, reply: Reply) {
 
 // Anyone else is dropped before a byte is read, so that they can't use up the connections either.
 fn Callers.admit(edit self, take connection: net.Conn) {
+  claim before Conns<CallerId>.add(_, _, added) { protocol.has_passed_check(added) }
+  claim not protocol.is_own_user returned true or Conns<CallerId>.add called
+
   if not protocol.is_own_user(connection) { return Log.line("refused a call from another user") }
 
   @count += 1

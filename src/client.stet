@@ -21,6 +21,9 @@ pub fn launch(folder: Path, priority: Priority, command: CommandLine, waits: Boo
 
 // Sends the request, prints the replies, and returns the exit code.
 pub fn call(folder: Path, request: Request) -> u8 {
+  // A request has the caller's variables in it, so another user's daemon mustn't get it.
+  claim before net.Conn.add(peer, _) { protocol.has_passed_check(peer) }
+
   daemon = net.connect_at("{folder}/socket") catch e {
     fail error.other("can't reach the daemon, which `throttle serve` starts: {e}")
   }

@@ -123,8 +123,20 @@ fn Daemon.do_round(edit self) {
   claim is_thawed_except(@throttler.freezer.stopped)
   claim forgets_none(old @throttler.freezer.stopped, @throttler.freezer.stopped)
 
+  // Nothing is launched unless a caller asked for just that, and a status only goes to one who
+  // asked.
+  claim before Launcher.start(_, launch) {
+    last Callers.next_request(_) returned some((_, :launch(asked))) and asked == launch
+  }
+
+  claim before Callers.send(_, caller, reply) {
+    reply is not :status(_) or Callers.next_request(_) returned some((caller, :status))
+  }
+
   var askers = List<CallerId>()
   while @callers.next_request() is some((caller, request)) {
+    invariant every asker in askers { Callers.next_request(_) returned some((asker, :status)) }
+
     match request {
       :launch(launch) => @launch(caller, launch)
       :status => askers.push(caller)

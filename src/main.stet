@@ -1,18 +1,41 @@
 // throttle: holds background jobs back, unless their file locks are delaying foreground work.
 import cli
+import conns
 import io
+import net
 import unix
+import ./callers
 import ./client
 import ./daemon
 import ./freezer
 import ./home
+import ./launcher
+import ./protocol
 import ./rhythm { Rhythm, TurnLength }
+import ./status
 
 claim never uses ProcessControl except [freezer.send]
 
 // Each of these claims that it leaves nothing stopped.
 claim never uses freezer.send except [daemon.run, daemon.thaw_recorded]
 claim never uses freezer.save_record except [freezer.Freezer.stop, freezer.Freezer.thaw_except]
+
+// The daemon only talks on connections that `admit` has checked, and only launches from its loop.
+claim never uses conns.Conns.add except [callers.Callers.admit]
+
+claim never uses network except [
+  client.call,
+  net.listen_at,
+  protocol.is_own_user,
+  conns.Conns.add,
+  conns.Conns.close,
+  conns.Conns.send,
+  conns.Conns.wait_and_accept,
+]
+
+claim never uses programs except [freezer.send, launcher.Launcher.start, launcher.Launcher.reap]
+claim never uses launcher.Launcher.start except [daemon.Daemon.do_round]
+claim never uses status.text except [daemon.Daemon.do_round]
 
 // Holds background jobs back, unless their file locks are delaying foreground work.
 type Command =

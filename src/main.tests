@@ -1,6 +1,7 @@
 // These tests run the real main on a simulated machine. The scripts in test/ use the real kernel.
 import exec { Script }
 import sim
+import sockets { Credentials }
 import unix
 import server/scenarios { CommandResult, HostProcess, becomes_true, run_command, start_command }
 
@@ -104,5 +105,25 @@ test "a continue that fails as the daemon exits is tried again" with scenarios {
     server.signal(:term)
     expect server.wait_for_exit(5s) == 1
     expect ProcessControl.signal_exact.calls.count(call => call.args.what == :cont) == 2
+  })
+}
+
+test "nothing is launched or shown unless both ends are the same user" with scenarios {
+  with_machine(() => {
+    Exec.register("work", Script { steps: [:sleep(1h)] })
+    server = start_daemon()
+    own_user = scenarios.main_host().run_function(() => Process.user())
+
+    // Each end checks the other, and one of the two is told that it's a stranger.
+    stranger_at = each(0..2)
+    for at in 0..=stranger_at {
+      user = if at == stranger_at { own_user + 1 } else { own_user }
+      Sockets.peer_credentials.answer_next(:known(Credentials { process: 7, user, group: 0 }))
+    }
+
+    refused = run_command(each("status", "fg work"))
+    expect refused.exit_code == 1 and refused.stdout == ""
+    expect "{refused.stderr}{server.stderr()}".count("another user") == 1
+    expect run_command("status").stdout == "No jobs are running.\n"
   })
 }

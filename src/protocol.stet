@@ -33,11 +33,14 @@ pub Reply is Json
 // Asks the kernel who is at the other end. Both ends check, since a client has to trust the daemon
 // with its command.
 pub fn is_own_user(connection: net.Conn) -> Bool {
-  claim if result {
-    any Sockets.peer_credentials(_) returned answer {
-      answer is :known(peer) and Process.user returned peer.user
-    }
+  claim any Sockets.peer_credentials(asked) returned answer {
+    asked.id() == connection.id()
+      and result == (answer is :known(peer) and Process.user returned peer.user)
   }
 
   Sockets.peer_credentials(connection) is :known(peer) and peer.user == Process.user()
+}
+
+pub spec fn has_passed_check(connection: net.Conn) -> Bool {
+  last is_own_user(checked) returned true and checked.id() == connection.id()
 }
