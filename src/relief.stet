@@ -1,6 +1,6 @@
 // Decides which jobs are throttled, given who is waiting for whom.
 import graph
-import ./jobs { Job }
+import ./jobs { Job, JobId }
 import ./waits { Party, Wait }
 
 // The background jobs that no foreground job is waiting for, however indirectly. There are none
@@ -42,11 +42,61 @@ pub fn throttled(jobs: [Job], waits: [Wait]) -> List<Job> {
   jobs.filter(job => not needed.has(:job(job.id)))
 }
 
+// For each job, the foreground jobs that are waiting for it, however indirectly. A foreground job
+// is on its own list.
+pub fn delayed_by_each(jobs: [Job], waits: [Wait]) -> List<List<JobId>> {
+  claim result.size == jobs.size
+
+  // No foreground job that has a chain of waits to the job is left out.
+  claim every at, job in jobs {
+    every urgent in jobs {
+      every chain: [Party] {
+        if urgent.priority == :foreground
+            and chain.first() == :job(urgent.id)
+            and is_chain(chain, waits)
+            and chain.has(:job(job.id)) {
+          result[at].has(urgent.id)
+        }
+      }
+    }
+  }
+
+  // Nobody else is named. A group that has a named job in it, and waits for nobody outside itself,
+  // always has this job in it too.
+  claim every at, job in jobs {
+    every id in result[at] {
+      (any urgent in jobs { urgent.id == id and urgent.priority == :foreground })
+        and every group: Set<Party> {
+          if group.has(:job(id)) and is_closed(group, waits) { group.has(:job(job.id)) }
+        }
+    }
+  }
+
+  var delayed = List.filled(jobs.size, List<JobId>())
+  for urgent in jobs {
+    if urgent.priority != :foreground { continue }
+    awaited = follow([Party.job(urgent.id)], waits)
+    for at, job in jobs {
+      if awaited.has(:job(job.id)) { delayed[at].push(urgent.id) }
+    }
+  }
+
+  delayed
+}
+
 // These parties, and everyone at any link of a chain of waits that begins with one of them. A chain
 // goes on through an outsider, who may be waiting for a job in turn.
 pub fn follow(starts: [Party], waits: [Wait]) -> Set<Party> {
   claim every start in starts { result.has(start) }
   claim is_closed(result, waits)
+  claim every chain: [Party] {
+    if chain.size > 0 and starts.has(chain[0]) and is_chain(chain, waits) {
+      every party in chain { result.has(party) }
+    }
+  } by {
+    chain_stays_inside(chain, result, waits)
+  }
+
   claim every group: Set<Party> {
     if starts.all(start => group.has(start)) and is_closed(group, waits) {
       every party in result { group.has(party) }

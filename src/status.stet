@@ -36,14 +36,11 @@ fn is_held_by_job(wait: Wait) -> Bool { wait.holder?.party is some(:job(_)) }
 
 fn job_table(jobs: [Job], waits: [Wait]) -> Text {
   throttled = Set.of(relief.throttled(jobs, waits).map(job => job.id))
-  chains = jobs
-    .filter(job => job.priority == :foreground)
-    .map(job => (job.id, relief.follow([Party.job(job.id)], waits)))
+  delayed_by_each = relief.delayed_by_each(jobs, waits)
 
   var rows: List<List<Text>> = [["JOB", "PID", "CLASS", "STATE", "COMMAND"]]
-  for job in jobs {
-    delayed =
-      chains.filter(((_, chain)) => chain.has(:job(job.id))).map(((id, _)) => "job {Int(id)}")
+  for at, job in jobs {
+    delayed = delayed_by_each[at].map(id => "job {Int(id)}")
     state: Text = if throttled.has(job.id) {
       "throttled"
     } else if job.priority == :background and not delayed.is_empty() {

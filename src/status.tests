@@ -1,3 +1,4 @@
+import ./jobs { Priority }
 import ./samples { jobs_of, wait }
 
 test "the status says who is favored, for whom and why" {
@@ -54,4 +55,100 @@ test "a guess is worded as one, and so is a deadlock that rests on it" {
   expect warnings(all, circle + [guess], Set()) == certain
   expect warnings(all, circle + [guess, wait(30, 10)], Set())
     == certain + ["deadlock: job 1, job 2, job 3 may be waiting for each other"]
+}
+
+// Whether there's a chain of one or more of these steps.
+fn leads_to(from: Int, to: Int, steps: [(Int, Int)]) -> Bool {
+  var reached = Set<Int>()
+  for _ in steps {
+    for (waiter, holder) in steps {
+      if waiter == from or reached.has(waiter) { reached.add(holder) }
+    }
+  }
+
+  reached.has(to)
+}
+
+// Jobs 1 to 4 have the pids from 10 to 41, and the others are outsiders.
+type Pick = Int where 0 <= it < 9
+const pids = [10, 11, 12, 20, 21, 30, 40, 100, 101]
+const parties = [1, 2, 3, 4, 100, 101]
+
+fn party_of(pid: Int) -> Int {
+  if pid < 100 { pid / 10 } else { pid }
+}
+
+fn model_name(party: Int) -> Text {
+  if party < 100 { "job {party}" } else { "outside process {party}" }
+}
+
+// The deadlocks as NOTES.md defines them, where each pair of pids is a waiter and a holder.
+fn model_deadlocks(pairs: [(Int, Int)]) -> List<Text> {
+  steps = pairs.map(((waiter, holder)) => (party_of(waiter), party_of(holder)))
+  var lines = List<Text>()
+  for party in parties {
+    if party >= 100 and not [1, 2, 3, 4].any(job => leads_to(job, party, steps)) { continue }
+
+    circle =
+      parties.filter(other => leads_to(party, other, steps) and leads_to(other, party, steps))
+    if circle.size > 1 {
+      lines.push_unique("deadlock: {circle.map(model_name).join(", ")} are waiting for each other")
+    }
+
+    own = pairs.filter(
+      ((waiter, holder)) => party_of(waiter) == party and party_of(holder) == party
+    )
+    if pids.any(pid => leads_to(pid, pid, own)) {
+      lines.push("deadlock: {model_name(party)} is waiting for itself")
+    }
+  }
+
+  lines.sorted()
+}
+
+fn reported_deadlocks(pairs: [(Int, Int)]) -> List<Text> {
+  all = jobs_of([:background, :background, :background, :background])
+  warnings(all, pairs.map(((waiter, holder)) => wait(waiter, holder)), Set())
+    .filter(line => line.starts_with("deadlock"))
+    .sorted()
+}
+
+type Picks = List<(Pick, Pick)> where it.size <= 14
+
+test "every circle is reported, and nothing else is" (picks: Picks) {
+  pairs = picks.map(((waiter, holder)) => (pids[waiter], pids[holder]))
+  expect reported_deadlocks(pairs) == model_deadlocks(pairs)
+}
+
+test "that holds for all the ways in which four processes can wait for each other" {
+  few = each([10, 20, 30, 100], [10, 11, 12, 20], [10, 11, 100, 101])
+  possible = few.flat_map(a => few.filter(b => b != a).map(b => (a, b)))
+  for bits in 0..1 << possible.size {
+    var pairs = List<(Int, Int)>()
+    for at, pair in possible {
+      if ((bits >> at) & 1) == 1 { pairs.push(pair) }
+    }
+
+    expect reported_deadlocks(pairs) == model_deadlocks(pairs)
+  }
+}
+
+test "each job's state is as a simple model says" (priorities: [Priority; 4], picks: Picks) {
+  found = picks.map(((waiter, holder)) => wait(pids[waiter], pids[holder]))
+  steps = picks.map(((waiter, holder)) => (party_of(pids[waiter]), party_of(pids[holder])))
+  shown = text(jobs_of(priorities), found, Set())
+  urgent = [1, 2, 3, 4].filter(job => priorities[job - 1] == :foreground)
+  for job in 1..=4 {
+    delayed = urgent.filter(each => leads_to(each, job, steps))
+    state: Text = if urgent.is_empty() or urgent.has(job) {
+      "running"
+    } else if delayed.is_empty() {
+      "throttled"
+    } else {
+      "favored for {delayed.map(model_name).join(", ")}"
+    }
+
+    expect shown.lines()[job].words().list().join(" ")
+      == "{job} {job * 10} {priorities[job - 1].name} {state} sh -c 'a b'"
+  }
 }
