@@ -123,6 +123,9 @@ fn Daemon.do_round(edit self) {
   claim is_thawed_except(@throttler.freezer.stopped)
   claim forgets_none(old @throttler.freezer.stopped, @throttler.freezer.stopped)
 
+  // Every round either throttles by what it sees, or else thaws everything.
+  claim Throttler.throttle returned _ or Throttler.thaw_all called
+
   // Nothing is launched unless a caller asked for just that, and a status only goes to one who
   // asked.
   claim before Launcher.start(_, launch) {
@@ -181,6 +184,14 @@ fn Daemon.launch(edit self, caller: CallerId, launch: Launch) {
 fn Daemon.look(edit self) {
   claim is_thawed_except(@throttler.freezer.stopped)
   claim forgets_none(old @throttler.freezer.stopped, @throttler.freezer.stopped)
+
+  // The jobs' members come from the same listing of processes that the throttler is given.
+  claim before Throttler.throttle(_, given, _) {
+    last Scanner.scan(_, _, _) returned listed
+      and given == listed
+      and last Throttler.update_jobs(_, used) returned _
+      and used == listed
+  }
 
   everyone = @scanner.scan(Set.of(@throttler.jobs.map(job => job.session)), Clock.monotonic())
   for id in @throttler.update_jobs(everyone) {

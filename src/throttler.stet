@@ -133,7 +133,11 @@ spec fn is_in(id: ProcessId, group: [Job]) -> Bool {
   }
 }
 
-pub fn Throttler.thaw_all(edit self) { @freezer.thaw_all() }
+pub fn Throttler.thaw_all(edit self) {
+  claim every id in old @freezer.stopped { was_sent(id, :cont) }
+
+  @freezer.thaw_all()
+}
 
 pub fn Throttler.time_to_next_look(self, now: MonotonicTime) -> Duration {
   // The daemon doesn't sleep through the end of a turn, or for long while anything is stopped.

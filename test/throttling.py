@@ -122,6 +122,28 @@ def test_ctrl_z_and_an_unread_log_dont_hold_the_daemon_up(scene):
     eventually(job.is_free, "the job is thawed")
 
 
+def test_a_closed_log_doesnt_end_the_daemon(scene):
+    daemon = scene.serve("--pause", "1h", stderr=subprocess.PIPE)
+    job = frozen_job(scene)
+    daemon.stderr.close()
+    scene.launch("bg", "true")
+    steadily(lambda: "throttled" in scene.status(), "the daemon carries on")
+    daemon.terminate()
+    daemon.wait(20)
+    assert job.is_free()
+
+
+def test_a_daemon_that_cant_go_on_recording_thaws_its_jobs(scene):
+    scene.serve("--pause", "1h")
+    job = frozen_job(scene)
+    os.remove("home/stopped.json")
+    # The daemon would clear an empty folder away along with its record.
+    os.makedirs("home/stopped.json/in-the-way")
+    scene.launch("bg", "sleep", "600")
+    eventually(job.is_free, "it's thawed")
+    steadily(job.is_free, "it isn't stopped again")
+
+
 def test_nothing_is_stopped_while_the_record_cant_be_kept(scene):
     scene.serve("--pause", "1h")
     os.mkdir("home/stopped.json")
