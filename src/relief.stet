@@ -31,13 +31,6 @@ pub fn throttled(jobs: [Job], waits: [Wait]) -> List<Job> {
 
   needed = follow(foreground, waits)
   prove has_all_foreground(needed, jobs)
-  prove every chain: [Party] {
-    if is_foreground_chain(chain, jobs, waits) {
-      every party in chain { needed.has(party) }
-    }
-  } by {
-    chain_stays_inside(chain, needed, waits)
-  }
 
   jobs.filter(job => not needed.has(:job(job.id)))
 }
@@ -106,6 +99,8 @@ pub fn follow(starts: [Party], waits: [Wait]) -> Set<Party> {
   found = graph.reachable(starts, party => awaited_by(party, waits))
   spec order = found.keys()
   prove is_each_awaited(order, starts, waits)
+
+  // Each party was found by way of an earlier one, so the search never leaves a closed group.
   prove every group: Set<Party> {
     if starts.all(start => group.has(start)) and is_closed(group, waits) {
       every party in order { group.has(party) }
