@@ -23,6 +23,12 @@ pub fn launch(folder: Path, priority: Priority, command: CommandLine, waits: Boo
 pub fn call(folder: Path, request: Request) -> u8 {
   // A request has the caller's variables in it, so another user's daemon mustn't get it.
   claim before net.Conn.add(peer, _) { protocol.has_passed_check(peer) }
+  claim never uses network except [
+    net.connect_at,
+    protocol.is_own_user,
+    net.Conn.add,
+    net.Conn.next_line,
+  ]
 
   daemon = net.connect_at("{folder}/socket") catch e {
     fail error.other("can't reach the daemon, which `throttle serve` starts: {e}")

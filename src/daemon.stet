@@ -125,6 +125,7 @@ fn Daemon.do_round(edit self) {
 
   // Every round either throttles by what it sees, or else thaws everything.
   claim Throttler.throttle returned _ or Throttler.thaw_all called
+  claim after Daemon.look(_) failed _ { Throttler.thaw_all called }
 
   // Nothing is launched unless a caller asked for just that, and a status only goes to one who
   // asked.
