@@ -4,6 +4,7 @@
 - **Who may call?** The spec only says that the socket checks. Only the daemon's own user is served, not even root, since jobs run with the daemon's rights.
 - **Should a restarted daemon take its old jobs back?** The spec only asks it to thaw them. It does that, and from then on they're outside processes that run at full speed.
 - **Is a job one process group?** Programs such as `timeout` and shells make more groups, so a job is a session, with every group in it. Its processes are signaled one by one, because a group's number may come to mean someone else's group, and a process's number with its start time can't.
+- **What if it's unclear which OFD request is whose?** Rules 3 and 4 can't both be sure to hold then. Rule 3 wins, so a job that may be delaying the foreground is favored. Among jobs, that's usually settled once the other waiters have been stopped. It lasts for as long as an outsider is among the waiters.
 
 ## Rules that must always hold
 1. A process that the daemon didn't launch is never signaled.
