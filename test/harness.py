@@ -43,11 +43,18 @@ def throttle(*arguments, **options):
     return subprocess.run([PROGRAM, *arguments], capture_output=True, text=True, timeout=60, **options)
 
 
+def stat(id):
+    return read(f"/proc/{id}/stat").rpartition(")")[2].split()
+
+
 def processes():
     """The pid, state and session of each live process."""
     for name in filter(str.isdigit, os.listdir("/proc")):
-        with contextlib.suppress(FileNotFoundError, ProcessLookupError):
-            fields = read(f"/proc/{name}/stat").rpartition(")")[2].split()
+        with contextlib.suppress(FileNotFoundError, ProcessLookupError, IndexError):
+            fields = stat(name)
+            if fields[0] == "Z":
+                # Another thread may have outlived the first.
+                fields = stat(os.listdir(f"/proc/{name}/task")[-1])
             if fields[0] not in "ZX":
                 yield int(name), fields[0], int(fields[3])
 

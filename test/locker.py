@@ -1,12 +1,15 @@
 """Takes the steps that its arguments give, such as `flock a` or `await go`, and then sleeps.
 
 A name that ends in a quote, as in `flock a'`, is the same file through a second descriptor.
+After the step `thread`, a second thread takes the rest, and the first has ended.
 """
+import ctypes
 import fcntl
 import os
 import signal
 import struct
 import sys
+import threading
 import time
 
 files = {}
@@ -47,9 +50,16 @@ def take(step, waits=True):
         sys.exit(f"unknown step: {step}")
 
 
+def take_all(steps):
+    for at, step in enumerate(steps):
+        if step == "thread":
+            threading.Thread(target=take_all, args=[steps[at + 1 :]]).start()
+            ctypes.CDLL(None).pthread_exit(0)
+        take(step)
+    time.sleep(600)
+
+
 # This is how a lease's holder is asked to give it up.
 signal.signal(signal.SIGIO, signal.SIG_IGN)
 if __name__ == "__main__":
-    for step in sys.argv[1:]:
-        take(step)
-    time.sleep(600)
+    take_all(sys.argv[1:])

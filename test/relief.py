@@ -2,7 +2,7 @@
 """Relief, with real locks. With a pause of an hour, a background job only runs if it's favored."""
 import os
 
-from harness import eventually, locker, run_tests, steadily, touch
+from harness import eventually, locker, run_tests, stat, steadily, touch
 
 
 def freeze_all(scene):
@@ -91,6 +91,15 @@ def test_relief_ends_if_the_foreground_gives_up(scene):
     scene.launch("fg", "sh", "-c", "flock -w 2 a true; sleep 600")
     eventually(job.is_free, "it's favored")
     eventually(job.is_frozen, "it's throttled again")
+
+
+def test_a_holder_whose_first_thread_has_ended_is_favored(scene):
+    scene.serve("--pause", "1h")
+    job = scene.holder("ofd", "a", "thread")
+    eventually(lambda: stat(job.pid)[0] == "Z", "the first thread ends")
+    freeze_all(scene)
+    scene.launch("fg", *locker("ofd a"))
+    expect_states([job], [])
 
 
 run_tests(globals())
