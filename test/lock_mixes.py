@@ -188,9 +188,12 @@ def check_mix(scene, seed):
     possible = possible_waits(parties, waits)
     scene.serve("--pause", "80ms", "--run", "80ms")
     jobs, by_pid = {}, {}
+    draw = random.Random(f"threads {seed}")
     for at, party in enumerate(parties):
         request = [party.request, "touch granted"] if party.request else []
-        command = locker(*party.holds, f"touch ready{at}", "await go", *request)
+        # It mustn't matter whether a process's first thread is still there.
+        thread = ["thread"] * (draw.random() < 0.25)
+        command = locker(*party.holds, *thread, f"touch ready{at}", "await go", *request)
         if party.role == "outside":
             by_pid[scene.spawn(*command).pid] = at
         else:
