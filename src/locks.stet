@@ -1,6 +1,6 @@
 // Reads file locks from /proc, and says which of them are in each other's way.
 import io
-import ./processes
+import ./processes { Details }
 
 pub table Kind | title: Str {
   flock        | "flock"
@@ -95,10 +95,11 @@ fn parse_file(text: Str) -> FileId? {
 }
 
 // The descriptors that a process has open on these inodes. A hidden process seems to have none.
-pub fn read_descriptors(pid: Int, inodes: Set<u64>) -> List<Descriptor> {
+pub fn read_descriptors(process: Details, inodes: Set<u64>) -> List<Descriptor> {
+  folder: Path = "/proc/{process.live_thread()}/fdinfo"
   var found = List<Descriptor>()
-  for number in processes.list_numbers("/proc/{pid}/fdinfo") {
-    info = processes.read_if_visible("/proc/{pid}/fdinfo/{number}") else continue
+  for number in processes.list_numbers(folder) {
+    info = processes.read_if_visible("{folder}/{number}") else continue
     if parse_descriptor(number, info.utf8_lossy()) is some(descriptor)
         and inodes.has(descriptor.inode) {
       found.push(descriptor)

@@ -10,7 +10,18 @@ pub ProcessId is Json
 // A process is `running` even while it sleeps, and `exited` until its parent has reaped it.
 pub type State = running | stopped | exited
 
-pub data Details { id: ProcessId, name: Text, state: State, session: Int, thread_count: Int }
+pub data Details {
+  id: ProcessId,
+  name: Text,
+  state: State,
+  session: Int,
+  thread_count: Int,
+  // If its first thread has ended before the others, this is one of those.
+  stand_in: Int? = none,
+}
+
+// The number under which /proc shows its open files. A thread that has ended has none.
+pub fn Details.live_thread(self) -> Int { @stand_in else @id.pid }
 
 // A workstation has hundreds of processes, and reading them all at each look would slow the
 // foreground down. So those in other sessions are only read again after this long.
@@ -42,7 +53,25 @@ pub fn Scanner.scan(edit self, watched: Set<Int>, now: MonotonicTime) -> List<De
 }
 
 fn find(pid: Int) -> Details? {
-  path: Path = "/proc/{pid}/stat"
+  process = try read_stat("/proc/{pid}/stat")
+  if process.state != :exited or process.thread_count <= 1 { return process }
+
+  // Only the first thread has ended. Others that keep replacing each other may all be missed.
+  threads = threads_of(pid)
+  live = threads.first_where(thread => thread.state != :exited)
+  Details {
+    ..process,
+    state: live?.state else :running,
+    thread_count: process.thread_count - 1,
+    stand_in: live?.id.pid,
+  }
+}
+
+fn threads_of(pid: Int) -> List<Details> {
+  list_numbers("/proc/{pid}/task").filter_map(id => read_stat("/proc/{pid}/task/{id}/stat"))
+}
+
+fn read_stat(path: Path) -> Details? {
   stat = try read_if_visible(path)
   parse_stat(stat) else fail io.error(path, :invalid)
 }
@@ -77,11 +106,9 @@ fn parse_stat(stat: [u8]) -> Details? {
   fields = (try after_name).words().list()
   if fields.size < 20 { return none }
 
-  thread_count = try fields[17].to_int()
   state: State = match fields[0][0] {
     'T' | 't' => :stopped
-    // The state is that of the first thread, which may end before the others.
-    'Z' | 'X' if thread_count <= 1 => :exited
+    'Z' | 'X' => :exited
     else => :running
   }
 
@@ -90,6 +117,6 @@ fn parse_stat(stat: [u8]) -> Details? {
     name: name.utf8_lossy(),
     state,
     session: try fields[3].to_int(),
-    thread_count,
+    thread_count: try fields[17].to_int(),
   }
 }

@@ -19,8 +19,18 @@ test "a line of stat is read" {
 
   expect parse_stat(stat_line("cat", each("T", "t"), 1))?.state == :stopped
   expect parse_stat(stat_line("cat", "Z", 1))?.state == :exited
-  expect parse_stat(stat_line("cat", "Z", 2))?.state == :running
   expect parse_stat("42 (cat) R 7") is none
+}
+
+test "a process whose first thread has ended goes by another" {
+  Fs.files["/proc/42/stat"] = stat_line("cat", "Z", 2)
+  Fs.files["/proc/42/task/42/stat"] = stat_line("cat", "Z", 2)
+  expect find(42)?.state == :running
+
+  (letter, state) = each(("S", State.running), ("T", State.stopped))
+  Fs.files["/proc/42/task/43/stat"] = stat_line("cat", letter, 2).replace("42 (", "43 (")
+  expect find(42) is some(process) and process.state == state and process.live_thread() == 43
+  expect find(42)?.thread_count == 1
 }
 
 test "no name lets a process pose as a member of another session" (name: List<u8>) {

@@ -130,7 +130,9 @@ fn inspect(
   named = Set.of(involved.map(lock => lock.pid))
   inodes = Set.of(contested.map(lock => lock.file.inode))
   for pid, actor in actors {
-    if actor.party is :job(_) or named.has(pid) { found[pid] = locks.read_descriptors(pid, inodes) }
+    if actor.party is :job(_) or named.has(pid) {
+      found[pid] = locks.read_descriptors(actor.process, inodes)
+    }
   }
 
   found
