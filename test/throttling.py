@@ -7,7 +7,7 @@ import subprocess
 import sys
 import time
 
-from harness import eventually, read, run_tests, steadily, throttle
+from harness import eventually, processes, read, run_tests, steadily, throttle, touch
 
 
 def frozen_job(scene):
@@ -153,6 +153,55 @@ def test_nothing_is_stopped_while_the_record_cant_be_kept(scene):
     assert "throttling is suspended" in throttle("status").stderr
     os.rmdir("home/stopped.json")
     eventually(job.is_frozen, "throttling resumes")
+
+
+def test_a_script_with_job_control_doesnt_abandon_its_steps(scene):
+    scene.serve("--pause", "20ms", "--run", "20ms")
+    scene.launch("fg", "sleep", "600")
+    assert throttle("bg", "--wait", "bash", "-c", "set -m; sleep 1; exit $?").returncode == 0
+
+
+def test_a_wrapper_that_stops_along_with_its_child_isnt_left_frozen(scene):
+    """This is what su and sudo do, so that Ctrl-Z works through them."""
+    daemon = scene.serve("--pause", "20ms", "--run", "20ms")
+    job = scene.launch("bg", sys.executable, "-c", """
+import os, signal
+child = os.fork()
+while not child:
+    pass
+while os.WIFSTOPPED(os.waitpid(child, os.WUNTRACED)[1]):
+    os.kill(os.getpid(), signal.SIGSTOP)
+    os.kill(child, signal.SIGCONT)
+""")
+    assert throttle("fg", "--wait", "sleep", "1.5").returncode == 0
+    daemon.terminate()
+    daemon.wait(20)
+    steadily(job.is_free, "it's thawed")
+
+
+def test_a_worker_survives_an_exit_that_a_pause_begins_in(scene):
+    """Linux hangs up on a group with a stopped process, when its last tie to the session exits."""
+    scene.serve("--pause", "10ms", "--run", "10ms")
+    scene.launch("fg", "sleep", "600")
+    code = """
+import mmap, os, subprocess, sys
+work = "until [ -e go ]; do sleep 0.05; done; echo done"
+if sys.argv[1] == "its child":
+    subprocess.Popen(["timeout", "600", "sh", "-c", work])
+else:
+    os.setpgid(0, 0)
+    os.system(f"({work}) &")
+# Freeing this makes the exit slow.
+memory = mmap.mmap(-1, 100 << 20, mmap.MAP_SHARED | mmap.MAP_POPULATE)
+os._exit(0)
+"""
+    jobs = []
+    for worker in ["its child", "an orphan in its group"] * 4:
+        jobs.append(scene.launch("bg", "sh", "-c", '"$@"; :', "sh", sys.executable, "-c", code, worker))
+        eventually(lambda: jobs[-1].pid not in [pid for pid, _, _ in processes()], "the command ends")
+    touch("go")
+    eventually(lambda: not any(job.states() for job in jobs), "the workers end")
+    assert [read(job.log) for job in jobs] == ["done\n"] * len(jobs), [read(job.log) for job in jobs]
 
 
 run_tests(globals())
