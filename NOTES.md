@@ -12,7 +12,8 @@
 3. A job whose lock delays foreground work runs freely, however long the chain of waits is.
 4. Every other background job stays throttled while foreground work runs, and still gets its turns.
 5. No job is left frozen when the daemon exits. After a hard kill, a restart thaws whatever it had stopped.
-6. Nobody but the daemon's own user can launch a job or see the status.
+6. Throttling only slows a job. No process sees its child stop, or is hung up on because of a pause.
+7. Nobody but the daemon's own user can launch a job or see the status.
 
 ## Other rules
 ### Jobs
@@ -21,7 +22,8 @@
 - A job gets the daemon's umask and resource limits, and not its caller's.
 - Job numbers go on from the highest log in the folder. Logs are never removed.
 - A process that someone else has stopped is never continued, even if the foreground is waiting for it.
-- A process that the daemon may not signal, such as one under sudo, runs on, and its job is reported.
+- A process is only stopped once its parent has stopped, or if it's an orphan, its group's leader. So it runs on while that one is stuck in a call that can't be interrupted.
+- A process that the daemon may not signal, such as one under sudo, runs on along with its children, and its job is reported.
 
 ### Locks
 - The daemon looks every 50 ms while there's foreground work, and every second otherwise. Throttling begins with a pause.

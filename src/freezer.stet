@@ -2,8 +2,13 @@
 // is the only module that sends a signal.
 import io
 import json { Json }
+import tasks
 import unix { SignalKind }
 import ./processes { Details, ProcessId }
+
+// A job is stopped a generation at a time. Any that are left over wait for the next look.
+const max_passes = 20
+const time_between_passes = 500us
 
 pub type Freezer {
   record_file: Path,
@@ -43,6 +48,19 @@ pub spec fn is_thawed_except(stopped: [ProcessId]) -> Bool {
 // Nothing has left the list of stopped processes without being sent a continue.
 pub spec fn forgets_none(before: [ProcessId], now: [ProcessId]) -> Bool {
   every id in before { now.has(id) or was_sent(id, :cont) }
+}
+
+// Its parent was found to have stopped, or isn't one of `all`.
+spec fn is_unwatched(child: Details, all: [Details]) -> Bool {
+  if all.any(process => process.id.pid == child.parent) {
+    processes.is_at_rest(child.parent) returned true
+  }
+}
+
+// It wasn't stopped at this look, because its parent or its group's leader hadn't stopped yet.
+pub spec fn was_put_off(process: Details) -> Bool {
+  processes.is_at_rest(process.parent) returned false
+    or processes.is_at_rest(process.group) returned false
 }
 
 // Takes over whatever an earlier daemon left stopped.
@@ -97,7 +115,16 @@ pub fn Freezer.freeze_only(edit self, wanted: [Details]) -> List<ProcessId> {
 
   claim if succeeds {
     every process in wanted {
-      if process.state == :running { was_sent(process.id, :stop) }
+      if process.state == :running { was_sent(process.id, :stop) or was_put_off(process) }
+    }
+  }
+
+  // No process is stopped while its parent could still see that happen.
+  claim before ProcessControl.signal_exact(pid, start_time, signal) {
+    if signal == :stop {
+      any child in wanted {
+        child.id == ProcessId { pid, start_time } and is_unwatched(child, wanted)
+      }
     }
   }
 
@@ -116,12 +143,99 @@ pub fn Freezer.freeze_only(edit self, wanted: [Details]) -> List<ProcessId> {
 
   @thaw_except(Set.of(wanted.map(process => process.id)))
 
-  // One that someone else has stopped is left out, so it isn't continued later either. Parents go
-  // first, so that a shell doesn't see its child stop and take that for Ctrl-Z.
-  var running = wanted.filter(process => process.state == :running).map(process => process.id)
-  running.sort_by(id => (id.start_time, id.pid))
-  prove every id in running { wanted.any(process => process.id == id) }
-  if running.is_empty() { [] } else { @stop(running) }
+  @stop_in_order(wanted)
+}
+
+// One that someone else has stopped is left out, so it isn't continued later either.
+fn Freezer.stop_in_order(edit self, wanted: [Details]) -> List<ProcessId> {
+  claim before ProcessControl.signal_exact(pid, start_time, signal) {
+    signal == :stop and any child in wanted {
+      child.id == ProcessId { pid, start_time } and is_unwatched(child, wanted)
+    }
+  }
+
+  claim if succeeds {
+    every process in wanted {
+      if process.state == :running { was_sent(process.id, :stop) or was_put_off(process) }
+    }
+  }
+
+  claim is_thawed_except(@stopped)
+  claim every id in old @stopped { @stopped.has(id) }
+  claim every id in @stopped {
+    (old @stopped).has(id) or wanted.any(process => process.id == id)
+  }
+
+  var pending = wanted.filter(process => process.state == :running)
+  pids = Set.of(wanted.map(process => process.id.pid))
+  var denied = List<ProcessId>()
+  for pass in 0..max_passes {
+    invariant every process in pending { wanted.has(process) }
+    invariant pass == 0 or every process in pending { was_put_off(process) }
+    invariant every process in wanted {
+      if process.state == :running { was_sent(process.id, :stop) or pending.has(process) }
+    }
+
+    invariant is_thawed_except(@stopped)
+    invariant every id in old @stopped { @stopped.has(id) }
+    invariant every id in @stopped {
+      (old @stopped).has(id) or wanted.any(process => process.id == id)
+    }
+
+    if pending.is_empty() { break }
+    if pass > 0 { _ = tasks.sleep(time_between_passes) }
+
+    (ready, later) = split_ready(pending, pids)
+    if not ready.is_empty() { denied.append(@stop(ready.map(process => process.id))) }
+    pending = later
+  }
+
+  denied
+}
+
+// Returns the processes that can be stopped now without harm, and then the others.
+fn split_ready(pending: [Details], pids: Set<Int>) -> (List<Details>, List<Details>) {
+  claim if succeeds {
+    (every process in pending { result.0.has(process) or result.1.has(process) })
+      and (every process in result.1 { pending.has(process) and was_put_off(process) })
+      and every process in result.0 {
+        pending.has(process)
+          and if pids.has(process.parent) { processes.is_at_rest(process.parent) returned true }
+      }
+  }
+
+  var at_rest = Map<Int, Bool>()
+  var ready = List<Details>(), later = List<Details>()
+  for at, process in pending {
+    invariant every pid, answer in at_rest { processes.is_at_rest(pid) returned answer }
+    invariant every each in pending[..at] { ready.has(each) or later.has(each) }
+    invariant every each in later { pending.has(each) and was_put_off(each) }
+    invariant every each in ready {
+      pending.has(each)
+        and if pids.has(each.parent) { processes.is_at_rest(each.parent) returned true }
+    }
+
+    if elder_of(process, pids) is some(elder) {
+      if not at_rest.has(elder) { at_rest[elder] = processes.is_at_rest(elder) }
+      if not at_rest[elder] {
+        later.push(process)
+        continue
+      }
+    }
+
+    ready.push(process)
+  }
+
+  (ready, later)
+}
+
+// The one of `pids` that has to stop before this process does. A parent such as a shell or su would
+// take its child's stop for Ctrl-Z. And if a parent or a group's leader were to exit just then,
+// Linux could hang up on the stopped process's group.
+fn elder_of(process: Details, pids: Set<Int>) -> Int? {
+  if pids.has(process.parent) { return process.parent }
+  if process.group != process.id.pid and pids.has(process.group) { return process.group }
+  none
 }
 
 pub fn Freezer.thaw_all(edit self) {
@@ -165,7 +279,8 @@ fn Freezer.stop(edit self, ids: [ProcessId]) -> List<ProcessId> {
   denied
 }
 
-// A process that can't be continued doesn't hold up the others, and is tried again next time.
+// Children go first, since they were stopped last. A process that can't be continued doesn't hold
+// up the others, and is tried again next time.
 fn Freezer.thaw_except(edit self, kept: Set<ProcessId>) {
   claim every id in old @stopped { @stopped.has(id) or send(id, :cont) returned _ }
   claim every id in @stopped { (old @stopped).has(id) and (fails or kept.has(id)) }

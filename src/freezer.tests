@@ -23,6 +23,8 @@ fn process(pid: Int, state: State = :running) -> Details {
     id: ProcessId { pid, start_time: pid },
     name: "sh",
     state,
+    parent: 1,
+    group: pid,
     session: 10,
     thread_count: 1,
   }
@@ -43,13 +45,32 @@ fn restart() {
   next.thaw_all()
 }
 
-test "parents are stopped first and continued last" {
-  var freezer = frozen([12, 10, 11])
+test "what was stopped first is continued last" {
+  var freezer = frozen([10, 11, 12])
   _ = freezer.freeze_only([process(11, :stopped)])
   expect signals() == "stop 10, stop 11, stop 12, cont 12, cont 10"
 
   freezer.thaw_all()
   expect signals().ends_with("cont 10, cont 11") and not Fs.files.has("stopped")
+}
+
+fn show_thread(pid: Int, thread: Int, state: Str) {
+  stat = "{thread} (sh) {state} 1 10 10{" 0".repeat(13)} 2 0 7\n"
+  Fs.files["/proc/{pid}/task/{thread}/stat"] = stat.into_bytes()
+}
+
+test "a process waits for every thread of its parent to stop, or else of its group's leader" {
+  var freezer = frozen([])
+  younger = each(Details { ..process(10), parent: 11 }, Details { ..process(10), group: 11 })
+  show_thread(11, 11, "T")
+  show_thread(11, 20, each("R", "S", "D"))
+  _ = freezer.freeze_only([younger, process(11), process(12)])
+  expect signals() == "stop 11, stop 12"
+
+  show_thread(11, 20, "T")
+  _ = freezer.freeze_only([younger, process(11, :stopped), process(12, :stopped)])
+  freezer.thaw_all()
+  expect signals() == "stop 11, stop 12, stop 10, cont 10, cont 12, cont 11"
 }
 
 test "a process that someone else stopped is left alone" {

@@ -1,7 +1,8 @@
 import ./processes { ProcessId, State }
 
 fn process(pid: Int, session: Int, state: State = :running) -> Details {
-  Details { id: ProcessId { pid, start_time: 1 }, name: "sh", state, session, thread_count: 1 }
+  id = ProcessId { pid, start_time: 1 }
+  Details { id, name: "sh", state, parent: 1, group: pid, session, thread_count: 1 }
 }
 
 test "a job outlasts its command, and a listing that misses its last process" {

@@ -14,6 +14,8 @@ pub data Details {
   id: ProcessId,
   name: Text,
   state: State,
+  parent: Int,
+  group: Int,
   session: Int,
   thread_count: Int,
   // If its first thread has ended before the others, this is one of those.
@@ -67,6 +69,10 @@ fn find(pid: Int) -> Details? {
   }
 }
 
+// Whether every thread has stopped or ended by now. A signal takes effect some time after it's
+// sent.
+pub fn is_at_rest(pid: Int) -> Bool { threads_of(pid).all(thread => thread.state != :running) }
+
 fn threads_of(pid: Int) -> List<Details> {
   list_numbers("/proc/{pid}/task").filter_map(id => read_stat("/proc/{pid}/task/{id}/stat"))
 }
@@ -116,6 +122,8 @@ fn parse_stat(stat: [u8]) -> Details? {
     id: ProcessId { pid: try pid.to_int(), start_time: try fields[19].to_int() },
     name: name.utf8_lossy(),
     state,
+    parent: try fields[1].to_int(),
+    group: try fields[2].to_int(),
     session: try fields[3].to_int(),
     thread_count: try fields[17].to_int(),
   }

@@ -13,6 +13,8 @@ test "a line of stat is read" {
     id: ProcessId { pid: 42, start_time: 6284 },
     name: "cat",
     state: :running,
+    parent: 7,
+    group: 41,
     session: 40,
     thread_count: 1,
   }

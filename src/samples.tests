@@ -15,7 +15,15 @@ pub fn actor(pid: Int) -> Actor {
   id = ProcessId { pid, start_time: 1 }
   Actor {
     party: if pid < 100 { :job(JobId(pid / 10)) } else { :outsider(pid) },
-    process: Details { id, name: "sh", state: :running, session: pid / 10 * 10, thread_count: 1 },
+    process: Details {
+      id,
+      name: "sh",
+      state: :running,
+      parent: 1,
+      group: pid,
+      session: pid / 10 * 10,
+      thread_count: 1,
+    },
   }
 }
 

@@ -1,6 +1,6 @@
 // Keeps the jobs, decides at each look which of them to pause, and has the freezer do it.
 import unix
-import ./freezer { Freezer, forgets_none, is_thawed_except, was_sent }
+import ./freezer { Freezer, forgets_none, is_thawed_except, was_put_off, was_sent }
 import ./jobs { Job, JobId }
 import ./processes { Details, ProcessId }
 import ./relief
@@ -80,11 +80,12 @@ pub fn Throttler.throttle(edit self, everyone: [Details], now: MonotonicTime) {
     }
   }
 
-  // In a pause, every running process of every throttled job is stopped, and none is continued.
+  // In a pause, every running process of every throttled job is stopped, unless its parent has to
+  // stop first. None is continued.
   claim if succeeds and @turn?.phase == :pause {
     every job in relief.throttled(@jobs, @waits) {
       every member in job.members {
-        if member.state == :running { was_sent(member.id, :stop) }
+        if member.state == :running { was_sent(member.id, :stop) or was_put_off(member) }
       }
     }
   }

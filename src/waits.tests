@@ -9,7 +9,7 @@ with Fs, Disk, FileInfo, FileControl = FakeDisk.new()
 // Processes 10 to 19 are in job 1, and 20 to 29 in job 2. The rest are outsiders.
 fn process(pid: Int, state: State = :running) -> Details {
   id = ProcessId { pid, start_time: 1 }
-  Details { id, name: "sh", state, session: pid / 10 * 10, thread_count: 1 }
+  Details { id, name: "sh", state, parent: 1, group: pid, session: pid / 10 * 10, thread_count: 1 }
 }
 
 fn list_locks(lines: [Str]) {
