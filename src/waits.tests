@@ -207,3 +207,19 @@ test "a wait that has been given up is forgotten, however short the job's turns 
     expect tracer.look([process(10), process(20)]) == if turn < 4 { "10 > 20" } else { "" }
   }
 }
+
+test "a wait ends when its OFD lock is released, though the next holder's looks the same" {
+  var tracer = Tracer.new()
+  everyone = [10, 20, 21].map(pid => process(pid))
+  list_locks([near, "-> {near}"])
+  open_file(10)
+  open_file(20, near)
+  await_ofd_lock(10)
+  expect tracer.look(everyone) == "10 > 20"
+
+  // Process 10 has had its turn since.
+  list_locks([near])
+  open_file(20)
+  open_file(21, near)
+  expect tracer.look(everyone) == ""
+}
