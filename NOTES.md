@@ -31,12 +31,13 @@
 - Only a blocking request counts as a wait. A program that retries a lock in a loop, as SQLite does, earns its holder no relief.
 - A wait counts for 200 ms after it was last seen, unless the lock is released first. Time for which its process is stopped doesn't count toward that.
 - A deadlock is a circle of waits among jobs and outside processes, or among one job's processes. It's reported and never broken, and a timeout may yet end it. Its jobs are only favored if the foreground is in it or waits for it.
+- A deadlock or an unknown holder is only reported once its waits have lasted for 200 ms, counted in the same way from the first look that saw them.
 - A warning is logged when two looks have shown it, and not again until it has been gone for 10 seconds.
 - A lock is named by its inode and device. `lslocks` shows the path.
 
 ### Locks whose owner is unclear
 - A flock, an OFD lock or a lease is held by every process that has its descriptor. The daemon looks in its jobs' processes, and in those that /proc/locks names. If it finds none, it takes the pid in /proc/locks, if that's alive.
-- Failing that, the lock is reported as an unknown outside holder's, and nobody is favored for it. If it's really a job's, that job still gets its usual turns.
+- Failing that, the lock is reported as an unknown outside holder's, and nobody is favored for it. If it's really a job's, that job still gets its usual turns. An OFD lock that jobs pass around thousands of times a second can now and then be reported in this way.
 - Linux doesn't say who waits for an OFD lock, so the daemon asks what each process with the file open is doing. If that's hidden, the process is taken to be waiting.
 - Nor does it say which of a file's OFD requests is whose. So a process is taken to wait for whatever blocks any that it could have made, which may favor a job needlessly. A wait or a deadlock that rests on a guess is worded "may be waiting".
 - OFD read locks on the same bytes look alike. So an outsider's isn't reported while a job has one too, and a process that asks to write through one of its own isn't seen to wait for another of its own.

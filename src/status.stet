@@ -21,10 +21,12 @@ pub fn text(jobs: [Job], waits: [Wait], unstoppable: Set<JobId>) -> Text {
 pub fn warnings(jobs: [Job], waits: [Wait], unstoppable: Set<JobId>) -> List<Text> {
   var lines = List<Text>()
   for wait in waits_to_show(jobs, waits) {
+    // A lock that changes hands during a look seems to have no holder.
+    if wait.holder is none and not wait.has_lasted { continue }
     if not is_held_by_job(wait) { lines.push("outside holder: {describe_wait(wait)}") }
   }
 
-  lines.append(describe_deadlocks(waits_behind(jobs, waits)))
+  lines.append(describe_deadlocks(waits_behind(jobs, waits).filter(wait => wait.has_lasted)))
   for id in unstoppable {
     lines.push("job {Int(id)} has had a process that the daemon isn't allowed to stop")
   }

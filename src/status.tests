@@ -152,3 +152,10 @@ test "each job's state is as a simple model says" (priorities: [Priority; 4], pi
       == "{job} {job * 10} {priorities[job - 1].name} {state} sh -c 'a b'"
   }
 }
+
+test "a circle or an unknown holder is only reported once its waits have lasted" {
+  all = jobs_of([:background, :background])
+  fresh = [wait(20, 10), wait(20, none)].map(each => Wait { ..each, has_lasted: false })
+  expect warnings(all, fresh + [wait(10, 20)], Set()).is_empty()
+  expect warnings(all, [Wait { ..wait(10, 100), has_lasted: false }], Set()).size == 1
+}

@@ -12,18 +12,28 @@ pub data Actor { party: Party, process: Details }
 // `lock` is the one that's held, and `holder` is none if its owner can't be found. A lock that
 // several parties share has a Wait for each of them. One that isn't certain is a guess at which OFD
 // request is whose.
-pub data Wait { waiter: Actor, holder: Actor?, lock: Lock, is_certain: Bool = true }
+pub data Wait {
+  waiter: Actor,
+  holder: Actor?,
+  lock: Lock,
+  is_certain: Bool = true,
+  // Whether it has gone on for as long as a wait is remembered. Two such waits really did overlap,
+  // where a newer one may have begun after the other had ended.
+  has_lasted: Bool = true,
+}
 
 // A stopped process drops out of the kernel's queue, and joins it again once it has been continued.
 // So a wait is remembered until its process has run for this long without being seen to wait.
 const memory_span = 200ms
 
-// `age` leaves out the time for which the waiter has been stopped. `may_be_own` is whether it's in
-// its own way, if it turns out to be among the holders.
-data Sighting { age: Duration = 0s, is_certain: Bool, may_be_own: Bool }
+// `age` is the time since the wait was last seen, and `length` since it was first seen. Both leave
+// out the time for which the waiter has been stopped. `may_be_own` is whether it's in its own way,
+// if it turns out to be among the holders.
+data Sighting { age: Duration, length: Duration, is_certain: Bool, may_be_own: Bool }
 
 pub type Tracer {
   last_seen: Map<(ProcessId, Lock), Sighting> = Map(),
+  last_holders: Map<Lock, List<Actor>> = Map(),
   last_look: MonotonicTime? = none,
 }
 
@@ -32,7 +42,7 @@ pub fn Tracer.new() -> Tracer { Tracer {} }
 pub fn Tracer.trace(edit self, everyone: [Details], jobs: [Job], now: MonotonicTime) -> List<Wait> {
   actors = actors_by_pid(everyone, jobs)
   listing = if jobs.is_empty() { Listing {} } else { locks.read_listing() }
-  @forget_ended_waits(actors, now)
+  @age_waits(actors, now)
   if @last_seen.is_empty() and not listing.requests.any(each => may_be_a_jobs(each, actors)) {
     return []
   }
@@ -42,6 +52,8 @@ pub fn Tracer.trace(edit self, everyone: [Details], jobs: [Job], now: MonotonicT
   for (_, lock), _ in @last_seen { contested.add(lock) }
   listed = Set.of(listing.held)
   descriptors = inspect(actors, contested, listed, listing.requests)
+  var holders = holders_by_lock(contested, listed, descriptors, actors)
+  @forget_released_locks(listed, holders)
 
   @note_ofd_waits(listing.requests, conflicts, descriptors, actors)
   for request, blockers in conflicts {
@@ -49,15 +61,11 @@ pub fn Tracer.trace(edit self, everyone: [Details], jobs: [Job], now: MonotonicT
     waiter = actors.get(request.pid) else continue
     for held in blockers {
       may_be_own = may_wait_for_own(held, descriptors.get(request.pid) else [])
-      @last_seen[(waiter.process.id, held)] = Sighting { is_certain: true, may_be_own }
+      @note(waiter.process.id, held, is_certain: true, may_be_own: may_be_own)
     }
   }
 
-  var holders = holders_by_lock(contested, listed, descriptors, actors)
-
-  // The listing skips lines if other locks are released while it's read. So a lock only counts as
-  // released if no descriptor has it either.
-  @last_seen.retain(((_, lock), _) => listed.has(lock) or not holders[lock].is_empty())
+  @last_seen.retain((_, seen) => seen.age < memory_span)
 
   waiters = Set.of(@last_seen.keys().map(((id, _)) => id))
   for lock in contested { holders[lock] = representatives(holders[lock], waiters) }
@@ -85,18 +93,46 @@ fn actors_by_pid(everyone: [Details], jobs: [Job]) -> Map<Int, Actor> {
   actors
 }
 
-fn Tracer.forget_ended_waits(edit self, actors: Map<Int, Actor>, now: MonotonicTime) {
+// Forgets the waits of processes that have ended, and counts the time that the others have run.
+fn Tracer.age_waits(edit self, actors: Map<Int, Actor>, now: MonotonicTime) {
   elapsed = now - (@last_look else now)
   @last_look = now
   var kept = Map<(ProcessId, Lock), Sighting>()
   for (id, lock), seen in @last_seen {
     waiter = actors.get(id.pid) else continue
     if waiter.process.id != id { continue }
-    age = if waiter.process.state == :stopped { seen.age } else { seen.age + elapsed }
-    if age < memory_span { kept[(id, lock)] = Sighting { ..seen, age } }
+    ran = if waiter.process.state == :stopped { 0s } else { elapsed }
+    kept[(id, lock)] = Sighting { ..seen, age: seen.age + ran, length: seen.length + ran }
   }
 
   @last_seen = kept
+}
+
+fn Tracer.forget_released_locks(edit self, listed: Set<Lock>, holders: Map<Lock, List<Actor>>) {
+  var released = Set<Lock>()
+  for lock, before in @last_holders {
+    now = holders.get(lock) else continue
+
+    // The listing skips lines if other locks are released while it's read. So a lock only counts as
+    // gone if no descriptor has it either. An OFD lock looks the same whoever has it.
+    is_gone = not listed.has(lock) and now.is_empty()
+    if is_gone or (lock.kind == :ofd and has_changed_hands(before, now)) { released.add(lock) }
+  }
+
+  @last_seen.retain(((_, lock), _) => not released.has(lock))
+  @last_holders = holders
+}
+
+fn has_changed_hands(before: [Actor], now: [Actor]) -> Bool {
+  if before.is_empty() { return not now.is_empty() }
+
+  earlier = Set.of(before.map(actor => actor.process.id))
+  not now.any(actor => earlier.has(actor.process.id))
+}
+
+fn Tracer.note(edit self, waiter: ProcessId, lock: Lock, is_certain: Bool, may_be_own: Bool) {
+  length = @last_seen.get((waiter, lock))?.length else 0s
+  @last_seen[(waiter, lock)] = Sighting { age: 0s, length, is_certain, may_be_own }
 }
 
 fn may_be_a_jobs(request: Lock, actors: Map<Int, Actor>) -> Bool {
@@ -155,14 +191,14 @@ fn Tracer.note_ofd_waits(
   // A clear look replaces the earlier guesses, so that they don't earn relief for any longer.
   clear =
     Set.of(callers.filter(each => each.is_clear).map(each => (each.pid, each.descriptor.inode)))
-  @last_seen.retain(
-    ((id, lock), seen) => seen.is_certain or not clear.has((id.pid, lock.file.inode))
-  )
+  for (id, lock), edit seen in @last_seen {
+    if not seen.is_certain and clear.has((id.pid, lock.file.inode)) { seen.age = memory_span }
+  }
 
   for caller in callers {
     for (held, is_certain) in caller.blockers(conflicts) {
       may_be_own = not caller.asks_through(held) and may_wait_for_own(held, descriptors[caller.pid])
-      @last_seen[(actors[caller.pid].process.id, held)] = Sighting { is_certain, may_be_own }
+      @note(actors[caller.pid].process.id, held, is_certain, may_be_own)
     }
   }
 }
@@ -211,9 +247,12 @@ fn representatives(holders: [Actor], waiters: Set<ProcessId>) -> List<Actor> {
 
 fn waits_of(waiter: Actor, lock: Lock, holders: [Actor], seen: Sighting) -> List<Wait> {
   is_certain = seen.is_certain
-  if holders.is_empty() { return [Wait { waiter, holder: none, lock, is_certain }] }
+  has_lasted = seen.length >= memory_span
+  if holders.is_empty() {
+    return [Wait { waiter, holder: none, lock, is_certain, has_lasted }]
+  }
 
   holders
     .filter(holder => seen.may_be_own or holder.process.id != waiter.process.id)
-    .map(holder => Wait { waiter, holder, lock, is_certain })
+    .map(holder => Wait { waiter, holder, lock, is_certain, has_lasted })
 }

@@ -156,7 +156,7 @@ test "a file's OFD waiters are guessed at, until one of them has been stopped" {
   list_locks([near, "-> {near}", far])
   expect tracer.look(everyone) == guesses
   expect tracer.look([process(10), process(11, :stopped), process(20), process(21)])
-    == "11 ?> 20, 11 ?> 21, 10 > 20"
+    == "10 > 20, 11 ?> 20, 11 ?> 21"
 }
 
 test "a request that only a process's own open file is in the way of is someone else's" {
@@ -222,4 +222,18 @@ test "a wait ends when its OFD lock is released, though the next holder's looks 
   open_file(20)
   open_file(21, near)
   expect tracer.look(everyone) == ""
+}
+
+test "a wait has lasted once its process has run for 200 ms, however the looks are spaced" {
+  var tracer = Tracer.new()
+  held = "POSIX ADVISORY WRITE 20 fe:00:5 0 EOF"
+  list_locks([held, "-> POSIX ADVISORY WRITE 10 fe:00:5 0 EOF"])
+  var job = Job.new(JobId(1), :background, ["sh"], 10)
+  _ = job.update([process(10)])
+  start = Clock.monotonic()
+  gap = each(50ms, 200ms, 1s)
+  for look in 0..6 {
+    found = tracer.trace([process(10), process(20)], [job], start + gap * look)
+    expect found.map(wait => wait.has_lasted) == [gap * look >= 200ms]
+  }
 }

@@ -169,9 +169,14 @@ def parse_status(text, by_pid, by_id):
     return found
 
 
+def is_covered(groups, others):
+    return all(any(group <= other for other in others) for group in groups)
+
+
 def is_right(seen, parties, waits, possible):
     """Without two OFD requests on a file, `waits` and `possible` are the same, and this is exact."""
     shown = seen["waits"] | seen["guessed waits"]
+    reported = seen["deadlocks"] | seen["guessed deadlocks"]
     return (
         holding_jobs_up(parties, waits) <= shown <= holding_jobs_up(parties, possible)
         and seen["waits"] <= waits
@@ -179,7 +184,9 @@ def is_right(seen, parties, waits, possible):
         and seen["outside"] == {(a, b) for a, b in shown if parties[b].role == "outside"}
         and seen["favors"] == favors(parties, shown)
         and seen["deadlocks"] == circles(seen["waits"])
-        and seen["guessed deadlocks"] == circles(shown) - seen["deadlocks"]
+        # A wrong guess may come and go too quickly to count toward a deadlock, but a real wait can't.
+        and is_covered(seen["guessed deadlocks"], circles(shown) - seen["deadlocks"])
+        and is_covered(circles(holding_jobs_up(parties, waits)), reported)
     )
 
 
