@@ -76,4 +76,16 @@ def test_an_outside_holder_is_reported_and_never_signaled(scene):
     assert state() == "T" and "favored" not in scene.status()
 
 
+def test_jobs_whose_other_workers_will_let_go_arent_said_to_be_stuck(scene):
+    scene.serve()
+    script = "flock $0 sh -c ': > has-$0; until [ -e go ]; do sleep 0.1; done' $0 & "
+    script += "until [ -e has-$1 ]; do sleep 0.1; done; flock $1 true; wait"
+    jobs = [scene.launch("bg", "sh", "-c", script, *files) for files in ["ab", "ba"]]
+    eventually(lambda: "deadlock" in read("daemon.log"), "the circle is noticed")
+    assert "job 1, job 2 may be waiting for each other" in scene.status()
+    touch("go")
+    eventually(lambda: not any(job.states() for job in jobs), "both finish by themselves")
+    assert "are waiting" not in read("daemon.log")
+
+
 run_tests(globals())
