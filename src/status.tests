@@ -133,6 +133,46 @@ test "that holds for all the ways in which four processes can wait for each othe
   }
 }
 
+// Lets each process that can go on finish, and returns those that never could.
+fn stuck_for_good(pairs: [(Int, Int)], threaded: [Int]) -> Set<Int> {
+  var stuck = Set.of(pids.filter(pid => not threaded.has(pid)))
+  for _ in pids {
+    for pid in pids {
+      if not pairs.any(((waiter, holder)) => waiter == pid and stuck.has(holder)) {
+        _ = stuck.swap_remove(pid)
+      }
+    }
+  }
+
+  stuck
+}
+
+type FewPicks = List<Pick> where it.size <= 2
+
+test "a deadlock is only certain if it can't clear by itself" (picks: Picks, few: FewPicks) {
+  pairs = picks.map(((waiter, holder)) => (pids[waiter], pids[holder]))
+  threaded = few.map(pick => pids[pick])
+  var found = pairs.map(((waiter, holder)) => wait(waiter, holder))
+  for edit each in found {
+    if threaded.has(each.waiter.process.id.pid) { each.waiter.process.thread_count = 2 }
+    if edit each.holder is some(holder) and threaded.has(holder.process.id.pid) {
+      holder.process.thread_count = 2
+    }
+  }
+
+  all = jobs_of([:background, :background, :background, :background])
+  certain = warnings(all, found, Set())
+    .filter(line => line.starts_with("deadlock") and not line.contains("may be"))
+  stuck = stuck_for_good(pairs, threaded)
+  for party in parties {
+    if certain.any(line => line.contains(model_name(party))) {
+      expect stuck.any(pid => party_of(pid) == party)
+    }
+  }
+
+  if stuck.any(pid => pid < 100) { expect not certain.is_empty() }
+}
+
 test "each job's state is as a simple model says" (priorities: [Priority; 4], picks: Picks) {
   found = picks.map(((waiter, holder)) => wait(pids[waiter], pids[holder]))
   steps = picks.map(((waiter, holder)) => (party_of(pids[waiter]), party_of(pids[holder])))
