@@ -30,7 +30,7 @@
 - A job is favored as a whole, and so is whatever any of its processes waits for. A chain goes on through an outside process that's waiting for a job.
 - Only a blocking request counts as a wait. A program that retries a lock in a loop, as SQLite does, earns its holder no relief.
 - A wait counts for 200 ms after it was last seen, unless the lock is released first. Time for which its process is stopped doesn't count toward that.
-- A deadlock is a circle of waits among jobs and outside processes, or among one job's processes. It's reported and never broken, and a timeout may yet end it. Its jobs are only favored if the foreground is in it or waits for it.
+- A deadlock is a circle of waits among jobs and outside processes, or among one job's processes. It's worded "may be waiting" unless the holders themselves are waiting, and have one thread each. It's never broken, and a timeout may yet end it. Its jobs are only favored if the foreground is in it or waits for it.
 - A deadlock or an unknown holder is only reported once its waits have lasted for 200 ms, counted in the same way from the first look that saw them.
 - A warning is logged when two looks have shown it, and not again until it has been gone for 10 seconds.
 - A lock is named by its inode and device. `lslocks` shows the path.

@@ -2,7 +2,8 @@
 import graph
 import ./waits { Actor, Party, Wait }
 
-// Returns the parties in each deadlock. One that has a single party is among its own processes.
+// Returns the parties in each circle. One that has a single party is among its own processes. Some
+// may clear by themselves, since a job's holder needn't be waiting for the rest of that job.
 pub fn find(waits: [Wait]) -> List<List<Party>> {
   var between = List<(Party, Party)>()
   var within = List<(Actor, Actor)>()
@@ -18,6 +19,21 @@ pub fn find(waits: [Wait]) -> List<List<Party>> {
 
   var found = circles(between)
   for circle in circles(within) { found.push_unique([circle[0].party]) }
+  found
+}
+
+// The same for circles that can't clear, because each holder in them is waiting too, and has no
+// other thread that could let go.
+pub fn find_certain(waits: [Wait]) -> List<List<Party>> {
+  stuck = waits.filter(wait => wait.is_certain and wait.waiter.process.thread_count == 1)
+  edges = stuck.filter_map(wait => (wait.waiter, try wait.holder))
+  within = edges.filter(((waiter, holder)) => waiter.party == holder.party)
+  var found = List<List<Party>>()
+  for circle in circles(edges) + circles(within) {
+    parties = Set.of(circle.map(actor => actor.party))
+    if not found.any(known => Set.of(known) == parties) { found.push(parties.keys()) }
+  }
+
   found
 }
 

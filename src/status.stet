@@ -75,12 +75,10 @@ fn waits_to_show(jobs: [Job], waits: [Wait]) -> List<Wait> {
   shown
 }
 
-// A circle that rests on a guess says so, since the operator may kill a job because of it.
+// A circle that may not be a deadlock says so, since the operator may kill a job because of it.
 fn describe_deadlocks(waits: [Wait]) -> List<Text> {
-  certain = deadlocks.find(waits.filter(wait => wait.is_certain))
+  certain = deadlocks.find_certain(waits)
   var lines = certain.map(circle => describe_deadlock(circle, is_certain: true))
-  if waits.all(wait => wait.is_certain) { return lines }
-
   for circle in deadlocks.find(waits) {
     if not certain.any(known => Set.of(known) == Set.of(circle)) {
       lines.push(describe_deadlock(circle, is_certain: false))

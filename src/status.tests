@@ -82,17 +82,29 @@ fn model_name(party: Int) -> Text {
   if party < 100 { "job {party}" } else { "outside process {party}" }
 }
 
+fn model_line(circle: [Int], verb: Str) -> Text {
+  "deadlock: {circle.map(model_name).join(", ")} {verb} waiting for each other"
+}
+
 // The deadlocks as NOTES.md defines them, where each pair of pids is a waiter and a holder.
 fn model_deadlocks(pairs: [(Int, Int)]) -> List<Text> {
   steps = pairs.map(((waiter, holder)) => (party_of(waiter), party_of(holder)))
-  var lines = List<Text>()
-  for party in parties {
-    if party >= 100 and not [1, 2, 3, 4].any(job => leads_to(job, party, steps)) { continue }
+  involved =
+    parties.filter(party => party < 100 or [1, 2, 3, 4].any(job => leads_to(job, party, steps)))
 
+  var certain = List<List<Int>>()
+  for pid in pids {
+    ring = pids.filter(other => leads_to(pid, other, pairs) and leads_to(other, pid, pairs))
+    names = involved.filter(party => ring.any(each => party_of(each) == party))
+    if names.size > 1 { certain.push_unique(names) }
+  }
+
+  var lines = certain.map(circle => model_line(circle, "are"))
+  for party in involved {
     circle =
       parties.filter(other => leads_to(party, other, steps) and leads_to(other, party, steps))
-    if circle.size > 1 {
-      lines.push_unique("deadlock: {circle.map(model_name).join(", ")} are waiting for each other")
+    if circle.size > 1 and not certain.has(circle) {
+      lines.push_unique(model_line(circle, "may be"))
     }
 
     own = pairs.filter(
