@@ -1,9 +1,12 @@
 #!/usr/bin/env python3
 """How jobs start and end."""
 import os
+import shutil
+import signal
+import sys
 from concurrent.futures import ThreadPoolExecutor
 
-from harness import Job, eventually, read, run_tests, throttle, touch
+from harness import PROGRAM, Job, eventually, read, run_tests, throttle, touch
 
 
 def output_of(*command, **options):
@@ -68,6 +71,31 @@ def test_jobs_outlive_the_daemon_and_keep_their_logs(scene):
     assert scene.launch("bg", "echo", "other").id == job.id + 1
     touch("go")
     eventually(lambda: read(job.log) == "done\n", "the job finishes")
+
+
+def launch_past_a_lease(scene, leased, priority, program):
+    """A stopped job has a lease, which it gives up when it's asked. Linux would wait 45 s for that."""
+    holder = scene.launch("bg", sys.executable, "-c", """
+import fcntl, os, signal, sys, time
+file = os.open(sys.argv[1], os.O_RDONLY)
+signal.signal(signal.SIGIO, lambda *_: os.close(file))
+fcntl.fcntl(file, fcntl.F_SETLEASE, fcntl.F_WRLCK)
+print("leased", flush=True)
+time.sleep(600)
+""", leased)
+    eventually(lambda: read(holder.log), "the job has its lease")
+    urgent = scene.launch("fg", "sleep", "600")
+    eventually(holder.is_frozen, "it's stopped")
+    client = scene.spawn(PROGRAM, priority, program)
+    eventually(lambda: client.poll() == 0, f"{program} is launched", seconds=10)
+    eventually(holder.is_frozen, "the job is throttled again")
+    os.kill(urgent.pid, signal.SIGKILL)
+
+
+def test_a_stopped_jobs_lease_on_a_program_doesnt_hold_up_its_launch(scene):
+    scene.serve("--pause", "1h")
+    shutil.copy("/bin/true", "program")
+    launch_past_a_lease(scene, "program", "fg", "./program")
 
 
 run_tests(globals())
