@@ -98,4 +98,19 @@ def test_a_stopped_jobs_lease_on_a_program_doesnt_hold_up_its_launch(scene):
     launch_past_a_lease(scene, "program", "fg", "./program")
 
 
+def test_nor_does_one_on_any_other_file_that_a_launch_opens(scene):
+    scene.serve("--pause", "1h")
+    shutil.copy("/bin/true", "interpreter")
+    with open("script", "w") as script:
+        script.write(f"#!{os.path.abspath('interpreter')}\n")
+    os.chmod("script", 0o755)
+    os.symlink("script", "link")
+    for priority in "fg", "bg":
+        for leased in "script", "interpreter":
+            # A lease can't be taken on a file that an earlier job still has open.
+            shutil.copy(leased, "copy")
+            os.replace("copy", leased)
+            launch_past_a_lease(scene, leased, priority, "./link")
+
+
 run_tests(globals())
