@@ -47,5 +47,6 @@
 - It ignores Ctrl-Z, since that would leave jobs frozen. Other signals that would end it make it thaw them and exit with 0, apart from SIGKILL, SIGABRT and the faults, which are hard kills. It can't catch SIGTTIN or SIGTTOU, which suspend it as SIGSTOP does.
 - If a job can't be continued as the daemon exits, that's tried once more. After that it's left in the record for a restart, and the exit code is 1.
 - If it can't read /proc or save its record, it thaws everything, says so in the log and to `status`, and keeps trying.
+- It does nothing else while it starts a program, which may have to wait for a lease. So if a stopped process has any lease, it thaws every job for the length of a launch.
 - It refuses a folder that other users can enter, or that another daemon is using.
 - Log lines that nobody reads in time are dropped.

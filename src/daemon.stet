@@ -11,6 +11,7 @@ import ./freezer { Freezer, forgets_none, is_thawed_except, sends_no_stop, was_s
 import ./home
 import ./jobs { JobId }
 import ./launcher { Launcher }
+import ./locks
 import ./processes { ProcessId, Scanner }
 import ./protocol { Launch, Reply }
 import ./rhythm { Rhythm }
@@ -149,7 +150,7 @@ fn Daemon.do_round(edit self) {
 
   // A daemon that can't see the locks, or can't keep its record, mustn't hold anything back.
   @look() catch e {
-    @throttler.thaw_all() catch thaw_failure { Log.line("can't thaw: {thaw_failure}") }
+    @thaw_all()
     trouble = "throttling is suspended: {e}"
     @warn([trouble])
     for caller in askers { @callers.finish(caller, :refused(trouble)) }
@@ -167,7 +168,12 @@ fn Daemon.do_round(edit self) {
 }
 
 fn Daemon.launch(edit self, caller: CallerId, launch: Launch) {
-  claim @throttler.freezer.stopped == old @throttler.freezer.stopped
+  claim is_thawed_except(@throttler.freezer.stopped)
+  claim forgets_none(old @throttler.freezer.stopped, @throttler.freezer.stopped)
+
+  // Starting a program holds the daemon up until any lease on it is given up, so whoever has one
+  // mustn't be stopped. This round's look throttles them again.
+  if may_have_lease(@throttler.freezer.stopped) { @thaw_all() }
 
   job = @launcher.start(launch) catch e { return @callers.finish(caller, :refused("{e}")) }
   Log.line("job {Int(job.id)} started in the {job.priority.name}, with pid {job.session}")
@@ -180,6 +186,17 @@ fn Daemon.launch(edit self, caller: CallerId, launch: Launch) {
   }
 
   @throttler.add(job)
+}
+
+fn may_have_lease(ids: [ProcessId]) -> Bool {
+  if ids.is_empty() { return false }
+
+  listing = locks.read_listing() catch _ { return true }
+  listing.held.any(lock => lock.kind == :lease and ids.any(id => id.pid == lock.pid))
+}
+
+fn Daemon.thaw_all(edit self) {
+  @throttler.thaw_all() catch e { Log.line("can't thaw: {e}") }
 }
 
 fn Daemon.look(edit self) {
