@@ -211,3 +211,14 @@ test "a circle or an unknown holder is only reported once its waits have lasted"
   expect warnings(all, fresh + [wait(10, 20)], Set()).is_empty()
   expect warnings(all, [Wait { ..wait(10, 100), has_lasted: false }], Set()).size == 1
 }
+
+fn wait_for_record(waiter: Int, holder: Int, record: Int) -> Wait {
+  var found = wait(waiter, holder)
+  found.lock = Lock { ..found.lock, kind: :posix, first: record, last: record }
+  found
+}
+
+test "a wait for many records of one file takes one line" {
+  found = List.filled_by(5000, record => wait_for_record(10, 20, record))
+  expect text(jobs_of([:foreground, :background]), found, Set()).count("waits for") == 1
+}
