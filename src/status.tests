@@ -222,3 +222,13 @@ test "a wait for many records of one file takes one line" {
   found = List.filled_by(5000, record => wait_for_record(10, 20, record))
   expect text(jobs_of([:foreground, :background]), found, Set()).count("waits for") == 1
 }
+
+test "the status never says the same thing twice" (picks: Picks) {
+  found = List.filled_by(picks.size * 2, at => {
+    (waiter, holder) = picks[at / 2]
+    wait_for_record(pids[waiter], pids[holder], record: at)
+  })
+
+  lines = text(jobs_of([:foreground, :background, :background, :background]), found, Set()).lines()
+  expect Set.of(lines).size == lines.size
+}
