@@ -4,7 +4,7 @@ import shlex
 import unicode
 import ./deadlocks
 import ./jobs { Job, JobId }
-import ./locks { Lock }
+import ./locks { FileId, Kind, Lock }
 import ./relief
 import ./waits { Actor, Party, Wait }
 
@@ -64,12 +64,14 @@ fn waits_behind(jobs: [Job], waits: [Wait]) -> List<Wait> {
   waits.filter(wait => involved.has(wait.waiter.party))
 }
 
-// The same, with only one for each pair of parties and each lock.
+// The same, with only one for each pair of parties and each kind of lock on a file. A guess doesn't
+// stand in for a certainty.
 fn waits_to_show(jobs: [Job], waits: [Wait]) -> List<Wait> {
-  var seen = Set<(Party, Party?, Lock)>()
+  var seen = Set<(Party, Party?, Kind, FileId, Bool)>()
   var shown = List<Wait>()
   for wait in waits_behind(jobs, waits) {
-    if seen.add((wait.waiter.party, wait.holder?.party, wait.lock)) { shown.push(wait) }
+    key = (wait.waiter.party, wait.holder?.party, wait.lock.kind, wait.lock.file, wait.is_certain)
+    if seen.add(key) { shown.push(wait) }
   }
 
   shown
