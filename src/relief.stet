@@ -106,6 +106,7 @@ pub fn follow(starts: [Party], waits: [Wait]) -> Set<Party> {
       every party in order { group.has(party) }
     }
   } by {
+    // This is by induction on the order in which they were found.
     search_stays_inside(order, starts, group, waits)
   }
 
