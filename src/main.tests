@@ -127,3 +127,21 @@ test "nothing is launched or shown unless both ends are the same user" with scen
     expect run_command("status").stdout == "No jobs are running.\n"
   })
 }
+
+test "a launch thaws the jobs just if one has a lease, even one that the listing skips"
+    with scenarios {
+  with_machine(() => {
+    Exec.register("work", Script { steps: [:sleep(1h)] })
+    _ = start_daemon("--pause 1h")
+    background = launch("bg")
+    _ = launch("fg")
+    expect becomes_true(5s, () => last_signal() == (background, :stop))
+
+    kind = each("LEASE", "FLOCK")
+    info = "ino:\t5\nlock:\t1: {kind} ACTIVE WRITE {background} fe:00:5 0 EOF\n"
+    scenarios.write_file("/proc/{background}/fdinfo/3", info)
+    _ = launch("fg")
+    expect ProcessControl.signal_exact.calls.any(call => call.args.what == :cont)
+      == (kind == "LEASE")
+  })
+}
