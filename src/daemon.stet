@@ -11,7 +11,6 @@ import ./freezer { Freezer, forgets_none, is_thawed_except, sends_no_stop, was_s
 import ./home
 import ./jobs { JobId }
 import ./launcher { Launcher }
-import ./locks
 import ./processes { ProcessId, Scanner }
 import ./protocol { Launch, Reply }
 import ./rhythm { Rhythm }
@@ -173,7 +172,7 @@ fn Daemon.launch(edit self, caller: CallerId, launch: Launch) {
 
   // Starting a program holds the daemon up until any lease on it is given up, so whoever has one
   // mustn't be stopped. This round's look throttles them again.
-  if may_have_lease(@throttler.freezer.stopped) { @thaw_all() }
+  if @throttler.may_have_stopped_a_lease_holder() { @thaw_all() }
 
   job = @launcher.start(launch) catch e { return @callers.finish(caller, :refused("{e}")) }
   Log.line("job {Int(job.id)} started in the {job.priority.name}, with pid {job.session}")
@@ -186,13 +185,6 @@ fn Daemon.launch(edit self, caller: CallerId, launch: Launch) {
   }
 
   @throttler.add(job)
-}
-
-fn may_have_lease(ids: [ProcessId]) -> Bool {
-  if ids.is_empty() { return false }
-
-  listing = locks.read_listing() catch _ { return true }
-  listing.held.any(lock => lock.kind == :lease and ids.any(id => id.pid == lock.pid))
 }
 
 fn Daemon.thaw_all(edit self) {

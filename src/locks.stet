@@ -94,16 +94,13 @@ fn parse_file(text: Str) -> FileId? {
   FileId { device, inode: try (try inode).to_u64() }
 }
 
-// The descriptors that a process has open on these inodes. A hidden process seems to have none.
-pub fn read_descriptors(process: Details, inodes: Set<u64>) -> List<Descriptor> {
+// The descriptors that a process has open. A hidden process seems to have none.
+pub fn read_descriptors(process: Details) -> List<Descriptor> {
   folder: Path = "/proc/{process.live_thread()}/fdinfo"
   var found = List<Descriptor>()
   for number in processes.list_numbers(folder) {
     info = processes.read_if_visible("{folder}/{number}") else continue
-    if parse_descriptor(number, info.utf8_lossy()) is some(descriptor)
-        and inodes.has(descriptor.inode) {
-      found.push(descriptor)
-    }
+    if parse_descriptor(number, info.utf8_lossy()) is some(descriptor) { found.push(descriptor) }
   }
 
   found

@@ -2,6 +2,7 @@
 import unix
 import ./freezer { Freezer, forgets_none, is_thawed_except, was_put_off, was_sent }
 import ./jobs { Job, JobId }
+import ./locks
 import ./processes { Details, ProcessId }
 import ./relief
 import ./rhythm { Rhythm, Turn }
@@ -138,6 +139,18 @@ pub fn Throttler.thaw_all(edit self) {
   claim every id in old @freezer.stopped { was_sent(id, :cont) }
 
   @freezer.thaw_all()
+}
+
+// This goes by their descriptors, since /proc/locks may skip a line.
+pub fn Throttler.may_have_stopped_a_lease_holder(self) -> Bool {
+  stopped = Set.of(@freezer.stopped)
+  for member in @jobs.flat_map(job => job.members) {
+    if not stopped.has(member.id) { continue }
+    open = locks.read_descriptors(member) catch _ { return true }
+    if open.any(descriptor => descriptor.locks.any(lock => lock.kind == :lease)) { return true }
+  }
+
+  false
 }
 
 pub fn Throttler.time_to_next_look(self, now: MonotonicTime) -> Duration {

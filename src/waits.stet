@@ -167,7 +167,7 @@ fn inspect(
   inodes = Set.of(contested.map(lock => lock.file.inode))
   for pid, actor in actors {
     if actor.party is :job(_) or named.has(pid) {
-      found[pid] = locks.read_descriptors(actor.process, inodes)
+      found[pid] = locks.read_descriptors(actor.process).filter(each => inodes.has(each.inode))
     }
   }
 
