@@ -1,15 +1,7 @@
 # Notes
 
 ## Open questions about the spec
-- **Who may call?** The spec only says that the socket checks. Only the daemon's own user is served, not even root, since jobs run with the daemon's rights.
-- **Should a restarted daemon take its old jobs back?** The spec only asks it to thaw them. It does that, and from then on they're outside processes that run at full speed.
-- **Is a job one process group?** Programs such as `timeout` and shells make more groups, so a job is a session, with every group in it. Its processes are signaled one by one, because a group's number may come to mean someone else's group, and a process's number with its start time can't.
-- **What if it's unclear which OFD request is whose?** Rules 3 and 4 can't both be sure to hold then. Rule 3 wins, so a job that may be delaying the foreground is favored. Among jobs, that's usually settled once the other waiters have been stopped. It lasts for as long as an outsider is among the waiters.
-- **Should a program that retries its lock earn relief?** Today it doesn't, since Linux lists no wait for it. So a foreground SQLite write can fail with "database is locked", behind a transaction that throttling has made five times as long. The alternative is to favor any job with a lock on a file that the foreground has open, which would also favor jobs that delay nobody.
-- **How far should a chain be followed outside the jobs?** Today it ends at an outsider that holds an OFD lock, or whose child does the waiting, as with `flock -o`. That outsider is reported, and the job behind it stays throttled. Going further means reading every process's open files, and guessing that a parent waits for its child.
-- **Is it a deadlock if a process waits for its own parent's lock?** `flock -o a flock a true` hangs for good, but the status only shows the wait. Reporting it would also flag a parent that just takes turns with its workers.
-- **Should a stop by hand outlast a pause?** Today the daemon's next SIGCONT undoes a `kill -STOP` that came during a pause. It can't safely tell that stop from its own, and a wrong guess would leave a job frozen.
-- **Should a job get its caller's umask and limits?** Today it gets the daemon's, so its files may be more open than the caller expects.
+None.
 
 ## Rules that must always hold
 1. A process that the daemon didn't launch is never signaled.
@@ -18,22 +10,25 @@
 4. Every other background job stays throttled while foreground work runs, and still gets its turns.
 5. No job is left frozen when the daemon exits. After a hard kill, a restart thaws whatever it had stopped.
 6. No process of a job sees the daemon stop its child, since it could take that for Ctrl-Z.
-7. Nobody but the daemon's own user can launch a job or see the status.
+7. Nobody but the daemon's own user can launch a job or see the status, not even root.
 
 ## Other rules
 ### Jobs
+- A job is a session, with every process group in it. Its processes are signaled one by one, because a group's number may come to mean someone else's group, and a process's number with its start time can't.
 - A job lasts until the last process in its session has ended, and its exit code is its command's. A process that starts a session of its own becomes an outsider.
 - Interrupting `--wait` leaves the job running. To end a job, signal it yourself, as with `pkill -s PID`. If you kill just its command during a pause, Linux sends SIGHUP to any other process groups that it had made.
 - Job numbers go on from the highest log in the folder. Logs are never removed.
-- A process that someone else stopped while it was running isn't continued, even if the foreground is waiting for it and the status says that it's favored.
+- A process that someone else stopped while it was running isn't continued, even if the foreground is waiting for it and the status says that it's favored. But a `kill -STOP` that comes during a pause is undone by the daemon's next SIGCONT.
 - A process is only stopped once its parent has stopped, or if it's an orphan, its group's leader. So it runs on while that one is stuck in a call that can't be interrupted.
 - A process that the daemon may not signal, such as one under sudo, runs on along with its children, and its job is reported.
 
 ### Locks
 - The daemon looks every 50 ms while there's foreground work, and every second otherwise. Throttling begins with a pause.
-- A job is favored as a whole, and so is whatever any of its processes waits for. A chain goes on through an outside process that's waiting for a job.
+- A job is favored as a whole, and so is whatever any of its processes waits for. A chain goes on through an outside process that's waiting for a job. It ends at an outsider that holds an OFD lock, or whose child does the waiting, as with `flock -o`. That outsider is reported, and the job behind it stays throttled.
+- Merely having a locked file open earns no relief, and nor does retrying its lock.
 - A wait counts for 200 ms after it was last seen, unless the lock is released first. Time for which its process is stopped doesn't count toward that.
 - A deadlock is a circle of waits among jobs and outside processes, or among one job's processes. It's worded "may be waiting" unless the holders themselves are waiting, and have one thread each. It's never broken, and a timeout may yet end it. Its jobs are only favored if the foreground is in it or waits for it.
+- A process that waits for its own parent's lock, as in `flock -o a flock a true`, is shown as waiting, and not as a deadlock.
 - A deadlock or an unknown holder is only reported once its waits have lasted for 200 ms, counted in the same way from the first look that saw them.
 - A warning is logged when two looks have shown it, and not again until it has been gone for 10 seconds.
 - A lock is named by its inode and device. `lslocks` shows the path.
@@ -42,11 +37,12 @@
 - A flock, an OFD lock or a lease is held by every process that has its descriptor. The daemon looks in its jobs' processes, and in those that /proc/locks names. If it finds none, it takes the pid in /proc/locks, if that's alive.
 - Failing that, the lock is reported as an unknown outside holder's, and nobody is favored for it. If it's really a job's, that job still gets its usual turns. An OFD lock that jobs pass around thousands of times a second can now and then be reported in this way.
 - Linux doesn't say who waits for an OFD lock, so the daemon asks what each process with the file open is doing. If that's hidden, the process is taken to be waiting.
-- Nor does it say which of a file's OFD requests is whose. So a process is taken to wait for whatever blocks any that it could have made, which may favor a job needlessly. Files on two devices that have the same inode number count as one for this. A wait or a deadlock that rests on a guess is worded "may be waiting".
+- Nor does it say which of a file's OFD requests is whose. Rule 3 then wins over rule 4: a process is taken to wait for whatever blocks any that it could have made, which may favor a job needlessly. Among jobs, that's usually settled once the other waiters have been stopped, and it lasts for as long as an outsider is among them. Files on two devices that have the same inode number count as one for this. A wait or a deadlock that rests on a guess is worded "may be waiting".
 - OFD read locks on the same bytes look alike. So an outsider's isn't reported while a job has one too, and a process that asks to write through one of its own isn't seen to wait for another of its own.
 - In a PID namespace, Linux leaves a flock out of /proc/locks once the process that took it has exited. It earns no relief there.
 
 ### The daemon
+- A restart thaws the old jobs and doesn't take them back. From then on they're outside processes that run at full speed.
 - It ignores Ctrl-Z, since that would leave jobs frozen. Other signals that would end it make it thaw them and exit with 0, apart from SIGKILL, SIGABRT, the faults and the C library's signals 32 and 33, which are hard kills. It can't catch SIGTTIN or SIGTTOU, which suspend it as SIGSTOP does.
 - If a job can't be continued as the daemon exits, that's tried once more. After that it's left in the record for a restart, and the exit code is 1.
 - If it can't read /proc or save its record, it thaws everything, says so in the log and to `status`, and keeps trying.
