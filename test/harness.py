@@ -102,9 +102,9 @@ class Scene:
         self.children.append(subprocess.Popen(command, start_new_session=True, **options))
         return self.children[-1]
 
-    def serve(self, *options, stderr=None):
+    def serve(self, *options, stderr=None, through=()):
         with open("daemon.log", "a") as log:
-            daemon = self.spawn(PROGRAM, "serve", *options, stderr=stderr or log)
+            daemon = self.spawn(*through, PROGRAM, "serve", *options, stderr=stderr or log)
         eventually(lambda: throttle("status").returncode == 0, "the daemon answers")
         return daemon
 
