@@ -11,13 +11,16 @@ None.
 5. No job is left frozen when the daemon exits. After a hard kill, a restart thaws whatever it had stopped.
 6. No process of a job sees the daemon stop its child, since it could take that for Ctrl-Z.
 7. Nobody but the daemon's own user can launch a job or see the status, not even root.
+8. One caller's umask and limits reach that caller's job alone, and never the daemon or another job, even when a launch fails.
 
 ## Other rules
 ### Jobs
 - A job is a session, with every process group in it. Its processes are signaled one by one, because a group's number may come to mean someone else's group, and a process's number with its start time can't.
 - A job lasts until the last process in its session has ended, and its exit code is its command's. A process that starts a session of its own becomes an outsider.
 - Interrupting `--wait` leaves the job running. To end a job, signal it yourself, as with `pkill -s PID`. If you kill just its command during a pause, Linux sends SIGHUP to any other process groups that it had made.
-- Job numbers go on from the highest log in the folder. Logs are never removed.
+- Job numbers go on from the highest log in the folder. A job's log is never removed, and a refused launch leaves none. A log's mode is 600, less the daemon's umask, whatever the caller's is.
+- A child can only get its umask from its parent. So /proc shows the daemon with the caller's for the one call that starts the command, in which it makes no file.
+- Limits that README.md doesn't list, such as that on pending signals, are the daemon's.
 - A process that someone else stopped while it was running isn't continued, even if the foreground is waiting for it and the status says that it's favored. But a `kill -STOP` that comes during a pause is undone by the daemon's next SIGCONT.
 - A process is only stopped once its parent has stopped, or if it's an orphan, its group's leader. So it runs on while that one is stuck in a call that can't be interrupted.
 - A process that the daemon may not signal, such as one under sudo, runs on along with its children, and its job is reported.

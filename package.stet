@@ -7,5 +7,6 @@ limits src/main.stet
   may edit $HOME/.local/state/throttle, $THROTTLE_DIR, $XDG_RUNTIME_DIR/throttle
   may read ., /proc
   may run anything
-  only src/freezer may use ProcessControl
+  only src/freezer may use ProcessControl except ProcessControl.umask
+  only src/inheritance, src/launcher may use ProcessControl.umask
   only src/launcher may use exec.any_program

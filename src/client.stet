@@ -5,10 +5,12 @@ import json
 import net
 import streams
 import system
+import ./inheritance { Inheritance }
 import ./jobs { Priority }
 import ./protocol { CommandLine, Launch, Reply, Request }
 
-// Has the command run as it would here: in this folder, and with these variables.
+// Has the command run as it would here: in this folder, with these variables, this umask and
+// these limits.
 pub fn launch(folder: Path, priority: Priority, command: CommandLine, waits: Bool) -> u8 {
   :ok(here) = Disk.real_path(".") else fail error.other("the working folder can't be found")
   var variables = Map<Text, Text>()
@@ -16,7 +18,8 @@ pub fn launch(folder: Path, priority: Priority, command: CommandLine, waits: Boo
     if Env.get_any(name) is some(value) { variables[name] = "{value}" }
   }
 
-  call(folder, :launch(Launch { priority, command, folder: here, variables, waits }))
+  inheritance = Inheritance.own()
+  call(folder, :launch(Launch { priority, command, folder: here, variables, inheritance, waits }))
 }
 
 // Sends the request, prints the replies, and returns the exit code.

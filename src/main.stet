@@ -9,12 +9,16 @@ import ./client
 import ./daemon
 import ./freezer
 import ./home
+import ./inheritance
 import ./launcher
 import ./protocol
 import ./rhythm { Rhythm, TurnLength }
 import ./status
 
-claim never uses ProcessControl except [freezer.send]
+claim never uses ProcessControl except [freezer.send, ProcessControl.umask]
+
+// Each of these puts back the umask that it found.
+claim never uses ProcessControl.umask except [inheritance.Inheritance.own, launcher.try_start]
 
 // Each of these claims that it leaves nothing stopped.
 claim never uses freezer.send except [daemon.run, daemon.thaw_recorded]
@@ -33,7 +37,14 @@ claim never uses network except [
   conns.Conns.wait_and_accept,
 ]
 
-claim never uses programs except [freezer.send, launcher.Launcher.start, launcher.Launcher.reap]
+claim never uses programs except [
+  freezer.send,
+  ProcessControl.umask,
+  inheritance.first_soft_limit_on_files,
+  launcher.Launcher.start,
+  launcher.Launcher.reap,
+]
+
 claim never uses launcher.Launcher.start except [daemon.Daemon.do_round]
 claim never uses status.text except [daemon.Daemon.do_round]
 

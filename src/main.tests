@@ -62,6 +62,7 @@ test "even a panic leaves no job frozen" with scenarios {
   sim.allow_panics(1)
   with_machine(() => {
     Exec.register("work", Script { steps: [:sleep(1h)] })
+    Exec.register("/bin/sh", Script {})
     server = start_daemon("--pause 1h")
     background = launch("bg")
     _ = launch("fg")
@@ -79,6 +80,7 @@ test "even a panic leaves no job frozen" with scenarios {
 test "a job that can't be stopped is reported" with scenarios {
   with_machine(() => {
     Exec.register("work", Script { steps: [:sleep(1h)] })
+    Exec.register("/bin/sh", Script {})
     server = start_daemon()
     _ = launch("bg")
     ProcessControl.signal_exact.answer_next(:failed(:denied))
@@ -92,6 +94,7 @@ test "a job that can't be stopped is reported" with scenarios {
 test "a continue that fails as the daemon exits is tried again" with scenarios {
   with_machine(() => {
     Exec.register("work", Script { steps: [:sleep(1h)] })
+    Exec.register("/bin/sh", Script {})
     server = start_daemon("--pause 1h")
     background = launch("bg")
     _ = launch("fg")
@@ -111,6 +114,7 @@ test "a continue that fails as the daemon exits is tried again" with scenarios {
 test "nothing is launched or shown unless both ends are the same user" with scenarios {
   with_machine(() => {
     Exec.register("work", Script { steps: [:sleep(1h)] })
+    Exec.register("/bin/sh", Script {})
     server = start_daemon()
     own_user = scenarios.main_host().run_function(() => Process.user())
 
@@ -132,6 +136,7 @@ test "a launch thaws the jobs just if one has a lease, even one that the listing
     with scenarios {
   with_machine(() => {
     Exec.register("work", Script { steps: [:sleep(1h)] })
+    Exec.register("/bin/sh", Script {})
     _ = start_daemon("--pause 1h")
     background = launch("bg")
     _ = launch("fg")
@@ -143,5 +148,33 @@ test "a launch thaws the jobs just if one has a lease, even one that the listing
     _ = launch("fg")
     expect ProcessControl.signal_exact.calls.any(call => call.args.what == :cont)
       == (kind == "LEASE")
+  })
+}
+
+test "a job gets each of its caller's limits, or the daemon's own if a higher one is refused"
+    with scenarios {
+  with_machine(() => {
+    Exec.register("work", Script { steps: [:sleep(1h)] })
+    Exec.register("/bin/sh", Script {})
+    _ = start_daemon()
+
+    // The client asks first, and then the daemon. No shell's limits are in this /proc, so the soft
+    // limit on open files can't be learned.
+    for resource in unix.Resource.all {
+      Process.resource_limit.answer_next(:ok(100 + Int(resource), 200 + Int(resource)))
+    }
+
+    most = each(unix.unlimited, 150, 50)
+    if most != unix.unlimited {
+      for _ in ["/bin/sh", "work"] { Exec.spawn.answer_next(:failed(:denied)) }
+      for _ in unix.Resource.all { Process.resource_limit.answer_next(:ok(1, most)) }
+    }
+
+    expect run_command("bg work").exit_code == 0
+    expect Exec.start_settings.last()?.limits == unix.Resource.all.map(resource => {
+      hard = 200 + Int(resource)
+      soft = if resource == :files { hard } else { 100 + Int(resource) }
+      exec.ResourceLimit { resource, soft: min(soft, most), hard: min(hard, most) }
+    })
   })
 }

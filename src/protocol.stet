@@ -4,6 +4,7 @@ import json { Json }
 import net
 import sockets
 import unix
+import ./inheritance { Inheritance }
 import ./jobs { JobId, Priority }
 
 // Linux allows a command 6 MB of arguments and variables, and JSON may take six bytes for each.
@@ -18,6 +19,7 @@ pub data Launch {
   command: CommandLine,
   folder: Text,
   variables: Map<Text, Text>,
+  inheritance: Inheritance,
   waits: Bool,
 }
 
