@@ -1,5 +1,6 @@
 """Helpers for the scripts that run the built program, $PROGRAM, on the real kernel."""
 import contextlib
+import fcntl
 import os
 import signal
 import subprocess
@@ -75,9 +76,18 @@ class Job:
 
 
 class Scene:
-    """A fresh working folder. Whatever is started in it is killed at the end."""
+    """A fresh working folder. Whatever is started in it is killed at the end.
+
+    Scripts run side by side, and every daemon sees all of their locks and processes. So a scene that
+    measures time is `alone`, and waits until no other is going on.
+    """
+
+    def __init__(self, alone=False):
+        self.alone = alone
 
     def __enter__(self):
+        self.turn = open(__file__)
+        fcntl.flock(self.turn, fcntl.LOCK_EX if self.alone else fcntl.LOCK_SH)
         self.folder = tempfile.TemporaryDirectory()
         self.children = []
         self.jobs = []
@@ -97,6 +107,7 @@ class Scene:
             child.wait()
         os.chdir("/")
         self.folder.cleanup()
+        self.turn.close()
 
     def spawn(self, *command, **options):
         self.children.append(subprocess.Popen(command, start_new_session=True, **options))
@@ -127,9 +138,9 @@ class Scene:
         return result.stdout
 
 
-def run_tests(names):
+def run_tests(names, alone=False):
     for name, test in list(names.items()):
         if name.startswith("test_"):
             print(name, flush=True)
-            with Scene() as scene:
+            with Scene(alone) as scene:
                 test(scene)

@@ -2,6 +2,7 @@
 
 A name that ends in a quote, as in `flock a'`, is the same file through a second descriptor.
 After the step `thread`, a second thread takes the rest, and the first has ended.
+After `fork`, a child takes the rest, and its parent has exited.
 """
 import ctypes
 import fcntl
@@ -43,6 +44,9 @@ def take(step, waits=True):
         opened(name, access if waits else access | os.O_NONBLOCK)
     elif action == "release":
         os.close(files.pop(name))
+    elif action == "hoard":
+        for number in range(int(name)):
+            opened(f"hoard{number}", os.O_RDONLY)
     elif action == "await":
         while not os.path.exists(name):
             time.sleep(0.01)
@@ -55,7 +59,10 @@ def take_all(steps):
         if step == "thread":
             threading.Thread(target=take_all, args=[steps[at + 1 :]]).start()
             ctypes.CDLL(None).pthread_exit(0)
-        take(step)
+        if step != "fork":
+            take(step)
+        elif os.fork():
+            os._exit(0)
     time.sleep(600)
 
 

@@ -1,0 +1,63 @@
+#!/usr/bin/env python3
+"""Jobs that have 15,000 files open, for which the daemon has to be both cheap and prompt."""
+import os
+import resource
+import sys
+import time
+
+from harness import eventually, locker, run_tests, stat, steadily, touch
+
+HOARD = "hoard 15000"
+
+
+def cpu_seconds(process):
+    return sum(map(int, stat(process.pid)[11:13])) / os.sysconf("SC_CLK_TCK")
+
+
+def expect_cheap(daemon, seconds):
+    time.sleep(1)
+    before = cpu_seconds(daemon)
+    time.sleep(seconds)
+    share = (cpu_seconds(daemon) - before) / seconds
+    assert share < 0.2, f"the daemon used {share:.0%} of a core"
+
+
+def state_of(scene, job):
+    return next(line for line in scene.status().splitlines() if line.startswith(f"{job.id} "))
+
+
+def promptly(condition, what):
+    start = time.monotonic()
+    eventually(condition, what)
+    assert (took := time.monotonic() - start) < 0.5, f"it took {took:.2f} s until {what}"
+
+
+def test_a_contested_flock_costs_little_and_is_still_followed(scene):
+    daemon = scene.serve()
+    steps = [HOARD, "flock L", "touch ready", "await fork", "fork", "touch forked", "await close", "release L"]
+    holder = scene.launch("bg", *locker(*steps))
+    eventually(lambda: os.path.exists("ready"), "it has the lock")
+    waiter = scene.launch("bg", "flock", "L", "true")
+    scene.launch("fg", "sleep", "600")
+    expect_cheap(daemon, seconds=5)
+    assert "throttled" in state_of(scene, holder) and "throttled" in state_of(scene, waiter)
+
+    urgent = scene.launch("fg", "flock", "L", "true")
+    is_favored = lambda: f"favored for job {urgent.id}" in state_of(scene, holder)
+    promptly(is_favored, "it's favored")
+    touch("fork")
+    steadily(lambda: is_favored() and holder.is_free(), "it stays favored", seconds=1)
+    assert os.path.exists("forked")
+
+    touch("close")
+    eventually(lambda: not urgent.states(), "the foreground finishes")
+    promptly(lambda: "throttled" in state_of(scene, holder), "it's throttled again")
+
+
+most = resource.getrlimit(resource.RLIMIT_NOFILE)[1]
+if most < 16_000:
+    with open(os.environ["SKIP_FILE"], "w") as skip:
+        skip.write(f"a process may only open {most} files here")
+    sys.exit()
+resource.setrlimit(resource.RLIMIT_NOFILE, (most, most))
+run_tests(globals(), alone=True)
