@@ -21,8 +21,9 @@ fn open_file(pid: Int, lock: Str? = none) {
   Fs.files["/proc/{pid}/fdinfo/3"] = concat(["pos:\t0\nino:\t5\n", held])
 }
 
-fn Tracer.look(edit self, everyone: [Details]) -> Text {
-  var all = [1, 2].map(number => Job.new(JobId(number), :background, ["sh"], number * 10))
+fn Tracer.look(edit self, everyone: [Details], job_count: Int = 2) -> Text {
+  var all =
+    List.filled_by(job_count, at => Job.new(JobId(at + 1), :background, ["sh"], (at + 1) * 10))
   for edit job in all { _ = job.update(everyone) }
   found = @trace(everyone, all, Clock.monotonic())
   found
@@ -235,5 +236,75 @@ test "a wait has lasted once its process has run for 200 ms, however the looks a
   for look in 0..6 {
     found = tracer.trace([process(10), process(20)], [job], start + gap * look)
     expect found.map(wait => wait.has_lasted) == [gap * look >= 200ms]
+  }
+}
+
+table Hoard | size: Int {
+  few       | 3
+  more      | 190
+  many      | 1200
+}
+
+// A lock's descriptor reaches a job, under a new number or one that another file had. Whoever had
+// the lock either shares it now or has let go, and the waiter may be a new one.
+data Handover { to: Receiver, reuses_number: Bool, is_shared: Bool, has_new_waiter: Bool }
+type Receiver = Int where 2 <= it <= 4
+type Handovers = List<Handover> where it.size <= 4
+
+fn set_descriptor(pid: Int, number: Int, inode: Int, lock: Str? = none) {
+  held = if lock is some(line) { "lock:\t1: {line}\n" } else { "" }
+  Fs.files["/proc/{pid}/fdinfo/{number}"] = concat(["ino:\t{inode}\n", held])
+}
+
+// Reading a descriptor takes Linux about 10 microseconds.
+fn time_spent_reading() -> Duration { 10us * Fs.read.calls.size }
+
+test "however many files are open, a lock is followed promptly, and a quiet look costs little" (
+  hoards: [Hoard; 3],
+  handovers: Handovers,
+) {
+  // The listing names the first holder, one that has exited, or nobody.
+  (kind, taker, asker) =
+    each(("FLOCK", 20, 10), ("FLOCK", 99, 10), ("LEASE", 20, 10), ("OFDLCK", -1, -1))
+  held = "{kind} ADVISORY WRITE {taker} fe:00:5 0 EOF"
+  list_locks([held, "-> {kind} ADVISORY WRITE {asker} fe:00:5 0 EOF"])
+  open_file(10)
+  await_ofd_lock(10)
+  for at, hoard in hoards {
+    for number in 0..hoard.size { set_descriptor((at + 2) * 10, number, inode: 100 + number) }
+  }
+
+  var tracer = Tracer.new()
+  var everyone = [10, 20, 30, 40].map(pid => process(pid))
+  var holders = Map<Int, Int>()
+  first = Handover { to: 2, reuses_number: true, is_shared: false, has_new_waiter: true }
+  for step, handover in [first] + handovers {
+    if not handover.is_shared {
+      for pid, number in holders { set_descriptor(pid, number, inode: 6) }
+      holders.clear()
+    }
+
+    pid = handover.to * 10
+    number = holders.get(pid) else if handover.reuses_number { 2 } else { 5000 + step }
+    holders[pid] = number
+    set_descriptor(pid, number, inode: 5, lock: held)
+    if handover.has_new_waiter { everyone[0].id.start_time += 1 }
+
+    // Linux gives no sign of a descriptor that's just shared, and none at all if its number is old.
+    is_silent = handover.is_shared and not handover.has_new_waiter
+    allowed = if not is_silent { 0s } else if handover.reuses_number { 2s } else { 400ms }
+    expected = holders.keys().sorted().map(holder => "10 > {holder}").join(", ")
+    start = Clock.monotonic()
+    while tracer.look(everyone, job_count: 4) != expected {
+      expect Clock.monotonic() - start < allowed
+      _ = tasks.sleep(50ms)
+    }
+
+    for _ in 0..3 {
+      _ = tasks.sleep(50ms)
+      before = time_spent_reading()
+      expect tracer.look(everyone, job_count: 4) == expected
+      expect time_spent_reading() - before < 50ms / 10
+    }
   }
 }

@@ -5,7 +5,7 @@ import resource
 import sys
 import time
 
-from harness import eventually, locker, run_tests, stat, steadily, touch
+from harness import Scene, eventually, locker, run_tests, stat, steadily, touch
 
 HOARD = "hoard 15000"
 
@@ -54,6 +54,37 @@ def test_a_contested_flock_costs_little_and_is_still_followed(scene):
     promptly(lambda: "throttled" in state_of(scene, holder), "it's throttled again")
 
 
+def in_the_holder(scene, kind):
+    scene.holder(kind, "L", HOARD, "touch hoarded")
+
+
+def in_fifteen_jobs(scene, kind):
+    scene.holder(kind, "L")
+    for _ in range(15):
+        scene.holder("hoard", "1000")
+    touch("hoarded")
+
+
+def on_the_locked_file_in_a_busy_job(scene, kind):
+    scene.holder(kind, "L")
+    scene.launch("fg", sys.executable, "-c", """
+import os
+files = [os.open("L", os.O_RDONLY) for _ in range(15000)]
+while True:
+    open("hoarded", "w").close()
+""")
+
+
+def check_cost(scene, held, wanted, priority, hoard):
+    daemon = scene.serve()
+    hoard(scene, held)
+    eventually(lambda: os.path.exists("hoarded"), "the files are open")
+    scene.launch(priority, *locker(f"{wanted} L"))
+    eventually(lambda: "waits for" in scene.status(), "the wait is seen")
+    scene.launch("fg", "sleep", "600")
+    expect_cheap(daemon, seconds=1.5)
+
+
 most = resource.getrlimit(resource.RLIMIT_NOFILE)[1]
 if most < 16_000:
     with open(os.environ["SKIP_FILE"], "w") as skip:
@@ -61,3 +92,15 @@ if most < 16_000:
     sys.exit()
 resource.setrlimit(resource.RLIMIT_NOFILE, (most, most))
 run_tests(globals(), alone=True)
+for case in [
+    ("flock", "flock", "fg", in_the_holder),
+    ("lease", "open", "fg", in_the_holder),
+    ("ofd", "ofd", "bg", in_the_holder),
+    ("ofd", "posix", "fg", in_fifteen_jobs),
+    ("posix", "ofd", "bg", in_fifteen_jobs),
+    ("flock", "flock", "bg", on_the_locked_file_in_a_busy_job),
+    ("ofd", "ofd", "fg", on_the_locked_file_in_a_busy_job),
+]:
+    print(*case[:3], case[3].__name__, flush=True)
+    with Scene(alone=True) as scene:
+        check_cost(scene, *case)
