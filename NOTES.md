@@ -6,7 +6,7 @@ None.
 ## Rules that must always hold
 1. A process that the daemon didn't launch is never signaled.
 2. Foreground work is never stopped, and nothing is stopped while there's no foreground work.
-3. A job whose lock delays foreground work runs freely, however long the chain of waits is.
+3. A job whose lock delays foreground work runs freely, however long the chain of waits is, and however many files it has open.
 4. Every other background job stays throttled while foreground work runs, and still gets its turns.
 5. No job is left frozen when the daemon exits. After a hard kill, a restart thaws whatever it had stopped.
 6. No process of a job sees the daemon stop its child, since it could take that for Ctrl-Z.
@@ -27,6 +27,8 @@ None.
 
 ### Locks
 - The daemon looks every 50 ms while there's foreground work, and every second otherwise. Throttling begins with a pause.
+- While the locks and the processes stay as they are, the daemon uses less than a fifth of a core with 15,000 files open. Relief still begins within half a second of the wait, ends within half a second of the release, and follows a lock that passes to another process.
+- For that, it only reads all the descriptors of a new process, and everyone's when a job's wait begins or a lock leaves its holder. A process may also come by a lock with no such sign, as when it's sent a descriptor that the sender keeps, or that was on its way for a while. With 15,000 files open, that's noticed within half a second, or about four seconds if the descriptor takes over the number of one that has just been closed. Both times grow with the number of files.
 - A job is favored as a whole, and so is whatever any of its processes waits for. A chain goes on through an outside process that's waiting for a job. It ends at an outsider that holds an OFD lock, or whose child does the waiting, as with `flock -o`. That outsider is reported, and the job behind it stays throttled.
 - Merely having a locked file open earns no relief, and nor does retrying its lock.
 - A wait counts for 200 ms after it was last seen, unless the lock is released first. Time for which its process is stopped doesn't count toward that.

@@ -96,14 +96,17 @@ fn parse_file(text: Str) -> FileId? {
 
 // The descriptors that a process has open. A hidden process seems to have none.
 pub fn read_descriptors(process: Details) -> List<Descriptor> {
-  folder: Path = "/proc/{process.live_thread()}/fdinfo"
-  var found = List<Descriptor>()
-  for number in processes.list_numbers(folder) {
-    info = processes.read_if_visible("{folder}/{number}") else continue
-    if parse_descriptor(number, info.utf8_lossy()) is some(descriptor) { found.push(descriptor) }
-  }
+  list_descriptors(process).filter_map(number => read_descriptor(process, number))
+}
 
-  found
+pub fn list_descriptors(process: Details) -> List<Int> {
+  processes.list_numbers("/proc/{process.live_thread()}/fdinfo")
+}
+
+// Returns none if it has been closed.
+pub fn read_descriptor(process: Details, number: Int) -> Descriptor? {
+  info = try processes.read_if_visible("/proc/{process.live_thread()}/fdinfo/{number}")
+  parse_descriptor(number, info.utf8_lossy())
 }
 
 fn parse_descriptor(number: Int, info: Str) -> Descriptor? {
@@ -121,25 +124,26 @@ fn parse_descriptor(number: Int, info: Str) -> Descriptor? {
   Descriptor { number, inode: try inode, locks }
 }
 
-// How many of this process's threads are waiting for an OFD lock on this descriptor. The listing
+// The descriptor of each of this process's threads that's waiting for an OFD lock. The listing
 // doesn't say who is. Returns none if the system hides what the threads are doing.
-pub fn count_ofd_waits(pid: Int, descriptor: Int) -> Int? {
-  var count = 0
+pub fn read_ofd_waits(pid: Int) -> List<Int>? {
+  var numbers = List<Int>()
   for thread in processes.list_numbers("/proc/{pid}/task") {
     call = io.read_text("/proc/{pid}/task/{thread}/syscall") catch e {
       if e.reason is :denied { return none }
       continue
     }
 
-    if is_ofd_wait(call, descriptor) { count += 1 }
+    if parse_ofd_wait(call) is some(number) { numbers.push(number) }
   }
 
-  count
+  numbers
 }
 
 // The call is fcntl(descriptor, F_OFD_SETLKW), whose number is 72 on x86-64, 25 on other 64-bit
 // systems and 221 on 32-bit ones.
-fn is_ofd_wait(call: Str, descriptor: Int) -> Bool {
-  call.words().list()[..] is ["72" | "25" | "221", target, "0x26", ..]
-    and target == "0x{descriptor.hex(1)}"
+fn parse_ofd_wait(call: Str) -> Int? {
+  words = call.words().list()
+  ["72" | "25" | "221", target, "0x26", ..] = words[..] else return none
+  (try target.strip_prefix("0x")).parse_digits(16)
 }

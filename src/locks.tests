@@ -57,10 +57,12 @@ test "a descriptor has its inode and its locks" {
   expect parse_descriptor(9, info) == Descriptor { number: 9, inode: 9977932, locks: [lock(line)] }
 }
 
-expect is_ofd_wait("72 0x1a 0x26 0x7ffe15b1171c 0x0 0x0 0x0 0x7ffe15b11708 0x7f812b415bd3\n", 26)
-expect not is_ofd_wait("72 0x3 0x26 0x7ffe15b1171c\n", 26)
-expect not is_ofd_wait("72 0x3 0x7 0x7ffe15b1171c\n", 3)
-expect not is_ofd_wait("running\n", 3)
+expect parse_ofd_wait("72 0x1a 0x26 0x7ffe15b1171c 0x0 0x0 0x0 0x7ffe15b11708 0x7f812b415bd3\n")
+  == 26
+
+expect parse_ofd_wait("72 0x3 0x26 0x7ffe15b1171c\n") == 3
+expect parse_ofd_wait("72 0x3 0x7 0x7ffe15b1171c\n") is none
+expect parse_ofd_wait("running\n") is none
 
 test "no text upsets a parser" (text: Text) {
   _ = parse_listing(text)

@@ -16,9 +16,12 @@ pub fn find_callers(requests: [Lock], descriptors: Map<Int, List<Descriptor>>) -
 
   var found = List<Caller>()
   for pid, open in descriptors {
+    if not open.any(descriptor => unclaimed.has(descriptor.inode)) { continue }
+
+    calls = locks.read_ofd_waits(pid)
     for descriptor in open {
       edit left = unclaimed.get(descriptor.inode) else continue
-      count = locks.count_ofd_waits(pid, descriptor.number)
+      count = calls.map(numbers => numbers.count(number => number == descriptor.number))
       left -= count else 0
       if count != 0 {
         found.push(Caller { pid, descriptor, is_clear: count is not none })

@@ -77,6 +77,12 @@ pub fn delayed_by_each(jobs: [Job], waits: [Wait]) -> List<List<JobId>> {
   delayed
 }
 
+// The waits that hold some job up. Those that are just among outsiders are none of our business.
+pub fn waits_behind(jobs: [Job], waits: [Wait]) -> List<Wait> {
+  involved = follow(jobs.map(job => Party.job(job.id)), waits)
+  waits.filter(wait => involved.has(wait.waiter.party))
+}
+
 // These parties, and everyone at any link of a chain of waits that begins with one of them. A chain
 // goes on through an outsider, who may be waiting for a job in turn.
 pub fn follow(starts: [Party], waits: [Wait]) -> Set<Party> {

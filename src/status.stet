@@ -26,7 +26,7 @@ pub fn warnings(jobs: [Job], waits: [Wait], unstoppable: Set<JobId>) -> List<Tex
     if not is_held_by_job(wait) { lines.push("outside holder: {describe_wait(wait)}") }
   }
 
-  lines.append(describe_deadlocks(waits_behind(jobs, waits).filter(wait => wait.has_lasted)))
+  lines.append(describe_deadlocks(relief.waits_behind(jobs, waits).filter(wait => wait.has_lasted)))
   for id in unstoppable {
     lines.push("job {Int(id)} has had a process that the daemon isn't allowed to stop")
   }
@@ -58,18 +58,12 @@ fn job_table(jobs: [Job], waits: [Wait]) -> Text {
   unicode.format_table(rows, [])
 }
 
-// The waits that hold some job up. Those that are just among outsiders are none of our business.
-fn waits_behind(jobs: [Job], waits: [Wait]) -> List<Wait> {
-  involved = relief.follow(jobs.map(job => Party.job(job.id)), waits)
-  waits.filter(wait => involved.has(wait.waiter.party))
-}
-
-// The same, with only one for each pair of parties and each kind of lock on a file. A guess doesn't
-// stand in for a certainty.
+// The waits that hold some job up, with only one for each pair of parties and each kind of lock on
+// a file. A guess doesn't stand in for a certainty.
 fn waits_to_show(jobs: [Job], waits: [Wait]) -> List<Wait> {
   var seen = Set<(Party, Party?, Kind, FileId, Bool)>()
   var shown = List<Wait>()
-  for wait in waits_behind(jobs, waits) {
+  for wait in relief.waits_behind(jobs, waits) {
     key = (wait.waiter.party, wait.holder?.party, wait.lock.kind, wait.lock.file, wait.is_certain)
     if seen.add(key) { shown.push(wait) }
   }

@@ -1,8 +1,10 @@
 // Traces locks to processes and jobs, to find who is waiting for whom.
 import ./jobs { Job, JobId }
-import ./locks { Descriptor, Listing, Lock }
+import ./locks { Descriptor, FileId, Listing, Lock }
 import ./ofd
 import ./processes { Details, ProcessId }
+import ./relief
+import ./survey { Focus, Survey }
 
 // A job waits and holds as a whole, since its holder is often just waiting for a child to finish.
 pub type Party = job(JobId) | outsider(pid: Int)
@@ -35,6 +37,26 @@ pub type Tracer {
   last_seen: Map<(ProcessId, Lock), Sighting> = Map(),
   last_holders: Map<Lock, List<Actor>> = Map(),
   last_look: MonotonicTime? = none,
+  last_outline: Outline = Outline {},
+  survey: Survey = Survey.new(),
+}
+
+// What a look knows before it has read any descriptors. A lock is `contested` if it's in the way of
+// a request, or of a wait that's remembered.
+data Look {
+  actors: Map<Int, Actor>,
+  listed: Set<Lock>,
+  requests: List<Lock>,
+  conflicts: Map<Lock, List<Lock>>,
+  contested: Set<Lock>,
+}
+
+// Of the waits that hold jobs up: who waits on which file, for which locks, and whose descriptors
+// have those.
+data Outline {
+  waiters: Set<(ProcessId, FileId)> = Set(),
+  awaited: Set<Lock> = Set(),
+  owners: Set<(Party, Lock)> = Set(),
 }
 
 pub fn Tracer.new() -> Tracer { Tracer {} }
@@ -44,18 +66,75 @@ pub fn Tracer.trace(edit self, everyone: [Details], jobs: [Job], now: MonotonicT
   listing = if jobs.is_empty() { Listing {} } else { locks.read_listing() }
   @age_waits(actors, now)
   if @last_seen.is_empty() and not listing.requests.any(each => may_be_a_jobs(each, actors)) {
+    @survey = Survey.new()
     return []
   }
 
   conflicts = find_conflicts(listing)
   var contested = Set.of(conflicts.values().join([]))
   for (_, lock), _ in @last_seen { contested.add(lock) }
-  listed = Set.of(listing.held)
-  descriptors = inspect(actors, contested, listed, listing.requests)
+  look = Look {
+    actors,
+    listed: Set.of(listing.held),
+    requests: listing.requests,
+    conflicts,
+    contested,
+  }
+
+  focus = @focus_of(look)
+  seen_before = copy @last_seen
+  holders_before = copy @last_holders
+  var descriptors = @survey.glance(focus, now)
+  var found = @find_waits(look, descriptors)
+  var outline = Outline.of(relief.waits_behind(jobs, found), descriptors, look.actors)
+
+  // A glance will do while things stay as they are. If not, the look is made again, in full.
+  if not @survey.is_complete() and outline.calls_for_search(@last_outline) {
+    @last_seen = seen_before
+    @last_holders = holders_before
+    descriptors = @survey.complete(focus, now)
+    found = @find_waits(look, descriptors)
+    outline = Outline.of(relief.waits_behind(jobs, found), descriptors, look.actors)
+  }
+
+  @last_outline = outline
+  found
+}
+
+fn Outline.of(
+  waits: [Wait],
+  descriptors: Map<Int, List<Descriptor>>,
+  actors: Map<Int, Actor>,
+) -> Outline {
+  awaited = Set.of(waits.map(wait => wait.lock))
+  var owners = Set<(Party, Lock)>()
+  for pid, open in descriptors {
+    for lock in open.flat_map(descriptor => descriptor.locks) {
+      if awaited.has(lock) { owners.add((actors[pid].party, lock)) }
+    }
+  }
+
+  Outline {
+    waiters: Set.of(waits.map(wait => (wait.waiter.process.id, wait.lock.file))),
+    awaited,
+    owners,
+  }
+}
+
+// There's a new waiter, other locks are awaited, or one has left an owner, who may have passed it
+// to anyone.
+fn Outline.calls_for_search(self, before: Outline) -> Bool {
+  not (before.waiters.has_all(@waiters)
+    and before.awaited == @awaited
+    and @owners.has_all(before.owners))
+}
+
+fn Tracer.find_waits(edit self, look: Look, descriptors: Map<Int, List<Descriptor>>) -> List<Wait> {
+  Look { actors, listed, requests, conflicts, contested } = look
   var holders = holders_by_lock(contested, listed, descriptors, actors)
   @forget_released_locks(listed, holders)
 
-  @note_ofd_waits(listing.requests, conflicts, descriptors, actors)
+  @note_ofd_waits(requests, conflicts, descriptors, actors)
   for request, blockers in conflicts {
     if request.kind == :ofd { continue }
     waiter = actors.get(request.pid) else continue
@@ -151,27 +230,25 @@ fn find_conflicts(listing: Listing) -> Map<Lock, List<Lock>> {
   conflicts
 }
 
-// Reads the descriptors on contested files, of every job's processes and of the outsiders that the
-// listing names. POSIX locks that are listed name their owners exactly, so they don't need this.
-fn inspect(
-  actors: Map<Int, Actor>,
-  contested: Set<Lock>,
-  listed: Set<Lock>,
-  requests: [Lock],
-) -> Map<Int, List<Descriptor>> {
-  var found = Map<Int, List<Descriptor>>()
+// The descriptors that matter are those on contested files, of every job's processes and of the
+// outsiders that the listing names. POSIX locks that are listed name their owners exactly, so they
+// don't need any.
+fn Tracer.focus_of(self, look: Look) -> Focus {
+  Look { actors, listed, requests, conflicts, contested } = look
   involved = contested.keys() + requests
-  if involved.all(lock => lock.kind == :posix) and listed.has_all(contested) { return found }
+  if involved.all(lock => lock.kind == :posix) and listed.has_all(contested) { return Focus {} }
 
   named = Set.of(involved.map(lock => lock.pid))
-  inodes = Set.of(contested.map(lock => lock.file.inode))
-  for pid, actor in actors {
-    if actor.party is :job(_) or named.has(pid) {
-      found[pid] = locks.read_descriptors(actor.process).filter(each => inodes.has(each.inode))
-    }
+  suspects =
+    actors.values().filter(actor => actor.party is :job(_) or named.has(actor.process.id.pid))
+  Focus {
+    suspects: suspects.map(actor => actor.process),
+    inodes: Set.of(contested.map(lock => lock.file.inode)),
+    has_ofd_request: requests.any(request => request.kind == :ofd),
+    has_new_ofd_request: conflicts.any((request, blockers) => {
+      request.kind == :ofd and not blockers.all(lock => @last_holders.has(lock))
+    }),
   }
-
-  found
 }
 
 fn Tracer.note_ofd_waits(

@@ -1,4 +1,5 @@
 import file_details
+import sim
 import system { FakeDisk }
 import tasks
 import unix
@@ -263,6 +264,8 @@ test "however many files are open, a lock is followed promptly, and a quiet look
   hoards: [Hoard; 3],
   handovers: Handovers,
 ) {
+  sim.set_max_delay(0ms)
+
   // The listing names the first holder, one that has exited, or nobody.
   (kind, taker, asker) =
     each(("FLOCK", 20, 10), ("FLOCK", 99, 10), ("LEASE", 20, 10), ("OFDLCK", -1, -1))
@@ -307,4 +310,76 @@ test "however many files are open, a lock is followed promptly, and a quiet look
       expect time_spent_reading() - before < 50ms / 10
     }
   }
+}
+
+// Job 1 waits for job 2's flock on another file, and both have many open. So what the tracer knows
+// of their descriptor 3 is out of date once that's opened anew.
+fn tracer_that_has_read_hoards(everyone: [Details]) -> Tracer {
+  sim.set_max_delay(0ms)
+  for number in 0..Hoard.many.size {
+    for pid in [10, 20] { set_descriptor(pid, number, inode: 100 + number) }
+  }
+
+  var tracer = Tracer.new()
+  list_locks([other_file, "-> FLOCK ADVISORY WRITE 11 fe:00:7 0 EOF"])
+  expect tracer.look(everyone) == "11 > 21"
+  tracer
+}
+
+const other_file = "FLOCK ADVISORY WRITE 21 fe:00:7 0 EOF"
+
+test "a new OFD wait is traced at once, though both ends have reused a descriptor's number" {
+  everyone = [10, 11, 20, 21].map(pid => process(pid))
+  var tracer = tracer_that_has_read_hoards(everyone)
+  list_locks([other_file, near, "-> {near}"])
+  open_file(10)
+  open_file(20, near)
+  await_ofd_lock(10)
+  is_hidden = each(false, true)
+  if is_hidden { file_details.chmod("/proc/10/task/10/syscall", 0) }
+  expect tracer.look(everyone) == "11 > 21, 10 {if is_hidden { "?>" } else { ">" }} 20"
+}
+
+test "a skipped lock is still found under a number that was reused" {
+  var tracer = tracer_that_has_read_hoards([10, 11, 20, 21].map(pid => process(pid)))
+  held = "POSIX ADVISORY WRITE 20 fe:00:5 0 EOF"
+  list_locks([held, "-> POSIX ADVISORY WRITE 10 fe:00:5 0 EOF"])
+  open_file(20, held)
+  expect tracer.look([process(10), process(20)]) == "10 > 20"
+
+  list_locks([])
+  expect tracer.look([process(10, :stopped), process(20)]) == "10 > 20"
+}
+
+test "a throttled waiter's turns don't make the descriptors be read again" {
+  var tracer = tracer_that_has_read_hoards([10, 11, 20, 21].map(pid => process(pid)))
+  held = each(near, "POSIX ADVISORY WRITE 20 fe:00:5 0 9")
+  open_file(10)
+  open_file(20, held)
+  await_ofd_lock(10)
+  for turn in 0..6 {
+    is_paused = turn % 2 == 1
+    list_locks(if is_paused { [held] } else { [held, "-> {near}"] })
+    before = time_spent_reading()
+    waiter = process(10, if is_paused { :stopped } else { :running })
+    expect tracer.look([waiter, process(20)]) == "10 > 20"
+    expect turn == 0 or time_spent_reading() - before < 50ms / 10
+  }
+}
+
+test "a job that has a lock through many descriptors holds it until the last is closed" {
+  var tracer = Tracer.new()
+  held = "FLOCK ADVISORY WRITE 99 fe:00:5 0 EOF"
+  list_locks([held, "-> FLOCK ADVISORY WRITE 10 fe:00:5 0 EOF"])
+  for number in 0..Hoard.many.size { set_descriptor(20, number, inode: 5, lock: held) }
+  expect tracer.look([process(10), process(20)]) == "10 > 20"
+
+  last = each(0, 600)
+  for number in 0..Hoard.many.size {
+    if number != last { set_descriptor(20, number, inode: 6) }
+  }
+
+  expect tracer.look([process(10), process(20)]) == "10 > 20"
+  set_descriptor(20, last, inode: 6)
+  expect tracer.look([process(10), process(20)]) == "10 > unknown"
 }

@@ -200,7 +200,9 @@ def check_mix(scene, seed):
         request = [party.request, "touch granted"] if party.request else []
         # It mustn't matter whether a process's first thread is still there.
         thread = ["thread"] * (draw.random() < 0.25)
-        command = locker(*party.holds, *thread, f"touch ready{at}", "await go", *request)
+        # Nor whether it has more files open than the daemon reads at each look.
+        hoard = f"hoard {random.Random(f'files {seed} {at}').choice([0, 0, 300])}"
+        command = locker(hoard, *party.holds, *thread, f"touch ready{at}", "await go", *request)
         if party.role == "outside":
             by_pid[scene.spawn(*command).pid] = at
         else:

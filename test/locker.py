@@ -8,6 +8,7 @@ import ctypes
 import fcntl
 import os
 import signal
+import socket
 import struct
 import sys
 import threading
@@ -47,6 +48,14 @@ def take(step, waits=True):
     elif action == "hoard":
         for number in range(int(name)):
             opened(f"hoard{number}", os.O_RDONLY)
+    elif action == "send":
+        with socket.socket(socket.AF_UNIX, socket.SOCK_DGRAM) as sender:
+            rights = (socket.SOL_SOCKET, socket.SCM_RIGHTS, struct.pack("i", files[name]))
+            sender.sendmsg([b"!"], [rights], 0, f"{name}.socket")
+    elif action == "receive":
+        with socket.socket(socket.AF_UNIX, socket.SOCK_DGRAM) as receiver:
+            receiver.bind(f"{name}.socket")
+            [files[name]] = socket.recv_fds(receiver, 1, 1)[1]
     elif action == "await":
         while not os.path.exists(name):
             time.sleep(0.01)

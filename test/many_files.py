@@ -2,6 +2,7 @@
 """Jobs that have 15,000 files open, for which the daemon has to be both cheap and prompt."""
 import os
 import resource
+import signal
 import sys
 import time
 
@@ -52,6 +53,26 @@ def test_a_contested_flock_costs_little_and_is_still_followed(scene):
     touch("close")
     eventually(lambda: not urgent.states(), "the foreground finishes")
     promptly(lambda: "throttled" in state_of(scene, holder), "it's throttled again")
+
+
+def test_relief_follows_a_lock_that_is_sent_to_another_job(scene):
+    scene.serve()
+    for kind in "flock", "ofd":
+        sender = scene.holder(kind, kind, f"await send-{kind}", f"send {kind}", f"await close-{kind}", f"release {kind}")
+        receiver = scene.launch("bg", *locker(HOARD, f"receive {kind}", f"touch has-{kind}"))
+        eventually(lambda: os.path.exists(f"{kind}.socket"), "the receiver is ready")
+        urgent = scene.launch("fg", *locker(f"{kind} {kind}"))
+        eventually(lambda: "favored" in state_of(scene, sender), "the sender is favored")
+        assert "throttled" in state_of(scene, receiver)
+
+        touch(f"send-{kind}")
+        eventually(lambda: os.path.exists(f"has-{kind}"), "they share the lock")
+        promptly(lambda: "favored" in state_of(scene, receiver), "the receiver is favored")
+        touch(f"close-{kind}")
+        promptly(lambda: "throttled" in state_of(scene, sender), "the sender is throttled")
+        assert "favored" in state_of(scene, receiver)
+        for job in urgent, receiver:
+            os.kill(job.pid, signal.SIGKILL)
 
 
 def in_the_holder(scene, kind):
