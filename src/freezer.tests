@@ -73,6 +73,46 @@ test "a process waits for every thread of its parent to stop, or else of its gro
   expect signals() == "stop 11, stop 12, stop 10, cont 10, cont 12, cont 11"
 }
 
+// Plays Linux, where a stop takes effect some time after it's sent.
+fn apply_stops(lag: Duration) {
+  var done = 0
+  while tasks.sleep(lag) is :woke {
+    for sent in copy Process.sent_signals[done..] { show_thread(sent.pid, sent.pid, "T") }
+    done = Process.sent_signals.size
+  }
+}
+
+type Depth = Int where 1 <= it <= 100
+
+test "one look stops all of a job that's up to 100 deep, parents first" (
+  depth: Depth,
+  branches: List<u8>,
+  is_listed_backwards: Bool,
+) {
+  sim.set_max_delay(0ms)
+  var tree = List.filled_by(depth, at => Details { ..process(100 + at), parent: 99 + at })
+  for at, pick in branches {
+    tree.push(Details { ..process(1000 + at), parent: 99 + Int(pick) % depth })
+  }
+
+  for member in tree {
+    show_thread(member.id.pid, member.id.pid, "S")
+    Process.live_pids.push(member.id.pid)
+  }
+
+  var freezer = frozen([])
+  wanted = if is_listed_backwards { tree.reversed() } else { tree }
+  lag = each(100us, 1ms)
+  _ = tasks.race(() => freezer.freeze_only(wanted), () => apply_stops(lag))
+
+  order = Process.sent_signals.map(sent => sent.pid)
+  expect order.size == tree.size
+  for member in tree {
+    expect order.find(member.id.pid) is some(at)
+      and (member.parent == 99 or order[..at].has(member.parent))
+  }
+}
+
 test "a process that someone else stopped is left alone" {
   var freezer = frozen([])
   _ = freezer.freeze_only([process(10, :stopped)])

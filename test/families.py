@@ -6,7 +6,7 @@ import sys
 import threading
 import time
 
-from harness import eventually, read, run_tests
+from harness import Scene, eventually, processes, read, run_tests, stat
 
 
 def watch(child):
@@ -34,9 +34,10 @@ def grow(draw, size):
     watch(children[0])
 
 
-def plant(scene, seed, size):
-    job = scene.launch("bg", sys.executable, "-S", __file__, str(seed), str(size))
-    eventually(lambda: len(job.states()) == size, "the tree is grown")
+def plant(scene, seed, size, trunk=0):
+    """The tree is at the end of a chain of `trunk` more processes."""
+    job = scene.launch("bg", sys.executable, "-S", __file__, str(seed), str(size), str(trunk))
+    eventually(lambda: len(job.states()) == trunk + size, "the tree is grown")
     return job
 
 
@@ -61,6 +62,33 @@ def test_a_deep_tree_is_stopped_and_thawed_unnoticed_even_across_a_kill(scene):
     assert not read(job.log), read(job.log)
 
 
+def check_shares(scene, seed):
+    """At the default rhythm, each process of each job is stopped for most of the time, but not all."""
+    draw = random.Random(f"forest {seed}")
+    scene.serve()
+    sizes = [draw.randint(1, 12) for _ in range(1 + seed % 3)]
+    depths = [100] + [draw.randint(20, 100) for _ in sizes[1:]]
+    jobs = [plant(scene, draw.random(), size, depth - size) for size, depth in zip(sizes, depths)]
+    pids = [pid for pid, _, session in processes() if session in {job.pid for job in jobs}]
+
+    # In every other forest, the foreground keeps all the cores busy.
+    for _ in range(len(os.sched_getaffinity(0)) if seed % 2 else 1):
+        scene.launch("fg", "sh", "-c", "while :; do :; done" if seed % 2 else "sleep 600")
+    samples, end = [], time.monotonic() + 3
+    while time.monotonic() < end:
+        samples.append([stat(pid)[0] != "T" for pid in pids])
+        time.sleep(0.013)
+    shares = [sum(column) / len(samples) for column in zip(*samples)]
+    assert 0.05 < min(shares) and max(shares) < 0.5, (seed, min(shares), max(shares))
+    assert not (seen := "".join(read(job.log) for job in jobs)), seen
+
+
 if sys.argv[1:]:
+    for _ in range(int(sys.argv[3])):
+        if child := os.fork():
+            watch(child)
     grow(random.Random(sys.argv[1]), int(sys.argv[2]))
 run_tests(globals())
+for seed in range(4):
+    with Scene(alone=True) as scene:
+        check_shares(scene, seed)
