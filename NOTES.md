@@ -23,6 +23,8 @@ None.
 - Limits that README.md doesn't list, such as that on pending signals, are the daemon's.
 - A process that someone else stopped while it was running isn't continued, even if the foreground is waiting for it and the status says that it's favored. But a `kill -STOP` that comes during a pause is undone by the daemon's next SIGCONT.
 - A process is only stopped once its parent has stopped, or if it's an orphan, its group's leader. So it runs on while that one is stuck in a call that can't be interrupted.
+- At the default rhythm, a job that's up to 100 processes deep gets less than half of its free speed.
+- Stopping a job takes a moment for each generation, and its deepest processes run on meanwhile. So a pause is lengthened by twice the time that stopping takes, for all jobs, up to three times its own length. A look waits up to 30 ms for one generation and spends up to 200 ms on them all, and leaves the rest to the next.
 - A process that the daemon may not signal, such as one under sudo, runs on along with its children, and its job is reported.
 
 ### Locks

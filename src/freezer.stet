@@ -6,15 +6,19 @@ import tasks
 import unix { SignalKind }
 import ./processes { Details, ProcessId }
 
-// A job is stopped a generation at a time. Any that are left over wait for the next look.
-const max_passes = 20
-const time_between_passes = 500us
+// A job is stopped a generation at a time, for as long as that gets anywhere. Any that are left
+// over wait for the next look, so that no job holds up relief, however deep it is.
+const max_wait_for_a_generation = 30ms
+const max_time_stopping = 200ms
+const least_nap = 100us
 
 pub type Freezer {
   record_file: Path,
   boot_id: Text,
   // What has been stopped and not yet continued, in the order that it was stopped.
   pub readonly stopped: List<ProcessId>,
+  // How long the latest `freeze_only` took to get to the last process that it stopped.
+  pub readonly time_taken: Duration = 0s,
 }
 
 // Pids and start times begin again at each boot, so a record only holds for the boot that wrote it.
@@ -169,9 +173,12 @@ fn Freezer.stop_in_order(edit self, wanted: [Details]) -> List<ProcessId> {
   var pending = wanted.filter(process => process.state == :running)
   pids = Set.of(wanted.map(process => process.id.pid))
   var denied = List<ProcessId>()
-  for pass in 0..max_passes {
+  var unsent = Set<Int>()
+  start = Clock.monotonic()
+  var last_stop = start
+  while not pending.is_empty() {
     invariant every process in pending { wanted.has(process) }
-    invariant pass == 0 or every process in pending { was_put_off(process) }
+    invariant unsent.is_empty() or every process in pending { was_put_off(process) }
     invariant every process in wanted {
       if process.state == :running { was_sent(process.id, :stop) or pending.has(process) }
     }
@@ -182,22 +189,35 @@ fn Freezer.stop_in_order(edit self, wanted: [Details]) -> List<ProcessId> {
       (old @stopped).has(id) or wanted.any(process => process.id == id)
     }
 
-    if pending.is_empty() { break }
-    if pass > 0 { _ = tasks.sleep(time_between_passes) }
+    (ready, later) = split_ready(pending, pids, unsent)
+    if not ready.is_empty() {
+      denied.append(@stop(ready.map(process => process.id)))
+      last_stop = Clock.monotonic()
+    }
 
-    (ready, later) = split_ready(pending, pids)
-    if not ready.is_empty() { denied.append(@stop(ready.map(process => process.id))) }
     pending = later
+    unsent = Set.of(pending.map(process => process.id.pid))
+    now = Clock.monotonic()
+    if now - last_stop >= max_wait_for_a_generation or now - start >= max_time_stopping { break }
+    if ready.is_empty() { _ = tasks.sleep(max(least_nap, (now - last_stop) / 4)) }
   }
 
+  @time_taken = last_stop - start
   denied
 }
 
-// Returns the processes that can be stopped now without harm, and then the others.
-fn split_ready(pending: [Details], pids: Set<Int>) -> (List<Details>, List<Details>) {
+// Returns the processes that can be stopped now without harm, and then the others. `unsent` are
+// the pids that an earlier pass put off, which it's no use asking about.
+fn split_ready(
+  pending: [Details],
+  pids: Set<Int>,
+  unsent: Set<Int>,
+) -> (List<Details>, List<Details>) {
   claim if succeeds {
     (every process in pending { result.0.has(process) or result.1.has(process) })
-      and (every process in result.1 { pending.has(process) and was_put_off(process) })
+      and (every process in result.1 {
+        pending.has(process) and (was_put_off(process) or not unsent.is_empty())
+      })
       and every process in result.0 {
         pending.has(process)
           and if pids.has(process.parent) { processes.is_at_rest(process.parent) returned true }
@@ -209,15 +229,18 @@ fn split_ready(pending: [Details], pids: Set<Int>) -> (List<Details>, List<Detai
   for at, process in pending {
     invariant every pid, answer in at_rest { processes.is_at_rest(pid) returned answer }
     invariant every each in pending[..at] { ready.has(each) or later.has(each) }
-    invariant every each in later { pending.has(each) and was_put_off(each) }
+    invariant every each in later {
+      pending.has(each) and (was_put_off(each) or not unsent.is_empty())
+    }
+
     invariant every each in ready {
       pending.has(each)
         and if pids.has(each.parent) { processes.is_at_rest(each.parent) returned true }
     }
 
     if elder_of(process, pids) is some(elder) {
-      if not at_rest.has(elder) { at_rest[elder] = processes.is_at_rest(elder) }
-      if not at_rest[elder] {
+      if unsent.has(elder)
+          or not at_rest.get_or_insert_by(elder, () => processes.is_at_rest(elder)) {
         later.push(process)
         continue
       }

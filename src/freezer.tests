@@ -113,6 +113,19 @@ test "one look stops all of a job that's up to 100 deep, parents first" (
   }
 }
 
+test "a parent that doesn't stop, or a job of any depth, only holds a look up for so long" {
+  sim.set_max_delay(0ms)
+  chain = List.filled_by(300, at => Details { ..process(100 + at), parent: 99 + at })
+  for member in chain { show_thread(member.id.pid, member.id.pid, "S") }
+  Process.live_pids = chain.map(member => member.id.pid)
+
+  var freezer = frozen([])
+  (lag, allowed) = each((1h, 40ms), (5ms, 210ms))
+  start = Clock.monotonic()
+  _ = tasks.race(() => freezer.freeze_only(chain), () => apply_stops(lag))
+  expect Clock.monotonic() - start < allowed
+}
+
 test "a process that someone else stopped is left alone" {
   var freezer = frozen([])
   _ = freezer.freeze_only([process(10, :stopped)])

@@ -16,3 +16,17 @@ test "however late the daemon is, the jobs get a whole turn" (late_ms: u32) {
   now = pause.ends + Duration.from_ms(late_ms)
   expect usual.turn_at(now, pause) == Turn { phase: :run, ends: now + 100ms }
 }
+
+test "a job that's slow to stop is still stopped for longer than it runs" {
+  start = Clock.monotonic()
+  stopping = Duration.from_ms(each(0..500))
+  pause = usual.make_up_for(stopping, usual.turn_at(start, none))
+  expect pause.ends - (start + stopping) > usual.run + stopping
+}
+
+test "a pause ends, though there's something to stop at every look" {
+  start = Clock.monotonic()
+  var pause = usual.turn_at(start, none)
+  for _ in 0..100 { pause = usual.make_up_for(200ms, pause) }
+  expect pause.ends == start + 1200ms
+}

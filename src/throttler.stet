@@ -75,7 +75,7 @@ pub fn Throttler.throttle(edit self, everyone: [Details], now: MonotonicTime) {
 
   claim if succeeds {
     if @jobs.any(job => job.priority == :foreground) {
-      @turn == @rhythm.turn_at(now, old @turn)
+      @turn == @rhythm.make_up_for(@freezer.time_taken, @rhythm.turn_at(now, old @turn))
     } else {
       @turn is none
     }
@@ -127,6 +127,8 @@ pub fn Throttler.throttle(edit self, everyone: [Details], now: MonotonicTime) {
       if job.members.any(member => member.id == denied) { @unstoppable.add(job.id) }
     }
   }
+
+  @turn = @turn.map(turn => @rhythm.make_up_for(@freezer.time_taken, turn))
 }
 
 spec fn is_in(id: ProcessId, group: [Job]) -> Bool {

@@ -74,7 +74,7 @@ def check_shares(scene, seed):
     # In every other forest, the foreground keeps all the cores busy.
     for _ in range(len(os.sched_getaffinity(0)) if seed % 2 else 1):
         scene.launch("fg", "sh", "-c", "while :; do :; done" if seed % 2 else "sleep 600")
-    samples, end = [], time.monotonic() + 3
+    samples, end = [], time.monotonic() + 5
     while time.monotonic() < end:
         samples.append([stat(pid)[0] != "T" for pid in pids])
         time.sleep(0.013)
