@@ -22,6 +22,9 @@ pub fn Launcher.new(logs: Path) -> Launcher {
 pub fn Launcher.log_of(self, id: JobId) -> Path { "{@logs}/{Int(id)}.log" }
 
 pub fn Launcher.start(edit self, launch: Launch) -> Job {
+  claim never uses programs except [try_start, Exec.pid]
+  claim before try_start(started, _, _) { started == launch }
+
   id = JobId(@last_id + 1)
   log = @log_of(id)
 
