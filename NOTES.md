@@ -1,7 +1,7 @@
 # Notes
 
 ## Open questions about the spec
-None.
+- **May the daemon borrow a caller's umask for an instant?** Stet can only give a child the umask that its parent has. So /proc shows the daemon with the caller's during the one call that starts the command. It makes no file meanwhile, and rule 8 is taken to allow that. The alternative is to start every job through a helper program.
 
 ## Rules that must always hold
 1. A process that the daemon didn't launch is never signaled.
@@ -19,7 +19,6 @@ None.
 - A job lasts until the last process in its session has ended, and its exit code is its command's. A process that starts a session of its own becomes an outsider.
 - Interrupting `--wait` leaves the job running. To end a job, signal it yourself, as with `pkill -s PID`. If you kill just its command during a pause, Linux sends SIGHUP to any other process groups that it had made.
 - Job numbers go on from the highest log in the folder. A job's log is never removed, and a refused launch leaves none. A log's mode is 600, less the daemon's umask, whatever the caller's is.
-- A child can only get its umask from its parent. So /proc shows the daemon with the caller's for the one call that starts the command, in which it makes no file.
 - Limits that README.md doesn't list, such as that on pending signals, are the daemon's.
 - A process that someone else stopped while it was running isn't continued, even if the foreground is waiting for it and the status says that it's favored. But a `kill -STOP` that comes during a pause is undone by the daemon's next SIGCONT.
 - A process is only stopped once its parent has stopped, or if it's an orphan, its group's leader. So it runs on while that one is stuck in a call that can't be interrupted.

@@ -31,7 +31,7 @@ pub fn Inheritance.own() -> Inheritance {
 
 // Stet raises this limit before main begins, but starts a child with the one that it found. Any
 // child will do, since /proc shows its limits until it has been reaped.
-pub fn first_soft_limit_on_files() -> Int? {
+fn first_soft_limit_on_files() -> Int? {
   :started(child) =
     exec.start("/bin/sh -c :", exec.Start { settings: [exec.unset("*")] }) else return none
   listing = io.read_text("/proc/{Exec.pid(child)}/limits") catch _ { return none }

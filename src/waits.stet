@@ -66,7 +66,7 @@ pub fn Tracer.trace(edit self, everyone: [Details], jobs: [Job], now: MonotonicT
   listing = if jobs.is_empty() { Listing {} } else { locks.read_listing() }
   @age_waits(actors, now)
   if @last_seen.is_empty() and not listing.requests.any(each => may_be_a_jobs(each, actors)) {
-    @survey = Survey.new()
+    @survey = Survey.new()  // It isn't kept up to date while nobody waits.
     return []
   }
 
