@@ -1,17 +1,20 @@
 # Notes
 
 ## Open questions about the spec
-- **May the daemon borrow a caller's umask for an instant?** Stet can only give a child the umask that its parent has. So /proc shows the daemon with the caller's during the one call that starts the command. It makes no file meanwhile, and rule 8 is taken to allow that. The alternative is to start every job through a helper program.
+None.
 
 ## Rules that must always hold
 1. A process that the daemon didn't launch is never signaled.
 2. Foreground work is never stopped, and nothing is stopped while there's no foreground work.
-3. A job whose lock delays foreground work runs freely, however long the chain of waits is, and however many files it has open.
+3. A job whose lock delays foreground work runs freely, however long the chain of needs and waits is, and however many files it has open.
 4. Every other background job stays throttled while foreground work runs, and still gets its turns.
 5. No job is left frozen when the daemon exits. After a hard kill, a restart thaws whatever it had stopped.
 6. No process of a job sees the daemon stop its child, since it could take that for Ctrl-Z.
 7. Nobody but the daemon's own user can launch a job or see the status, not even root.
-8. One caller's umask and limits reach that caller's job alone, and never the daemon or another job, even when a launch fails.
+8. One caller's umask and limits reach that caller's job alone, and never the daemon or another job, even when a launch fails. The daemon may borrow the umask for the one call that starts the command.
+9. Declaring a need never creates, changes or locks the file, breaks a lease on it, or gets an outsider signaled.
+10. A need is never a link in a reported deadlock.
+11. A pause is lengthened by no more than twice the time that stopping took.
 
 ## Other rules
 ### Jobs
@@ -31,13 +34,24 @@
 - While the locks and the processes stay as they are, the daemon uses less than a fifth of a core with 15,000 files open. Relief still begins within half a second of the wait, ends within half a second of the release, and follows a lock that passes to another process.
 - For that, it only reads all the descriptors of a new process, and everyone's when a job's wait begins or a lock leaves its holder. A process may also come by a lock with no such sign, as when it's sent a descriptor that the sender keeps, or that was on its way for a while. With 15,000 files open, that's noticed within half a second, or about four seconds if the descriptor takes over the number of one that has just been closed. Both times grow with the number of files.
 - A job is favored as a whole, and so is whatever any of its processes waits for. A chain goes on through an outside process that's waiting for a job. It ends at an outsider that holds an OFD lock, or whose child does the waiting, as with `flock -o`. That outsider is reported, and the job behind it stays throttled.
-- Merely having a locked file open earns no relief, and nor does retrying its lock.
+- Merely having a locked file open earns no relief, and nor does retrying its lock, unless the job has declared that it needs the file.
 - A wait counts for 200 ms after it was last seen, unless the lock is released first. Time for which its process is stopped doesn't count toward that.
 - A deadlock is a circle of waits among jobs and outside processes, or among one job's processes. It's worded "may be waiting" unless the holders themselves are waiting, and have one thread each. It's never broken, and a timeout may yet end it. Its jobs are only favored if the foreground is in it or waits for it.
 - A process that waits for its own parent's lock, as in `flock -o a flock a true`, is shown as waiting, and not as a deadlock.
 - A deadlock or an unknown holder is only reported once its waits have lasted for 200 ms, counted in the same way from the first look that saw them.
 - A warning is logged when two looks have shown it, and not again until it has been gone for 10 seconds.
 - A lock is named by its inode and device. `lslocks` shows the path.
+
+### Needs
+- A need lasts as long as its job, even while that's stopped. A background job's needs favor nobody unless it's favored itself, but they have their lines in the status all the same.
+- Relief begins within half a second of the lock being taken, and ends within half a second of its release, or of the needing job's end. A need follows its file being created, replaced or removed within half a second too. The bound on the daemon's cost holds with 100 needs declared.
+- A relative path is put after the name that the caller's working folder had at the launch, and the daemon looks that up. So it doesn't follow the folder if that's renamed, and /proc/self is the daemon.
+- A path that can't be looked up matches nothing for that time, and disturbs nothing else.
+- An omitted or empty path is a usage error, with exit code 2. One that begins with a dash is written `--needs=-x`.
+- A path that's given twice is one need. Two names for one file are two needs, each with its lines, except that `--needs` under any name overrides `--needs-shared`.
+- A job's own locks are never in its way. But another job that shares the descriptor of one is a holder like any other.
+- A read lease is a shared lock. While a writer is breaking a lease, Linux doesn't say which kind it is, so it counts as exclusive unless the daemon last saw it as a read lease.
+- A need's unknown holder is only reported once its lock has had no known holder for 200 ms.
 
 ### Locks whose owner is unclear
 - A flock, an OFD lock or a lease is held by every process that has its descriptor. The daemon looks in its jobs' processes, and in those that /proc/locks names. If it finds none, it takes the pid in /proc/locks, if that's alive.
