@@ -140,6 +140,7 @@ fn Daemon.do_round(edit self) {
   var askers = List<CallerId>()
   while @callers.next_request() is some((caller, request)) {
     invariant every asker in askers { Callers.next_request(_) returned some((asker, :status)) }
+    invariant is_thawed_except(@throttler.freezer.stopped)
 
     match request {
       :launch(launch) => @launch(caller, launch)

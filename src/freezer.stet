@@ -67,6 +67,15 @@ pub spec fn was_put_off(process: Details) -> Bool {
     or processes.is_at_rest(process.group) returned false
 }
 
+// It's the time between two readings of the clock in this call, or zero if nothing was stopped.
+pub spec fn is_time_stopping(taken: Duration) -> Bool {
+  taken == 0s
+    or (not sends_no_stop()
+      and any Clock.monotonic() returned start {
+        any Clock.monotonic() returned end { taken == end - start }
+      })
+}
+
 // Takes over whatever an earlier daemon left stopped.
 pub fn Freezer.open(record_file: Path) -> Freezer {
   claim if succeeds {
@@ -144,6 +153,7 @@ pub fn Freezer.freeze_only(edit self, wanted: [Details]) -> List<ProcessId> {
 
   claim is_thawed_except(@stopped)
   claim forgets_none(old @stopped, @stopped)
+  claim if succeeds { is_time_stopping(@time_taken) }
 
   @thaw_except(Set.of(wanted.map(process => process.id)))
 
@@ -170,6 +180,8 @@ fn Freezer.stop_in_order(edit self, wanted: [Details]) -> List<ProcessId> {
     (old @stopped).has(id) or wanted.any(process => process.id == id)
   }
 
+  claim if succeeds { is_time_stopping(@time_taken) }
+
   var pending = wanted.filter(process => process.state == :running)
   pids = Set.of(wanted.map(process => process.id.pid))
   var denied = List<ProcessId>()
@@ -188,6 +200,9 @@ fn Freezer.stop_in_order(edit self, wanted: [Details]) -> List<ProcessId> {
     invariant every id in @stopped {
       (old @stopped).has(id) or wanted.any(process => process.id == id)
     }
+
+    invariant Clock.monotonic() returned start and Clock.monotonic() returned last_stop
+    invariant last_stop == start or not sends_no_stop()
 
     (ready, later) = split_ready(pending, pids, unsent)
     if not ready.is_empty() {

@@ -126,6 +126,18 @@ test "a parent that doesn't stop, or a job of any depth, only holds a look up fo
   expect Clock.monotonic() - start < allowed
 }
 
+test "the time that stopping took is this look's alone, and ends with its last stop" {
+  sim.set_max_delay(0ms)
+  show_thread(10, 10, "S")
+  var freezer = frozen([])
+  child = Details { ..process(11), parent: 10 }
+  _ = tasks.race(() => freezer.freeze_only([process(10), child]), () => apply_stops(8ms))
+  expect 8ms <= freezer.time_taken <= 11ms
+
+  _ = freezer.freeze_only([process(10, :stopped), process(11, :stopped)])
+  expect freezer.time_taken == 0s
+}
+
 test "a process that someone else stopped is left alone" {
   var freezer = frozen([])
   _ = freezer.freeze_only([process(10, :stopped)])

@@ -33,6 +33,7 @@ pub fn Rhythm.make_up_for(self, stopping: Duration, turn: Turn) -> Turn {
   claim result.phase == turn.phase and (turn.phase == :pause or result == turn)
   claim result.ends == turn.ends + (result.overtime - turn.overtime)
   claim result.overtime >= turn.overtime
+  claim result.overtime - turn.overtime <= max(stopping, 0s) * 2
 
   // However often there's something to stop, the jobs' turn to run does come.
   claim result.overtime <= max(turn.overtime, @pause * 2)

@@ -30,3 +30,9 @@ test "a pause ends, though there's something to stop at every look" {
   for _ in 0..100 { pause = usual.make_up_for(200ms, pause) }
   expect pause.ends == start + 1200ms
 }
+
+test "a pause is lengthened by twice the time that stopping took, and so not at all for none" {
+  pause = usual.turn_at(Clock.monotonic(), none)
+  stopping = each(0s, 1us, 20ms, 400ms)
+  expect usual.make_up_for(stopping, pause).ends == pause.ends + stopping * 2
+}

@@ -1,6 +1,8 @@
 // Keeps the jobs, decides at each look which of them to pause, and has the freezer do it.
 import unix
-import ./freezer { Freezer, forgets_none, is_thawed_except, was_put_off, was_sent }
+import ./freezer {
+  Freezer, forgets_none, is_thawed_except, is_time_stopping, was_put_off, was_sent,
+}
 import ./jobs { Job, JobId }
 import ./locks
 import ./processes { Details, ProcessId }
@@ -79,6 +81,15 @@ pub fn Throttler.throttle(edit self, everyone: [Details], now: MonotonicTime) {
     } else {
       @turn is none
     }
+  }
+
+  // A turn ends when the rhythm says, or at most twice this look's time spent stopping later.
+  claim if succeeds and @turn is some(turn) {
+    planned = @rhythm.turn_at(now, old @turn)
+    turn.ends == planned.ends
+      or (turn.phase == :pause
+        and is_time_stopping(@freezer.time_taken)
+        and planned.ends <= turn.ends <= planned.ends + @freezer.time_taken * 2)
   }
 
   // In a pause, every running process of every throttled job is stopped, unless its parent has to
