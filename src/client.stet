@@ -7,11 +7,18 @@ import streams
 import system
 import ./inheritance { Inheritance }
 import ./jobs { Priority }
+import ./needs { Need }
 import ./protocol { CommandLine, Launch, Reply, Request }
 
 // Has the command run as it would here: in this folder, with these variables, this umask and
 // these limits.
-pub fn launch(folder: Path, priority: Priority, command: CommandLine, waits: Bool) -> u8 {
+pub fn launch(
+  folder: Path,
+  priority: Priority,
+  command: CommandLine,
+  needs: List<Need>,
+  waits: Bool,
+) -> u8 {
   :ok(here) = Disk.real_path(".") else fail error.other("the working folder can't be found")
   var variables = Map<Text, Text>()
   for name in Env.names() {
@@ -19,7 +26,8 @@ pub fn launch(folder: Path, priority: Priority, command: CommandLine, waits: Boo
   }
 
   inheritance = Inheritance.own()
-  call(folder, :launch(Launch { priority, command, folder: here, variables, inheritance, waits }))
+  job = Launch { priority, command, needs, folder: here, variables, inheritance, waits }
+  call(folder, :launch(job))
 }
 
 // Sends the request, prints the replies, and returns the exit code.

@@ -1,5 +1,6 @@
 // What a job is, and which processes are in it.
 import json { Json }
+import ./needs { Need }
 import ./processes { Details }
 
 pub type JobId = distinct Int
@@ -18,13 +19,20 @@ pub type Job {
   pub readonly priority: Priority,
   pub readonly command: List<Text>,
   pub readonly session: Session,
+  pub readonly needs: List<Need>,
   pub readonly members: List<Details> = [],
   was_empty: Bool = false,
 }
   claim every member in @members { member.session == @session }
 
-pub fn Job.new(id: JobId, priority: Priority, command: [Text], session: Session) -> Job {
-  Job { id, priority, command: copy command, session }
+pub fn Job.new(
+  id: JobId,
+  priority: Priority,
+  command: [Text],
+  session: Session,
+  needs: [Need] = [],
+) -> Job {
+  Job { id, priority, command: copy command, session, needs: copy needs }
 }
 
 // Takes the job's members from a list of all processes, and returns whether the job is over.
@@ -46,6 +54,7 @@ pub spec fn Job.is_update_of(self, before: Job, everyone: [Details]) -> Bool {
   @id == before.id
     and @priority == before.priority
     and @session == before.session
+    and @needs == before.needs
     and (every member in @members { everyone.has(member) and member.state != :exited })
     and every process in everyone {
       if process.session == @session and process.state != :exited { @members.has(process) }

@@ -38,7 +38,8 @@ pub fn Launcher.start(edit self, launch: Launch) -> Job {
 
   @last_id += 1
   @commands[id] = child
-  Job.new(id, launch.priority, launch.command, session: Exec.pid(child))
+  needs = launch.needs.map(need => need.in_folder(launch.folder))
+  Job.new(id, launch.priority, launch.command, session: Exec.pid(child), needs: needs)
 }
 
 fn start_command(launch: Launch, log: Path) -> exec.ChildId {

@@ -10,7 +10,9 @@ import ./daemon
 import ./freezer
 import ./home
 import ./inheritance
+import ./jobs { Priority }
 import ./launcher
+import ./needs { FileName, Need }
 import ./protocol
 import ./rhythm { Rhythm, TurnLength }
 import ./status
@@ -61,7 +63,9 @@ data Serve {
 }
 
 data Launch {
-  wait: Bool,  // wait for the job to end, and exit with its code
+  wait: Bool,                    // wait for the job to end, and exit with its code
+  needs: List<FileName>,         // count every lock on this file as in the job's way
+  needs_shared: List<FileName>,  // the same, for exclusive locks only
   program: cli.Setting,
   arguments: cli.Rest,
 }
@@ -70,10 +74,23 @@ Command is cli.Cli
 Serve is cli.Cli
 
 Launch is cli.Cli {
-  wait as "-w --wait", program as "PROGRAM", arguments as "ARGUMENT"
+  wait as "-w --wait",
+  needs as "--needs PATH",
+  needs_shared as "--needs-shared PATH",
+  program as "PROGRAM",
+  arguments as "ARGUMENT"
 }
 
 fn Launch.command(self) -> List<Text> { [Text(@program.text())] + @arguments.texts() }
+
+fn Launch.all_needs(self) -> List<Need> {
+  @needs.map(path => Need { path, is_shared: false })
+    + @needs_shared.map(path => Need { path, is_shared: true })
+}
+
+fn Launch.send(self, folder: Path, priority: Priority) -> u8 {
+  client.launch(folder, priority, @command(), @all_needs(), @wait)
+}
 
 fn run(command: Command) -> u8 {
   folder = home.find()
@@ -82,8 +99,8 @@ fn run(command: Command) -> u8 {
       daemon.serve(folder, Rhythm { pause: options.pause, run: options.run })
       0
     }
-    :fg(launch) => client.launch(folder, :foreground, launch.command(), launch.wait)
-    :bg(launch) => client.launch(folder, :background, launch.command(), launch.wait)
+    :fg(launch) => launch.send(folder, :foreground)
+    :bg(launch) => launch.send(folder, :background)
     :status => client.call(folder, :status)
   }
 }

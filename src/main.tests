@@ -178,3 +178,17 @@ test "a job gets each of its caller's limits, or the daemon's own if a higher on
     })
   })
 }
+
+test "an omitted or empty path is a usage error, and starts no job" with scenarios {
+  with_machine(() => {
+    Exec.register("work", Script { steps: [:sleep(1h)] })
+    Exec.register("/bin/sh", Script {})
+    _ = start_daemon()
+    start = "{each("fg", "bg")} {each("--needs", "--needs-shared")}"
+    for rest in ["", "= work", " '' work", " --wait work"] {
+      expect run_command("{start}{rest}").exit_code == 2
+    }
+
+    expect run_command("{start} a --needs b work --needs").stdout.starts_with("job 1 has")
+  })
+}

@@ -6,6 +6,7 @@ import sockets
 import unix
 import ./inheritance { Inheritance }
 import ./jobs { JobId, Priority }
+import ./needs { Need }
 
 // Linux allows a command 6 MB of arguments and variables, and JSON may take six bytes for each.
 pub const max_request_bytes = 40 << 20
@@ -17,6 +18,7 @@ pub type CommandLine = List<Text> where it.size > 0
 pub data Launch {
   priority: Priority,
   command: CommandLine,
+  needs: List<Need> = [],
   folder: Text,
   variables: Map<Text, Text>,
   inheritance: Inheritance,
