@@ -1,4 +1,5 @@
-// Finds circles of waits. The kernel only refuses some of those that POSIX locks make.
+// Finds circles of waits. The kernel only refuses some of those that POSIX locks make. A need is
+// never a link in one, since its job may not be waiting at all.
 import graph
 import ./waits { Actor, Party, Wait }
 
@@ -8,12 +9,12 @@ pub fn find(waits: [Wait]) -> List<List<Party>> {
   var between = List<(Party, Party)>()
   var within = List<(Actor, Actor)>()
   for wait in waits {
-    holder = wait.holder else continue
-    if holder.party != wait.waiter.party {
-      between.push((wait.waiter.party, holder.party))
-    } else if holder != wait.waiter or holder.process.thread_count == 1 {
+    (waiter, holder) = processes_in(wait) else continue
+    if holder.party != waiter.party {
+      between.push((waiter.party, holder.party))
+    } else if holder != waiter or holder.process.thread_count == 1 {
       // A process that waits for itself isn't stuck if another of its threads can let go.
-      within.push((wait.waiter, holder))
+      within.push((waiter, holder))
     }
   }
 
@@ -25,8 +26,8 @@ pub fn find(waits: [Wait]) -> List<List<Party>> {
 // The same for circles that can't clear, because each holder in them is waiting too, and has no
 // other thread that could let go.
 pub fn find_certain(waits: [Wait]) -> List<List<Party>> {
-  stuck = waits.filter(wait => wait.is_certain and wait.waiter.process.thread_count == 1)
-  edges = stuck.filter_map(wait => (wait.waiter, try wait.holder))
+  certain = waits.filter(wait => wait.is_certain).filter_map(processes_in)
+  edges = certain.filter(((waiter, _)) => waiter.process.thread_count == 1)
   within = edges.filter(((waiter, holder)) => waiter.party == holder.party)
   var found = List<List<Party>>()
   for circle in circles(edges) + circles(within) {
@@ -35,6 +36,11 @@ pub fn find_certain(waits: [Wait]) -> List<List<Party>> {
   }
 
   found
+}
+
+fn processes_in(wait: Wait) -> (Actor, Actor)? {
+  :process(waiter) = wait.waiter else return none
+  (waiter, try wait.holder)
 }
 
 fn circles<T: Key + Copy + Owned>(edges: [(T, T)]) -> List<List<T>> {

@@ -1,5 +1,5 @@
 import ./jobs { JobId }
-import ./samples { wait }
+import ./samples { need, threaded_actor, wait }
 
 fn job(number: Int) -> Party { :job(JobId(number)) }
 
@@ -22,7 +22,12 @@ test "a job's processes may take turns, but may also be stuck" {
 test "a process that waits for itself is only stuck if it has one thread" {
   var own = wait(10, 10)
   expect find([own]) == [[job(1)]]
-  own.waiter.process.thread_count = 2
-  own.holder = own.waiter
+  own.waiter = :process(threaded_actor(10))
+  own.holder = threaded_actor(10)
   expect find([own]).is_empty()
+}
+
+test "a need doesn't close a circle" {
+  circle = [need(10, 20), each(need(20, 10), wait(20, 10))]
+  expect find(circle).is_empty() and find_certain(circle).is_empty()
 }

@@ -1,4 +1,5 @@
-// Decides which jobs are throttled, given who is waiting for whom.
+// Decides which jobs are throttled, given who is waiting for whom. A need that has a lock in its
+// way is a wait like any other here.
 import graph
 import ./jobs { Job, JobId }
 import ./waits { Party, Wait }
@@ -80,7 +81,7 @@ pub fn delayed_by_each(jobs: [Job], waits: [Wait]) -> List<List<JobId>> {
 // The waits that hold some job up. Those that are just among outsiders are none of our business.
 pub fn waits_behind(jobs: [Job], waits: [Wait]) -> List<Wait> {
   involved = follow(jobs.map(job => Party.job(job.id)), waits)
-  waits.filter(wait => involved.has(wait.waiter.party))
+  waits.filter(wait => involved.has(wait.waiter.party()))
 }
 
 // These parties, and everyone at any link of a chain of waits that begins with one of them. A chain
@@ -120,12 +121,12 @@ pub fn follow(starts: [Party], waits: [Wait]) -> Set<Party> {
 }
 
 fn awaited_by(party: Party, waits: [Wait]) -> List<Party> {
-  waits.filter(wait => wait.waiter.party == party).filter_map(wait => wait.holder?.party)
+  waits.filter(wait => wait.waiter.party() == party).filter_map(wait => wait.holder?.party)
 }
 
 spec fn waits_for(waiter: Party, holder: Party, waits: [Wait]) -> Bool {
   any wait in waits {
-    wait.waiter.party == waiter and wait.holder is some(actor) and actor.party == holder
+    wait.waiter.party() == waiter and wait.holder is some(actor) and actor.party == holder
   }
 }
 
@@ -148,7 +149,7 @@ spec fn has_all_foreground(group: Set<Party>, jobs: [Job]) -> Bool {
 // Nobody in the group waits for anyone outside it.
 spec fn is_closed(group: Set<Party>, waits: [Wait]) -> Bool {
   every wait in waits {
-    if group.has(wait.waiter.party) and wait.holder is some(holder) { group.has(holder.party) }
+    if group.has(wait.waiter.party()) and wait.holder is some(holder) { group.has(holder.party) }
   }
 }
 

@@ -31,8 +31,19 @@ pub fn actor(pid: Int) -> Actor {
 pub fn wait(waiter: Int, holder: Int?) -> Wait {
   file = FileId { device: "fe:00", inode: u64(holder else 0) }
   Wait {
-    waiter: actor(waiter),
+    waiter: :process(actor(waiter)),
     holder: holder.map(pid => actor(pid)),
     lock: Lock { kind: :flock, is_exclusive: true, pid: 0, file, first: 0, last: Int.max_value() },
   }
+}
+
+// The same, where the job that has the first pid only needs the file.
+pub fn need(pid: Int, holder: Int?) -> Wait {
+  Wait { ..wait(pid, holder), waiter: :need(JobId(pid / 10), "/w/{holder else 0}") }
+}
+
+pub fn threaded_actor(pid: Int) -> Actor {
+  var found = actor(pid)
+  found.process.thread_count = 2
+  found
 }

@@ -59,12 +59,14 @@ fn job_table(jobs: [Job], waits: [Wait]) -> Text {
 }
 
 // The waits that hold some job up, with only one for each pair of parties and each kind of lock on
-// a file. A guess doesn't stand in for a certainty.
+// a file. A guess doesn't stand in for a certainty, and each need has lines of its own.
 fn waits_to_show(jobs: [Job], waits: [Wait]) -> List<Wait> {
-  var seen = Set<(Party, Party?, Kind, FileId, Bool)>()
+  var seen = Set<(Party, Party?, Kind, FileId, Bool, Text?)>()
   var shown = List<Wait>()
   for wait in relief.waits_behind(jobs, waits) {
-    key = (wait.waiter.party, wait.holder?.party, wait.lock.kind, wait.lock.file, wait.is_certain)
+    Wait { waiter, holder, lock, is_certain, .. } = wait
+    path: Text? = if waiter is :need(_, needed) { needed } else { none }
+    key = (waiter.party(), holder?.party, lock.kind, lock.file, is_certain, path)
     if seen.add(key) { shown.push(wait) }
   }
 
@@ -101,8 +103,14 @@ fn name_of(party: Party) -> Text {
 fn describe_wait(wait: Wait) -> Text {
   holder = wait.holder.map(actor => describe_actor(actor)) else "an unknown process"
   Lock { kind, file, .. } = wait.lock
-  verb = if wait.is_certain { "waits" } else { "may be waiting" }
-  "{describe_actor(wait.waiter)} {verb} for {holder}: {kind.title} on inode {file.inode} of device {file.device}"
+  match wait.waiter {
+    :process(actor) => {
+      verb = if wait.is_certain { "waits" } else { "may be waiting" }
+      "{describe_actor(actor)} {verb} for {holder}: {kind.title} on inode {file.inode} of device {file.device}"
+    }
+    :need(job, path) =>
+      "job {Int(job)} needs {printf.replace_control_chars(path)}, held by {holder}: {kind.title}"
+  }
 }
 
 fn describe_actor(actor: Actor) -> Text {

@@ -1,5 +1,5 @@
 import ./jobs { Priority }
-import ./samples { jobs_of, wait }
+import ./samples { actor, jobs_of, need, threaded_actor, wait }
 
 test "the status says who is favored, for whom and why" {
   all = jobs_of([:background, :background, :background, :foreground, :foreground])
@@ -19,14 +19,36 @@ test "the status says who is favored, for whom and why" {
     """
 }
 
+test "a need has a line for each party in its way and each kind of lock, and a wait keeps its own" {
+  var posix = need(30, 10)
+  posix.lock.kind = :posix
+  sibling = Wait { ..posix, holder: actor(11) }
+  found = [wait(30, 10), need(30, 10), posix, sibling, need(30, 100), need(20, none)]
+  expect text(jobs_of([:background, :background, :foreground]), found, Set()).lines().join("\n")
+    == """
+      JOB  PID  CLASS       STATE              COMMAND
+      1    10   background  favored for job 3  sh -c 'a b'
+      2    20   background  throttled          sh -c 'a b'
+      3    30   foreground  running            sh -c 'a b'
+
+      job 3 (pid 30, sh) waits for job 1 (pid 10, sh): flock on inode 10 of device fe:00
+      job 3 needs /w/10, held by job 1 (pid 10, sh): flock
+      job 3 needs /w/10, held by job 1 (pid 10, sh): POSIX lock
+      outside holder: job 3 needs /w/100, held by an outside process (pid 100, sh): flock
+      outside holder: job 2 needs /w/0, held by an unknown process: flock
+      """
+}
+
 test "with no foreground work, nobody is throttled or favored" {
   shown = text(jobs_of([:background, :background]), [wait(10, 20)], Set())
   expect shown.count("running") == 2
 }
 
-test "a process's name can't control the terminal" {
+test "a process's name or a needed path can't control the terminal" {
+  var named = actor(10)
+  named.process.name = "\u{1b}[2J\nx"
   var hostile = wait(10, 100)
-  hostile.waiter.process.name = "\u{1b}[2J\nx"
+  hostile.waiter = each(:process(named), :need(JobId(1), named.process.name))
   expect describe_wait(hostile).chars.all(c => not c.is_unsafe_to_print())
 }
 
@@ -165,11 +187,9 @@ test "a deadlock is only certain if it can't clear by itself" (picks: Picks, few
   pairs = picks.map(((waiter, holder)) => (pids[waiter], pids[holder]))
   threaded = few.map(pick => pids[pick])
   var found = pairs.map(((waiter, holder)) => wait(waiter, holder))
-  for edit each in found {
-    if threaded.has(each.waiter.process.id.pid) { each.waiter.process.thread_count = 2 }
-    if edit each.holder is some(holder) and threaded.has(holder.process.id.pid) {
-      holder.process.thread_count = 2
-    }
+  for at, (waiter, holder) in pairs {
+    if threaded.has(waiter) { found[at].waiter = :process(threaded_actor(waiter)) }
+    if threaded.has(holder) { found[at].holder = threaded_actor(holder) }
   }
 
   all = jobs_of([:background, :background, :background, :background])
@@ -185,8 +205,30 @@ test "a deadlock is only certain if it can't clear by itself" (picks: Picks, few
   if stuck.any(pid => pid < 100) { expect not certain.is_empty() }
 }
 
-test "each job's state is as a simple model says" (priorities: [Priority; 4], picks: Picks) {
-  found = picks.map(((waiter, holder)) => wait(pids[waiter], pids[holder]))
+// Only a job can have a need.
+fn mixed_links(picks: Picks, is_need: [Bool; 14]) -> List<Wait> {
+  List.filled_by(picks.size, at => {
+    (waiter, holder) = (pids[picks[at].0], pids[picks[at].1])
+    if is_need[at] and waiter < 100 { need(waiter, holder) } else { wait(waiter, holder) }
+  })
+}
+
+test "needs neither make nor hide a job's deadlock" (picks: Picks, is_need: [Bool; 14]) {
+  all = jobs_of([:background, :background, :background, :background])
+  mixed = mixed_links(picks, is_need)
+  [with_needs, without] = [mixed, mixed.filter(link => link.waiter is :process(_))].map(links => {
+    warnings(all, links, Set()).filter(line => line.starts_with("deadlock: job")).sorted()
+  }) else panic("there are two")
+
+  expect with_needs == without
+}
+
+test "each job's state is as a simple model says" (
+  priorities: [Priority; 4],
+  picks: Picks,
+  is_need: [Bool; 14],
+) {
+  found = mixed_links(picks, if each(false, true) { is_need } else { [false; 14] })
   steps = picks.map(((waiter, holder)) => (party_of(pids[waiter]), party_of(pids[holder])))
   shown = text(jobs_of(priorities), found, Set())
   urgent = [1, 2, 3, 4].filter(job => priorities[job - 1] == :foreground)

@@ -11,11 +11,24 @@ pub type Party = job(JobId) | outsider(pid: Int)
 
 pub data Actor { party: Party, process: Details }
 
+// A process has really asked for the lock. A job that needs the file only counts as waiting.
+pub type Waiter = process(Actor) | need(job: JobId, path: Text)
+
+pub fn Waiter.party(self) -> Party {
+  claim if self is :process(actor) { result == actor.party }
+  claim if self is :need(job, _) { result == :job(job) }
+
+  match self {
+    :process(actor) => actor.party
+    :need(job, _) => :job(job)
+  }
+}
+
 // `lock` is the one that's held, and `holder` is none if its owner can't be found. A lock that
 // several parties share has a Wait for each of them. One that isn't certain is a guess at which OFD
 // request is whose.
 pub data Wait {
-  waiter: Actor,
+  waiter: Waiter,
   holder: Actor?,
   lock: Lock,
   is_certain: Bool = true,
@@ -114,11 +127,12 @@ fn Outline.of(
     }
   }
 
-  Outline {
-    waiters: Set.of(waits.map(wait => (wait.waiter.process.id, wait.lock.file))),
-    awaited,
-    owners,
+  var waiters = Set<(ProcessId, FileId)>()
+  for wait in waits {
+    if wait.waiter is :process(actor) { waiters.add((actor.process.id, wait.lock.file)) }
   }
+
+  Outline { waiters, awaited, owners }
 }
 
 // There's a new waiter, other locks are awaited, or one has left an owner, who may have passed it
@@ -326,10 +340,10 @@ fn waits_of(waiter: Actor, lock: Lock, holders: [Actor], seen: Sighting) -> List
   is_certain = seen.is_certain
   has_lasted = seen.length >= memory_span
   if holders.is_empty() {
-    return [Wait { waiter, holder: none, lock, is_certain, has_lasted }]
+    return [Wait { waiter: :process(waiter), holder: none, lock, is_certain, has_lasted }]
   }
 
   holders
     .filter(holder => seen.may_be_own or holder.process.id != waiter.process.id)
-    .map(holder => Wait { waiter, holder, lock, is_certain, has_lasted })
+    .map(holder => Wait { waiter: :process(waiter), holder, lock, is_certain, has_lasted })
 }

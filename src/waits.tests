@@ -30,7 +30,12 @@ fn Tracer.look(edit self, everyone: [Details], job_count: Int = 2) -> Text {
   found
     .map(wait => {
       arrow = if wait.is_certain { ">" } else { "?>" }
-      "{describe(wait.waiter)} {arrow} {wait.holder.map(describe) else "unknown"}"
+      waiter = match wait.waiter {
+        :process(actor) => describe(actor)
+        :need(job, path) => "{Int(job)} {path}"
+      }
+
+      "{waiter} {arrow} {wait.holder.map(describe) else "unknown"}"
     })
     .join(", ")
 }
