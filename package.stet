@@ -5,8 +5,9 @@ limits src/main.stet
   may connect to $HOME/.local/state/throttle, $THROTTLE_DIR, $XDG_RUNTIME_DIR/throttle
   may listen on $HOME/.local/state/throttle, $THROTTLE_DIR, $XDG_RUNTIME_DIR/throttle
   may edit $HOME/.local/state/throttle, $THROTTLE_DIR, $XDG_RUNTIME_DIR/throttle
-  may read ., /proc
+  may read anything
   may run anything
   only src/freezer may use ProcessControl except ProcessControl.umask
   only src/inheritance, src/launcher may use ProcessControl.umask
+  only src/launcher, src/lookups may use system.any_path
   only src/launcher may use exec.any_program
