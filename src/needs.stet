@@ -1,7 +1,9 @@
-// The files that a job says it needs.
+// The files that a job says it needs, and the locks that are in its way.
 import json { Json }
 import ./jobs { Job, JobId }
-import ./locks { FileId }
+import ./locks { FileId, Kind, Listing, Lock }
+import ./lookups
+import ./waits { Actor, Party, Wait }
 
 pub type FileName = Text where it.size > 0, "can't be empty"
 
@@ -22,6 +24,87 @@ data Target { job: JobId, need: Need, file: FileId }
 // If a job needs one file both ways, every lock is in its way.
 fn targets_of(job: Job, files: Map<Text, FileId>) -> List<Target> {
   found = job.needs.filter_map(need => Target { job: job.id, need, file: try files.get(need.path) })
-  unshared = Set.of(found.filter(target => not target.need.is_shared).map(target => target.file))
+  unshared = unshared_files(found)
   found.filter(target => not (target.need.is_shared and unshared.has(target.file)))
+}
+
+fn unshared_files(targets: [Target]) -> Set<FileId> {
+  Set.of(targets.filter(target => not target.need.is_shared).map(target => target.file))
+}
+
+pub type Watch {
+  targets: List<Target> = [],
+  // The needed locks at the last look. One whose holder wasn't found has the time since when.
+  held: Map<Lock, MonotonicTime?> = Map(),
+}
+
+// A needed lock and one of its holders, or none if they can't be found.
+data Holding { lock: Lock, holder: Actor?, has_lasted: Bool = true }
+
+pub fn Watch.new() -> Watch { Watch {} }
+
+// Begins a look. Returns the locks that are in a need's way unless they turn out to be its own
+// job's, with how many alike are listed. The listing may skip a line, so the last look's are there
+// too.
+pub fn Watch.find_locks(edit self, jobs: [Job], listing: Listing) -> Map<Lock, Int> {
+  paths = Set.of(jobs.flat_map(job => job.needs.map(need => Text(need.path))))
+  files = lookups.files_at(paths.keys())
+  @targets = jobs.flat_map(job => targets_of(job, files))
+
+  wanted = Set.of(@targets.map(target => target.file))
+  unshared = unshared_files(@targets)
+  var needed = Map<Lock, Int>()
+  for lock in listing.held {
+    if wanted.has(lock.file) { needed.increment(lock) }
+  }
+
+  @held.retain((lock, _) => wanted.has(lock.file))
+  for lock, _ in @held { _ = needed.get_or_insert(lock, 1) }
+  needed.retain((lock, _) => lock.is_exclusive or unshared.has(lock.file))
+  needed
+}
+
+// Ends the look, given who holds each of those locks.
+pub fn Watch.find_waits(
+  edit self,
+  holders: Map<Lock, List<Actor>>,
+  listed: Set<Lock>,
+  now: MonotonicTime,
+) -> List<Wait> {
+  var held = Map<Lock, MonotonicTime?>()
+  var holdings = List<Holding>()
+  for lock, actors in holders {
+    if not actors.is_empty() {
+      held[lock] = none
+      for holder in actors { holdings.push(Holding { lock, holder }) }
+    } else if listed.has(lock) {
+      since = (@held.get(lock) else none) else now
+      held[lock] = since
+      holdings.push(Holding { lock, holder: none, has_lasted: now - since >= waits.memory_span })
+    }
+  }
+
+  @held = held
+
+  // A party may have thousands of a file's records, or one lock in hundreds of processes.
+  var seen = Set<(Party?, FileId, Kind, Bool, Bool)>()
+  waits_between(@targets, holdings.filter(each => {
+    seen.add(
+      (each.holder?.party, each.lock.file, each.lock.kind, each.lock.is_exclusive, each.has_lasted)
+    )
+  }))
+}
+
+fn waits_between(targets: [Target], holdings: [Holding]) -> List<Wait> {
+  var found = List<Wait>()
+  for target in targets {
+    for holding in holdings {
+      Holding { lock, holder, has_lasted } = holding
+      if lock.file != target.file or holder?.party == :job(target.job) { continue }
+      if target.need.is_shared and not lock.is_exclusive { continue }
+      found.push(Wait { waiter: :need(target.job, target.need.path), holder, lock, has_lasted })
+    }
+  }
+
+  found
 }

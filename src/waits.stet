@@ -1,6 +1,7 @@
 // Traces locks to processes and jobs, to find who is waiting for whom.
 import ./jobs { Job, JobId }
 import ./locks { Descriptor, FileId, Listing, Lock }
+import ./needs
 import ./ofd
 import ./processes { Details, ProcessId }
 import ./relief
@@ -39,7 +40,7 @@ pub data Wait {
 
 // A stopped process drops out of the kernel's queue, and joins it again once it has been continued.
 // So a wait is remembered until its process has run for this long without being seen to wait.
-const memory_span = 200ms
+pub const memory_span = 200ms
 
 // `age` is the time since the wait was last seen, and `length` since it was first seen. Both leave
 // out the time for which the waiter has been stopped. `may_be_own` is whether it's in its own way,
@@ -52,23 +53,26 @@ pub type Tracer {
   last_look: MonotonicTime? = none,
   last_outline: Outline = Outline {},
   survey: Survey = Survey.new(),
+  watch: needs.Watch = needs.Watch.new(),
 }
 
 // What a look knows before it has read any descriptors. A lock is `contested` if it's in the way of
-// a request, or of a wait that's remembered.
+// a request, or of a wait that's remembered, and `needed` if it may be in the way of a need.
 data Look {
   actors: Map<Int, Actor>,
   listed: Set<Lock>,
   requests: List<Lock>,
   conflicts: Map<Lock, List<Lock>>,
   contested: Set<Lock>,
+  needed: Map<Lock, Int>,
 }
 
 // Of the waits that hold jobs up: who waits on which file, for which locks, and whose descriptors
-// have those.
+// have those. The needed locks are counted, since two readers' OFD locks may look alike.
 data Outline {
   waiters: Set<(ProcessId, FileId)> = Set(),
   awaited: Set<Lock> = Set(),
+  needed: Map<Lock, Int> = Map(),
   owners: Set<(Party, Lock)> = Set(),
 }
 
@@ -78,7 +82,10 @@ pub fn Tracer.trace(edit self, everyone: [Details], jobs: [Job], now: MonotonicT
   actors = actors_by_pid(everyone, jobs)
   listing = if jobs.is_empty() { Listing {} } else { locks.read_listing() }
   @age_waits(actors, now)
-  if @last_seen.is_empty() and not listing.requests.any(each => may_be_a_jobs(each, actors)) {
+  needed = @watch.find_locks(jobs, listing)
+  if jobs.all(job => job.needs.is_empty())
+      and @last_seen.is_empty()
+      and not listing.requests.any(each => may_be_a_jobs(each, actors)) {
     @survey = Survey.new()  // It isn't kept up to date while nobody waits.
     return []
   }
@@ -92,59 +99,67 @@ pub fn Tracer.trace(edit self, everyone: [Details], jobs: [Job], now: MonotonicT
     requests: listing.requests,
     conflicts,
     contested,
+    needed,
   }
 
   focus = @focus_of(look)
   seen_before = copy @last_seen
   holders_before = copy @last_holders
   var descriptors = @survey.glance(focus, now)
-  var found = @find_waits(look, descriptors)
-  var outline = Outline.of(relief.waits_behind(jobs, found), descriptors, look.actors)
+  var found = @find_waits(look, descriptors, now)
+  var outline = Outline.of(relief.waits_behind(jobs, found), descriptors, look)
 
   // A glance will do while things stay as they are. If not, the look is made again, in full.
   if not @survey.is_complete() and outline.calls_for_search(@last_outline) {
     @last_seen = seen_before
     @last_holders = holders_before
     descriptors = @survey.complete(focus, now)
-    found = @find_waits(look, descriptors)
-    outline = Outline.of(relief.waits_behind(jobs, found), descriptors, look.actors)
+    found = @find_waits(look, descriptors, now)
+    outline = Outline.of(relief.waits_behind(jobs, found), descriptors, look)
   }
 
   @last_outline = outline
   found
 }
 
-fn Outline.of(
-  waits: [Wait],
-  descriptors: Map<Int, List<Descriptor>>,
-  actors: Map<Int, Actor>,
-) -> Outline {
-  awaited = Set.of(waits.map(wait => wait.lock))
+fn Outline.of(waits: [Wait], descriptors: Map<Int, List<Descriptor>>, look: Look) -> Outline {
+  var waiters = Set<(ProcessId, FileId)>(), awaited = Set<Lock>()
+  for wait in waits {
+    :process(waiter) = wait.waiter else continue
+    waiters.add((waiter.process.id, wait.lock.file))
+    awaited.add(wait.lock)
+  }
+
+  // A database's POSIX locks change all the time, and they name their owners without any search.
+  var needed = copy look.needed
+  needed.retain((lock, _) => lock.kind != :posix)
+
   var owners = Set<(Party, Lock)>()
   for pid, open in descriptors {
     for lock in open.flat_map(descriptor => descriptor.locks) {
-      if awaited.has(lock) { owners.add((actors[pid].party, lock)) }
+      if awaited.has(lock) or needed.has(lock) { owners.add((look.actors[pid].party, lock)) }
     }
   }
 
-  var waiters = Set<(ProcessId, FileId)>()
-  for wait in waits {
-    if wait.waiter is :process(actor) { waiters.add((actor.process.id, wait.lock.file)) }
-  }
-
-  Outline { waiters, awaited, owners }
+  Outline { waiters, awaited, needed, owners }
 }
 
-// There's a new waiter, other locks are awaited, or one has left an owner, who may have passed it
-// to anyone.
+// There's a new waiter, other locks are awaited, another is needed, or one has left an owner, who
+// may have passed it to anyone.
 fn Outline.calls_for_search(self, before: Outline) -> Bool {
   not (before.waiters.has_all(@waiters)
     and before.awaited == @awaited
+    and @needed.all((lock, count) => count <= (before.needed.get(lock) else 0))
     and @owners.has_all(before.owners))
 }
 
-fn Tracer.find_waits(edit self, look: Look, descriptors: Map<Int, List<Descriptor>>) -> List<Wait> {
-  Look { actors, listed, requests, conflicts, contested } = look
+fn Tracer.find_waits(
+  edit self,
+  look: Look,
+  descriptors: Map<Int, List<Descriptor>>,
+  now: MonotonicTime,
+) -> List<Wait> {
+  Look { actors, listed, requests, conflicts, contested, needed } = look
   var holders = holders_by_lock(contested, listed, descriptors, actors)
   @forget_released_locks(listed, holders)
 
@@ -167,7 +182,8 @@ fn Tracer.find_waits(edit self, look: Look, descriptors: Map<Int, List<Descripto
     found.append(waits_of(actors[id.pid], lock, holders[lock], seen))
   }
 
-  found
+  holders_of_needed = holders_by_lock(Set.of(needed.keys()), listed, descriptors, actors)
+  found + @watch.find_waits(holders_of_needed, listed, now)
 }
 
 fn actors_by_pid(everyone: [Details], jobs: [Job]) -> Map<Int, Actor> {
@@ -244,20 +260,21 @@ fn find_conflicts(listing: Listing) -> Map<Lock, List<Lock>> {
   conflicts
 }
 
-// The descriptors that matter are those on contested files, of every job's processes and of the
-// outsiders that the listing names. POSIX locks that are listed name their owners exactly, so they
-// don't need any.
+// The descriptors that matter are those on the files of contested and needed locks, of every job's
+// processes and of the outsiders that the listing names. POSIX locks that are listed name their
+// owners exactly, so they don't need any.
 fn Tracer.focus_of(self, look: Look) -> Focus {
-  Look { actors, listed, requests, conflicts, contested } = look
-  involved = contested.keys() + requests
-  if involved.all(lock => lock.kind == :posix) and listed.has_all(contested) { return Focus {} }
+  Look { actors, listed, requests, conflicts, contested, needed } = look
+  sought = contested.union(Set.of(needed.keys()))
+  involved = sought.keys() + requests
+  if involved.all(lock => lock.kind == :posix) and listed.has_all(sought) { return Focus {} }
 
   named = Set.of(involved.map(lock => lock.pid))
   suspects =
     actors.values().filter(actor => actor.party is :job(_) or named.has(actor.process.id.pid))
   Focus {
     suspects: suspects.map(actor => actor.process),
-    inodes: Set.of(contested.map(lock => lock.file.inode)),
+    inodes: Set.of(sought.map(lock => lock.file.inode)),
     has_ofd_request: requests.any(request => request.kind == :ofd),
     has_new_ofd_request: conflicts.any((request, blockers) => {
       request.kind == :ofd and not blockers.all(lock => @last_holders.has(lock))

@@ -3,6 +3,8 @@ import sim
 import system { FakeDisk }
 import tasks
 import unix
+import ./lookups
+import ./needs { Need }
 import ./processes { State }
 
 with Fs, Disk, FileInfo, FileControl = FakeDisk.new()
@@ -22,9 +24,12 @@ fn open_file(pid: Int, lock: Str? = none) {
   Fs.files["/proc/{pid}/fdinfo/3"] = concat(["pos:\t0\nino:\t5\n", held])
 }
 
-fn Tracer.look(edit self, everyone: [Details], job_count: Int = 2) -> Text {
-  var all =
-    List.filled_by(job_count, at => Job.new(JobId(at + 1), :background, ["sh"], (at + 1) * 10))
+// Any needs are job 1's.
+fn Tracer.look(edit self, everyone: [Details], job_count: Int = 2, declared: [Need] = []) -> Text {
+  var all = List.filled_by(job_count, at => {
+    Job.new(JobId(at + 1), :background, ["sh"], (at + 1) * 10, if at == 0 { declared } else { [] })
+  })
+
   for edit job in all { _ = job.update(everyone) }
   found = @trace(everyone, all, Clock.monotonic())
   found
@@ -387,4 +392,100 @@ test "a job that has a lock through many descriptors holds it until the last is 
   expect tracer.look([process(10), process(20)]) == "10 > 20"
   set_descriptor(20, last, inode: 6)
   expect tracer.look([process(10), process(20)]) == "10 > unknown"
+}
+
+const needs_a: List<Need> = [Need { path: "/a", is_shared: false }]
+const shares_a: List<Need> = [Need { path: "/a", is_shared: true }]
+
+// Makes the file /a, and returns its inode and a lock on it as /proc shows that.
+fn lock_on_a(start: Str) -> (Int, Text) {
+  Fs.files["/a"] = []
+  file = lookups.files_at(["/a"])["/a"]
+  (Int(file.inode), "{start} {file.device}:{file.inode} 10 19")
+}
+
+test "every kind of lock is in a need's way, unless both are shared or it's the job's own" {
+  (kind, access, pid) = (each("FLOCK", "POSIX", "OFDLCK"), each("READ", "WRITE"), each(11, 20))
+  (inode, held) = lock_on_a("{kind} ADVISORY {access} {if kind == "OFDLCK" { -1 } else { pid }}")
+  list_locks([held, "FLOCK ADVISORY WRITE 21 ab:cd:{inode} 0 EOF"])
+  set_descriptor(pid, 3, inode, held)
+  set_descriptor(21, 3, inode)
+
+  var tracer = Tracer.new()
+  everyone = [10, 11, 21, 20].map(each => process(each))
+  wait = if pid == 20 { "1 /a > 20" } else { "" }
+  expect tracer.look(everyone, declared: needs_a) == wait
+  expect tracer.look(everyone, declared: shares_a) == if access == "WRITE" { wait } else { "" }
+}
+
+test "a needed lock that the listing skips is held for as long as a descriptor has it" {
+  var tracer = Tracer.new()
+  (pid, wait) = each((20, "1 /a > 20"), (30, "1 /a > 30 outside"))
+  everyone = [process(10), process(pid)]
+  (inode, held) = lock_on_a("{each("POSIX", "FLOCK")} ADVISORY WRITE {pid}")
+  list_locks([held])
+  set_descriptor(pid, 3, inode, held)
+  for _ in 0..3 {
+    expect tracer.look(everyone, declared: needs_a) == wait
+    list_locks([])
+  }
+
+  set_descriptor(pid, 3, inode)
+  expect tracer.look(everyone, declared: needs_a) == ""
+}
+
+test "a need outlasts a listing that misses its job's processes, and leads on through an outsider" {
+  var tracer = Tracer.new()
+  (_, held) = lock_on_a("FLOCK ADVISORY WRITE 30")
+  list_locks([held, other_file, "-> FLOCK ADVISORY WRITE 30 fe:00:7 0 EOF"])
+  expect tracer.look([process(21), process(30)], declared: needs_a)
+    == "30 outside > 21, 1 /a > 30 outside"
+}
+
+test "a need's unknown holder has lasted once it has been unknown for 200 ms" {
+  var tracer = Tracer.new()
+  (inode, held) = lock_on_a("OFDLCK ADVISORY WRITE -1")
+  list_locks([held])
+  set_descriptor(10, 3, inode, held)
+  var job = Job.new(JobId(1), :background, ["sh"], 10, needs_a)
+  _ = job.update([process(10)])
+  start = Clock.monotonic()
+  expect tracer.trace([process(10)], [job], start).is_empty()
+
+  set_descriptor(10, 3, inode)
+  for look in 0..6 {
+    found = tracer.trace([process(10)], [job], start + 1s + 50ms * look)
+    expect found.map(wait => (wait.holder is none, wait.has_lasted)) == [(true, look >= 4)]
+  }
+}
+
+test "a needed lock is traced at once under a reused number, even if it looks like another" {
+  everyone = [10, 11, 20, 21].map(pid => process(pid))
+  var tracer = tracer_that_has_read_hoards(everyone)
+  (inode, own) = lock_on_a("OFDLCK ADVISORY READ -1")
+  list_locks([own])
+  set_descriptor(11, 3, inode, own)
+  for _ in 0..2 { expect tracer.look(everyone, declared: needs_a) == "" }
+
+  held = each(own, lock_on_a("FLOCK ADVISORY WRITE 99").1)
+  list_locks([own, held])
+  set_descriptor(20, 3, inode, held)
+  for look in 0..3 {
+    before = time_spent_reading()
+    expect tracer.look(everyone, declared: needs_a) == "1 /a > 20"
+    expect look == 0 or time_spent_reading() - before < 50ms / 10
+  }
+}
+
+test "a needed database's transactions don't make the descriptors be read again" {
+  everyone = [10, 11, 20, 21].map(pid => process(pid))
+  var tracer = tracer_that_has_read_hoards(everyone)
+  (_, held) = lock_on_a("POSIX ADVISORY WRITE 20")
+  for look in 0..9 {
+    is_locked = look % 3 == 0
+    list_locks(if is_locked { [held] } else { [] })
+    before = time_spent_reading()
+    expect tracer.look(everyone, declared: needs_a) == if is_locked { "1 /a > 20" } else { "" }
+    expect look == 0 or time_spent_reading() - before < 50ms / 10
+  }
 }
