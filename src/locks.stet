@@ -17,7 +17,15 @@ pub data FileId { device: Text, inode: u64 }
 // others since, because both belong to an open file and not to a process.
 pub data Lock { kind: Kind, is_exclusive: Bool, pid: Int, file: FileId, first: Int, last: Int }
 
-pub data Listing { held: List<Lock> = [], requests: List<Lock> = [] }
+// A lease's Lock is always exclusive, so that it stays the same while it's being broken. `leases`
+// says which kind each really is, unless a writer is breaking it, which hides that.
+pub data Listing {
+  held: List<Lock> = [],
+  requests: List<Lock> = [],
+  leases: Map<Lock, LeaseKind> = Map(),
+}
+
+pub type LeaseKind = for_reading | for_writing
 
 // One of a process's open files, with the locks that are held through it.
 pub data Descriptor { number: Int, inode: u64, locks: List<Lock> }
@@ -46,6 +54,7 @@ pub fn read_listing() -> Listing { parse_listing(io.read_text("/proc/locks")) }
 fn parse_listing(text: Str) -> Listing {
   var held = List<Lock>()
   var queued = List<(Lock, Lock?)>()
+  var leases = Map<Lock, LeaseKind>()
   var above: Lock? = none
   for line in text.lines() {
     words = line.words().list()
@@ -53,7 +62,11 @@ fn parse_listing(text: Str) -> Listing {
       if parse_lock(words[2..], above?.file) is some(request) { queued.push((request, above)) }
     } else if not words.is_empty() {
       above = parse_lock(words[1..], none)
-      if above is some(lock) { held.push(lock) }
+      lock = above else continue
+      held.push(lock)
+      if lock.kind == :lease and lease_kind(words[2], words[3]) is some(kind) {
+        leases[lock] = kind
+      }
     }
   }
 
@@ -62,7 +75,13 @@ fn parse_listing(text: Str) -> Listing {
   // and whoever breaks a lease doesn't get one.
   granted = Set.of(held.filter(lock => lock.kind is :flock | :posix))
   queued.retain(((request, blocker)) => blocker == request or not granted.has(request))
-  Listing { held, requests: queued.map(((request, _)) => request) }
+  Listing { held, requests: queued.map(((request, _)) => request), leases }
+}
+
+table lease_kind(state: Str, access: Str) -> LeaseKind? {
+  "ACTIVE" | "READ"  => :for_reading
+  _        | "UNLCK" => none
+  _        | _       => :for_writing
 }
 
 // A request to break a lease names no file, so it takes the file of the lock that it's listed

@@ -36,10 +36,12 @@ pub type Watch {
   targets: List<Target> = [],
   // The needed locks at the last look. One whose holder wasn't found has the time since when.
   held: Map<Lock, MonotonicTime?> = Map(),
+  // The leases, on any file, that were for reading when their kind was last shown.
+  read_leases: Set<Lock> = Set(),
 }
 
 // A needed lock and one of its holders, or none if they can't be found.
-data Holding { lock: Lock, holder: Actor?, has_lasted: Bool = true }
+data Holding { lock: Lock, is_exclusive: Bool, holder: Actor?, has_lasted: Bool = true }
 
 pub fn Watch.new() -> Watch { Watch {} }
 
@@ -50,6 +52,7 @@ pub fn Watch.find_locks(edit self, jobs: [Job], listing: Listing) -> Map<Lock, I
   paths = Set.of(jobs.flat_map(job => job.needs.map(need => Text(need.path))))
   files = lookups.files_at(paths.keys())
   @targets = jobs.flat_map(job => targets_of(job, files))
+  @note_read_leases(listing)
 
   wanted = Set.of(@targets.map(target => target.file))
   unshared = unshared_files(@targets)
@@ -60,9 +63,18 @@ pub fn Watch.find_locks(edit self, jobs: [Job], listing: Listing) -> Map<Lock, I
 
   @held.retain((lock, _) => wanted.has(lock.file))
   for lock, _ in @held { _ = needed.get_or_insert(lock, 1) }
-  needed.retain((lock, _) => lock.is_exclusive or unshared.has(lock.file))
+  needed.retain((lock, _) => @is_exclusive(lock) or unshared.has(lock.file))
   needed
 }
+
+fn Watch.note_read_leases(edit self, listing: Listing) {
+  leases = listing.held.filter(lock => lock.kind == :lease) + @held.keys()
+  @read_leases = Set.of(leases.filter(lease => {
+    listing.leases.get(lease).map(kind => kind == :for_reading) else @read_leases.has(lease)
+  }))
+}
+
+fn Watch.is_exclusive(self, lock: Lock) -> Bool { lock.is_exclusive and not @read_leases.has(lock) }
 
 // Ends the look, given who holds each of those locks.
 pub fn Watch.find_waits(
@@ -74,13 +86,15 @@ pub fn Watch.find_waits(
   var held = Map<Lock, MonotonicTime?>()
   var holdings = List<Holding>()
   for lock, actors in holders {
+    is_exclusive = @is_exclusive(lock)
     if not actors.is_empty() {
       held[lock] = none
-      for holder in actors { holdings.push(Holding { lock, holder }) }
+      for holder in actors { holdings.push(Holding { lock, is_exclusive, holder }) }
     } else if listed.has(lock) {
       since = (@held.get(lock) else none) else now
       held[lock] = since
-      holdings.push(Holding { lock, holder: none, has_lasted: now - since >= waits.memory_span })
+      has_lasted = now - since >= waits.memory_span
+      holdings.push(Holding { lock, is_exclusive, holder: none, has_lasted })
     }
   }
 
@@ -90,7 +104,7 @@ pub fn Watch.find_waits(
   var seen = Set<(Party?, FileId, Kind, Bool, Bool)>()
   waits_between(@targets, holdings.filter(each => {
     seen.add(
-      (each.holder?.party, each.lock.file, each.lock.kind, each.lock.is_exclusive, each.has_lasted)
+      (each.holder?.party, each.lock.file, each.lock.kind, each.is_exclusive, each.has_lasted)
     )
   }))
 }
@@ -99,9 +113,9 @@ fn waits_between(targets: [Target], holdings: [Holding]) -> List<Wait> {
   var found = List<Wait>()
   for target in targets {
     for holding in holdings {
-      Holding { lock, holder, has_lasted } = holding
+      Holding { lock, is_exclusive, holder, has_lasted } = holding
       if lock.file != target.file or holder?.party == :job(target.job) { continue }
-      if target.need.is_shared and not lock.is_exclusive { continue }
+      if target.need.is_shared and not is_exclusive { continue }
       found.push(Wait { waiter: :need(target.job, target.need.path), holder, lock, has_lasted })
     }
   }

@@ -489,3 +489,21 @@ test "a needed database's transactions don't make the descriptors be read again"
     expect look == 0 or time_spent_reading() - before < 50ms / 10
   }
 }
+
+test "a read lease is shared, even while it's being broken, if it was seen before that" {
+  var tracer = Tracer.new()
+  everyone = [process(10), process(20)]
+  for (state, is_exclusive) in [
+    ("BREAKING UNLCK", true),
+    ("ACTIVE READ", false),
+    ("BREAKING UNLCK", false),
+    ("ACTIVE WRITE", true),
+    ("BREAKING UNLCK", true),
+    ("ACTIVE READ", false),
+    ("BREAKING READ", true),
+  ] {
+    list_locks([lock_on_a("LEASE {state} 20").1])
+    expect tracer.look(everyone, declared: shares_a) == if is_exclusive { "1 /a > 20" } else { "" }
+    expect tracer.look(everyone, declared: needs_a) == "1 /a > 20"
+  }
+}
