@@ -19,6 +19,12 @@ def eventually(condition, what, seconds=20):
     return result
 
 
+def promptly(condition, what):
+    start = time.monotonic()
+    eventually(condition, what)
+    assert (took := time.monotonic() - start) < 0.5, f"it took {took:.2f} s until {what}"
+
+
 def steadily(condition, what, seconds=0.4):
     deadline = time.monotonic() + seconds
     while time.monotonic() < deadline:

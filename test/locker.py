@@ -45,6 +45,8 @@ def take(step, waits=True):
         opened(name, access if waits else access | os.O_NONBLOCK)
     elif action == "release":
         os.close(files.pop(name))
+    elif action == "unlock-ofd":
+        lock(fcntl.F_OFD_SETLK, fcntl.F_UNLCK, files[name])
     elif action == "hoard":
         for number in range(int(name)):
             opened(f"hoard{number}", os.O_RDONLY)

@@ -6,7 +6,7 @@ import signal
 import sys
 import time
 
-from harness import Scene, eventually, locker, run_tests, stat, steadily, touch
+from harness import Scene, eventually, locker, promptly, run_tests, stat, steadily, touch
 
 HOARD = "hoard 15000"
 
@@ -25,12 +25,6 @@ def expect_cheap(daemon, seconds):
 
 def state_of(scene, job):
     return next(line for line in scene.status().splitlines() if line.startswith(f"{job.id} "))
-
-
-def promptly(condition, what):
-    start = time.monotonic()
-    eventually(condition, what)
-    assert (took := time.monotonic() - start) < 0.5, f"it took {took:.2f} s until {what}"
 
 
 def test_a_contested_flock_costs_little_and_is_still_followed(scene):
@@ -73,6 +67,31 @@ def test_relief_follows_a_lock_that_is_sent_to_another_job(scene):
         assert "favored" in state_of(scene, receiver)
         for job in urgent, receiver:
             os.kill(job.pid, signal.SIGKILL)
+
+
+def test_a_hundred_needs_cost_little_and_are_still_followed(scene):
+    daemon = scene.serve()
+    steps = [HOARD, "flock L", "touch ready", "await close", "release L"]
+    holder = scene.launch("bg", *locker(*steps))
+    eventually(lambda: os.path.exists("ready"), "it has the lock")
+    scene.launch("fg", "--needs", "L", *[f"--needs=hoard{n}" for n in range(99)], "sleep", "600")
+    promptly(lambda: "favored for job 2" in state_of(scene, holder), "it's favored")
+    expect_cheap(daemon, seconds=5)
+
+    touch("close")
+    promptly(lambda: "throttled" in state_of(scene, holder), "it's throttled again")
+
+
+def test_so_do_a_hundred_needs_that_all_have_a_lock_in_their_way(scene):
+    daemon = scene.serve()
+    steps = [f"{['flock', 'posix', 'ofd', 'lease'][n % 4]} L{n}" for n in range(99)]
+    holder = scene.launch("bg", *locker(HOARD, *steps, "touch ready", "await go", "ofd L99"))
+    eventually(lambda: os.path.exists("ready"), "it has the locks")
+    scene.launch("fg", *[f"--needs=L{n}" for n in range(100)], "sleep", "600")
+    expect_cheap(daemon, seconds=1.5)
+
+    touch("go")
+    promptly(lambda: scene.status().count(f"held by job {holder.id}") == 100, "the last lock is traced")
 
 
 def in_the_holder(scene, kind):
