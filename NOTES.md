@@ -46,7 +46,8 @@ None.
 - A need lasts as long as its job, even while that's stopped. A background job's needs favor nobody unless it's favored itself, but they have their lines in the status all the same.
 - Relief begins within half a second of the lock being taken, and ends within half a second of its release, or of the needing job's end. A need follows its file being created, replaced or removed within half a second too. The bound on the daemon's cost holds with 100 needs declared.
 - A relative path is put after the name that the caller's working folder had at the launch, and the daemon looks that up. So it doesn't follow the folder if that's renamed, and /proc/self is the daemon.
-- A path that can't be looked up matches nothing for that time, and disturbs nothing else.
+- A path that can't be looked up matches nothing for that time, and disturbs nothing else. That includes one that takes over 100 ms, as on a dead network mount. It's tried again at ever longer intervals, so once the mount is back, the need may take as long again as the outage to follow.
+- Each path is looked up again after 150 ms, and a look takes up to 2,000 of them. So with more than a few thousand, it takes longer than half a second to follow them all.
 - An omitted or empty path is a usage error, with exit code 2. One that begins with a dash is written `--needs=-x`.
 - A path that's given twice is one need. Two names for one file are two needs, each with its lines, except that `--needs` under any name overrides `--needs-shared`.
 - A job's own locks are never in its way. But another job that shares the descriptor of one is a holder like any other.

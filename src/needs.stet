@@ -2,7 +2,7 @@
 import json { Json }
 import ./jobs { Job, JobId }
 import ./locks { FileId, Kind, Listing, Lock }
-import ./lookups
+import ./lookups { Finder }
 import ./waits { Actor, Party, Wait }
 
 pub type FileName = Text where it.size > 0, "can't be empty"
@@ -33,6 +33,7 @@ fn unshared_files(targets: [Target]) -> Set<FileId> {
 }
 
 pub type Watch {
+  finder: Finder = Finder.new(),
   targets: List<Target> = [],
   // The needed locks at the last look. One whose holder wasn't found has the time since when.
   held: Map<Lock, MonotonicTime?> = Map(),
@@ -48,9 +49,14 @@ pub fn Watch.new() -> Watch { Watch {} }
 // Begins a look. Returns the locks that are in a need's way unless they turn out to be its own
 // job's, with how many alike are listed. The listing may skip a line, so the last look's are there
 // too.
-pub fn Watch.find_locks(edit self, jobs: [Job], listing: Listing) -> Map<Lock, Int> {
+pub fn Watch.find_locks(
+  edit self,
+  jobs: [Job],
+  listing: Listing,
+  now: MonotonicTime,
+) -> Map<Lock, Int> {
   paths = Set.of(jobs.flat_map(job => job.needs.map(need => Text(need.path))))
-  files = lookups.files_at(paths.keys())
+  files = @finder.files_at(paths, now)
   @targets = jobs.flat_map(job => targets_of(job, files))
   @note_read_leases(listing)
 

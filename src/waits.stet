@@ -82,7 +82,7 @@ pub fn Tracer.trace(edit self, everyone: [Details], jobs: [Job], now: MonotonicT
   actors = actors_by_pid(everyone, jobs)
   listing = if jobs.is_empty() { Listing {} } else { locks.read_listing() }
   @age_waits(actors, now)
-  needed = @watch.find_locks(jobs, listing)
+  needed = @watch.find_locks(jobs, listing, now)
   if jobs.all(job => job.needs.is_empty())
       and @last_seen.is_empty()
       and not listing.requests.any(each => may_be_a_jobs(each, actors)) {

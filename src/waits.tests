@@ -400,7 +400,8 @@ const shares_a: List<Need> = [Need { path: "/a", is_shared: true }]
 // Makes the file /a, and returns its inode and a lock on it as /proc shows that.
 fn lock_on_a(start: Str) -> (Int, Text) {
   Fs.files["/a"] = []
-  file = lookups.files_at(["/a"])["/a"]
+  var finder = lookups.Finder.new()
+  file = finder.files_at(Set.of([Text("/a")]), Clock.monotonic())["/a"]
   (Int(file.inode), "{start} {file.device}:{file.inode} 10 19")
 }
 
