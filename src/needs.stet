@@ -82,6 +82,8 @@ fn Watch.note_read_leases(edit self, listing: Listing) {
 
 fn Watch.is_exclusive(self, lock: Lock) -> Bool { lock.is_exclusive and not @read_leases.has(lock) }
 
+pub fn Watch.knows_holder_of(self, lock: Lock) -> Bool { @held.get(lock) is some(none) }
+
 // Ends the look, given who holds each of those locks.
 pub fn Watch.find_waits(
   edit self,

@@ -272,9 +272,11 @@ fn Tracer.focus_of(self, look: Look) -> Focus {
   named = Set.of(involved.map(lock => lock.pid))
   suspects =
     actors.values().filter(actor => actor.party is :job(_) or named.has(actor.process.id.pid))
+  traced = Set.of(needed.keys().filter(lock => listed.has(lock) and @watch.knows_holder_of(lock)))
   Focus {
-    suspects: suspects.map(actor => actor.process),
-    inodes: Set.of(sought.map(lock => lock.file.inode)),
+    suspects,
+    inodes: Set.of(contested.union(sought.difference(traced)).map(lock => lock.file.inode)),
+    traced,
     has_ofd_request: requests.any(request => request.kind == :ofd),
     has_new_ofd_request: conflicts.any((request, blockers) => {
       request.kind == :ofd and not blockers.all(lock => @last_holders.has(lock))

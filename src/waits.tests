@@ -267,6 +267,19 @@ fn set_descriptor(pid: Int, number: Int, inode: Int, lock: Str? = none) {
   Fs.files["/proc/{pid}/fdinfo/{number}"] = concat(["ino:\t{inode}\n", held])
 }
 
+// `holders` has the number of the lock's descriptor in each process that has it.
+fn hand_over(edit holders: Map<Int, Int>, handover: Handover, step: Int, inode: Int, held: Str) {
+  if not handover.is_shared {
+    for pid, number in holders { set_descriptor(pid, number, inode + 1) }
+    holders.clear()
+  }
+
+  pid = handover.to * 10
+  number = holders.get(pid) else if handover.reuses_number { 2 } else { 5000 + step }
+  holders[pid] = number
+  set_descriptor(pid, number, inode, held)
+}
+
 // Reading a descriptor takes Linux about 10 microseconds.
 fn time_spent_reading() -> Duration { 10us * Fs.read.calls.size }
 
@@ -292,15 +305,7 @@ test "however many files are open, a lock is followed promptly, and a quiet look
   var holders = Map<Int, Int>()
   first = Handover { to: 2, reuses_number: true, is_shared: false, has_new_waiter: true }
   for step, handover in [first] + handovers {
-    if not handover.is_shared {
-      for pid, number in holders { set_descriptor(pid, number, inode: 6) }
-      holders.clear()
-    }
-
-    pid = handover.to * 10
-    number = holders.get(pid) else if handover.reuses_number { 2 } else { 5000 + step }
-    holders[pid] = number
-    set_descriptor(pid, number, inode: 5, lock: held)
+    hand_over(edit holders, handover, step, 5, held)
     if handover.has_new_waiter { everyone[0].id.start_time += 1 }
 
     // Linux gives no sign of a descriptor that's just shared, and none at all if its number is old.
@@ -397,11 +402,13 @@ test "a job that has a lock through many descriptors holds it until the last is 
 const needs_a: List<Need> = [Need { path: "/a", is_shared: false }]
 const shares_a: List<Need> = [Need { path: "/a", is_shared: true }]
 
-// Makes the file /a, and returns its inode and a lock on it as /proc shows that.
-fn lock_on_a(start: Str) -> (Int, Text) {
-  Fs.files["/a"] = []
+fn lock_on_a(start: Str) -> (Int, Text) { lock_on("/a", start) }
+
+// Makes the file, and returns its inode and a lock on it as /proc shows that.
+fn lock_on(path: Text, start: Str) -> (Int, Text) {
+  Fs.files[path] = []
   var finder = lookups.Finder.new()
-  file = finder.files_at(Set.of([Text("/a")]), Clock.monotonic())["/a"]
+  file = finder.files_at(Set.of([path]), Clock.monotonic())[path]
   (Int(file.inode), "{start} {file.device}:{file.inode} 10 19")
 }
 
@@ -506,5 +513,54 @@ test "a read lease is shared, even while it's being broken, if it was seen befor
     list_locks([lock_on_a("LEASE {state} 20").1])
     expect tracer.look(everyone, declared: shares_a) == if is_exclusive { "1 /a > 20" } else { "" }
     expect tracer.look(everyone, declared: needs_a) == "1 /a > 20"
+  }
+}
+
+test "needed files that many processes have open cost little, and the last holder is still found" {
+  sim.set_max_delay(0ms)
+  var lines = List<Text>(), declared = List<Need>()
+  for number in 0..50 {
+    (inode, held) = lock_on("/{number}", "FLOCK ADVISORY WRITE 99")
+    lines.push(held)
+    declared.push(Need { path: "/{number}", is_shared: false })
+    for pid in 10..20 { set_descriptor(pid, number, inode) }
+    for pid in 20..30 { set_descriptor(pid, number, inode, held) }
+  }
+
+  list_locks(lines.map(line => line[..]))
+  var tracer = Tracer.new()
+  everyone = List.filled_by(20, at => process(10 + at))
+  for look in 0..3 {
+    before = time_spent_reading()
+    expect tracer.look(everyone, declared: declared).count("> 20") == 50
+    expect look == 0 or time_spent_reading() - before < 50ms / 10
+  }
+
+  for pid in 20..29 { set_descriptor(pid, 0, inode: 9999) }
+  expect tracer.look(everyone, declared: declared).starts_with("1 /0 > 29, 1 /1 > 20")
+  set_descriptor(29, 0, inode: 9999)
+  expect tracer.look(everyone, declared: declared).starts_with("1 /0 > unknown, 1 /1 > 20")
+}
+
+test "a needed lock is followed through any handovers" (hoards: [Hoard; 3], handovers: Handovers) {
+  sim.set_max_delay(0ms)
+  (inode, held) = lock_on_a(each("FLOCK ADVISORY WRITE 20", "OFDLCK ADVISORY WRITE -1"))
+  list_locks([held])
+  for at, hoard in hoards {
+    for number in 0..hoard.size { set_descriptor((at + 2) * 10, number, inode: 100 + number) }
+  }
+
+  var tracer = Tracer.new()
+  everyone = [10, 20, 30, 40].map(pid => process(pid))
+  var holders = Map<Int, Int>()
+  for step, handover in handovers {
+    hand_over(edit holders, handover, step, inode, held)
+    allowed = if not handover.is_shared { 0s } else if handover.reuses_number { 2s } else { 400ms }
+    expected = holders.keys().sorted().map(holder => "1 /a > {holder}").join(", ")
+    start = Clock.monotonic()
+    while tracer.look(everyone, job_count: 4, declared: needs_a) != expected {
+      expect Clock.monotonic() - start < allowed
+      _ = tasks.sleep(50ms)
+    }
   }
 }
