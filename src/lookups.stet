@@ -3,6 +3,7 @@ import cores
 import io
 import system
 import tasks
+import ./devices
 import ./locks { FileId }
 
 // A mount that has stopped answering mustn't hold the daemon up while jobs are stopped. So other
@@ -76,23 +77,21 @@ fn Finder.note_stall(edit self, path: Str, now: MonotonicTime) {
 fn look_up_in_time(paths: [Text]) -> List<FileId?>? {
   tasks.limit_waits(
     time_for_a_batch,
-    () => cores.without_blocking(() => paths.map(path => file_at(path))),
+    () => cores.without_blocking(() => identify(paths)),
   ) catch cores.Interrupted(_) {
     return none
   }
 }
 
-fn file_at(path: Str) -> FileId? {
-  // Opening the file could break a lease on it, or wait for a pipe's other end.
-  claim never uses files except [io.stat]
+fn identify(names: [Text]) -> List<FileId?> {
+  // Opening a file could break a lease on it, or wait for a pipe's other end.
+  claim never uses files except [io.stat, io.real_path, devices.read_mounts]
 
-  stat = try (io.stat(system.any_path(path)) catch _ { none })
-  FileId { device: device_name(u64.wrap(stat.device)), inode: u64.wrap(stat.inode) }
-}
-
-// `stat` puts the major number's 12 bits after the first 8 of the minor's 20.
-fn device_name(number: u64) -> Text {
-  major = (number >> 8) & 0xfff
-  minor = (number & 0xff) | ((number >> 12) & 0xfff00)
-  "{major.hex(2)}:{minor.hex(2)}"
+  var listed = Map<Int, Text>()
+  names.map(name => {
+    path = system.any_path(name)
+    stat = try (io.stat(path) catch _ { none })
+    device = listed.get_or_insert_by(stat.device, () => devices.listed_name(path, stat.device))
+    FileId { device, inode: u64.wrap(stat.inode) }
+  })
 }

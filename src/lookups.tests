@@ -5,10 +5,6 @@ import unix
 
 with Fs, Disk, FileInfo, FileControl = FakeDisk.new()
 
-expect device_name(0xfe00) == "fe:00"
-expect device_name(0x1b) == "00:1b"
-expect device_name(0x12310345) == "103:12345"
-
 fn files_at(paths: [Text]) -> Map<Text, FileId> {
   var finder = Finder.new()
   finder.files_at(Set.of(paths), Clock.monotonic())
