@@ -52,7 +52,7 @@ None.
 - A path that's given twice is one need. Two names for one file are two needs, each with its lines, except that `--needs` under any name overrides `--needs-shared`.
 - On Btrfs, /proc/locks doesn't say which subvolume a file is in. So a lock on another subvolume's file that has the same inode number is in the need's way too.
 - A job's own locks are never in its way. But another job that shares the descriptor of one is a holder like any other.
-- A read lease is a shared lock. While a writer is breaking a lease, Linux doesn't say which kind it is, so it counts as exclusive unless the daemon last saw it as a read lease.
+- A read lease is a shared lock. While a writer is breaking a lease, Linux doesn't say which kind it is, so it counts as exclusive unless the daemon last saw it as a read lease, or its file has another.
 - A need's unknown holder is only reported once its lock has had no known holder for 200 ms.
 
 ### Locks whose owner is unclear

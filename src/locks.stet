@@ -18,7 +18,7 @@ pub data FileId { device: Text, inode: u64 }
 pub data Lock { kind: Kind, is_exclusive: Bool, pid: Int, file: FileId, first: Int, last: Int }
 
 // A lease's Lock is always exclusive, so that it stays the same while it's being broken. `leases`
-// says which kind each really is, unless a writer is breaking it, which hides that.
+// says which kind each really is, unless a writer is breaking it, which may hide that.
 pub data Listing {
   held: List<Lock> = [],
   requests: List<Lock> = [],
@@ -68,6 +68,13 @@ fn parse_listing(text: Str) -> Listing {
         leases[lock] = kind
       }
     }
+  }
+
+  // A write lease is always its file's only one.
+  all_leases = Set.of(held.filter(lock => lock.kind == :lease)).keys()
+  for _, same_file in all_leases.group_by(lease => lease.file) {
+    if same_file.size == 1 { continue }
+    for lease in same_file { leases[lease] = :for_reading }
   }
 
   // The kernel writes a page at a time, so a request that's granted meanwhile can be listed both as

@@ -90,3 +90,13 @@ test "a lease's holder may be waiting for another's" {
     """)
   expect listing.requests.map(request => request.pid) == [71]
 }
+
+test "leases that a writer is breaking are for reading if their file has several" {
+  listing = parse_listing("""
+    1: LEASE  BREAKING  UNLCK 70 fe:00:12 0 EOF
+    2: LEASE  BREAKING  UNLCK 71 fe:00:12 0 EOF
+    3: LEASE  BREAKING  UNLCK 72 fe:00:13 0 EOF
+    """)
+  expect listing.leases.map((lease, kind) => "{lease.pid} {kind.name}")
+    == ["70 for_reading", "71 for_reading"]
+}
