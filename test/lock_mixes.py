@@ -1,5 +1,5 @@
 #!/usr/bin/env python3
-"""Compares the daemon with the kernel, on drawn mixes of locks and requests.
+"""Compares the daemon with the kernel, on drawn mixes of locks, requests and needs.
 
 Nothing here knows which locks clash. For each holder and each request, the kernel is asked by
 trying just those two on a spare file. For a longer search, pass the first and last seeds.
@@ -23,6 +23,7 @@ class Party:
     role: str
     holds: list = field(default_factory=list)
     request: str = None
+    options: list = field(default_factory=list)
 
 
 def in_child(work):
@@ -110,6 +111,29 @@ def draw_mix(seed):
     return parties, waits
 
 
+def draw_needs(seed, parties):
+    """Gives the jobs needs. Returns a position, a file, a holder's position and a kind for each line."""
+    draw = random.Random(f"needs {seed}")
+    files = sorted({step.split()[1] for party in parties for step in party.holds})
+    probes = {"--needs": ["flock", "posix", "open"], "--needs-shared": ["shared", "posix-read", "open-read"]}
+    lines = set()
+    for at, party in enumerate(parties):
+        for _ in range(draw.choice([0, 1, 2]) if party.role != "outside" else 0):
+            option, file = draw.choice(list(probes)), draw.choice(files)
+            party.options += [option, file]
+            for kind, action in zip(["flock", "record", "lease"], probes[option]):
+                if (kind == "lease") == file.startswith("leased"):
+                    lines |= {
+                        (at, file, n, kind) for n, holder in enumerate(parties)
+                        if n != at and would_wait(holder, party, f"{action} {file}")
+                    }
+    return lines
+
+
+def links(needs):
+    return {(job, holder) for job, _, holder, _ in needs}
+
+
 def rivals(parties, at):
     """Those whose OFD requests are on the same file as this party's, if that's an OFD request."""
     files = [re.findall(r"^ofd\S* (\w)", party.request or "") for party in parties]
@@ -127,9 +151,9 @@ def possible_waits(parties, waits):
     return found
 
 
-def holding_jobs_up(parties, waits):
+def holding_jobs_up(parties, waits, needs):
     jobs = {at for at, party in enumerate(parties) if party.role != "outside"}
-    involved = jobs.union(*(reachable(at, waits) for at in jobs))
+    involved = jobs.union(*(reachable(at, waits | links(needs)) for at in jobs))
     return {(waiter, holder) for waiter, holder in waits if waiter in involved}
 
 
@@ -151,7 +175,7 @@ def circles(waits):
 
 
 def parse_status(text, by_pid, by_id):
-    topics = ["waits", "guessed waits", "outside", "favors", "deadlocks", "guessed deadlocks"]
+    topics = ["waits", "guessed waits", "outside", "favors", "deadlocks", "guessed deadlocks", "needs"]
     found = {topic: set() for topic in topics}
     for line in text.splitlines():
         jobs = [by_id[int(id)] for id in re.findall(r"job (\d+)", line)]
@@ -164,6 +188,9 @@ def parse_status(text, by_pid, by_id):
             found[guessed + "waits"].add(pair)
             if line.startswith("outside holder:"):
                 found["outside"].add(pair)
+        elif need := re.search(r" needs .*/(.*), held by .*pid (\d+).*: (\w+)", line):
+            kind = need[3] if need[3] in ("flock", "lease") else "record"
+            found["needs"].add((jobs[0], need[1], by_pid[int(need[2])], kind))
         elif "favored for" in line:
             found["favors"] |= {(by_id[int(line.split()[0])], urgent) for urgent in jobs}
     return found
@@ -173,26 +200,28 @@ def is_covered(groups, others):
     return all(any(group <= other for other in others) for group in groups)
 
 
-def is_right(seen, parties, waits, possible):
+def is_right(seen, parties, waits, possible, needs):
     """Without two OFD requests on a file, `waits` and `possible` are the same, and this is exact."""
     shown = seen["waits"] | seen["guessed waits"]
     reported = seen["deadlocks"] | seen["guessed deadlocks"]
     return (
-        holding_jobs_up(parties, waits) <= shown <= holding_jobs_up(parties, possible)
+        holding_jobs_up(parties, waits, needs) <= shown <= holding_jobs_up(parties, possible, needs)
+        and seen["needs"] == needs
         and seen["waits"] <= waits
         and all(rivals(parties, waiter) for waiter, _ in seen["guessed waits"])
         and seen["outside"] == {(a, b) for a, b in shown if parties[b].role == "outside"}
-        and seen["favors"] == favors(parties, shown)
+        and seen["favors"] == favors(parties, shown | links(needs))
         and seen["deadlocks"] == circles(seen["waits"])
         # A wrong guess may come and go too quickly to count toward a deadlock, but a real wait can't.
         and is_covered(seen["guessed deadlocks"], circles(shown) - seen["deadlocks"])
-        and is_covered(circles(holding_jobs_up(parties, waits)), reported)
+        and is_covered(circles(holding_jobs_up(parties, waits, needs)), reported)
     )
 
 
-def check_mix(scene, seed):
+def check_mix(scene, seed, has_needs):
     parties, waits = draw_mix(seed)
     possible = possible_waits(parties, waits)
+    needs = draw_needs(seed, parties) if has_needs else set()
     scene.serve("--pause", "80ms", "--run", "80ms")
     jobs, by_pid = {}, {}
     draw = random.Random(f"threads {seed}")
@@ -206,9 +235,12 @@ def check_mix(scene, seed):
         if party.role == "outside":
             by_pid[scene.spawn(*command).pid] = at
         else:
-            jobs[at] = scene.launch(party.role, *command)
+            jobs[at] = scene.launch(party.role, *party.options, *command)
             by_pid[jobs[at].pid] = at
         eventually(lambda: os.path.exists(f"ready{at}"), "the party has its locks")
+    if has_needs:
+        # Linux hides a lone lease's kind once a writer is breaking it, so the daemon gets a look first.
+        scene.status()
     touch("go")
 
     by_id = {job.id: at for at, job in jobs.items()}
@@ -218,27 +250,33 @@ def check_mix(scene, seed):
         stopped, end = set(), time.monotonic() + 0.2
         while time.monotonic() < end:
             seen.update(parse_status(scene.status(), by_pid, by_id))
-            if not is_right(seen, parties, waits, possible):
+            if not is_right(seen, parties, waits, possible, needs):
                 return False
             stopped |= {at for at, job in jobs.items() if not job.is_free()}
-        return throttled(parties, possible) <= stopped <= throttled(parties, waits)
+        return throttled(parties, possible | links(needs)) <= stopped <= throttled(parties, waits | links(needs))
 
     try:
         eventually(agrees_for_two_turns, "the daemon agrees with the kernel")
         assert not os.path.exists("granted"), "a request didn't have to wait"
     except AssertionError:
-        print(f"seed {seed}", *enumerate(parties), f"waits {waits}", f"saw {seen}", sep="\n")
+        print(f"seed {seed}", *enumerate(parties), f"waits {waits}", f"needs {needs}", f"saw {seen}", sep="\n")
         raise
     return seen
 
 
-first, last = map(int, sys.argv[1:] or [1, 30])
-results = []
-for seed in range(first, last + 1):
-    with Scene() as scene:
-        results.append(check_mix(scene, seed))
+def check_mixes(count, has_needs):
+    first, last = map(int, sys.argv[1:] or [1, count])
+    results = []
+    for seed in range(first, last + 1):
+        with Scene() as scene:
+            results.append(check_mix(scene, seed, has_needs))
 
-# The draws are no use unless they have some of everything.
-counts = {topic: sum(bool(result[topic]) for result in results) for topic in results[0]}
-print(counts)
-assert sys.argv[1:] or all(counts[topic] >= 5 for topic in counts if "guessed" not in topic)
+    # The draws are no use unless they have some of everything.
+    topics = [topic for topic in results[0] if has_needs or topic != "needs"]
+    counts = {topic: sum(bool(result[topic]) for result in results) for topic in topics}
+    print(counts)
+    assert sys.argv[1:] or all(counts[topic] >= 5 for topic in counts if "guessed" not in topic)
+
+
+if __name__ == "__main__":
+    check_mixes(30, has_needs=False)
