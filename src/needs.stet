@@ -23,6 +23,17 @@ data Target { job: JobId, need: Need, file: FileId }
 
 // If a job needs one file both ways, every lock is in its way.
 fn targets_of(job: Job, files: Map<Text, FileId>) -> List<Target> {
+  // No need is lost or made weaker.
+  claim every need in job.needs {
+    if files.get(need.path) is some(file) {
+      any target in result {
+        target.job == job.id
+          and target.file == file
+          and (need.is_shared or not target.need.is_shared)
+      }
+    }
+  }
+
   found = job.needs.filter_map(need => Target { job: job.id, need, file: try files.get(need.path) })
   unshared = unshared_files(found)
   found.filter(target => not (target.need.is_shared and unshared.has(target.file)))
@@ -117,7 +128,36 @@ pub fn Watch.find_waits(
   }))
 }
 
+spec fn is_in_way(holding: Holding, target: Target) -> Bool {
+  holding.lock.file == target.file
+    and (holding.is_exclusive or not target.need.is_shared)
+    and if holding.holder is some(holder) { holder.party != :job(target.job) }
+}
+
+spec fn is_link(wait: Wait, target: Target, holding: Holding) -> Bool {
+  wait.waiter == :need(target.job, target.need.path)
+    and wait.holder == holding.holder
+    and wait.lock == holding.lock
+}
+
 fn waits_between(targets: [Target], holdings: [Holding]) -> List<Wait> {
+  // A job counts as waiting for everyone who is in its way, and for nobody else.
+  claim every target in targets {
+    every holding in holdings {
+      if is_in_way(holding, target) {
+        any wait in result { is_link(wait, target, holding) }
+      }
+    }
+  }
+
+  claim every wait in result {
+    any target in targets {
+      any holding in holdings {
+        is_in_way(holding, target) and is_link(wait, target, holding)
+      }
+    }
+  }
+
   var found = List<Wait>()
   for target in targets {
     for holding in holdings {
