@@ -1,7 +1,8 @@
 # Notes
 
 ## Open questions about the spec
-None.
+- **Is a lock that a job shares with another job its own?** A descriptor can be sent from one to the other. The ticket says that every other holder is in a need's way, and that the job's own locks never count. Rule 3 is taken to win, so the other job is favored.
+- **May a need be slow to follow once a dead mount is back?** Each lookup that hangs keeps a thread, so retrying twice a second would use them up. For now the retries slow down, as "Needs" says.
 
 ## Rules that must always hold
 1. A process that the daemon didn't launch is never signaled.
