@@ -139,6 +139,7 @@ fn Daemon.do_round(edit self) {
 
   var askers = List<CallerId>()
   while @callers.next_request() is some((caller, request)) {
+    // This is why a status only goes to a caller who asked for one.
     invariant every asker in askers { Callers.next_request(_) returned some((asker, :status)) }
     invariant is_thawed_except(@throttler.freezer.stopped)
 
