@@ -48,8 +48,10 @@ pub fn Survey.glance(edit self, focus: Focus, now: MonotonicTime) -> Map<Int, Li
   ids = Set.of(focus.suspects.map(suspect => suspect.process.id))
   @tables.retain((id, _) => ids.has(id))
   sizes = @tables.map((_, table) => table.open.size)
-  share = fair_share(sizes)
   listing_interval = listing_interval_per_descriptor * sizes.sum()
+
+  // Confirming the traced locks takes up to half of the reads.
+  share = fair_share(sizes, max(reads_per_glance - focus.traced.size, reads_per_glance / 2))
 
   var found = Map<Int, List<Descriptor>>()
   var locks_by_party = Map<Party, Set<Lock>>()
@@ -91,15 +93,15 @@ pub fn Survey.complete(edit self, focus: Focus, now: MonotonicTime) -> Map<Int, 
 }
 
 // How many descriptors to read of each process. What the small ones leave over goes to the others.
-fn fair_share(sizes: [Int]) -> Int {
-  var left = reads_per_glance
+fn fair_share(sizes: [Int], reads: Int) -> Int {
+  var left = reads
   for at, size in sizes.sorted() {
     share = left / (sizes.size - at)
     if size > share { return max(share, 1) }
     left -= size
   }
 
-  reads_per_glance
+  reads
 }
 
 fn Table.read(process: Details, now: MonotonicTime) -> Table {
