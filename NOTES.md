@@ -1,21 +1,22 @@
 # Notes
 
 ## Open questions about the spec
-- **Is a lock that a job shares with another job its own?** A descriptor can be sent from one to the other. The ticket says that every other holder is in a need's way, and that the job's own locks never count. Rule 3 is taken to win, so the other job is favored.
-- **May a need be slow to follow once a dead mount is back?** Each lookup that hangs keeps a thread, so retrying twice a second would use them up. For now the retries slow down, as "Needs" says.
+- **Does a held job run when the foreground is waiting for its lock?** The ticket says that it gets no turns, and doesn't name rule 3. Keeping it stopped would hang the foreground for good, so rule 3 wins: the job is favored until it lets go, and is then held again. Meanwhile it reads `favored for job 3`, with no sign of its hold, since the ticket has no words for that. "Holds" has two more cases where rule 3 wins.
 
 ## Rules that must always hold
 1. A process that the daemon didn't launch is never signaled.
 2. Foreground work is never stopped, and nothing is stopped while there's no foreground work.
 3. A job whose lock delays foreground work runs freely, however long the chain of needs and waits is, and however many files it has open.
-4. Every other background job stays throttled while foreground work runs, and still gets its turns.
+4. Every other background job stays throttled while foreground work runs, and still gets its turns unless it's held.
 5. No job is left frozen when the daemon exits. After a hard kill, a restart thaws whatever it had stopped.
 6. No process of a job sees the daemon stop its child, since it could take that for Ctrl-Z.
-7. Nobody but the daemon's own user can launch a job or see the status, not even root.
+7. Nobody but the daemon's own user can launch, hold or release a job, or see the status, not even root.
 8. One caller's umask and limits reach that caller's job alone, and never the daemon or another job, even when a launch fails. The daemon may borrow the umask for the one call that starts the command.
 9. Declaring a need never creates, changes or locks the file, breaks a lease on it, or gets an outsider signaled.
 10. A need is never a link in a reported deadlock.
 11. A pause is lengthened by no more than twice the time that stopping took.
+12. A held job gets no turns while there's foreground work. It only runs then for the sake of rule 3 or 5.
+13. A refused hold or release changes nothing.
 
 ## Other rules
 ### Jobs
@@ -29,6 +30,15 @@
 - At the default rhythm, a job that's up to 100 processes deep gets less than half of its free speed.
 - Stopping a job takes a moment for each generation, and its deepest processes run on meanwhile. So a pause is lengthened by twice the time that stopping takes, for all jobs, up to three times its own length. A look waits up to 30 ms for one generation and spends up to 200 ms on them all, and leaves the rest to the next.
 - A process that the daemon may not signal, such as one under sudo, runs on along with its children, and its job is reported.
+
+### Holds
+- A hold or a release takes effect within half a second, even in the middle of a turn, and doesn't restart the rhythm. Repeating one prints the same line and changes nothing.
+- JOB is written in digits alone, so `-1` and `+1` are usage errors. Any number, however large, is otherwise taken for a job's. A job has ended once the status would no longer list it.
+- A hold changes nothing about who is favored. A favored job can be held, and is stopped once its relief ends.
+- While throttling is suspended, held jobs are thawed with the rest, since the daemon may not see whom the foreground is waiting for, or can't record what it stops. Holds are kept, and can be given and released meanwhile.
+- A launch leaves a held job stopped, unless that job has a lock, and some job has a lease on an executable file. The launch could then be waiting for it, so it's thawed for that long.
+- Where the daemon can't see that the foreground is waiting for a held job, as with a retried lock that no need declares, the wait lasts until the job is released.
+- Linux keeps most signals, such as SIGTERM, from a stopped process until it's continued. So to end a held job during foreground work, release it too, or use SIGKILL.
 
 ### Locks
 - The daemon looks every 50 ms while there's foreground work, and every second otherwise. Throttling begins with a pause.
@@ -58,7 +68,7 @@
 
 ### Locks whose owner is unclear
 - A flock, an OFD lock or a lease is held by every process that has its descriptor. The daemon looks in its jobs' processes, and in those that /proc/locks names. If it finds none, it takes the pid in /proc/locks, if that's alive.
-- Failing that, the lock is reported as an unknown outside holder's, and nobody is favored for it. If it's really a job's, that job still gets its usual turns. An OFD lock that jobs pass around thousands of times a second can now and then be reported in this way.
+- Failing that, the lock is reported as an unknown outside holder's, and nobody is favored for it. If it's really a job's, that job still gets its usual turns, unless it's held. An OFD lock that jobs pass around thousands of times a second can now and then be reported in this way.
 - Linux doesn't say who waits for an OFD lock, so the daemon asks what each process with the file open is doing. If that's hidden, the process is taken to be waiting.
 - Nor does it say which of a file's OFD requests is whose. Rule 3 then wins over rule 4: a process is taken to wait for whatever blocks any that it could have made, which may favor a job needlessly. Among jobs, that's usually settled once the other waiters have been stopped, and it lasts for as long as an outsider is among them. Files on two devices that have the same inode number count as one for this. A wait or a deadlock that rests on a guess is worded "may be waiting".
 - OFD read locks on the same bytes look alike. So an outsider's isn't reported while a job has one too, and a process that asks to write through one of its own isn't seen to wait for another of its own.
@@ -69,6 +79,6 @@
 - It ignores Ctrl-Z, since that would leave jobs frozen. Other signals that would end it make it thaw them and exit with 0, apart from SIGKILL, SIGABRT, the faults and the C library's signals 32 and 33, which are hard kills. It can't catch SIGTTIN or SIGTTOU, which suspend it as SIGSTOP does.
 - If a job can't be continued as the daemon exits, that's tried once more. After that it's left in the record for a restart, and the exit code is 1.
 - If it can't read /proc or save its record, it thaws everything, says so in the log and to `status`, and keeps trying.
-- It does nothing else while it starts a program, which may have to wait for a lease. So if a stopped process has any lease, it thaws every job for the length of a launch.
+- It does nothing else while it starts a program, which may have to wait for a lease. So if a stopped process has any lease, it thaws every job that isn't held for the length of a launch.
 - It refuses a folder that other users can enter, or that another daemon is using. Its record is in that folder, so if that's removed during a pause, a restart after a hard kill thaws nothing.
 - Log lines that nobody reads in time are dropped.
