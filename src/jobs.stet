@@ -21,6 +21,8 @@ pub type Job {
   pub readonly session: Session,
   pub readonly needs: List<Need>,
   pub readonly members: List<Details> = [],
+  // A held job gets no turns while it's throttled.
+  pub readonly is_held: Bool = false,
   was_empty: Bool = false,
 }
   claim every member in @members { member.session == @session }
@@ -34,6 +36,8 @@ pub fn Job.new(
 ) -> Job {
   Job { id, priority, command: copy command, session, needs: copy needs }
 }
+
+pub fn Job.set_hold(edit self, is_held: Bool) { @is_held = is_held }
 
 // Takes the job's members from a list of all processes, and returns whether the job is over.
 //
@@ -55,6 +59,7 @@ pub spec fn Job.is_update_of(self, before: Job, everyone: [Details]) -> Bool {
     and @priority == before.priority
     and @session == before.session
     and @needs == before.needs
+    and @is_held == before.is_held
     and (every member in @members { everyone.has(member) and member.state != :exited })
     and every process in everyone {
       if process.session == @session and process.state != :exited { @members.has(process) }

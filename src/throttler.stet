@@ -26,6 +26,17 @@ pub type Throttler {
   pub readonly unstoppable: Set<JobId> = Set(),
 }
 
+pub type HoldRefused = no_job(JobId) | in_foreground(JobId)
+
+pub HoldRefused is Shown {
+  fn text(self) -> LogLine {
+    match self {
+      :no_job(id) => "there's no job {Int(id)}"
+      :in_foreground(id) => "job {Int(id)} is in the foreground"
+    }
+  }
+}
+
 pub fn Throttler.new(rhythm: Rhythm, take freezer: Freezer) -> Throttler {
   Throttler { rhythm, freezer, tracer: Tracer.new() }
 }
@@ -35,6 +46,13 @@ pub fn Throttler.add(edit self, take job: Job) { @jobs.push(job) }
 pub fn Throttler.remove(edit self, id: JobId) {
   @jobs.retain(job => job.id != id)
   _ = @unstoppable.swap_remove(id)
+}
+
+// Holds or releases a background job. The next look acts on it.
+pub fn Throttler.set_hold(edit self, id: JobId, is_held: Bool) {
+  at = @jobs.find_where(job => job.id == id) else fail HoldRefused.no_job(id)
+  if @jobs[at].priority == :foreground { fail HoldRefused.in_foreground(id) }
+  @jobs[at].set_hold(is_held)
 }
 
 // Finds each job's processes, and returns the jobs that are over.
@@ -110,31 +128,37 @@ pub fn Throttler.throttle(edit self, everyone: [Details], now: MonotonicTime) {
   }
 
   // Anything else that was stopped is continued at this look. So that happens as soon as its job is
-  // favored, its turn has come or the foreground work is over.
+  // favored, its turn has come and it isn't held, or the foreground work is over.
   claim if succeeds {
     every id in old @freezer.stopped {
-      was_sent(id, :cont) or (@turn?.phase == :pause and is_in(id, relief.throttled(@jobs, @waits)))
+      was_sent(id, :cont)
+        or (@turn?.phase == :pause and is_in(id, relief.throttled(@jobs, @waits)))
+        or is_held_in(id, relief.throttled(@jobs, @waits))
     }
   }
 
-  // Outside a pause, nothing is left stopped.
-  claim if succeeds and @turn?.phase != :pause { @freezer.stopped.is_empty() }
+  // Outside a pause, only held jobs are left stopped, and with no foreground work, nothing is.
+  claim if succeeds and @turn?.phase != :pause {
+    every id in @freezer.stopped { is_held_in(id, relief.throttled(@jobs, @waits)) }
+  }
+
+  claim if succeeds and @turn is none { @freezer.stopped.is_empty() }
 
   claim is_thawed_except(@freezer.stopped)
   claim forgets_none(old @freezer.stopped, @freezer.stopped)
 
   @waits = @tracer.trace(everyone, @jobs, now)
   @turn = if jobs.has_foreground(@jobs) { @rhythm.turn_at(now, @turn) } else { none }
-  if @turn?.phase != :pause { return @freezer.thaw_all() }
+  phase = @turn?.phase else return @freezer.thaw_all()
 
-  throttled = relief.throttled(@jobs, @waits)
-  wanted = throttled.flat_map(job => job.members)
-  prove every job in throttled {
+  paused = relief.throttled(@jobs, @waits).filter(job => phase == :pause or job.is_held)
+  wanted = paused.flat_map(job => job.members)
+  prove every job in paused {
     every member in job.members { wanted.has(member) }
   }
 
   for denied in @freezer.freeze_only(wanted) {
-    for job in throttled {
+    for job in paused {
       if job.members.any(member => member.id == denied) { @unstoppable.add(job.id) }
     }
   }
@@ -145,6 +169,12 @@ pub fn Throttler.throttle(edit self, everyone: [Details], now: MonotonicTime) {
 spec fn is_in(id: ProcessId, group: [Job]) -> Bool {
   any job in group {
     any member in job.members { member.id == id }
+  }
+}
+
+spec fn is_held_in(id: ProcessId, group: [Job]) -> Bool {
+  any job in group {
+    job.is_held and any member in job.members { member.id == id }
   }
 }
 
