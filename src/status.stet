@@ -44,11 +44,11 @@ fn job_table(jobs: [Job], waits: [Wait]) -> Text {
   for at, job in jobs {
     delayed = delayed_by_each[at].map(id => "job {Int(id)}")
     state: Text = if throttled.has(job.id) {
-      "throttled"
+      if job.is_held { "held" } else { "throttled" }
     } else if job.priority == :background and not delayed.is_empty() {
       "favored for {delayed.join(", ")}"
     } else {
-      "running"
+      if job.is_held { "running (held)" } else { "running" }
     }
 
     command = job.command.map(word => shlex.quote(word)).join(" ")

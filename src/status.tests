@@ -225,19 +225,27 @@ test "needs neither make nor hide a job's deadlock" (picks: Picks, is_need: [Boo
 
 test "each job's state is as a simple model says" (
   priorities: [Priority; 4],
+  is_held: [Bool; 4],
   picks: Picks,
   is_need: [Bool; 14],
 ) {
   found = mixed_links(picks, if each(false, true) { is_need } else { [false; 14] })
   steps = picks.map(((waiter, holder)) => (party_of(pids[waiter]), party_of(pids[holder])))
-  shown = text(jobs_of(priorities), found, Set())
+  var all = jobs_of(priorities)
+  for at, edit job in all {
+    if job.priority == :background { job.set_hold(is_held[at]) }
+  }
+
+  shown = text(all, found, Set())
   urgent = [1, 2, 3, 4].filter(job => priorities[job - 1] == :foreground)
   for job in 1..=4 {
     delayed = urgent.filter(each => leads_to(each, job, steps))
-    state: Text = if urgent.is_empty() or urgent.has(job) {
+    state: Text = if urgent.has(job) {
       "running"
+    } else if urgent.is_empty() {
+      if is_held[job - 1] { "running (held)" } else { "running" }
     } else if delayed.is_empty() {
-      "throttled"
+      if is_held[job - 1] { "held" } else { "throttled" }
     } else {
       "favored for {delayed.map(model_name).join(", ")}"
     }
