@@ -6,9 +6,13 @@ import net
 import streams
 import system
 import ./inheritance { Inheritance }
-import ./jobs { Priority }
+import ./jobs { JobId, Priority }
 import ./needs { Need }
-import ./protocol { CommandLine, Launch, Reply, Request }
+import ./protocol { CommandLine, Hold, Launch, Reply, Request }
+
+// It's kept as text, since a number that's too large for an Int is still no usage error.
+pub type JobNumber = Text
+  where it.size > 0 and it.bytes.all(byte => byte.is_digit()), "has to be a whole number"
 
 // Has the command run as it would here: in this folder, with these variables, this umask and
 // these limits.
@@ -28,6 +32,11 @@ pub fn launch(
   inheritance = Inheritance.own()
   job = Launch { priority, command, needs, folder: here, variables, inheritance, waits }
   call(folder, :launch(job))
+}
+
+pub fn set_hold(folder: Path, job: JobNumber, is_held: Bool) -> u8 {
+  number = job.to_int() else fail error.other(system.unquoted_line("there's no job {job}"))
+  call(folder, :set_hold(Hold { id: JobId(number), is_held }))
 }
 
 // Sends the request, prints the replies, and returns the exit code.
@@ -56,6 +65,10 @@ pub fn call(folder: Path, request: Request) -> u8 {
         if request is :launch(Launch { waits: false, .. }) { return 0 }
       }
       :ended(exit_code) => return exit_code
+      :hold_set(Hold { id, is_held }) => {
+        io.write_stdout("job {Int(id)} is {if is_held { "held" } else { "released" }}\n")
+        return 0
+      }
       :status(text) => {
         io.write_stdout(text)
         return 0

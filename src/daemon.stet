@@ -12,7 +12,7 @@ import ./home
 import ./jobs { JobId }
 import ./launcher { Launcher }
 import ./processes { ProcessId, Scanner }
-import ./protocol { Launch, Reply }
+import ./protocol { Hold, Launch, Reply }
 import ./rhythm { Rhythm }
 import ./status
 import ./throttler { Throttler }
@@ -138,6 +138,7 @@ fn Daemon.do_round(edit self) {
   }
 
   var askers = List<CallerId>()
+  var holds = List<(CallerId, Hold)>()
   while @callers.next_request() is some((caller, request)) {
     // This is why a status only goes to a caller who asked for one.
     invariant every asker in askers { Callers.next_request(_) returned some((asker, :status)) }
@@ -145,14 +146,22 @@ fn Daemon.do_round(edit self) {
 
     match request {
       :launch(launch) => @launch(caller, launch)
+      :set_hold(hold) => holds.push((caller, hold))
       :status => askers.push(caller)
     }
   }
 
   // A daemon that can't see the locks, or can't keep its record, mustn't hold anything back.
+  var suspension: Text? = none
   @look() catch e {
     @thaw_all()
-    trouble = "throttling is suspended: {e}"
+    suspension = "throttling is suspended: {e}"
+  }
+
+  // These come after the look, which may find that the job has ended.
+  for (caller, hold) in holds { @set_hold(caller, hold) }
+
+  if suspension is some(trouble) {
     @warn([trouble])
     for caller in askers { @callers.finish(caller, :refused(trouble)) }
     return
@@ -187,6 +196,14 @@ fn Daemon.launch(edit self, caller: CallerId, launch: Launch) {
   }
 
   @throttler.add(job)
+}
+
+fn Daemon.set_hold(edit self, caller: CallerId, hold: Hold) {
+  @throttler.set_hold(hold.id, hold.is_held) catch e {
+    return @callers.finish(caller, :refused("{e}"))
+  }
+
+  @callers.finish(caller, :hold_set(hold))
 }
 
 fn Daemon.thaw_all(edit self) {

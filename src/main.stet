@@ -5,7 +5,7 @@ import io
 import net
 import unix
 import ./callers
-import ./client
+import ./client { JobNumber }
 import ./daemon
 import ./freezer
 import ./home
@@ -52,10 +52,12 @@ claim never uses status.text except [daemon.Daemon.do_round]
 
 // Holds background jobs back, unless their file locks are delaying foreground work.
 type Command =
-  | serve(Serve)  // run the daemon
-  | fg(Launch)    // launch a foreground job
-  | bg(Launch)    // launch a background job
-  | status        // explain who is being favored, and on whose behalf
+  | serve(Serve)             // run the daemon
+  | fg(Launch)               // launch a foreground job
+  | bg(Launch)               // launch a background job
+  | hold(job: JobNumber)     // take a background job's turns away
+  | release(job: JobNumber)  // give a held job its turns back
+  | status                   // explain who is being favored, and on whose behalf
 
 data Serve {
   pause: TurnLength = 400ms,  // how long throttled jobs are stopped at a time
@@ -101,6 +103,8 @@ fn run(command: Command) -> u8 {
     }
     :fg(launch) => launch.send(folder, :foreground)
     :bg(launch) => launch.send(folder, :background)
+    :hold(job) => client.set_hold(folder, job, is_held: true)
+    :release(job) => client.set_hold(folder, job, is_held: false)
     :status => client.call(folder, :status)
   }
 }

@@ -111,7 +111,7 @@ test "a continue that fails as the daemon exits is tried again" with scenarios {
   })
 }
 
-test "nothing is launched or shown unless both ends are the same user" with scenarios {
+test "nothing is launched, held or shown unless both ends are the same user" with scenarios {
   with_machine(() => {
     Exec.register("work", Script { steps: [:sleep(1h)] })
     Exec.register("/bin/sh", Script {})
@@ -125,7 +125,7 @@ test "nothing is launched or shown unless both ends are the same user" with scen
       Sockets.peer_credentials.answer_next(:known(Credentials { process: 7, user, group: 0 }))
     }
 
-    refused = run_command(each("status", "fg work"))
+    refused = run_command(each("status", "fg work", "hold 1", "release 1"))
     expect refused.exit_code == 1 and refused.stdout == ""
     expect "{refused.stderr}{server.stderr()}".count("another user") == 1
     expect run_command("status").stdout == "No jobs are running.\n"
@@ -190,5 +190,20 @@ test "an omitted or empty path is a usage error, and starts no job" with scenari
     }
 
     expect run_command("{start} a --needs b work --needs").stdout.starts_with("job 1 has")
+  })
+}
+
+test "any whole number is taken for a job's, and anything else is a usage error" with scenarios {
+  with_machine(() => {
+    _ = start_daemon()
+    command = each("hold", "release")
+    for number in ["0", "9", "9223372036854775807", "9".repeat(400)] {
+      expect run_command("{command} {number}")
+        == CommandResult { exit_code: 1, stderr: "throttle: there's no job {number}\n" }
+    }
+
+    for rest in ["", "''", "two", "2.5", "-1", "-- -1", "+1", "1e3", "1 2"] {
+      expect run_command("{command} {rest}").exit_code == 2
+    }
   })
 }

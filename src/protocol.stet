@@ -11,7 +11,7 @@ import ./needs { Need }
 // Linux allows a command 6 MB of arguments and variables, and JSON may take six bytes for each.
 pub const max_request_bytes = 40 << 20
 
-pub type Request = launch(Launch) | status
+pub type Request = launch(Launch) | set_hold(Hold) | status
 pub type CommandLine = List<Text> where it.size > 0
 
 // With `waits`, the daemon stays on the line until the job has ended.
@@ -25,9 +25,13 @@ pub data Launch {
   waits: Bool,
 }
 
+// Without `is_held`, it's a release.
+pub data Hold { id: JobId, is_held: Bool }
+
 pub type Reply =
   | started(id: JobId, pid: Int, log: Text)
   | ended(exit_code: u8)
+  | hold_set(Hold)
   | status(Text)
   | refused(Text)
 

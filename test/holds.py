@@ -1,0 +1,194 @@
+#!/usr/bin/env python3
+"""Holding and releasing real jobs. The first six tests are their ticket's cases."""
+import os
+import re
+import signal
+import subprocess
+import time
+from concurrent.futures import ThreadPoolExecutor
+
+from harness import PROGRAM, Job, eventually, locker, promptly, run_tests, stat, steadily, throttle, touch
+
+
+def busy(scene):
+    return scene.launch("bg", "sh", "-c", "while :; do :; done")
+
+
+def answer(*arguments):
+    result = throttle(*map(str, arguments))
+    return result.returncode, result.stdout, result.stderr
+
+
+def hold(job):
+    assert answer("hold", job.id) == (0, f"job {job.id} is held\n", "")
+
+
+def release(job):
+    assert answer("release", job.id) == (0, f"job {job.id} is released\n", "")
+
+
+def states(scene):
+    rows = [re.split("  +", line) for line in scene.status().splitlines() if line[:1].isdigit()]
+    return {int(row[0]): row[3] for row in rows}
+
+
+def cpu_over(seconds, *jobs):
+    def ticks():
+        return [sum(map(int, stat(job.pid)[11:13])) for job in jobs]
+
+    time.sleep(0.5)
+    before = ticks()
+    time.sleep(seconds)
+    return [(end - start) / os.sysconf("SC_CLK_TCK") for start, end in zip(before, ticks())]
+
+
+def test_a_held_job_gets_no_turns_until_its_released(scene):
+    scene.serve()
+    first, second = busy(scene), busy(scene)
+    scene.launch("fg", "sleep", "30")
+    hold(first)
+    assert states(scene) == {1: "held", 2: "throttled", 3: "running"}
+    used = cpu_over(3, first, second)
+    assert used[0] == 0 and 0.2 <= used[1] <= 1, used
+
+    release(first)
+    assert states(scene) == {1: "throttled", 2: "throttled", 3: "running"}
+    used = cpu_over(3, first, second)
+    assert all(0.2 <= each <= 1 for each in used), used
+
+
+def test_a_hold_lasts_while_foreground_work_comes_and_goes(scene):
+    scene.serve()
+    job = busy(scene)
+    hold(job)
+    assert states(scene) == {1: "running (held)"}
+    steadily(job.is_free, "it runs with no foreground work")
+
+    urgent = scene.launch("fg", "sleep", "30")
+    promptly(job.is_frozen, "it's stopped")
+    assert states(scene)[1] == "held"
+    os.kill(urgent.pid, signal.SIGKILL)
+    promptly(job.is_free, "it's continued")
+    assert states(scene) == {1: "running (held)"}
+
+    scene.launch("fg", "sleep", "30")
+    assert states(scene)[1] == "held" and cpu_over(2, job) == [0]
+
+
+def test_both_take_effect_in_the_middle_of_a_turn(scene):
+    scene.serve("--pause", "100ms", "--run", "1h")
+    first, second = busy(scene), busy(scene)
+    scene.launch("fg", "sleep", "30")
+    time.sleep(1)
+    assert first.is_free() and second.is_free()
+    hold(first)
+    promptly(first.is_frozen, "it's stopped")
+    steadily(lambda: first.is_frozen() and second.is_free(), "the other keeps its turn")
+    release(first)
+    promptly(lambda: first.is_free() and second.is_free(), "both run")
+
+
+def test_repeating_either_changes_nothing(scene):
+    scene.serve()
+    job = busy(scene)
+    scene.launch("fg", "sleep", "30")
+    for command, state in (release, "throttled"), (hold, "held"), (hold, "held"), (release, "throttled"):
+        command(job)
+        assert states(scene)[1] == state
+
+
+def test_refusals_change_nothing(scene):
+    scene.serve()
+    assert throttle("bg", "--wait", "true").returncode == 0
+    busy(scene)
+    scene.launch("fg", "sleep", "30")
+    assert answer("hold", 1) == (1, "", "throttle: there's no job 1\n")
+    assert answer("release", 9) == (1, "", "throttle: there's no job 9\n")
+    for command in "hold", "release":
+        assert answer(command, 3) == (1, "", "throttle: job 3 is in the foreground\n")
+    for line in "hold", "hold two", "release 2.5":
+        assert answer(*line.split())[:2] == (2, "")
+    assert states(scene) == {2: "throttled", 3: "running"}
+
+
+def test_a_hold_ends_with_its_job(scene):
+    scene.serve()
+    caller = scene.spawn(PROGRAM, "bg", "--wait", "sleep", "30", stdout=subprocess.PIPE, text=True)
+    scene.jobs.append(job := Job(caller.stdout.readline()))
+    scene.launch("fg", "sleep", "30")
+    hold(job)
+    promptly(job.is_frozen, "it's stopped")
+    os.kill(job.pid, signal.SIGKILL)
+    promptly(lambda: caller.poll() == 137, "its caller exits")
+    scene.launch("bg", "sleep", "30")
+    assert states(scene) == {2: "running", 3: "throttled"}
+
+
+def test_a_job_is_refused_even_if_it_ended_while_the_daemon_slept(scene):
+    scene.serve()
+    # The end of an orphan sends the daemon no signal.
+    job = scene.launch("bg", "sh", "-c", "sleep 0.2 &")
+    eventually(lambda: not job.states(), "it ends")
+    time.sleep(0.5)
+    assert answer("hold", 1) == (1, "", "throttle: there's no job 1\n")
+
+
+def test_a_held_job_is_favored_until_it_lets_go(scene):
+    scene.serve()
+    for name, command in ("a", locker("flock a")), ("b", ["--needs", "b", "sleep", "600"]):
+        job = scene.holder("flock", name, f"await go-{name}", f"release {name}")
+        hold(job)
+        scene.launch("fg", "sleep", "600")
+        promptly(job.is_frozen, "it's stopped")
+        urgent = scene.launch("fg", *command)
+        promptly(job.is_free, "it's favored")
+        steadily(job.is_free, "it runs through a pause", seconds=0.6)
+        assert states(scene)[job.id] == f"favored for job {urgent.id}"
+        touch(f"go-{name}")
+        promptly(job.is_frozen, "it's held again")
+        steadily(job.is_frozen, "it gets no turn", seconds=0.6)
+        assert states(scene)[job.id] == "held"
+
+
+def test_a_held_job_is_thawed_by_an_exit_or_a_restart(scene):
+    for ending in signal.SIGTERM, signal.SIGKILL:
+        daemon = scene.serve("--pause", "10ms", "--run", "1h")
+        hold(job := scene.launch("bg", "sleep", "600"))
+        scene.launch("fg", "sleep", "600")
+        promptly(job.is_frozen, "it's stopped")
+        steadily(job.is_frozen, "the pause ends without it")
+        daemon.send_signal(ending)
+        daemon.wait(20)
+        if ending == signal.SIGKILL:
+            scene.serve()
+        assert job.is_free()
+
+
+def test_a_hold_can_be_given_while_throttling_is_suspended(scene):
+    scene.serve("--pause", "1h")
+    os.mkdir("home/stopped.json")
+    job = scene.launch("bg", "sleep", "600")
+    scene.launch("fg", "sleep", "600")
+    hold(job)
+    assert "throttling is suspended" in throttle("status").stderr and job.is_free()
+    os.rmdir("home/stopped.json")
+    promptly(job.is_frozen, "throttling resumes")
+    assert states(scene)[1] == "held"
+
+
+def test_callers_who_act_at_once_each_get_their_own_way(scene):
+    scene.serve("--pause", "10ms", "--run", "1h")
+    jobs = [scene.launch("bg", "sleep", "600") for _ in range(16)]
+    scene.launch("fg", "sleep", "600")
+
+    def act(job):
+        for command in ([release, hold] if job.id % 2 else [hold, release]) * 3:
+            command(job)
+            assert states(scene)[job.id] == ("held" if command is hold else "throttled")
+
+    with ThreadPoolExecutor(len(jobs)) as pool:
+        list(pool.map(act, jobs))
+    promptly(lambda: all(job.is_frozen() if job.id % 2 else job.is_free() for job in jobs), "half are stopped")
+
+
+run_tests(globals(), alone=True)
