@@ -181,9 +181,7 @@ fn Daemon.launch(edit self, caller: CallerId, launch: Launch) {
   claim is_thawed_except(@throttler.freezer.stopped)
   claim forgets_none(old @throttler.freezer.stopped, @throttler.freezer.stopped)
 
-  // Starting a program holds the daemon up until any lease on it is given up, so whoever has one
-  // mustn't be stopped. This round's look throttles them again.
-  if @throttler.may_have_stopped_a_lease_holder() { @thaw_all() }
+  @throttler.thaw_for_launch() catch e { Log.line("can't thaw: {e}") }
 
   job = @launcher.start(launch) catch e { return @callers.finish(caller, :refused("{e}")) }
   Log.line("job {Int(job.id)} started in the {job.priority.name}, with pid {job.session}")

@@ -285,6 +285,11 @@ pub fn Freezer.thaw_all(edit self) {
   @thaw_except(Set())
 }
 
+// Continues whichever of these it had stopped.
+pub fn Freezer.thaw(edit self, ids: Set<ProcessId>) {
+  @thaw_except(Set.of(@stopped.filter(id => not ids.has(id))))
+}
+
 fn Freezer.stop(edit self, ids: [ProcessId]) -> List<ProcessId> {
   // A process is on record before it's stopped, along with all that are stopped already.
   claim before send(id, _) {

@@ -1,5 +1,7 @@
-// Finds which file a needed path leads to, under the name that /proc/locks has for it.
+// Finds which file a needed path leads to, under the name that /proc/locks has for it, and whether
+// a leased file could be run.
 import cores
+import file_details
 import io
 import system
 import tasks
@@ -94,4 +96,22 @@ fn identify(names: [Text]) -> List<FileId?> {
     device = listed.get_or_insert_by(stat.device, () => devices.listed_name(path, stat.device))
     FileId { device, inode: u64.wrap(stat.inode) }
   })
+}
+
+// A path that can't be looked up in time is taken for one.
+pub fn may_include_an_executable(paths: [Text]) -> Bool {
+  claim never uses files except [file_details.metadata]
+
+  if paths.is_empty() { return false }
+  tasks.limit_waits(
+    time_for_a_batch,
+    () => cores.without_blocking(() => paths.any(path => may_be_executable(path))),
+  ) catch cores.Interrupted(_) {
+    true
+  }
+}
+
+fn may_be_executable(path: Str) -> Bool {
+  found = file_details.metadata(system.any_path(path), follow: true) catch _ { return true }
+  found is some(file) and (file.mode & 0o111) != 0
 }

@@ -4,7 +4,7 @@ import ./freezer {
   Freezer, forgets_none, is_thawed_except, is_time_stopping, was_put_off, was_sent,
 }
 import ./jobs { Job, JobId }
-import ./locks
+import ./leases
 import ./processes { Details, ProcessId }
 import ./relief
 import ./rhythm { Rhythm, Turn }
@@ -184,16 +184,10 @@ pub fn Throttler.thaw_all(edit self) {
   @freezer.thaw_all()
 }
 
-// This goes by their descriptors, since /proc/locks may skip a line.
-pub fn Throttler.may_have_stopped_a_lease_holder(self) -> Bool {
-  stopped = Set.of(@freezer.stopped)
-  for member in @jobs.flat_map(job => job.members) {
-    if not stopped.has(member.id) { continue }
-    open = locks.read_descriptors(member) catch _ { return true }
-    if open.any(descriptor => descriptor.locks.any(lock => lock.kind == :lease)) { return true }
-  }
-
-  false
+// Continues the jobs that starting a program may have to wait for. The next look stops them again.
+pub fn Throttler.thaw_for_launch(edit self) {
+  thawed = leases.jobs_to_thaw(@jobs, Set.of(@freezer.stopped))
+  @freezer.thaw(Set.of(thawed.flat_map(job => job.members).map(member => member.id)))
 }
 
 pub fn Throttler.time_to_next_look(self, now: MonotonicTime) -> Duration {

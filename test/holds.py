@@ -2,12 +2,14 @@
 """Holding and releasing real jobs. The first six tests are their ticket's cases."""
 import os
 import re
+import shutil
 import signal
 import subprocess
+import sys
 import time
 from concurrent.futures import ThreadPoolExecutor
 
-from harness import PROGRAM, Job, eventually, locker, promptly, run_tests, stat, steadily, throttle, touch
+from harness import PROGRAM, Job, eventually, locker, promptly, read, run_tests, stat, steadily, throttle, touch
 
 
 def busy(scene):
@@ -189,6 +191,75 @@ def test_callers_who_act_at_once_each_get_their_own_way(scene):
     with ThreadPoolExecutor(len(jobs)) as pool:
         list(pool.map(act, jobs))
     promptly(lambda: all(job.is_frozen() if job.id % 2 else job.is_free() for job in jobs), "half are stopped")
+
+
+def switches(job):
+    """These counts change if a stopped process is continued, however briefly."""
+    return re.findall(r"ctxt_switches:\s+(\d+)", read(f"/proc/{job.pid}/status"))
+
+
+def lease_a_program(scene, *then_locks):
+    """Launches a job that gives its lease up when it's asked, once it has taken these locks."""
+    shutil.copy("/bin/true", "program")
+    job = scene.launch("bg", sys.executable, "-c", """
+import fcntl, os, signal, sys, time
+def give_up(*_):
+    for name in sys.argv[1:]:
+        fcntl.flock(open(name), fcntl.LOCK_EX)
+    os.close(file)
+file = os.open("program", os.O_RDONLY)
+signal.signal(signal.SIGIO, give_up)
+fcntl.fcntl(file, fcntl.F_SETLEASE, fcntl.F_WRLCK)
+print("leased", flush=True)
+time.sleep(600)
+""", *then_locks)
+    eventually(lambda: read(job.log), "the job has its lease")
+    return job
+
+
+def hold_until_frozen(scene, *jobs):
+    scene.launch("fg", "sleep", "600")
+    for job in jobs:
+        hold(job)
+        promptly(job.is_frozen, "it's stopped")
+    time.sleep(0.2)
+
+
+def launch_the_program(scene):
+    client = scene.spawn(PROGRAM, "fg", "./program", stdout=subprocess.DEVNULL)
+    eventually(lambda: client.poll() == 0, "it's launched before Linux takes the lease away", seconds=10)
+
+
+def test_a_lease_on_data_gets_no_held_job_thawed_for_a_launch(scene):
+    scene.serve()
+    jobs = [scene.holder("lease", "a"), scene.holder("flock", "b"), busy(scene)]
+    os.chmod("a", 0o644)
+    hold_until_frozen(scene, *jobs)
+    before = list(map(switches, jobs))
+    for priority in "fg", "bg":
+        scene.launch(priority, "true")
+    assert list(map(switches, jobs)) == before
+
+
+def test_a_held_jobs_lease_on_a_program_doesnt_hold_up_its_launch(scene):
+    scene.serve()
+    holder, bystander = lease_a_program(scene), busy(scene)
+    hold_until_frozen(scene, holder, bystander)
+    before = switches(bystander)
+    launch_the_program(scene)
+    promptly(holder.is_frozen, "it's held again")
+    assert switches(bystander) == before
+
+
+def test_nor_does_its_lock_that_the_leases_running_holder_waits_for(scene):
+    scene.serve("--pause", "10ms", "--run", "1h")
+    job = scene.holder("flock", "a", "await go", "release a")
+    holder = lease_a_program(scene, "a")
+    hold_until_frozen(scene, job)
+    assert holder.is_free()
+    touch("go")
+    launch_the_program(scene)
+    promptly(job.is_frozen, "it's held again")
 
 
 run_tests(globals(), alone=True)

@@ -1,0 +1,42 @@
+import file_details
+import system { FakeDisk }
+import ./samples { actor, jobs_of }
+
+with Fs, Disk, FileInfo, FileControl = FakeDisk.new()
+
+type Holding = no_lock | flock | leased_data | leased_program
+
+fn give(pid: Int, holding: Holding) {
+  if holding == :no_lock { return }
+
+  kind = if holding == :flock { "FLOCK" } else { "LEASE" }
+  info = "ino:\t{pid}\nlock:\t1: {kind} ACTIVE WRITE {pid} fe:00:{pid} 0 EOF\n"
+  Fs.files["/proc/{pid}/fdinfo/3"] = info.into_bytes()
+  Fs.files["/proc/{pid}/fd/3"] = []
+  file_details.chmod("/proc/{pid}/fd/3", if holding == :leased_data { 0o644 } else { 0o700 })
+}
+
+// Job 1 is held and stopped, and job 2 is throttled.
+fn thawed(held: Holding, other: Holding, is_pause: Bool) -> List<Int> {
+  give(10, held)
+  give(20, other)
+  everyone = [actor(10).process, actor(20).process]
+  var all = jobs_of([:background, :background])
+  for edit job in all { _ = job.update(everyone) }
+  all[0].set_hold(true)
+
+  stopped = everyone.map(process => process.id).filter(id => is_pause or id.pid == 10)
+  jobs_to_thaw(all, Set.of(stopped)).map(job => Int(job.id))
+}
+
+test "a held job is thawed just if it has a lock, and some job has a lease on a program" {
+  (held, other) = (each(Holding.all), each(Holding.all))
+  expect thawed(held, other, is_pause: each(false, true)).has(1)
+    == (held == :leased_program or (held != :no_lock and other == :leased_program))
+}
+
+test "any other job is thawed just if a stopped process has any lease" {
+  (held, other) = (each(Holding.all), each(Holding.all))
+  expect thawed(held, other, is_pause: true).has(2)
+    == [held, other].any(holding => holding is :leased_data | :leased_program)
+}
