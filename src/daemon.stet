@@ -137,11 +137,20 @@ fn Daemon.do_round(edit self) {
     reply is not :status(_) or Callers.next_request(_) returned some((caller, :status))
   }
 
+  // Nor is a job held or released unless a caller asked for that.
+  claim before Daemon.set_hold(_, caller, hold) {
+    Callers.next_request(_) returned some((caller, :set_hold(hold)))
+  }
+
   var askers = List<CallerId>()
   var holds = List<(CallerId, Hold)>()
   while @callers.next_request() is some((caller, request)) {
     // This is why a status only goes to a caller who asked for one.
     invariant every asker in askers { Callers.next_request(_) returned some((asker, :status)) }
+    invariant every (asker, hold) in holds {
+      Callers.next_request(_) returned some((asker, :set_hold(hold)))
+    }
+
     invariant is_thawed_except(@throttler.freezer.stopped)
 
     match request {
@@ -197,6 +206,8 @@ fn Daemon.launch(edit self, caller: CallerId, launch: Launch) {
 }
 
 fn Daemon.set_hold(edit self, caller: CallerId, hold: Hold) {
+  claim before Throttler.set_hold(_, id, is_held) { hold == Hold { id, is_held } }
+
   @throttler.set_hold(hold.id, hold.is_held) catch e {
     return @callers.finish(caller, :refused("{e}"))
   }

@@ -148,7 +148,7 @@ pub fn Freezer.freeze_only(edit self, wanted: [Details]) -> List<ProcessId> {
 
   claim every id in old @stopped { @stopped.has(id) or send(id, :cont) returned _ }
   claim every id in @stopped {
-    (old @stopped).has(id) or wanted.any(process => process.id == id)
+    (fails and (old @stopped).has(id)) or wanted.any(process => process.id == id)
   }
 
   claim is_thawed_except(@stopped)

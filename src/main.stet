@@ -16,6 +16,7 @@ import ./needs { FileName, Need }
 import ./protocol
 import ./rhythm { Rhythm, TurnLength }
 import ./status
+import ./throttler
 
 claim never uses ProcessControl except [freezer.send, ProcessControl.umask]
 
@@ -49,6 +50,11 @@ claim never uses programs except [
 
 claim never uses launcher.Launcher.start except [daemon.Daemon.do_round]
 claim never uses status.text except [daemon.Daemon.do_round]
+
+// A hold only changes by way of a request.
+claim never uses daemon.Daemon.set_hold except [daemon.Daemon.do_round]
+claim never uses throttler.Throttler.set_hold except [daemon.Daemon.set_hold]
+claim never uses jobs.Job.set_hold except [throttler.Throttler.set_hold]
 
 // Holds background jobs back, unless their file locks are delaying foreground work.
 type Command =

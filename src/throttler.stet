@@ -50,6 +50,18 @@ pub fn Throttler.remove(edit self, id: JobId) {
 
 // Holds or releases a background job. The next look acts on it.
 pub fn Throttler.set_hold(edit self, id: JobId, is_held: Bool) {
+  claim if fails { identical(self, old self) }
+  claim if not (old @jobs).any(job => job.id == id and job.priority == :background) { fails }
+  claim if fails {
+    (old @jobs).all(job => job.id != id)
+      or (old @jobs).any(job => job.id == id and job.priority == :foreground)
+  }
+
+  // That job's hold is as asked. No other's changes, and the rhythm goes on.
+  claim if succeeds { @jobs.any(job => job.id == id and job.is_held == is_held) }
+  claim @turn == old @turn and @jobs.size == (old @jobs).size
+  claim every at, job in old @jobs { job.id == id or identical(@jobs[at], job) }
+
   at = @jobs.find_where(job => job.id == id) else fail HoldRefused.no_job(id)
   if @jobs[at].priority == :foreground { fail HoldRefused.in_foreground(id) }
   @jobs[at].set_hold(is_held)
@@ -124,6 +136,24 @@ pub fn Throttler.throttle(edit self, everyone: [Details], now: MonotonicTime) {
     if signal == :cont and Rhythm.turn_at returned Turn { phase: :pause, .. } {
       last Tracer.trace(_, _, _, _) returned found
         and not is_in(ProcessId { pid, start_time }, relief.throttled(old @jobs, found))
+    }
+  }
+
+  // The same goes for a throttled job that's held, whatever the turn.
+  claim if succeeds {
+    every job in relief.throttled(@jobs, @waits) {
+      every member in job.members {
+        if job.is_held and member.state == :running {
+          was_sent(member.id, :stop) or was_put_off(member)
+        }
+      }
+    }
+  }
+
+  claim before ProcessControl.signal_exact(pid, start_time, signal) {
+    if signal == :cont {
+      last Tracer.trace(_, _, _, _) returned found
+        and not is_held_in(ProcessId { pid, start_time }, relief.throttled(old @jobs, found))
     }
   }
 
