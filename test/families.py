@@ -6,7 +6,7 @@ import sys
 import threading
 import time
 
-from harness import Scene, eventually, processes, read, run_tests, stat
+from harness import Scene, eventually, processes, promptly, read, run_tests, stat, throttle
 
 
 def watch(child):
@@ -83,6 +83,19 @@ def check_shares(scene, seed):
     assert not (seen := "".join(read(job.log) for job in jobs)), seen
 
 
+def check_holds(scene):
+    """A job that's 100 deep is held and released in the middle of another's turn."""
+    scene.serve("--pause", "10ms", "--run", "1h")
+    job, other = plant(scene, seed=1, size=10, trunk=90), plant(scene, seed=2, size=10)
+    scene.launch("fg", "sleep", "600")
+    time.sleep(1)
+    for command, condition in [("hold", job.is_frozen), ("release", job.is_free)] * 3:
+        assert throttle(command, str(job.id)).returncode == 0
+        promptly(condition, f"the {command} reaches all of it")
+        assert other.is_free()
+    assert not (seen := read(job.log) + read(other.log)), seen
+
+
 if sys.argv[1:]:
     for _ in range(int(sys.argv[3])):
         if child := os.fork():
@@ -92,3 +105,5 @@ run_tests(globals())
 for seed in range(4):
     with Scene(alone=True) as scene:
         check_shares(scene, seed)
+with Scene(alone=True) as scene:
+    check_holds(scene)
