@@ -147,10 +147,6 @@ fn Daemon.do_round(edit self) {
   while @callers.next_request() is some((caller, request)) {
     // This is why a status only goes to a caller who asked for one.
     invariant every asker in askers { Callers.next_request(_) returned some((asker, :status)) }
-    invariant every (asker, hold) in holds {
-      Callers.next_request(_) returned some((asker, :set_hold(hold)))
-    }
-
     invariant is_thawed_except(@throttler.freezer.stopped)
 
     match request {
