@@ -32,7 +32,7 @@
 - A process that the daemon may not signal, such as one under sudo, runs on along with its children, and its job is reported.
 
 ### Holds
-- A hold or a release takes effect within half a second, even in the middle of a turn, and doesn't restart the rhythm. Repeating one prints the same line and changes nothing.
+- A hold or a release takes effect at the next look, which may come just after the command has exited. It doesn't restart the rhythm.
 - JOB is written in digits alone, so `-1` and `+1` are usage errors. Any number, however large, is otherwise taken for a job's. A job has ended once the status would no longer list it.
 - A hold changes nothing about who is favored. A favored job can be held, and is stopped once its relief ends.
 - While throttling is suspended, held jobs are thawed with the rest, since the daemon may not see whom the foreground is waiting for, or can't record what it stops. Holds are kept, and can be given and released meanwhile.
