@@ -366,6 +366,44 @@ test "a skipped lock is still found under a number that was reused" {
   expect tracer.look([process(10, :stopped), process(20)]) == "10 > 20"
 }
 
+// Linux gives the count as the size of a folder, for which a file stands in here.
+fn show_descriptor_count(pid: Int) {
+  Fs.files["/proc/{pid}/fd"] = List.filled(locks.list_descriptors(process(pid)).size, u8(0))
+}
+
+test "descriptors are seldom listed while there's no sign of a new one" {
+  everyone = [10, 11, 20, 21].map(pid => process(pid))
+  var tracer = tracer_that_has_read_hoards(everyone)
+  for pid in [10, 20] { show_descriptor_count(pid) }
+  before = Fs.list.calls.size
+  for _ in 0..20 {
+    _ = tasks.sleep(50ms)
+    expect tracer.look(everyone) == "11 > 21"
+  }
+
+  // The two small processes are listed at every look, and the two large ones at every tenth.
+  expect Fs.list.calls.size - before == 2 * 20 + 2 * 2
+}
+
+test "a lock that's shared under a new number is found, even if the count stays the same" {
+  everyone = [10, 11, 20, 21].map(pid => process(pid))
+  var tracer = tracer_that_has_read_hoards(everyone)
+  numbers_passed_over = each(0, 7, 8, 5000)
+  closes_another = each(false, true)
+  set_descriptor(20, Hoard.many.size + numbers_passed_over, 7, other_file)
+  if closes_another { _ = Fs.files.swap_remove("/proc/20/fdinfo/0") }
+  show_descriptor_count(20)
+
+  has_no_sign = closes_another and numbers_passed_over >= 8
+  var found = Text()
+  for _ in 0..if has_no_sign { 10 } else { 1 } {
+    _ = tasks.sleep(50ms)
+    found = tracer.look(everyone)
+  }
+
+  expect found == "11 > 20"
+}
+
 test "a throttled waiter's turns don't make the descriptors be read again" {
   var tracer = tracer_that_has_read_hoards([10, 11, 20, 21].map(pid => process(pid)))
   held = each(near, "POSIX ADVISORY WRITE 20 fe:00:5 0 9")
