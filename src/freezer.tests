@@ -138,6 +138,87 @@ test "the time that stopping took is this look's alone, and ends with its last s
   expect freezer.time_taken == 0s
 }
 
+// `parent` picks an earlier process or none. One that `has_exited` did so after it was listed.
+data Relative { parent: u8, group: Group, has_exited: Bool }
+type Group = Int where 0 <= it < 4
+type Relatives = List<Relative> where it.size <= 10
+
+fn family_of(relatives: Relatives) -> List<Details> {
+  List.filled_by(relatives.size, at => Details {
+    ..process(100 + at),
+    parent: 99 + Int(relatives[at].parent) % (at + 1),
+    group: 100 + relatives[at].group,
+  })
+}
+
+// Linux hangs up on a group that has a stopped process when it loses its last member whose parent
+// is in another of the session's groups. Any process that isn't `stopped` may exit.
+fn may_be_hung_up_on(process: Details, live: [Details], stopped: [Int]) -> Bool {
+  tied = live.filter(each => {
+    each.group == process.group
+      and live.any(parent => parent.id.pid == each.parent and parent.group != each.group)
+  })
+
+  not tied.is_empty()
+    and not tied.any(each => stopped.has(each.id.pid) and stopped.has(each.parent))
+}
+
+// Like `apply_stops`, and checks that it's safe for any of those that are on their way to come
+// first.
+fn apply_safe_stops(live: [Details]) {
+  var stopped = List<Int>()
+  while tasks.sleep(1ms) is :woke {
+    sent = live.filter(each => is_frozen(each.id.pid))
+    for each in sent {
+      expect not may_be_hung_up_on(each, live, stopped + [each.id.pid])
+    }
+
+    stopped = sent.map(each => each.id.pid)
+    for pid in stopped { show_thread(pid, pid, "T") }
+  }
+}
+
+fn as_it_is_now(listed: Details) -> Details {
+  Details { ..listed, state: if is_frozen(listed.id.pid) { :stopped } else { :running } }
+}
+
+test "at no moment of a pause or a thaw could an exit get a process hung up on" (
+  relatives: Relatives,
+  is_listed_backwards: Bool,
+) {
+  sim.set_max_delay(0ms)
+  listed = family_of(relatives)
+  live = listed.filter(each => not relatives[each.id.pid - 100].has_exited)
+  Process.live_pids = live.map(each => each.id.pid)
+  for member in listed {
+    show_thread(member.id.pid, member.id.pid, if live.has(member) { "S" } else { "Z" })
+  }
+
+  var freezer = frozen([])
+  _ = tasks.race(
+    () => {
+      for seen in [listed, live] {
+        wanted = seen.map(as_it_is_now)
+        _ = freezer.freeze_only(if is_listed_backwards { wanted.reversed() } else { wanted })
+        _ = tasks.sleep(2ms)
+      }
+    },
+    () => apply_safe_stops(live),
+  )
+
+  // Unless a line of descent leads back to a group that it had left, all of them can be stopped.
+  var stopped = live.map(each => each.id.pid).filter(is_frozen)
+  if live.all(child => live.all(each => each.id.pid != child.parent or each.group <= child.group)) {
+    expect stopped.size == live.size
+  }
+
+  freezer.thaw_all()
+  for sent in Process.sent_signals.filter(each => each.what == :cont) {
+    stopped.retain(pid => pid != sent.pid)
+    expect not live.any(each => stopped.has(each.id.pid) and may_be_hung_up_on(each, live, stopped))
+  }
+}
+
 test "a process that someone else stopped is left alone" {
   var freezer = frozen([])
   _ = freezer.freeze_only([process(10, :stopped)])

@@ -1,8 +1,11 @@
 #!/usr/bin/env python3
 """A throttled job has to finish all the work that it does unthrottled."""
 import os
+import random
+import sys
+import time
 
-from harness import read, run_tests
+from harness import eventually, read, run_tests, touch
 
 
 def test_detached_workers_outlive_the_pipeline_that_started_them(scene):
@@ -16,4 +19,36 @@ def test_detached_workers_outlive_the_pipeline_that_started_them(scene):
         os.remove("done")
 
 
+def live(draw, size):
+    """Makes this process the root of `size`, in drawn groups. Each ends a drawn time after `go`."""
+    leaves = None if os.getpid() == os.getsid(0) else draw.choice(["first", "first", "last", None, None, None])
+    if leaves == "first":
+        os.setpgid(0, 0)
+    left = size - 1
+    while left:
+        branch, seed = draw.choice([1, 1, draw.randint(1, left)]), draw.random()
+        left -= branch
+        os.fork() or live(random.Random(seed), branch)
+    if leaves == "last":
+        os.setpgid(0, 0)
+    os.write(1, b"+")
+    while not os.path.exists("go"):
+        time.sleep(0.02)
+    time.sleep(draw.choice([0, draw.random(), 1]))
+    os.write(1, b"-")
+    os._exit(0)
+
+
+def test_every_process_finishes_whatever_its_group_and_whenever_the_others_exit(scene):
+    scene.serve("--pause", "100ms", "--run", "10ms")
+    jobs = [scene.launch("bg", sys.executable, "-S", __file__, str(seed)) for seed in range(12)]
+    eventually(lambda: all(read(job.log) == "+" * 20 for job in jobs), "the families are grown")
+    scene.launch("fg", "sleep", "600")
+    touch("go")
+    eventually(lambda: not any(job.states() for job in jobs), "they end")
+    assert (finished := [read(job.log).count("-") for job in jobs]) == [20] * len(jobs), finished
+
+
+if sys.argv[1:]:
+    live(random.Random(sys.argv[1]), 20)
 run_tests(globals())
