@@ -17,6 +17,7 @@
 11. A pause is lengthened by no more than twice the time that stopping took.
 12. A held job gets no turns while there's foreground work. It only runs then for the sake of rule 3 or 5.
 13. A refused hold or release changes nothing.
+14. If nobody else signals a job, throttling never gets any of its processes killed. This outranks rules 4 and 12.
 
 ## Other rules
 ### Jobs
@@ -26,7 +27,7 @@
 - Job numbers go on from the highest log in the folder. A job's log is never removed, and a refused launch leaves none. A log's mode is 600, less the daemon's umask, whatever the caller's is.
 - Limits that README.md doesn't list, such as that on pending signals, are the daemon's.
 - A process that someone else stopped while it was running isn't continued, even if the foreground is waiting for it and the status says that it's favored. But a `kill -STOP` that comes during a pause is undone by the daemon's next SIGCONT.
-- A process is only stopped once its parent has stopped, or if it's an orphan, its group's leader. So it runs on while that one is stuck in a call that can't be interrupted.
+- A process is only stopped once its parent has stopped. An orphan or a job's command waits for each member of its group whose parent is in another of the job's groups, or for that parent if the member has exited. So it runs on while one of those is stuck in a call that can't be interrupted.
 - At the default rhythm, a job that's up to 100 processes deep gets less than half of its free speed.
 - Stopping a job takes a moment for each generation, and its deepest processes run on meanwhile. So a pause is lengthened by twice the time that stopping takes, for all jobs, up to three times its own length. A look waits up to 30 ms for one generation and spends up to 200 ms on them all, and leaves the rest to the next.
 - A process that the daemon may not signal, such as one under sudo, runs on along with its children, and its job is reported.

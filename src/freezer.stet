@@ -4,6 +4,7 @@ import io
 import json { Json }
 import tasks
 import unix { SignalKind }
+import ./kin { Kin }
 import ./processes { Details, ProcessId }
 
 // A job is stopped a generation at a time, for as long as that gets anywhere. Any that are left
@@ -54,17 +55,43 @@ pub spec fn forgets_none(before: [ProcessId], now: [ProcessId]) -> Bool {
   every id in before { now.has(id) or was_sent(id, :cont) }
 }
 
-// Its parent was found to have stopped, or isn't one of `all`.
-spec fn is_unwatched(child: Details, all: [Details]) -> Bool {
-  if all.any(process => process.id.pid == child.parent) {
-    processes.is_at_rest(child.parent) returned true
+// Its parent was found to have stopped. If that isn't one of `live`, so was every member of its
+// group that has a parent in another, or that parent if the member has exited.
+spec fn is_safe_to_stop(child: Details, live: [Details], exited: [Details]) -> Bool {
+  if live.any(process => process.id.pid == child.parent) {
+    was_found_stopped(child.parent, live)
+  } else {
+    (every member in live {
+      if is_tie_of(child, member, live) { was_found_stopped(member.id.pid, live) }
+    })
+      and every member in exited {
+        if is_tie_of(child, member, live) { was_found_stopped(member.parent, live) }
+      }
   }
 }
 
-// It wasn't stopped at this look, because its parent or its group's leader hadn't stopped yet.
+spec fn was_found_stopped(pid: Int, live: [Details]) -> Bool {
+  any process in live {
+    process.id.pid == pid and processes.has_stopped(process) returned true
+  }
+}
+
+spec fn is_tie_of(process: Details, member: Details, live: [Details]) -> Bool {
+  member.session == process.session
+    and member.group == process.group
+    and (any parent in live { parent.id.pid == member.parent })
+    and every parent in live {
+      if parent.id.pid == member.parent {
+        parent.session == member.session and parent.group != member.group
+      }
+    }
+}
+
+// It wasn't stopped at this look, because its parent or another in its session hadn't stopped yet.
 pub spec fn was_put_off(process: Details) -> Bool {
-  processes.is_at_rest(process.parent) returned false
-    or processes.is_at_rest(process.group) returned false
+  any processes.has_stopped(elder) returned false {
+    elder.id.pid == process.parent or elder.session == process.session
+  }
 }
 
 // It's the time between two readings of the clock in this call, or zero if nothing was stopped.
@@ -114,8 +141,12 @@ pub fn Freezer.open(record_file: Path) -> Freezer {
 }
 
 // Stops these processes, and continues any others that it had stopped. Returns those that this user
-// may not stop.
-pub fn Freezer.freeze_only(edit self, wanted: [Details]) -> List<ProcessId> {
+// may not stop. `exited` has any children of theirs that are waiting to be reaped.
+pub fn Freezer.freeze_only(
+  edit self,
+  wanted: [Details],
+  exited: [Details] = [],
+) -> List<ProcessId> {
   claim before ProcessControl.signal_exact(pid, start_time, signal) {
     if signal == :stop {
       wanted.any(process => process.id == ProcessId { pid, start_time })
@@ -132,11 +163,11 @@ pub fn Freezer.freeze_only(edit self, wanted: [Details]) -> List<ProcessId> {
     }
   }
 
-  // No process is stopped while its parent could still see that happen.
+  // No process is stopped while its parent could see that happen, or an exit could get it killed.
   claim before ProcessControl.signal_exact(pid, start_time, signal) {
     if signal == :stop {
       any child in wanted {
-        child.id == ProcessId { pid, start_time } and is_unwatched(child, wanted)
+        child.id == ProcessId { pid, start_time } and is_safe_to_stop(child, wanted, exited)
       }
     }
   }
@@ -157,14 +188,14 @@ pub fn Freezer.freeze_only(edit self, wanted: [Details]) -> List<ProcessId> {
 
   @thaw_except(Set.of(wanted.map(process => process.id)))
 
-  @stop_in_order(wanted)
+  @stop_in_order(wanted, exited)
 }
 
 // One that someone else has stopped is left out, so it isn't continued later either.
-fn Freezer.stop_in_order(edit self, wanted: [Details]) -> List<ProcessId> {
+fn Freezer.stop_in_order(edit self, wanted: [Details], exited: [Details]) -> List<ProcessId> {
   claim before ProcessControl.signal_exact(pid, start_time, signal) {
     signal == :stop and any child in wanted {
-      child.id == ProcessId { pid, start_time } and is_unwatched(child, wanted)
+      child.id == ProcessId { pid, start_time } and is_safe_to_stop(child, wanted, exited)
     }
   }
 
@@ -183,9 +214,10 @@ fn Freezer.stop_in_order(edit self, wanted: [Details]) -> List<ProcessId> {
   claim if succeeds { is_time_stopping(@time_taken) }
 
   var pending = wanted.filter(process => process.state == :running)
-  pids = Set.of(wanted.map(process => process.id.pid))
+  family = Kin.of(wanted, exited)
   var denied = List<ProcessId>()
   var unsent = Set<Int>()
+  var on_their_way = List<Details>()
   start = Clock.monotonic()
   var last_stop = start
   while not pending.is_empty() {
@@ -204,17 +236,23 @@ fn Freezer.stop_in_order(edit self, wanted: [Details]) -> List<ProcessId> {
     invariant Clock.monotonic() returned start and Clock.monotonic() returned last_stop
     invariant last_stop == start or not sends_no_stop()
 
-    (ready, later) = split_ready(pending, pids, unsent)
+    (ready, later) = split_ready(pending, family, unsent)
     if not ready.is_empty() {
       denied.append(@stop(ready.map(process => process.id)))
       last_stop = Clock.monotonic()
+      on_their_way.extend(ready)
     }
 
     pending = later
     unsent = Set.of(pending.map(process => process.id.pid))
     now = Clock.monotonic()
     if now - last_stop >= max_wait_for_a_generation or now - start >= max_time_stopping { break }
-    if ready.is_empty() { _ = tasks.sleep(max(least_nap, (now - last_stop) / 4)) }
+    if not ready.is_empty() { continue }
+
+    // The rest may be waiting for one that has exited, or for each other.
+    if on_their_way.is_empty() { break }
+    on_their_way.retain(process => not processes.is_at_rest(process.id.pid))
+    if not on_their_way.is_empty() { _ = tasks.sleep(max(least_nap, (now - last_stop) / 4)) }
   }
 
   @time_taken = last_stop - start
@@ -225,7 +263,7 @@ fn Freezer.stop_in_order(edit self, wanted: [Details]) -> List<ProcessId> {
 // the pids that an earlier pass put off, which it's no use asking about.
 fn split_ready(
   pending: [Details],
-  pids: Set<Int>,
+  family: Kin,
   unsent: Set<Int>,
 ) -> (List<Details>, List<Details>) {
   claim if succeeds {
@@ -234,46 +272,34 @@ fn split_ready(
         pending.has(process) and (was_put_off(process) or not unsent.is_empty())
       })
       and every process in result.0 {
-        pending.has(process)
-          and if pids.has(process.parent) { processes.is_at_rest(process.parent) returned true }
+        pending.has(process) and have_stopped(family.elders_of(process))
       }
   }
 
-  var at_rest = Map<Int, Bool>()
+  var answers = Map<Details, Bool>()
   var ready = List<Details>(), later = List<Details>()
   for at, process in pending {
-    invariant every pid, answer in at_rest { processes.is_at_rest(pid) returned answer }
+    invariant every elder, answer in answers { processes.has_stopped(elder) returned answer }
     invariant every each in pending[..at] { ready.has(each) or later.has(each) }
     invariant every each in later {
       pending.has(each) and (was_put_off(each) or not unsent.is_empty())
     }
 
-    invariant every each in ready {
-      pending.has(each)
-        and if pids.has(each.parent) { processes.is_at_rest(each.parent) returned true }
-    }
+    invariant every each in ready { pending.has(each) and have_stopped(family.elders_of(each)) }
 
-    if elder_of(process, pids) is some(elder) {
-      if unsent.has(elder)
-          or not at_rest.get_or_insert_by(elder, () => processes.is_at_rest(elder)) {
-        later.push(process)
-        continue
-      }
-    }
+    is_ready = family.elders_of(process).all(elder => {
+      not unsent.has(elder.id.pid)
+        and answers.get_or_insert_by(elder, () => processes.has_stopped(elder))
+    })
 
-    ready.push(process)
+    if is_ready { ready.push(process) } else { later.push(process) }
   }
 
   (ready, later)
 }
 
-// The one of `pids` that has to stop before this process does. A parent such as a shell or su would
-// take its child's stop for Ctrl-Z. And if a parent or a group's leader were to exit just then,
-// Linux could hang up on the stopped process's group.
-fn elder_of(process: Details, pids: Set<Int>) -> Int? {
-  if pids.has(process.parent) { return process.parent }
-  if process.group != process.id.pid and pids.has(process.group) { return process.group }
-  none
+spec fn have_stopped(elders: [Details]) -> Bool {
+  every elder in elders { processes.has_stopped(elder) returned true }
 }
 
 pub fn Freezer.thaw_all(edit self) {

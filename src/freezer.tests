@@ -59,16 +59,18 @@ fn show_thread(pid: Int, thread: Int, state: Str) {
   Fs.files["/proc/{pid}/task/{thread}/stat"] = stat.into_bytes()
 }
 
-test "a process waits for every thread of its parent to stop, or else of its group's leader" {
+test "a process waits for every thread of its parent to stop, or else of its group's tie" {
   var freezer = frozen([])
   younger = each(Details { ..process(10), parent: 11 }, Details { ..process(10), group: 11 })
+  elder = Details { ..process(11), parent: 12 }
+  show_thread(12, 12, "T")
   show_thread(11, 11, "T")
   show_thread(11, 20, each("R", "S", "D"))
-  _ = freezer.freeze_only([younger, process(11), process(12)])
+  _ = freezer.freeze_only([younger, elder, process(12)])
   expect signals() == "stop 11, stop 12"
 
   show_thread(11, 20, "T")
-  _ = freezer.freeze_only([younger, process(11, :stopped), process(12, :stopped)])
+  _ = freezer.freeze_only([younger, Details { ..elder, state: :stopped }, process(12, :stopped)])
   freezer.thaw_all()
   expect signals() == "stop 11, stop 12, stop 10, cont 10, cont 12, cont 11"
 }
@@ -138,8 +140,9 @@ test "the time that stopping took is this look's alone, and ends with its last s
   expect freezer.time_taken == 0s
 }
 
-// `parent` picks an earlier process or none. One that `has_exited` did so after it was listed.
-data Relative { parent: u8, group: Group, has_exited: Bool }
+// `parent` picks an earlier process or none. One that has exited hasn't been reaped.
+data Relative { parent: u8, group: Group, exited: Exit? }
+type Exit = before_listing | after_listing
 type Group = Int where 0 <= it < 4
 type Relatives = List<Relative> where it.size <= 10
 
@@ -148,29 +151,31 @@ fn family_of(relatives: Relatives) -> List<Details> {
     ..process(100 + at),
     parent: 99 + Int(relatives[at].parent) % (at + 1),
     group: 100 + relatives[at].group,
+    state: if relatives[at].exited is none { :running } else { :exited },
   })
 }
 
-// Linux hangs up on a group that has a stopped process when it loses its last member whose parent
-// is in another of the session's groups. Any process that isn't `stopped` may exit.
-fn may_be_hung_up_on(process: Details, live: [Details], stopped: [Int]) -> Bool {
-  tied = live.filter(each => {
+fn live_in(family: [Details]) -> List<Details> { family.filter(each => each.state != :exited) }
+
+// Linux hangs up on a group that has a stopped process when a member or its parent in another of
+// the session's groups exits, unless it still has such a pair alive. Any that isn't `stopped` may.
+fn may_be_hung_up_on(process: Details, family: [Details], stopped: [Int]) -> Bool {
+  tied = family.filter(each => {
     each.group == process.group
-      and live.any(parent => parent.id.pid == each.parent and parent.group != each.group)
+      and live_in(family).any(parent => parent.id.pid == each.parent and parent.group != each.group)
   })
 
-  not tied.is_empty()
-    and not tied.any(each => stopped.has(each.id.pid) and stopped.has(each.parent))
+  not tied.any(each => stopped.has(each.id.pid) and stopped.has(each.parent))
+    and tied.any(each => each.state != :exited or not stopped.has(each.parent))
 }
 
-// Like `apply_stops`, and checks that it's safe for any of those that are on their way to come
-// first.
-fn apply_safe_stops(live: [Details]) {
+// Like `apply_stops`, and checks that any of those that are on their way may safely come first.
+fn apply_safe_stops(family: [Details]) {
   var stopped = List<Int>()
   while tasks.sleep(1ms) is :woke {
-    sent = live.filter(each => is_frozen(each.id.pid))
+    sent = live_in(family).filter(each => is_frozen(each.id.pid))
     for each in sent {
-      expect not may_be_hung_up_on(each, live, stopped + [each.id.pid])
+      expect not may_be_hung_up_on(each, family, stopped + [each.id.pid])
     }
 
     stopped = sent.map(each => each.id.pid)
@@ -178,44 +183,50 @@ fn apply_safe_stops(live: [Details]) {
   }
 }
 
-fn as_it_is_now(listed: Details) -> Details {
-  Details { ..listed, state: if is_frozen(listed.id.pid) { :stopped } else { :running } }
-}
-
 test "at no moment of a pause or a thaw could an exit get a process hung up on" (
   relatives: Relatives,
   is_listed_backwards: Bool,
 ) {
   sim.set_max_delay(0ms)
-  listed = family_of(relatives)
-  live = listed.filter(each => not relatives[each.id.pid - 100].has_exited)
+  family = family_of(relatives)
+  live = live_in(family)
   Process.live_pids = live.map(each => each.id.pid)
-  for member in listed {
-    show_thread(member.id.pid, member.id.pid, if live.has(member) { "S" } else { "Z" })
+  for each in family {
+    show_thread(each.id.pid, each.id.pid, if live.has(each) { "S" } else { "Z" })
   }
 
   var freezer = frozen([])
   _ = tasks.race(
     () => {
-      for seen in [listed, live] {
-        wanted = seen.map(as_it_is_now)
-        _ = freezer.freeze_only(if is_listed_backwards { wanted.reversed() } else { wanted })
+      for is_first_look in [true, false] {
+        var listed = copy family
+        for at, edit each in listed {
+          if is_first_look and relatives[at].exited == :after_listing { each.state = :running }
+          if is_frozen(each.id.pid) { each.state = :stopped }
+        }
+
+        if is_listed_backwards { listed.reverse() }
+        _ = freezer.freeze_only(live_in(listed), listed.filter(each => each.state == :exited))
         _ = tasks.sleep(2ms)
       }
     },
-    () => apply_safe_stops(live),
+    () => apply_safe_stops(family),
   )
 
   // Unless a line of descent leads back to a group that it had left, all of them can be stopped.
   var stopped = live.map(each => each.id.pid).filter(is_frozen)
-  if live.all(child => live.all(each => each.id.pid != child.parent or each.group <= child.group)) {
+  if family.all(
+    child => live.all(each => each.id.pid != child.parent or each.group <= child.group)
+  ) {
     expect stopped.size == live.size
   }
 
   freezer.thaw_all()
   for sent in Process.sent_signals.filter(each => each.what == :cont) {
     stopped.retain(pid => pid != sent.pid)
-    expect not live.any(each => stopped.has(each.id.pid) and may_be_hung_up_on(each, live, stopped))
+    expect not live.any(
+      each => stopped.has(each.id.pid) and may_be_hung_up_on(each, family, stopped)
+    )
   }
 }
 

@@ -73,6 +73,12 @@ fn find(pid: Int) -> Details? {
 // sent.
 pub fn is_at_rest(pid: Int) -> Bool { threads_of(pid).all(thread => thread.state != :running) }
 
+// Whether it's at rest and still there. One that has exited has left its children to someone else.
+pub fn has_stopped(process: Details) -> Bool {
+  live = threads_of(process.id.pid).filter(thread => thread.state != :exited)
+  not live.is_empty() and live.all(thread => thread.state == :stopped)
+}
+
 fn threads_of(pid: Int) -> List<Details> {
   list_numbers("/proc/{pid}/task").filter_map(id => read_stat("/proc/{pid}/task/{id}/stat"))
 }

@@ -187,7 +187,8 @@ pub fn Throttler.throttle(edit self, everyone: [Details], now: MonotonicTime) {
     every member in job.members { wanted.has(member) }
   }
 
-  for denied in @freezer.freeze_only(wanted) {
+  exited = everyone.filter(process => process.state == :exited)
+  for denied in @freezer.freeze_only(wanted, exited) {
     for job in paused {
       if job.members.any(member => member.id == denied) { @unstoppable.add(job.id) }
     }
