@@ -18,11 +18,13 @@
 12. A held job gets no turns while there's foreground work. It only runs then for the sake of rule 3 or 5.
 13. A refused hold or release changes nothing.
 14. If nobody else signals a job, throttling never gets any of its processes killed. This outranks rules 4 and 12.
+15. A job isn't reported as ended while any process is left in its session.
 
 ## Other rules
 ### Jobs
 - A job is a session, with every process group in it. Its processes are signaled one by one, because a group's number may come to mean someone else's group, and a process's number with its start time can't.
 - A job lasts until the last process in its session has ended, and its exit code is its command's. A process that starts a session of its own becomes an outsider.
+- A job's end is only reported once the daemon has caught up with all the processes being started on the machine, so tens of thousands a second may delay it. A process that /proc hides, as with `hidepid`, isn't counted.
 - Interrupting `--wait` leaves the job running. To end a job, signal it yourself, as with `pkill -s PID`. If you kill just its command during a pause, Linux sends SIGHUP to any other process groups that it had made.
 - Job numbers go on from the highest log in the folder. A job's log is never removed, and a refused launch leaves none. A log's mode is 600, less the daemon's umask, whatever the caller's is.
 - Limits that README.md doesn't list, such as that on pending signals, are the daemon's.
@@ -42,7 +44,7 @@
 - Linux keeps most signals, such as SIGTERM, from a stopped process until it's continued. So to end a held job during foreground work, release it too, or use SIGKILL.
 
 ### Locks
-- The daemon looks every 50 ms while there's foreground work, and every second otherwise. Throttling begins with a pause.
+- The daemon looks every 50 ms while there's foreground work, and every second otherwise. While a job that should be stopped keeps showing new processes, it looks again at once, for up to 10 ms more. Throttling begins with a pause.
 - While the locks and the processes stay as they are, the daemon uses less than a fifth of a core with 15,000 files open. Relief still begins within half a second of the wait, ends within half a second of the release, and follows a lock that passes to another process. Before Linux 6.2, which began to show how many descriptors a process has, the daemon uses about a twentieth of a core more, and may pass that bound on a slow machine.
 - For that, it only reads all the descriptors of a new process, and everyone's when a job's wait begins or a lock leaves its holder. A process may also come by a lock with no such sign, as when it's sent a descriptor that the sender keeps, or that was on its way for a while. With 15,000 files open, that's noticed within half a second, or about four seconds if the process has just closed another descriptor, and the new one either takes over that number or has none of the eight lowest that were free. Both times grow with the number of files, and the second is up to twice as long while many needed locks are held.
 - A job is favored as a whole, and so is whatever any of its processes waits for. A chain goes on through an outside process that's waiting for a job. It ends at an outsider that holds an OFD lock, or whose child does the waiting, as with `flock -o`. That outsider is reported, and the job behind it stays throttled.

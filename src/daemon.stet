@@ -9,7 +9,7 @@ import unix { SignalKind }
 import ./callers { CallerId, Callers }
 import ./freezer { Freezer, forgets_none, is_thawed_except, sends_no_stop, was_sent }
 import ./home
-import ./jobs { JobId }
+import ./jobs { Job, JobId }
 import ./launcher { Launcher }
 import ./processes { ProcessId, Scanner }
 import ./protocol { Hold, Launch, Reply }
@@ -17,6 +17,11 @@ import ./rhythm { Rhythm }
 import ./status
 import ./throttler { Throttler }
 import ./warnings { Warnings }
+
+// A short-lived process may have handed on to another by the time that its stop is sent. So a look
+// is repeated at once while that may have happened, within both of these limits.
+const max_repeated_looks = 20
+const max_time_repeating = 10ms
 
 type Daemon {
   throttler: Throttler,
@@ -158,7 +163,7 @@ fn Daemon.do_round(edit self) {
 
   // A daemon that can't see the locks, or can't keep its record, mustn't hold anything back.
   var suspension: Text? = none
-  @look() catch e {
+  @look_until_caught_up() catch e {
     @thaw_all()
     suspension = "throttling is suspended: {e}"
   }
@@ -215,6 +220,15 @@ fn Daemon.thaw_all(edit self) {
   @throttler.thaw_all() catch e { Log.line("can't thaw: {e}") }
 }
 
+fn Daemon.look_until_caught_up(edit self) {
+  @look()
+  start = Clock.monotonic()
+  for _ in 0..max_repeated_looks {
+    if not @throttler.may_be_outrun() or Clock.monotonic() - start >= max_time_repeating { break }
+    @look()
+  }
+}
+
 fn Daemon.look(edit self) {
   claim is_thawed_except(@throttler.freezer.stopped)
   claim forgets_none(old @throttler.freezer.stopped, @throttler.freezer.stopped)
@@ -228,7 +242,10 @@ fn Daemon.look(edit self) {
   }
 
   everyone = @scanner.scan(Set.of(@throttler.jobs.map(job => job.session)), Clock.monotonic())
-  for id in @throttler.update_jobs(everyone) {
+  over = @throttler.update_jobs(everyone)
+  empty = processes.find_empty(Set.of(over.map(job => Int(job.session))))
+  for Job { id, session, .. } in over {
+    if not empty.has(session) { continue }
     exit_code = @launcher.reap(id) else continue
     @throttler.remove(id)
     Log.line("job {Int(id)} ended with exit code {exit_code}")

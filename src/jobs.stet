@@ -23,6 +23,8 @@ pub type Job {
   pub readonly members: List<Details> = [],
   // A held job gets no turns while it's throttled.
   pub readonly is_held: Bool = false,
+  // Whether the latest update found a new member, or none at all. Others may have been born since.
+  pub readonly is_in_flux: Bool = false,
   was_empty: Bool = false,
 }
   claim every member in @members { member.session == @session }
@@ -39,18 +41,20 @@ pub fn Job.new(
 
 pub fn Job.set_hold(edit self, is_held: Bool) { @is_held = is_held }
 
-// Takes the job's members from a list of all processes, and returns whether the job is over.
+// Takes the job's members from a list of all processes, and returns whether the job seems over.
 //
-// A listing of /proc can miss a process that's born while its parent exits, so a job is only over
-// once it has been empty twice in a row.
+// A listing of /proc can miss a process that's born while its parent exits. Making sure takes a
+// search, which is only worth it once the job has been empty twice in a row.
 pub fn Job.update(edit self, everyone: [Details]) -> Bool {
   claim @is_update_of(old self, everyone)
   claim if result { @members.is_empty() }
 
+  before = Set.of(@members.map(member => member.id))
   @members = everyone.filter(process => process.session == @session and process.state != :exited)
-  is_over = @was_empty and @members.is_empty()
+  @is_in_flux = @members.is_empty() or @members.any(member => not before.has(member.id))
+  seems_over = @was_empty and @members.is_empty()
   @was_empty = @members.is_empty()
-  is_over
+  seems_over
 }
 
 // It's the same job, and its members are just the live processes in its session.

@@ -10,7 +10,11 @@ fn with_machine(scene: fn()) {
     main,
     autostart: false,
     settings: ["THROTTLE_DIR=/run/throttle"],
-    files: [("/proc/locks", ""), ("/proc/sys/kernel/random/boot_id", "boot\n")],
+    files: [
+      ("/proc/locks", ""),
+      ("/proc/loadavg", "0.00 0.00 0.00 1/9 9\n"),
+      ("/proc/sys/kernel/random/boot_id", "boot\n"),
+    ],
     scene,
   )
 }

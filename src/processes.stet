@@ -20,39 +20,103 @@ pub data Details {
   thread_count: Int,
   // If its first thread has ended before the others, this is one of those.
   stand_in: Int? = none,
+  // Threads take their numbers from among the pids, and /proc has them too, though unlisted.
+  is_later_thread: Bool = false,
 }
 
 // The number under which /proc shows its open files. A thread that has ended has none.
 pub fn Details.live_thread(self) -> Int { @stand_in else @id.pid }
 
 // A workstation has hundreds of processes, and reading them all at each look would slow the
-// foreground down. So those in other sessions are only read again after this long.
+// foreground down. So those that have exited or are in other sessions are only read again after
+// this long.
 const refresh_interval = 1s
 
 pub type Scanner { known: Map<Int, Details> = Map(), refreshed: MonotonicTime? = none }
 
 pub fn Scanner.new() -> Scanner { Scanner {} }
 
-// Every process that this user may see. Those in the `watched` sessions are always up to date.
+// Every process that this user may see, but for those that init has yet to reap. Live ones in the
+// `watched` sessions are always up to date.
 pub fn Scanner.scan(edit self, watched: Set<Int>, now: MonotonicTime) -> List<Details> {
   if not (@refreshed is some(time) and now - time < refresh_interval) {
     @known.clear()
     @refreshed = now
   }
 
-  var found = List<Details>()
-  for name in io.list_names("/proc") {
-    pid = name.to_int() else continue
-    if @known.get(pid) is some(process) and not watched.has(process.session) {
-      found.push(process)
+  newest = newest_pid()
+  var found = Map<Int, Details>()
+  for pid in list_pids() {
+    if @known.get(pid) is some(process)
+        and (process.state == :exited or not watched.has(process.session)) {
+      found[pid] = process
     } else if find(pid) is some(process) {
-      found.push(process)
+      found[pid] = process
     }
   }
 
-  @known = Map.of(found, process => (process.id.pid, process))
-  found
+  @known = found
+  for process in born_after(newest).found { @known[process.id.pid] = process }
+
+  // An init that's slow to reap may have thousands, which would make the rest out of date.
+  @known.filter_map((_, each) => if each.state == :exited and each.parent == 1 {
+    none
+  } else {
+    some(each)
+  })
 }
+
+// Those of these sessions that are sure to have no live process, and so never will again.
+//
+// A listing can miss every one of a line of processes that each start the next and exit. But once a
+// process has been found dead, all its children have their pids. So none is missed if each pid is
+// read after its parent's, until there are no more. The second listing is for a child that had been
+// given its pid at the start, but wasn't in /proc yet.
+pub fn find_empty(sessions: Set<Int>) -> Set<Int> {
+  if sessions.is_empty() { return Set() }
+
+  newest = newest_pid()
+  listed = Set.of(list_pids())
+  first = listed.keys().filter_map(find)
+  second = list_pids().filter(pid => not listed.has(pid)).filter_map(find)
+  births = born_after(newest)
+  if not births.is_complete { return Set() }
+
+  live = (first + second + births.found).filter(process => process.state != :exited)
+  sessions.difference(Set.of(live.map(process => process.session)))
+}
+
+data Births { found: List<Details>, is_complete: Bool }
+
+// So that no storm of new processes holds a look up, it only tries to catch up for so long.
+const max_tries_to_catch_up = 16
+const max_births_to_read = 4000
+
+// Linux gives pids out in order, until it starts again from the lowest.
+fn born_after(pid: Int) -> Births {
+  var found = List<Details>()
+  var last_read = pid
+  for _ in 0..max_tries_to_catch_up {
+    newest = newest_pid()
+    if newest == last_read { return Births { found, is_complete: true } }
+    if newest < last_read or newest - pid > max_births_to_read { break }
+
+    for next in last_read + 1..=newest {
+      if find(next) is some(process) and not process.is_later_thread { found.push(process) }
+    }
+
+    last_read = newest
+  }
+
+  Births { found, is_complete: false }
+}
+
+fn newest_pid() -> Int {
+  path: Path = "/proc/loadavg"
+  io.read_text(path).words().last()?.to_int() else fail io.error(path, :invalid)
+}
+
+fn list_pids() -> List<Int> { io.list_names("/proc").filter_map(name => name.to_int()) }
 
 fn find(pid: Int) -> Details? {
   process = try read_stat("/proc/{pid}/stat")
@@ -132,5 +196,7 @@ fn parse_stat(stat: [u8]) -> Details? {
     group: try fields[2].to_int(),
     session: try fields[3].to_int(),
     thread_count: try fields[17].to_int(),
+    // It has no signal to send its parent when it ends.
+    is_later_thread: fields.get(35) == "-1",
   }
 }

@@ -1,7 +1,13 @@
 import system { FakeDisk }
 import unix
 
-with Fs, Disk, FileInfo, FileControl = FakeDisk.new()
+fn disk() -> FakeDisk {
+  var fake = FakeDisk.new()
+  fake.files["/proc/loadavg"] = copy "0.00 0.00 0.00 1/9 43\n".bytes
+  fake
+}
+
+with Fs, Disk, FileInfo, FileControl = disk()
 
 fn stat_line(name: [u8], state: Str, thread_count: Int) -> List<u8> {
   rest = "7 41 40 0 -1 4194304 101 0 0 0 0 0 0 0 20 0 {thread_count} 0 6284 3133440 417\n"
@@ -63,4 +69,81 @@ test "only the watched sessions are read at every scan" {
 
   Fs.files["/proc/42/stat"] = stat_line("cat", "Z", 1)
   expect scanner.scan(Set(), start + 1s)[0].state == :exited
+}
+
+// Session 40 has a line of processes that each start the next and exit. Linux gives a child its pid
+// some time before it shows it, and an outsider's threads take pids too.
+type Event = takes_pid | shows_child | exits | outsider_takes_pid
+type Burst = Int where 0 <= it <= 12
+
+// Before each call it plays a burst of events, and during a listing another.
+type Relay {
+  bursts: List<Burst>,
+  has_outsider: Bool,
+  newest: Int,
+  shown: Set<Int>,
+  threads: Set<Int> = Set(),
+  parent: Int,
+  child: Int = 0,
+  event_count: Int = 0,
+}
+
+const highest_pid = 999
+
+fn Relay.take_pid(edit self) -> Int {
+  @newest = if @newest == highest_pid { 300 } else { @newest + 1 }
+  @newest
+}
+
+fn Relay.play_burst(edit self) {
+  for _ in 0..(@bursts.pop() else 0) {
+    match Event.all[@event_count % Event.all.size] {
+      :takes_pid => @child = @take_pid()
+      :shows_child => { _ = @shown.add(@child) }
+      :exits => { _ = @shown.swap_remove(replace(edit @parent, @child)) }
+      :outsider_takes_pid => if @has_outsider { @threads.add(@take_pid()) }
+    }
+
+    @event_count += 1
+  }
+}
+
+Relay is Fs {
+  forward begin, write, list_with_stat, stat_path, prefetch, mkdir, mkdir_above, rename, remove
+
+  fn list(edit self, _at: system.At) -> Fs.list {
+    before = copy @shown
+    @play_burst()
+    :ok(before.intersection(@shown).keys().map(pid => "{pid}"))
+  }
+
+  fn read(edit self, at: system.At, _max_bytes: Int) -> Fs.read {
+    @play_burst()
+    :path(path) = at else panic("it's read by its path")
+    pid = path.display().split('/').get(2)?.to_int()
+      else return :ok(concat(["0 0 0 1/9 {@newest}"]))
+    if not @shown.has(pid) and not @threads.has(pid) { return :failed(:missing) }
+
+    (session, exit_signal) = if @shown.has(pid) { (40, 17) } else { (50, -1) }
+    :ok(concat([
+      "{pid} (sh) R 1 {session} {session}{" 0".repeat(13)} 1 0 7{" 0".repeat(15)} {exit_signal}\n",
+    ]))
+  }
+}
+
+type Bursts = List<Burst> where it.size <= 40
+
+test "a session is never taken for empty while it has a process, however those come and go" (
+  bursts: Bursts,
+  has_outsider: Bool,
+) {
+  first = each(500, highest_pid - 3)
+  with Fs = Relay { bursts, has_outsider, newest: first, shown: Set.of([first]), parent: first } {
+    expect not find_empty(Set.of([40, 60])).has(40)
+    expect Scanner.new().scan(Set(), Clock.monotonic()).all(process => process.session == 40)
+
+    // One that is empty is known to be, once things have settled.
+    while not Fs.bursts.is_empty() { _ = newest_pid() }
+    expect find_empty(Set.of([40, 60])) == Set.of([60])
+  }
 }

@@ -67,14 +67,14 @@ pub fn Throttler.set_hold(edit self, id: JobId, is_held: Bool) {
   @jobs[at].set_hold(is_held)
 }
 
-// Finds each job's processes, and returns the jobs that are over.
-pub fn Throttler.update_jobs(edit self, everyone: [Details]) -> List<JobId> {
+// Finds each job's processes, and returns the jobs that seem over.
+pub fn Throttler.update_jobs(edit self, everyone: [Details]) -> List<Job> {
   claim @jobs.size == (old @jobs).size
   claim every at, job in @jobs { job.is_update_of((old @jobs)[at], everyone) }
 
-  var over = List<JobId>()
+  var over = List<Job>()
   for edit job in @jobs {
-    if job.update(everyone) { over.push(job.id) }
+    if job.update(everyone) { over.push(job) }
   }
 
   over
@@ -179,9 +179,9 @@ pub fn Throttler.throttle(edit self, everyone: [Details], now: MonotonicTime) {
 
   @waits = @tracer.trace(everyone, @jobs, now)
   @turn = if jobs.has_foreground(@jobs) { @rhythm.turn_at(now, @turn) } else { none }
-  phase = @turn?.phase else return @freezer.thaw_all()
+  if @turn is none { return @freezer.thaw_all() }
 
-  paused = relief.throttled(@jobs, @waits).filter(job => phase == :pause or job.is_held)
+  paused = @paused_jobs()
   wanted = paused.flat_map(job => job.members)
   prove every job in paused {
     every member in job.members { wanted.has(member) }
@@ -195,6 +195,15 @@ pub fn Throttler.throttle(edit self, everyone: [Details], now: MonotonicTime) {
   }
 
   @turn = @turn.map(turn => @rhythm.make_up_for(@freezer.time_taken, turn))
+}
+
+fn Throttler.paused_jobs(self) -> List<Job> {
+  relief.throttled(@jobs, @waits).filter(job => @turn?.phase == :pause or job.is_held)
+}
+
+// Whether a job that's meant to be stopped may have started a process that the last look missed.
+pub fn Throttler.may_be_outrun(self) -> Bool {
+  @jobs.any(job => job.is_in_flux) and @paused_jobs().any(job => job.is_in_flux)
 }
 
 spec fn is_in(id: ProcessId, group: [Job]) -> Bool {

@@ -30,9 +30,9 @@ def follow(scene, steps, *command):
     os.remove("count")
 
 
-def write_again():
+def write_again(work=""):
     with open("again", "w") as script:
-        script.write(AGAIN)
+        script.write(AGAIN.replace("echo", f"{work}echo"))
     os.chmod("again", 0o755)
 
 
@@ -95,8 +95,8 @@ def test_a_job_still_ends_promptly_while_others_fork(scene):
     eventually(lambda: "No jobs" in scene.status(), "the relay ends")
 
 
-def test_a_relay_is_throttled_and_can_be_held(scene):
-    write_again()
+def test_a_relay_whose_steps_last_a_few_ms_is_throttled_and_can_be_held(scene):
+    write_again("sleep 0.003; ")
     scene.serve()
     job = scene.launch("bg", "./again", "20000")
     scene.launch("fg", "sleep", "600")
