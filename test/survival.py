@@ -2,10 +2,12 @@
 """A throttled job has to finish all the work that it does unthrottled."""
 import os
 import random
+import shutil
+import subprocess
 import sys
 import time
 
-from harness import eventually, read, run_tests, touch
+from harness import PROGRAM, Job, eventually, read, run_tests, touch
 
 
 def test_detached_workers_outlive_the_pipeline_that_started_them(scene):
@@ -17,6 +19,22 @@ def test_detached_workers_outlive_the_pipeline_that_started_them(scene):
         scene.launch("bg", "--wait", "bash", "-c", "set -m; echo go | sh start; sleep 3")
         assert (count := len(read("done"))) == 20, f"{count} workers finished"
         os.remove("done")
+
+
+def test_a_program_finishes_under_a_debugger(scene):
+    if not shutil.which("gdb"):
+        return print("skipped, since there's no gdb")
+    scene.serve()
+    scene.launch("fg", "sleep", "99")
+    scene.launch("bg", "sh", "-c", "while :; do :; done")
+    command = ["gdb", "-batch", "-ex", "run", "--args", "sh", "-c", "sleep 2; echo done > out"]
+    caller = scene.spawn(PROGRAM, "bg", "--wait", *command, stdout=subprocess.PIPE, text=True)
+    scene.jobs.append(job := Job(caller.stdout.readline()))
+    while caller.poll() is None:
+        assert "throttled" in scene.status().splitlines()[2]
+        time.sleep(0.05)
+    assert "SIGSTOP" not in read(job.log), read(job.log)
+    assert caller.returncode == 0 and read("out") == "done\n"
 
 
 def live(draw, size):
