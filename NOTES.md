@@ -9,7 +9,7 @@
 3. A job whose lock delays foreground work runs freely, however long the chain of needs and waits is, and however many files it has open.
 4. Every other background job stays throttled while foreground work runs, and still gets its turns unless it's held.
 5. No job is left frozen when the daemon exits. After a hard kill, a restart thaws whatever it had stopped.
-6. No process of a job sees the daemon stop its child, since it could take that for Ctrl-Z.
+6. No process of a job sees the daemon stop its child, since it could take that for Ctrl-Z, and nor does a debugger. The limit is that a parent that handles SIGCHLD is told of the stop once it's continued.
 7. Nobody but the daemon's own user can launch, hold or release a job, or see the status, not even root.
 8. One caller's umask and limits reach that caller's job alone, and never the daemon or another job, even when a launch fails. The daemon may borrow the umask for the one call that starts the command.
 9. Declaring a need never creates, changes or locks the file, breaks a lease on it, or gets an outsider signaled.
@@ -32,6 +32,7 @@
 - A process is only stopped once its parent has stopped. An orphan or a job's command waits for each member of its group whose parent is in another of the job's groups, or for that parent if the member has exited. So it runs on while one of those is stuck in a call that can't be interrupted.
 - At the default rhythm, a job that's up to 100 processes deep gets less than half of its free speed.
 - Stopping a job takes a moment for each generation, and its deepest processes run on meanwhile. So a pause is lengthened by twice the time that stopping takes, for all jobs, up to three times its own length. A look waits up to 30 ms for one generation and spends up to 200 ms on them all, and leaves the rest to the next.
+- A traced process isn't stopped, and nor is any that has to wait for it, such as its descendants. Its job still reads `throttled` or `held`, with no warning. The tracer is stopped like any other process, which may hold up what it traces.
 - A process that the daemon may not signal, such as one under sudo, runs on along with its children, and its job is reported.
 
 ### Holds
@@ -82,6 +83,6 @@
 - It ignores Ctrl-Z, since that would leave jobs frozen. Other signals that would end it make it thaw them and exit with 0, apart from SIGKILL, SIGABRT, the faults and the C library's signals 32 and 33, which are hard kills. It can't catch SIGTTIN or SIGTTOU, which suspend it as SIGSTOP does.
 - If a job can't be continued as the daemon exits, that's tried once more. After that it's left in the record for a restart, and the exit code is 1.
 - If it can't read /proc or save its record, it thaws everything, says so in the log and to `status`, and keeps trying.
-- It does nothing else while it starts a program, which may have to wait for a lease. So if a stopped process has any lease, it thaws every job that isn't held for the length of a launch.
+- It does nothing else while it starts a program, which may have to wait for a lease. So if a stopped job has any lease, it thaws every job that isn't held for the length of a launch.
 - It refuses a folder that other users can enter, or that another daemon is using. Its record is in that folder, so if that's removed during a pause, a restart after a hard kill thaws nothing.
 - Log lines that nobody reads in time are dropped.

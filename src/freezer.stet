@@ -70,6 +70,10 @@ spec fn is_safe_to_stop(child: Details, live: [Details], exited: [Details]) -> B
   }
 }
 
+spec fn was_found_untraced(id: ProcessId) -> Bool {
+  any processes.is_traced(process) returned false { process.id == id }
+}
+
 spec fn was_found_stopped(pid: Int, live: [Details]) -> Bool {
   any process in live {
     process.id.pid == pid and processes.has_stopped(process) returned true
@@ -87,9 +91,10 @@ spec fn is_tie_of(process: Details, member: Details, live: [Details]) -> Bool {
     }
 }
 
-// It wasn't stopped at this look, because its parent or another in its session hadn't stopped yet.
+// It wasn't stopped at this look, because it's traced, or its parent or another in its session
+// hadn't stopped yet.
 pub spec fn was_put_off(process: Details) -> Bool {
-  any processes.has_stopped(elder) returned false {
+  processes.is_traced(process) returned true or any processes.has_stopped(elder) returned false {
     elder.id.pid == process.parent or elder.session == process.session
   }
 }
@@ -172,6 +177,11 @@ pub fn Freezer.freeze_only(
     }
   }
 
+  // A tracer would be told of the signal, and a debugger may then give up on its program.
+  claim before ProcessControl.signal_exact(pid, start_time, signal) {
+    if signal == :stop { was_found_untraced(ProcessId { pid, start_time }) }
+  }
+
   // Whatever isn't wanted any more is continued, and nothing is forgotten until it has been.
   claim every id in old @stopped {
     wanted.any(process => process.id == id) or was_sent(id, :cont)
@@ -249,7 +259,7 @@ fn Freezer.stop_in_order(edit self, wanted: [Details], exited: [Details]) -> Lis
     if now - last_stop >= max_wait_for_a_generation or now - start >= max_time_stopping { break }
     if not ready.is_empty() { continue }
 
-    // The rest may be waiting for one that has exited, or for each other.
+    // The rest may be traced, or be waiting for one that has exited, or for each other.
     if on_their_way.is_empty() { break }
     on_their_way.retain(process => not processes.is_at_rest(process.id.pid))
     if not on_their_way.is_empty() { _ = tasks.sleep(max(least_nap, (now - last_stop) / 4)) }
@@ -287,12 +297,16 @@ fn split_ready(
 
     invariant every each in ready { pending.has(each) and have_stopped(family.elders_of(each)) }
 
-    is_ready = family.elders_of(process).all(elder => {
+    is_next = family.elders_of(process).all(elder => {
       not unsent.has(elder.id.pid)
         and answers.get_or_insert_by(elder, () => processes.has_stopped(elder))
     })
 
-    if is_ready { ready.push(process) } else { later.push(process) }
+    if is_next and not processes.is_traced(process) {
+      ready.push(process)
+    } else {
+      later.push(process)
+    }
   }
 
   (ready, later)

@@ -17,12 +17,20 @@ pub fn jobs_to_thaw(jobs: [Job], stopped: Set<ProcessId>) -> List<Job> {
   has_held = jobs.any(job => job.is_held and has_member_in(job, stopped))
   members = jobs.flat_map(job => job.members)
 
+  // A process that was left running may still be stuck, as a traced one is behind its tracer.
+  paused = Set.of(
+    jobs
+      .filter(job => has_member_in(job, stopped))
+      .flat_map(job => job.members)
+      .map(member => member.id)
+  )
+
   // A daemon that can't see the locks mustn't hold anything back.
-  holders = find_holders(members.filter(member => has_held or stopped.has(member.id))) catch _ {
+  holders = find_holders(members.filter(member => has_held or paused.has(member.id))) catch _ {
     return copy jobs
   }
 
-  has_stopped_lease = holders.of_leases.has_any(stopped)
+  has_stopped_lease = holders.of_leases.has_any(paused)
 
   // Linux checks that a program or its interpreter is executable before it waits for a lease on it.
   has_leased_program = has_held and lookups.may_include_an_executable(holders.leased)

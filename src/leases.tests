@@ -40,3 +40,10 @@ test "any other job is thawed just if a stopped process has any lease" {
   expect thawed(held, other, is_pause: true).has(2)
     == [held, other].any(holding => holding is :leased_data | :leased_program)
 }
+
+test "a lease counts even if its holder was left running, as a traced one is" {
+  give(11, :leased_program)
+  var all = jobs_of([:background])
+  _ = all[0].update([actor(10).process, actor(11).process])
+  expect jobs_to_thaw(all, Set.of([actor(10).process.id])).size == 1
+}

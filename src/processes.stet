@@ -137,10 +137,21 @@ fn find(pid: Int) -> Details? {
 // sent.
 pub fn is_at_rest(pid: Int) -> Bool { threads_of(pid).all(thread => thread.state != :running) }
 
-// Whether it's at rest and still there. One that has exited has left its children to someone else.
+// Whether it's at rest, and will stay as it is. One that has exited has left its children to
+// someone else, and one that's traced may only be waiting for its tracer.
 pub fn has_stopped(process: Details) -> Bool {
   live = threads_of(process.id.pid).filter(thread => thread.state != :exited)
-  not live.is_empty() and live.all(thread => thread.state == :stopped)
+  not live.is_empty() and live.all(thread => thread.state == :stopped) and not is_traced(process)
+}
+
+// Whether a debugger or another tracer is attached to any of its threads.
+pub fn is_traced(process: Details) -> Bool {
+  folder: Path = "/proc/{process.id.pid}/task"
+  threads = if process.thread_count == 1 { [process.live_thread()] } else { list_numbers(folder) }
+  threads.any(thread => {
+    read_if_visible("{folder}/{thread}/status") is some(status)
+      and not status.contains("\nTracerPid:\t0\n")
+  })
 }
 
 fn threads_of(pid: Int) -> List<Details> {
