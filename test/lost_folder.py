@@ -1,9 +1,12 @@
 #!/usr/bin/env python3
 """Daemons whose folder is removed, as it is at a logout."""
+import itertools
+import os
 import shutil
+import signal
 import time
 
-from harness import promptly, run_tests, steadily, throttle
+from harness import Scene, eventually, promptly, run_tests, steadily, throttle
 
 
 def start_work(scene, is_held):
@@ -43,4 +46,52 @@ def test_the_first_daemons_held_job_isnt_left_frozen(scene):
     assert job.is_free()
 
 
+def check_succession(scene, lose, ending):
+    """The first daemon sleeps through the loss, until a second has a job on record."""
+    old = scene.serve()
+    start_work(scene, is_held=True)
+    throttled = start_work(scene, is_held=False)
+    # Just after a pause has begun, it isn't in the middle of a save.
+    eventually(throttled.is_free, "a turn begins")
+    eventually(throttled.is_frozen, "a pause begins")
+    old.send_signal(signal.SIGSTOP)
+    lose()
+    new = scene.serve()
+    job = start_work(scene, is_held=True)
+    if ending:
+        old.send_signal(ending)
+    old.send_signal(signal.SIGCONT)
+    steadily(job.is_frozen, "the second daemon's job stays held", seconds=1)
+    old.kill()
+    kill_and_restart(scene, new)
+    assert all(each.is_free() for each in scene.jobs)
+
+
+def check_lone_daemon(scene, lose):
+    daemon = scene.serve()
+    job = start_work(scene, is_held=True)
+    lose()
+    time.sleep(1)
+    kill_and_restart(scene, daemon)
+    assert job.is_free()
+
+
+def remove(*names):
+    return lambda: [os.remove(f"home/{name}") for name in names]
+
+
+LOSSES = {
+    "removed": lambda: shutil.rmtree("home"),
+    "renamed": lambda: os.rename("home", "elsewhere"),
+    "emptied": remove("lock", "socket", "stopped.json"),
+}
+
 run_tests(globals())
+for name, ending in itertools.product(LOSSES, [None, signal.SIGTERM]):
+    print("succession:", name, ending, flush=True)
+    with Scene() as scene:
+        check_succession(scene, LOSSES[name], ending)
+for name, lose in {**LOSSES, "without its record": remove("stopped.json")}.items():
+    print("alone:", name, flush=True)
+    with Scene() as scene:
+        check_lone_daemon(scene, lose)
