@@ -8,7 +8,7 @@
 2. Foreground work is never stopped, and nothing is stopped while there's no foreground work.
 3. A job whose lock delays foreground work runs freely, however long the chain of needs and waits is, and however many files it has open.
 4. Every other background job stays throttled while foreground work runs, and still gets its turns unless it's held.
-5. No job is left frozen when the daemon exits. After a hard kill, a restart thaws whatever it had stopped.
+5. No job is left frozen when the daemon exits. After a hard kill, a restart thaws whatever was stopped, whichever daemons used that folder before.
 6. No process of a job sees the daemon stop its child, since it could take that for Ctrl-Z, and nor does a debugger. The limit is that a parent that handles SIGCHLD is told of the stop once it's continued.
 7. Nobody but the daemon's own user can launch, hold or release a job, or see the status, not even root.
 8. One caller's umask and limits reach that caller's job alone, and never the daemon or another job, even when a launch fails. The daemon may borrow the umask for the one call that starts the command.
@@ -84,5 +84,7 @@
 - If a job can't be continued as the daemon exits, that's tried once more. After that it's left in the record for a restart, and the exit code is 1.
 - If it can't read /proc or save its record, it thaws everything, says so in the log and to `status`, and keeps trying.
 - It does nothing else while it starts a program, which may have to wait for a lease. So if a stopped job has any lease, it thaws every job that isn't held for the length of a launch.
-- It refuses a folder that other users can enter, or that another daemon is using. Its record is in that folder, so if that's removed during a pause, a restart after a hard kill thaws nothing.
+- It refuses a folder that other users can enter, or that another daemon is using.
+- It has lost its folder once `lock` there isn't the file that it locked. It notices at its next look, so one with no jobs just sleeps on. Callers of `--wait` are told that it hung up. If only its record is removed, it suspends throttling for one look, and then makes a new one.
+- It never touches the record in a folder that has replaced its own. If the folder was just emptied, a save that was already under way may still finish.
 - Log lines that nobody reads in time are dropped.

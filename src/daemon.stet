@@ -8,7 +8,7 @@ import tasks
 import unix { SignalKind }
 import ./callers { CallerId, Callers }
 import ./freezer { Freezer, forgets_none, is_thawed_except, sends_no_stop, was_sent }
-import ./home
+import ./home { Tenancy }
 import ./jobs { Job, JobId }
 import ./launcher { Launcher }
 import ./processes { ProcessId, Scanner }
@@ -37,37 +37,38 @@ pub fn serve(folder: Path, rhythm: Rhythm) {
   home.make_private(folder)
 
   // The system releases the lock however this process ends, so it's never left stale.
-  _lock = io.lock("{folder}/lock", 0s) catch io.Error { reason: :busy, .. } {
+  lock = io.lock("{folder}/lock", 0s) catch io.Error { reason: :busy, .. } {
     fail error.other("another daemon is using {folder.display()}")
   }
 
+  tenancy = Tenancy.of(folder, lock)
   sockets.receive_signals(SignalKind.all.filter(signal => signal.can_be_received), signals => {
     // With this, a log that nobody reads can't hold the loop up while jobs are stopped.
     _serving = serving.begin()
-    run_or_recover(folder, rhythm, signals)
+    run_or_recover(tenancy, rhythm, signals)
   })
 }
 
 // A panic loses what the loop knew, so its jobs are thawed from the record. That also gives a last
 // thaw that failed a second try.
-fn run_or_recover(folder: Path, rhythm: Rhythm, signals: sockets.SignalQueue) {
-  claim if succeeds { run returned _ } else { thaw_recorded(folder) called }
+fn run_or_recover(tenancy: Tenancy, rhythm: Rhythm, signals: sockets.SignalQueue) {
+  claim if succeeds { run returned _ } else { thaw_recorded(tenancy) called }
 
-  tasks.isolated(() => run(folder, rhythm, signals)) catch e {
-    _ = thaw_recorded(folder)
+  tasks.isolated(() => run(tenancy, rhythm, signals)) catch e {
+    _ = thaw_recorded(tenancy)
     fail e
   }
 }
 
 // Thaws whatever the record says is stopped, and returns a freezer that holds nothing.
-fn thaw_recorded(folder: Path) -> Freezer {
+fn thaw_recorded(tenancy: Tenancy) -> Freezer {
   claim sends_no_stop()
   claim if succeeds { Freezer.open returned _ }
   claim after Freezer.open(_) returned recorded {
     every id in recorded.stopped { was_sent(id, :cont) }
   }
 
-  var recovered = Freezer.open("{folder}/stopped.json")
+  var recovered = Freezer.open(tenancy)
   count = recovered.stopped.size
   recovered.thaw_all()
   if count > 0 {
@@ -77,7 +78,7 @@ fn thaw_recorded(folder: Path) -> Freezer {
   recovered
 }
 
-fn run(folder: Path, rhythm: Rhythm, signals: sockets.SignalQueue) {
+fn run(tenancy: Tenancy, rhythm: Rhythm, signals: sockets.SignalQueue) {
   // Whether it returns or fails, each process that it stopped has been sent a continue since.
   claim is_thawed_except([])
 
@@ -89,11 +90,12 @@ fn run(folder: Path, rhythm: Rhythm, signals: sockets.SignalQueue) {
   }
 
   // An earlier daemon's jobs are thawed first, so that no later failure can leave them frozen.
-  claim thaw_recorded(folder) called
-  claim before Callers.listen(_) { thaw_recorded(folder) returned _ }
+  claim thaw_recorded(tenancy) called
+  claim before Callers.listen(_) { thaw_recorded(tenancy) returned _ }
 
+  folder = tenancy.folder
   var daemon = Daemon {
-    throttler: Throttler.new(rhythm, thaw_recorded(folder)),
+    throttler: Throttler.new(rhythm, thaw_recorded(tenancy)),
     scanner: Scanner.new(),
     launcher: Launcher.new("{folder}/logs"),
     callers: Callers.listen("{folder}/socket"),
@@ -103,6 +105,12 @@ fn run(folder: Path, rhythm: Rhythm, signals: sockets.SignalQueue) {
   Log.line("listening in {folder.display()}")
   while daemon.wait(signals) {
     invariant is_thawed_except(daemon.throttler.freezer.stopped)
+
+    // Nobody can call it any more, and a restart couldn't thaw what it stops.
+    if tenancy.is_lost() {
+      daemon.throttler.thaw_all()
+      fail home.FolderLost { folder: folder.display() }
+    }
 
     daemon.do_round()
   }
@@ -221,6 +229,7 @@ fn Daemon.thaw_all(edit self) {
 }
 
 fn Daemon.look_until_caught_up(edit self) {
+  @throttler.freezer.check_record()
   @look()
   start = Clock.monotonic()
   for _ in 0..max_repeated_looks {

@@ -4,6 +4,7 @@ import io
 import json { Json }
 import tasks
 import unix { SignalKind }
+import ./home { Tenancy }
 import ./kin { Kin }
 import ./processes { Details, ProcessId }
 
@@ -13,8 +14,10 @@ const max_wait_for_a_generation = 30ms
 const max_time_stopping = 200ms
 const least_nap = 100us
 
+const record_name = "stopped.json"
+
 pub type Freezer {
-  record_file: Path,
+  tenancy: Tenancy,
   boot_id: Text,
   // What has been stopped and not yet continued, in the order that it was stopped.
   pub readonly stopped: List<ProcessId>,
@@ -109,16 +112,16 @@ pub spec fn is_time_stopping(taken: Duration) -> Bool {
 }
 
 // Takes over whatever an earlier daemon left stopped.
-pub fn Freezer.open(record_file: Path) -> Freezer {
+pub fn Freezer.open(tenancy: Tenancy) -> Freezer {
   claim if succeeds {
-    result.record_file == record_file
-      and (io.read(record_file, _) returned _
-        or io.read(record_file, _) failed io.Error { reason: :missing, .. })
+    result.tenancy == tenancy
+      and (io.Folder.read(_, record_name, _) returned _
+        or io.Folder.read(_, record_name, _) failed io.Error { reason: :missing, .. })
   }
 
   // It takes over just what the record lists, and only if that was written since the last boot.
   claim if succeeds {
-    every io.read(_, _) returned saved {
+    every io.Folder.read(_, _, _) returned saved {
       every record: Record {
         if json.spells(saved, record) {
           if record.boot_id == result.boot_id {
@@ -132,12 +135,13 @@ pub fn Freezer.open(record_file: Path) -> Freezer {
   }
 
   boot_id = Text(io.read_text("/proc/sys/kernel/random/boot_id").trim())
-  var freezer = Freezer { record_file, boot_id, stopped: [] }
-  saved = io.read(record_file) catch io.Error { reason: :missing, .. } { return freezer }
+  var freezer = Freezer { tenancy, boot_id, stopped: [] }
+  folder = tenancy.open()
+  saved = folder.read(record_name) catch io.Error { reason: :missing, .. } { return freezer }
 
   // A kill can't damage the record. A power cut can, but it leaves nothing to thaw.
   record = json.decode<Record>(saved) catch e {
-    Log.line("ignoring {record_file.display()}, which is damaged: {e}")
+    Log.line("ignoring {folder.name_of(record_name)}, which is damaged: {e}")
     return freezer
   }
 
@@ -316,6 +320,14 @@ spec fn have_stopped(elders: [Details]) -> Bool {
   every elder in elders { processes.has_stopped(elder) returned true }
 }
 
+// Fails if something is stopped that a restart wouldn't find.
+pub fn Freezer.check_record(self) {
+  if @stopped.is_empty() { return }
+
+  folder = @tenancy.open()
+  if not folder.exists(record_name) { fail folder.error(record_name, :missing) }
+}
+
 pub fn Freezer.thaw_all(edit self) {
   claim before send(id, signal) { signal == :cont and (old @stopped).has(id) }
   claim every id in old @stopped { was_sent(id, :cont) }
@@ -333,8 +345,8 @@ pub fn Freezer.thaw(edit self, ids: Set<ProcessId>) {
 fn Freezer.stop(edit self, ids: [ProcessId]) -> List<ProcessId> {
   // A process is on record before it's stopped, along with all that are stopped already.
   claim before send(id, _) {
-    last save_record(file, boot_id, saved) returned _
-      and file == old @record_file
+    last save_record(tenancy, boot_id, saved) returned _
+      and tenancy == old @tenancy
       and boot_id == old @boot_id
       and saved.has(id)
       and (old @stopped).all(each => saved.has(each))
@@ -351,7 +363,7 @@ fn Freezer.stop(edit self, ids: [ProcessId]) -> List<ProcessId> {
 
   known = Set.of(@stopped)
   stopped = @stopped + ids.filter(id => not known.has(id))
-  save_record(@record_file, @boot_id, stopped)
+  save_record(@tenancy, @boot_id, stopped)
   @stopped = stopped
 
   var denied = List<ProcessId>()
@@ -371,8 +383,8 @@ fn Freezer.thaw_except(edit self, kept: Set<ProcessId>) {
   claim sends_no_stop()
 
   // A process stays on record until it has been continued.
-  claim before save_record(file, boot_id, saved) {
-    file == old @record_file
+  claim before save_record(tenancy, boot_id, saved) {
+    tenancy == old @tenancy
       and boot_id == old @boot_id
       and every id in old @stopped { saved.has(id) or send(id, :cont) returned _ }
   }
@@ -399,22 +411,34 @@ fn Freezer.thaw_except(edit self, kept: Set<ProcessId>) {
 
   @stopped.retain(id => not thawed.has(id))
   if failure is some(latest) { fail latest }
-  save_record(@record_file, @boot_id, @stopped)
+  save_record(@tenancy, @boot_id, @stopped)
 }
 
 // Nothing is synced, since the record only has to outlast the daemon and not the machine.
-fn save_record(file: Path, boot_id: Str, stopped: [ProcessId]) {
-  claim before io.remove(_, _) { stopped.is_empty() }
-  claim before io.save(_, saved, _) {
+fn save_record(tenancy: Tenancy, boot_id: Str, stopped: [ProcessId]) {
+  claim before io.Folder.remove(_, _, _) { stopped.is_empty() }
+  claim before io.Folder.save(_, _, saved, _, _) {
     any record: Record {
       json.spells(saved, record) and record.boot_id == boot_id and record.stopped == stopped
     }
   }
 
-  claim if succeeds and not stopped.is_empty() { io.save(file, _, _) returned _ }
+  claim if succeeds and not stopped.is_empty() {
+    io.Folder.save(_, record_name, _, _, _) returned _
+  }
 
-  if stopped.is_empty() { return io.remove(file, durable: false) }
-  io.save(file, json.encode(Record { boot_id, stopped: copy stopped }), durable: false)
+  // A daemon that has lost its folder leaves the record to whichever has it now.
+  claim before io.Folder.save(_, _, _, _, _) { Tenancy.open(tenancy) returned _ }
+  claim before io.Folder.remove(_, _, _) { Tenancy.open(tenancy) returned _ }
+  claim never uses files except [Tenancy.open, io.Folder.save, io.Folder.remove]
+
+  if stopped.is_empty() {
+    folder = tenancy.open() catch home.FolderLost(_) { return }
+    return folder.remove(record_name, durable: false)
+  }
+
+  record = Record { boot_id, stopped: copy stopped }
+  tenancy.open().save(record_name, json.encode(record), durable: false)
 }
 
 type Delivery = sent | gone | denied

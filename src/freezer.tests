@@ -3,6 +3,7 @@ import sim
 import system { Disks, FakeDisk, FakeLog }
 import unix { Children, FakeProcess }
 import ./processes { State }
+import ./samples { tenancy }
 
 const boot_file = "/proc/sys/kernel/random/boot_id"
 
@@ -35,13 +36,13 @@ fn signals() -> Text {
 }
 
 fn frozen(pids: [Int]) -> Freezer {
-  var freezer = Freezer.open("stopped")
+  var freezer = Freezer.open(tenancy())
   _ = freezer.freeze_only(pids.map(pid => process(pid)))
   freezer
 }
 
 fn restart() {
-  var next = Freezer.open("stopped")
+  var next = Freezer.open(tenancy())
   next.thaw_all()
 }
 
@@ -51,7 +52,7 @@ test "what was stopped first is continued last" {
   expect signals() == "stop 10, stop 11, stop 12, cont 12, cont 10"
 
   freezer.thaw_all()
-  expect signals().ends_with("cont 10, cont 11") and not Fs.files.has("stopped")
+  expect signals().ends_with("cont 10, cont 11") and not Fs.files.has("home/stopped.json")
 }
 
 fn show_thread(pid: Int, thread: Int, state: Str) {
@@ -266,15 +267,34 @@ test "a restart signals nobody who has only inherited a pid" (has_rebooted: Bool
 
 test "a damaged record is reported, and nobody is signaled for it" {
   init = `{"boot_id":"first","stopped":[{"pid":1,"start_time":1}]}`
-  Fs.files["stopped"] = copy each("", `{"boot_id":"fir`, init).bytes
+  Fs.files["home/stopped.json"] = copy each("", `{"boot_id":"fir`, init).bytes
   restart()
   expect signals() == "" and Log.lines.any(line => line.contains("damaged"))
 }
 
 test "nothing is stopped unless it could be recorded" {
-  var freezer = Freezer.open("missing/stopped")
+  var freezer = frozen([])
+  io.make_folders("home/stopped.json")
   expect freezer.freeze_only([process(10)]) fails io.Error { .. }
   expect signals() == "" and freezer.stopped.is_empty()
+}
+
+test "a daemon that has lost its folder can only thaw, and leaves its successor's record alone" {
+  var first = frozen([10])
+  _held = io.open("home/lock")
+  if each(false, true) { io.remove_tree("home") } else { io.remove("home/lock") }
+  expect first.check_record() fails home.FolderLost { .. }
+
+  var second = Freezer.open(tenancy())
+  second.thaw_all()
+  _ = second.freeze_only([process(11)])
+  expect first.freeze_only([process(10), process(12)]) fails home.FolderLost { .. }
+  expect Freezer.open(first.tenancy) fails home.FolderLost { .. }
+  first.thaw_all()
+  expect [10, 11, 12].filter(is_frozen) == [11]
+
+  restart()
+  expect not is_frozen(11)
 }
 
 test "a failed signal doesn't keep the others frozen, and is tried again" {
@@ -298,8 +318,9 @@ fn is_frozen(pid: Int) -> Bool {
 
 test "whatever the disk does, and wherever the daemon is killed, a restart thaws everything" {
   looks: List<List<Int>> = [[10], [10, 11], [11, 12], [], [12, 10]]
+  own = tenancy()
   simulate(() => sim.with_crashes(() => {
-    var freezer = Freezer.open("stopped") catch _ { return }
+    var freezer = Freezer.open(own) catch _ { return }
     freezer.thaw_all() catch _ { return }
     for pids in looks {
       wanted = pids.map(pid => process(pid, if is_frozen(pid) { :stopped } else { :running }))

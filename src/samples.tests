@@ -1,4 +1,6 @@
 // Jobs and waits for tests. Job N has the pids from 10 × N, and pids from 100 up are outsiders'.
+import io
+import ./home { Tenancy }
 import ./jobs { Job, JobId, Priority }
 import ./locks { FileId, Lock }
 import ./processes { Details, ProcessId }
@@ -46,4 +48,10 @@ pub fn threaded_actor(pid: Int) -> Actor {
   var found = actor(pid)
   found.process.thread_count = 2
   found
+}
+
+// Takes the folder `home`, as a daemon does when it starts.
+pub fn tenancy() -> Tenancy {
+  io.make_folders("home")
+  Tenancy.of("home", io.lock("home/lock"))
 }

@@ -3,7 +3,7 @@ import sim
 import system { Disks, FakeDisk }
 import unix { Children, FakeProcess }
 import ./jobs { Priority }
-import ./samples { actor, jobs_of }
+import ./samples { actor, jobs_of, tenancy }
 
 fn disk() -> FakeDisk {
   var fake = FakeDisk.new()
@@ -17,7 +17,7 @@ with Fs, Disk, Disks, FileInfo, FileControl = disk(),
   Process, ProcessControl = FakeProcess {}
 
 fn throttler_of(priorities: [Priority]) -> Throttler {
-  var throttler = Throttler.new(Rhythm { pause: 400ms, run: 200ms }, Freezer.open("stopped"))
+  var throttler = Throttler.new(Rhythm { pause: 400ms, run: 200ms }, Freezer.open(tenancy()))
   for job in jobs_of(priorities) {
     Process.live_pids.push(job.session)
     Process.start_times[job.session] = 1

@@ -6,7 +6,7 @@ import shutil
 import signal
 import time
 
-from harness import Scene, eventually, promptly, run_tests, steadily, throttle
+from harness import Scene, eventually, promptly, read, run_tests, steadily, throttle
 
 
 def start_work(scene, is_held):
@@ -44,6 +44,16 @@ def test_the_first_daemons_held_job_isnt_left_frozen(scene):
     time.sleep(2)
     kill_and_restart(scene, daemon)
     assert job.is_free()
+
+
+def test_it_says_why_it_exits_even_if_its_folder_was_reached_by_a_link(scene):
+    os.mkdir("real", 0o700)
+    os.symlink("real", "home")
+    daemon = scene.serve()
+    job = start_work(scene, is_held=True)
+    shutil.rmtree("real")
+    promptly(lambda: daemon.poll() == 1, "it exits")
+    assert job.is_free() and "has been removed" in read("daemon.log") and not os.path.exists("real")
 
 
 def check_succession(scene, lose, ending):
