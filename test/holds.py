@@ -9,39 +9,8 @@ import sys
 import time
 from concurrent.futures import ThreadPoolExecutor
 
-from harness import PROGRAM, Job, eventually, locker, promptly, read, run_tests, stat, steadily, throttle, touch
-
-
-def busy(scene):
-    return scene.launch("bg", "sh", "-c", "while :; do :; done")
-
-
-def answer(*arguments):
-    result = throttle(*map(str, arguments))
-    return result.returncode, result.stdout, result.stderr
-
-
-def hold(job):
-    assert answer("hold", job.id) == (0, f"job {job.id} is held\n", "")
-
-
-def release(job):
-    assert answer("release", job.id) == (0, f"job {job.id} is released\n", "")
-
-
-def states(scene):
-    rows = [re.split("  +", line) for line in scene.status().splitlines() if line[:1].isdigit()]
-    return {int(row[0]): row[3] for row in rows}
-
-
-def cpu_over(seconds, *jobs):
-    def ticks():
-        return [sum(map(int, stat(job.pid)[11:13])) for job in jobs]
-
-    time.sleep(0.5)
-    before = ticks()
-    time.sleep(seconds)
-    return [(end - start) / os.sysconf("SC_CLK_TCK") for start, end in zip(before, ticks())]
+from harness import PROGRAM, Job, eventually, locker, promptly, read, run_tests, steadily, throttle, touch
+from holding import answer, busy, cpu_over, hold, release, states
 
 
 def test_a_held_job_gets_no_turns_until_its_released(scene):

@@ -1,0 +1,69 @@
+#!/usr/bin/env python3
+"""The foreground waits for an outsider, which may be waiting for a held job in a way that's hidden."""
+import os
+import re
+import signal
+import subprocess
+import time
+
+from harness import PROGRAM, Job, eventually, processes, promptly, read, run_tests, steadily
+from holding import busy, cpu_over, hold, states
+
+
+def is_requested(name):
+    return re.search(rf"-> .*:{os.stat(name).st_ino} ", read("/proc/locks"))
+
+
+def start_outsider(scene):
+    """It has A, and its child is waiting for B."""
+    outsider = scene.spawn("flock", "-o", "A", "flock", "B", "true")
+    eventually(lambda: is_requested("B"), "its child waits")
+    return outsider
+
+
+def expect_turns(job, seconds):
+    seen, end = set(), time.monotonic() + seconds
+    while time.monotonic() < end:
+        seen.add(job.is_frozen())
+        time.sleep(0.01)
+    assert seen == {False, True}, seen
+
+
+def test_a_held_job_doesnt_hang_the_foreground_through_an_outsider(scene):
+    scene.serve()
+    holder, bystander = scene.launch("bg", "flock", "B", "sleep", "3"), busy(scene)
+    eventually(lambda: len(holder.states()) == 2, "it has the lock")
+    hold(holder)
+    hold(bystander)
+    outsider = start_outsider(scene)
+    start = time.monotonic()
+    caller = scene.spawn(PROGRAM, "fg", "--wait", "flock", "A", "true", stdout=subprocess.PIPE, text=True)
+    scene.jobs.append(Job(caller.stdout.readline()))
+    promptly(lambda: states(scene) == {1: "throttled (held)", 2: "held", 3: "running"}, "job 1 has turns")
+    assert f"waits for an outside process (pid {outsider.pid}, flock)" in scene.status().partition("outside holder: job 3")[2]
+    assert cpu_over(1, bystander) == [0]
+    steadily(lambda: all(state != "T" for _, state, session in processes() if session == outsider.pid), "it runs", 0.6)
+    assert caller.wait(20) == 0 and time.monotonic() - start < 5 and outsider.wait(20) == 0
+
+
+def test_its_turns_last_just_as_long_as_the_foreground_waits(scene):
+    scene.serve()
+    job = scene.launch("bg", "flock", "B", "sleep", "99")
+    eventually(lambda: len(job.states()) == 2, "it has the lock")
+    hold(job)
+    scene.launch("fg", "sleep", "99")
+    start_outsider(scene)
+    is_held = lambda: states(scene)[1] == "held" and job.is_frozen()
+    promptly(is_held, "it's held")
+    steadily(is_held, "it's held", seconds=2)
+
+    urgent = scene.launch("fg", "flock", "A", "true")
+    promptly(lambda: states(scene)[1] == "throttled (held)", "it has turns")
+    expect_turns(job, seconds=2)
+
+    os.kill(urgent.pid, signal.SIGKILL)
+    promptly(is_held, "it's held again")
+    steadily(is_held, "it's held again", seconds=2)
+
+
+run_tests(globals(), alone=True)
