@@ -228,8 +228,10 @@ test "each job's state is as a simple model says" (
   is_held: [Bool; 4],
   picks: Picks,
   is_need: [Bool; 14],
+  with_unknown_holders: FewPicks,
 ) {
   found = mixed_links(picks, if each(false, true) { is_need } else { [false; 14] })
+    + with_unknown_holders.map(pick => wait(pids[pick], none))
   steps = picks.map(((waiter, holder)) => (party_of(pids[waiter]), party_of(pids[holder])))
   var all = jobs_of(priorities)
   for at, edit job in all {
@@ -238,14 +240,19 @@ test "each job's state is as a simple model says" (
 
   shown = text(all, found, Set())
   urgent = [1, 2, 3, 4].filter(job => priorities[job - 1] == :foreground)
+  beyond_sight = [100, 101] + with_unknown_holders.map(pick => party_of(pids[pick]))
+  is_in_doubt =
+    urgent.any(job => beyond_sight.any(party => job == party or leads_to(job, party, steps)))
   for job in 1..=4 {
     delayed = urgent.filter(each => leads_to(each, job, steps))
     state: Text = if urgent.has(job) {
       "running"
     } else if urgent.is_empty() {
       if is_held[job - 1] { "running (held)" } else { "running" }
+    } else if delayed.is_empty() and not is_held[job - 1] {
+      "throttled"
     } else if delayed.is_empty() {
-      if is_held[job - 1] { "held" } else { "throttled" }
+      if is_in_doubt and steps.any(step => step.1 == job) { "throttled (held)" } else { "held" }
     } else {
       "favored for {delayed.map(model_name).join(", ")}"
     }

@@ -6,7 +6,7 @@ import signal
 import subprocess
 import time
 
-from harness import PROGRAM, Job, eventually, processes, promptly, read, run_tests, steadily
+from harness import PROGRAM, Job, Scene, eventually, locker, processes, promptly, read, run_tests, steadily, touch
 from holding import busy, cpu_over, hold, states
 
 
@@ -66,4 +66,39 @@ def test_its_turns_last_just_as_long_as_the_foreground_waits(scene):
     steadily(is_held, "it's held again", seconds=2)
 
 
+def check_mix(scene, outer, held, wanted, waiter):
+    """An outsider has A by `outer`, and job 1 has B by `held`, which `waiter` asks for by `wanted`."""
+    scene.serve("--pause", "100ms", "--run", "100ms")
+    job, bystander = scene.holder(held, "B"), scene.holder(held, "C")
+    hold(job)
+    hold(bystander)
+    scene.spawn(*locker(f"{outer} A", "touch has-A"))
+    eventually(lambda: os.path.exists("has-A"), "the outsider has its lock")
+    scene.launch("fg", *(["--needs", "A", "sleep", "600"] if waiter == "need" else locker(f"{outer} A")))
+    promptly(lambda: job.is_frozen() and states(scene)[1] == "held", "it's held while nobody waits for it")
+
+    if waiter == "outsider":
+        asker = scene.spawn(*locker("touch asks", f"{wanted} B"))
+    elif waiter == "job":
+        asker = scene.launch("bg", *locker("touch asks", f"{wanted} B"))
+    else:
+        asker = scene.launch("bg", "--needs", "B", "sleep", "600")
+        touch("asks")
+    eventually(lambda: os.path.exists("asks"), "it's about to ask")
+    promptly(lambda: states(scene)[1] == "throttled (held)", "it has turns")
+    expect_turns(job, seconds=0.5)
+    assert states(scene)[2] == "held" and bystander.is_frozen()
+
+    os.kill(asker.pid, signal.SIGKILL)
+    promptly(lambda: job.is_frozen() and states(scene)[1] == "held", "it's held again")
+
+
 run_tests(globals(), alone=True)
+# An outsider's OFD lock has an unknown holder, and its OFD request an unknown waiter.
+PAIRS = [("flock", "flock"), ("posix", "posix"), ("ofd", "ofd"), ("posix", "ofd"), ("ofd", "posix"), ("lease", "open")]
+MIXES = [(*pair, waiter) for pair in PAIRS for waiter in ("outsider", "job")] + [("flock", None, "need")] * 2
+for at, mix in enumerate(MIXES):
+    outer = ["flock", "ofd", "posix"][at % 3]
+    print(outer, *mix, flush=True)
+    with Scene(alone=True) as scene:
+        check_mix(scene, outer, *mix)
