@@ -1,7 +1,7 @@
 # Notes
 
 ## Open questions about the spec
-- **Does a held job run when the foreground is waiting for its lock?** The ticket says that it gets no turns, and doesn't name rule 3. Keeping it stopped would hang the foreground for good, so rule 3 wins: the job is favored until it lets go, and is then held again. Meanwhile it reads `favored for job 3`, with no sign of its hold, since the ticket has no words for that. "Holds" has two more cases where rule 3 wins.
+None.
 
 ## Rules that must always hold
 1. A process that the daemon didn't launch is never signaled.
@@ -15,10 +15,11 @@
 9. Declaring a need never creates, changes or locks the file, breaks a lease on it, or gets an outsider signaled.
 10. A need is never a link in a reported deadlock.
 11. A pause is lengthened by no more than twice the time that stopping took.
-12. A held job gets no turns while there's foreground work. It only runs then for the sake of rule 3 or 5.
+12. A held job gets no turns while there's foreground work. It only runs then for the sake of rule 3, 5, 6, 14 or 16.
 13. A refused hold or release changes nothing.
 14. If nobody else signals a job, throttling never gets any of its processes killed. This outranks rules 4 and 12.
 15. A job isn't reported as ended while any process is left in its session.
+16. While the foreground is waiting for an outside or unknown holder, directly or through a chain, a held job whose lock anyone is waiting for takes its usual turns.
 
 ## Other rules
 ### Jobs
@@ -38,7 +39,8 @@
 ### Holds
 - A hold or a release takes effect at the next look, which may come just after the command has exited. It doesn't restart the rhythm.
 - JOB is written in digits alone, so `-1` and `+1` are usage errors. Any number, however large, is otherwise taken for a job's. A job has ended once the status would no longer list it.
-- A hold changes nothing about who is favored. A favored job can be held, and is stopped once its relief ends.
+- A hold changes nothing about who is favored. A favored job can be held, and is stopped once its relief ends. Meanwhile it reads `favored for job 3`, with no sign of its hold.
+- In rule 16, a need counts as waiting, at either end, and so does one of the held job's own processes. An unknown holder counts once it would be reported.
 - While throttling is suspended, held jobs are thawed with the rest, since the daemon may not see whom the foreground is waiting for, or can't record what it stops. Holds are kept, and can be given and released meanwhile.
 - A launch leaves a held job stopped, unless that job has a lock, and some job has a lease on an executable file. The launch could then be waiting for it, so it's thawed for that long.
 - Where the daemon can't see that the foreground is waiting for a held job, as with a retried lock that no need declares, the wait lasts until the job is released.
@@ -48,7 +50,7 @@
 - The daemon looks every 50 ms while there's foreground work, and every second otherwise. While a job that should be stopped keeps showing new processes, it looks again at once, for up to 10 ms more. Throttling begins with a pause.
 - While the locks and the processes stay as they are, the daemon uses less than a fifth of a core with 15,000 files open. Relief still begins within half a second of the wait, ends within half a second of the release, and follows a lock that passes to another process. Before Linux 6.2, which began to show how many descriptors a process has, the daemon uses about a twentieth of a core more, and may pass that bound on a slow machine.
 - For that, it only reads all the descriptors of a new process, and everyone's when a job's wait begins or a lock leaves its holder. A process may also come by a lock with no such sign, as when it's sent a descriptor that the sender keeps, or that was on its way for a while. With 15,000 files open, that's noticed within half a second, or about four seconds if the process has just closed another descriptor, and the new one either takes over that number or has none of the eight lowest that were free. Both times grow with the number of files, and the second is up to twice as long while many needed locks are held.
-- A job is favored as a whole, and so is whatever any of its processes waits for. A chain goes on through an outside process that's waiting for a job. It ends at an outsider that holds an OFD lock, or whose child does the waiting, as with `flock -o`. That outsider is reported, and the job behind it stays throttled.
+- A job is favored as a whole, and so is whatever any of its processes waits for. A chain goes on through an outside process that's waiting for a job. It ends at an outsider that holds an OFD lock, or whose child does the waiting, as with `flock -o`. That outsider is reported, and the job behind it stays throttled, with turns even if it's held.
 - Merely having a locked file open earns no relief, and nor does retrying its lock, unless the job has declared that it needs the file.
 - A wait counts for 200 ms after it was last seen, unless the lock is released first. Time for which its process is stopped doesn't count toward that.
 - A deadlock is a circle of waits among jobs and outside processes, or among one job's processes. It's worded "may be waiting" unless the holders themselves are waiting, and have one thread each. It's never broken, and a timeout may yet end it. Its jobs are only favored if the foreground is in it or waits for it.
@@ -72,7 +74,7 @@
 
 ### Locks whose owner is unclear
 - A flock, an OFD lock or a lease is held by every process that has its descriptor. The daemon looks in its jobs' processes, and in those that /proc/locks names. If it finds none, it takes the pid in /proc/locks, if that's alive.
-- Failing that, the lock is reported as an unknown outside holder's, and nobody is favored for it. If it's really a job's, that job still gets its usual turns, unless it's held. An OFD lock that jobs pass around thousands of times a second can now and then be reported in this way.
+- Failing that, the lock is reported as an unknown outside holder's, and nobody is favored for it. If it's really a job's, that job still gets its usual turns, unless it's held, since nobody is then known to be waiting for it. An OFD lock that jobs pass around thousands of times a second can now and then be reported in this way.
 - Linux doesn't say who waits for an OFD lock, so the daemon asks what each process with the file open is doing. If that's hidden, the process is taken to be waiting.
 - Nor does it say which of a file's OFD requests is whose. Rule 3 then wins over rule 4: a process is taken to wait for whatever blocks any that it could have made, which may favor a job needlessly. Among jobs, that's usually settled once the other waiters have been stopped, and it lasts for as long as an outsider is among them. Files on two devices that have the same inode number count as one for this. A wait or a deadlock that rests on a guess is worded "may be waiting".
 - OFD read locks on the same bytes look alike. So an outsider's isn't reported while a job has one too, and a process that asks to write through one of its own isn't seen to wait for another of its own.

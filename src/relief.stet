@@ -27,13 +27,54 @@ pub fn throttled(jobs: [Job], waits: [Wait]) -> List<Job> {
     }
   }
 
-  foreground = jobs.filter(job => job.priority == :foreground).map(job => Party.job(job.id))
+  foreground = foreground_of(jobs)
   if foreground.is_empty() { return [] }
 
   needed = follow(foreground, waits)
   prove has_all_foreground(needed, jobs)
 
   jobs.filter(job => not needed.has(:job(job.id)))
+}
+
+// The throttled jobs that get no turns. An outsider may depend on any wait, in ways that can't be
+// seen. So while the foreground is waiting for one, a held job that anyone is waiting for has
+// turns.
+pub fn held(jobs: [Job], waits: [Wait]) -> List<Job> {
+  claim every job in result { job.is_held and throttled(jobs, waits).has(job) }
+
+  // If a chain leads from the foreground out of sight, no wait is for a job that has no turns.
+  claim every chain: [Party] {
+    if is_foreground_chain(chain, jobs, waits) and leads_outside(chain.last(), waits) {
+      every job in result { not is_awaited(job, waits) }
+    }
+  }
+
+  // A hold is only set aside for that. It never is if the foreground keeps to a closed group in
+  // which nobody waits for an outside or unknown holder.
+  claim every job in throttled(jobs, waits) {
+    if job.is_held and not is_awaited(job, waits) { result.has(job) }
+  }
+
+  claim every group: Set<Party> {
+    if has_all_foreground(group, jobs)
+        and is_closed(group, waits)
+        and (every party in group { not leads_outside(party, waits) }) {
+      every job in throttled(jobs, waits) { not job.is_held or result.has(job) }
+    }
+  }
+
+  on_hold = throttled(jobs, waits).filter(job => job.is_held)
+  if on_hold.is_empty() or not is_foreground_behind_outsider(jobs, waits) { return on_hold }
+  on_hold.filter(job => not waits.any(wait => wait.holder?.party == :job(job.id)))
+}
+
+fn is_foreground_behind_outsider(jobs: [Job], waits: [Wait]) -> Bool {
+  delaying = follow(foreground_of(jobs), waits)
+  waits.any(wait => delaying.has(wait.waiter.party()) and wait.has_outside_holder())
+}
+
+fn foreground_of(jobs: [Job]) -> List<Party> {
+  jobs.filter(job => job.priority == :foreground).map(job => Party.job(job.id))
 }
 
 // For each job, the foreground jobs that are waiting for it, however indirectly. A foreground job
@@ -84,6 +125,17 @@ pub fn waits_behind(jobs: [Job], waits: [Wait]) -> List<Wait> {
   waits.filter(wait => involved.has(wait.waiter.party()))
 }
 
+// The waits whose holders have to be known promptly: those that hold some job up, and any that may
+// earn a held job its turns.
+pub fn urgent_waits(jobs: [Job], waits: [Wait]) -> List<Wait> {
+  behind = waits_behind(jobs, waits)
+  if not (jobs.any(job => job.is_held) and is_foreground_behind_outsider(jobs, waits)) {
+    return behind
+  }
+
+  behind + waits.filter(wait => wait.holder?.party is not some(:outsider(_)))
+}
+
 // These parties, and everyone at any link of a chain of waits that begins with one of them. A chain
 // goes on through an outsider, who may be waiting for a job in turn.
 pub fn follow(starts: [Party], waits: [Wait]) -> Set<Party> {
@@ -127,6 +179,18 @@ fn awaited_by(party: Party, waits: [Wait]) -> List<Party> {
 spec fn waits_for(waiter: Party, holder: Party, waits: [Wait]) -> Bool {
   any wait in waits {
     wait.waiter.party() == waiter and wait.holder is some(actor) and actor.party == holder
+  }
+}
+
+spec fn is_awaited(job: Job, waits: [Wait]) -> Bool {
+  any wait in waits { wait.holder is some(actor) and actor.party == :job(job.id) }
+}
+
+// It's waiting for an outsider, or has been for a while for a holder that's unknown.
+spec fn leads_outside(waiter: Party?, waits: [Wait]) -> Bool {
+  any wait in waits {
+    waiter == wait.waiter.party()
+      and if wait.holder is some(actor) { actor.party is :outsider(_) } else { wait.has_lasted }
   }
 }
 

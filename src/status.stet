@@ -21,9 +21,7 @@ pub fn text(jobs: [Job], waits: [Wait], unstoppable: Set<JobId>) -> Text {
 pub fn warnings(jobs: [Job], waits: [Wait], unstoppable: Set<JobId>) -> List<Text> {
   var lines = List<Text>()
   for wait in waits_to_show(jobs, waits) {
-    // A lock that changes hands during a look seems to have no holder.
-    if wait.holder is none and not wait.has_lasted { continue }
-    if not is_held_by_job(wait) { lines.push("outside holder: {describe_wait(wait)}") }
+    if wait.has_outside_holder() { lines.push("outside holder: {describe_wait(wait)}") }
   }
 
   lines.append(describe_deadlocks(relief.waits_behind(jobs, waits).filter(wait => wait.has_lasted)))
@@ -38,13 +36,16 @@ fn is_held_by_job(wait: Wait) -> Bool { wait.holder?.party is some(:job(_)) }
 
 fn job_table(jobs: [Job], waits: [Wait]) -> Text {
   throttled = Set.of(relief.throttled(jobs, waits).map(job => job.id))
+  held = Set.of(relief.held(jobs, waits).map(job => job.id))
   delayed_by_each = relief.delayed_by_each(jobs, waits)
 
   var rows: List<List<Text>> = [["JOB", "PID", "CLASS", "STATE", "COMMAND"]]
   for at, job in jobs {
     delayed = delayed_by_each[at].map(id => "job {Int(id)}")
-    state: Text = if throttled.has(job.id) {
-      if job.is_held { "held" } else { "throttled" }
+    state: Text = if held.has(job.id) {
+      "held"
+    } else if throttled.has(job.id) {
+      if job.is_held { "throttled (held)" } else { "throttled" }
     } else if job.priority == :background and not delayed.is_empty() {
       "favored for {delayed.join(", ")}"
     } else {
@@ -110,6 +111,7 @@ fn describe_wait(wait: Wait) -> Text {
     }
     :need(job, path) =>
       "job {Int(job)} needs {printf.replace_control_chars(path)}, held by {holder}: {kind.title}"
+    :unknown => panic("it holds no job up, so it isn't shown")
   }
 }
 

@@ -139,13 +139,11 @@ pub fn Throttler.throttle(edit self, everyone: [Details], now: MonotonicTime) {
     }
   }
 
-  // The same goes for a throttled job that's held, whatever the turn.
+  // The same goes for a held job that gets no turns, whatever the turn.
   claim if succeeds {
-    every job in relief.throttled(@jobs, @waits) {
+    every job in relief.held(@jobs, @waits) {
       every member in job.members {
-        if job.is_held and member.state == :running {
-          was_sent(member.id, :stop) or was_put_off(member)
-        }
+        if member.state == :running { was_sent(member.id, :stop) or was_put_off(member) }
       }
     }
   }
@@ -153,7 +151,7 @@ pub fn Throttler.throttle(edit self, everyone: [Details], now: MonotonicTime) {
   claim before ProcessControl.signal_exact(pid, start_time, signal) {
     if signal == :cont {
       last Tracer.trace(_, _, _, _) returned found
-        and not is_held_in(ProcessId { pid, start_time }, relief.throttled(old @jobs, found))
+        and not is_in(ProcessId { pid, start_time }, relief.held(old @jobs, found))
     }
   }
 
@@ -163,13 +161,13 @@ pub fn Throttler.throttle(edit self, everyone: [Details], now: MonotonicTime) {
     every id in old @freezer.stopped {
       was_sent(id, :cont)
         or (@turn?.phase == :pause and is_in(id, relief.throttled(@jobs, @waits)))
-        or is_held_in(id, relief.throttled(@jobs, @waits))
+        or is_in(id, relief.held(@jobs, @waits))
     }
   }
 
   // Outside a pause, only held jobs are left stopped, and with no foreground work, nothing is.
   claim if succeeds and @turn?.phase != :pause {
-    every id in @freezer.stopped { is_held_in(id, relief.throttled(@jobs, @waits)) }
+    every id in @freezer.stopped { is_in(id, relief.held(@jobs, @waits)) }
   }
 
   claim if succeeds and @turn is none { @freezer.stopped.is_empty() }
@@ -198,7 +196,7 @@ pub fn Throttler.throttle(edit self, everyone: [Details], now: MonotonicTime) {
 }
 
 fn Throttler.paused_jobs(self) -> List<Job> {
-  relief.throttled(@jobs, @waits).filter(job => @turn?.phase == :pause or job.is_held)
+  if @turn?.phase == :pause { relief.throttled(@jobs, @waits) } else { relief.held(@jobs, @waits) }
 }
 
 // Whether a job that's meant to be stopped may have started a process that the last look missed.
@@ -209,12 +207,6 @@ pub fn Throttler.may_be_outrun(self) -> Bool {
 spec fn is_in(id: ProcessId, group: [Job]) -> Bool {
   any job in group {
     any member in job.members { member.id == id }
-  }
-}
-
-spec fn is_held_in(id: ProcessId, group: [Job]) -> Bool {
-  any job in group {
-    job.is_held and any member in job.members { member.id == id }
   }
 }
 

@@ -66,6 +66,24 @@ test "a held job runs for just as long as the foreground waits for it, even thro
   }
 }
 
+test "behind an unknown holder, an awaited held job takes the same turns as one that isn't held" {
+  sim.set_max_delay(0ms)
+  var throttler = throttler_of([:background, :background, :background, :foreground])
+  for id in 1..=2 { throttler.set_hold(JobId(id), true) }
+  Fs.files["/proc/locks"] = copy """
+    1: POSIX ADVISORY WRITE 99 fe:00:1 0 EOF
+    1: -> POSIX ADVISORY WRITE 40 fe:00:1 0 EOF
+    2: POSIX ADVISORY WRITE 10 fe:00:2 0 EOF
+    2: -> POSIX ADVISORY WRITE 98 fe:00:2 0 EOF
+    """.bytes
+
+  start = Clock.monotonic()
+  for look in 0..12 {
+    throttler.look(start + 100ms * look)
+    expect throttler.frozen_jobs() == [1, 2, 3].filter(id => id == 2 or look % 6 < 4)
+  }
+}
+
 // Jobs 1 and 2 are in the background, job 3 is in the foreground or else gone, and there's no
 // job 4.
 type Number = Int where 1 <= it <= 4

@@ -12,8 +12,9 @@ pub type Party = job(JobId) | outsider(pid: Int)
 
 pub data Actor { party: Party, process: Details }
 
-// A process has really asked for the lock. A job that needs the file only counts as waiting.
-pub type Waiter = process(Actor) | need(job: JobId, path: Text)
+// A process has really asked for the lock. A job that needs the file only counts as waiting. A
+// request is `unknown` if whoever made it can't be found, as with an outsider's for an OFD lock.
+pub type Waiter = process(Actor) | need(job: JobId, path: Text) | unknown
 
 pub fn Waiter.party(self) -> Party {
   claim if self is :process(actor) { result == actor.party }
@@ -22,6 +23,7 @@ pub fn Waiter.party(self) -> Party {
   match self {
     :process(actor) => actor.party
     :need(job, _) => :job(job)
+    :unknown => :outsider(0)  // No process has this pid, so no chain leads on through it.
   }
 }
 
@@ -36,6 +38,11 @@ pub data Wait {
   // Whether it has gone on for as long as a wait is remembered. Two such waits really did overlap,
   // where a newer one may have begun after the other had ended.
   has_lasted: Bool = true,
+}
+
+// A lock that changes hands during a look seems to have no holder, so that only counts if it lasts.
+pub fn Wait.has_outside_holder(self) -> Bool {
+  if @holder is some(holder) { holder.party is :outsider(_) } else { @has_lasted }
 }
 
 // A stopped process drops out of the kernel's queue, and joins it again once it has been continued.
@@ -67,7 +74,7 @@ data Look {
   needed: Map<Lock, Int>,
 }
 
-// Of the waits that hold jobs up: who waits on which file, for which locks, and whose descriptors
+// Of the urgent waits: who waits on which file, for which locks, and whose descriptors
 // have those. The needed locks are counted, since two readers' OFD locks may look alike.
 data Outline {
   waiters: Set<(ProcessId, FileId)> = Set(),
@@ -107,7 +114,7 @@ pub fn Tracer.trace(edit self, everyone: [Details], jobs: [Job], now: MonotonicT
   holders_before = copy @last_holders
   var descriptors = @survey.glance(focus, now)
   var found = @find_waits(look, descriptors, now)
-  var outline = Outline.of(relief.waits_behind(jobs, found), descriptors, look)
+  var outline = Outline.of(relief.urgent_waits(jobs, found), descriptors, look)
 
   // A glance will do while things stay as they are. If not, the look is made again, in full.
   if not @survey.is_complete() and outline.calls_for_search(@last_outline) {
@@ -115,7 +122,7 @@ pub fn Tracer.trace(edit self, everyone: [Details], jobs: [Job], now: MonotonicT
     @last_holders = holders_before
     descriptors = @survey.complete(focus, now)
     found = @find_waits(look, descriptors, now)
-    outline = Outline.of(relief.waits_behind(jobs, found), descriptors, look)
+    outline = Outline.of(relief.urgent_waits(jobs, found), descriptors, look)
   }
 
   @last_outline = outline
@@ -125,9 +132,8 @@ pub fn Tracer.trace(edit self, everyone: [Details], jobs: [Job], now: MonotonicT
 fn Outline.of(waits: [Wait], descriptors: Map<Int, List<Descriptor>>, look: Look) -> Outline {
   var waiters = Set<(ProcessId, FileId)>(), awaited = Set<Lock>()
   for wait in waits {
-    :process(waiter) = wait.waiter else continue
-    waiters.add((waiter.process.id, wait.lock.file))
-    awaited.add(wait.lock)
+    if wait.waiter is :process(waiter) { waiters.add((waiter.process.id, wait.lock.file)) }
+    if wait.waiter is not :need(_, _) { awaited.add(wait.lock) }
   }
 
   // A database's POSIX locks change all the time, and they name their owners without any search.
@@ -180,6 +186,12 @@ fn Tracer.find_waits(
   var found = List<Wait>()
   for (id, lock), seen in @last_seen {
     found.append(waits_of(actors[id.pid], lock, holders[lock], seen))
+  }
+
+  explained = Set.of(@last_seen.keys().map(((_, lock)) => lock))
+  for lock in Set.of(conflicts.values().join([])).difference(explained) {
+    if holders[lock].is_empty() { found.push(Wait { waiter: :unknown, holder: none, lock }) }
+    for holder in holders[lock] { found.push(Wait { waiter: :unknown, holder, lock }) }
   }
 
   holders_of_needed = holders_by_lock(Set.of(needed.keys()), listed, descriptors, actors)

@@ -38,6 +38,7 @@ fn Tracer.look(edit self, everyone: [Details], job_count: Int = 2, declared: [Ne
       waiter = match wait.waiter {
         :process(actor) => describe(actor)
         :need(job, path) => "{Int(job)} {path}"
+        :unknown => "unknown"
       }
 
       "{waiter} {arrow} {wait.holder.map(describe) else "unknown"}"
@@ -83,6 +84,17 @@ test "an OFD request is traced to the process that's in the call" {
   Fs.files["/proc/10/task/10/syscall"] = copy "running\n".bytes
   Fs.files["/proc/11/task/12/syscall"] = copy "72 0x3 0x26 0x7ffe15b1171c\n".bytes
   expect look_once([10, 11, 20]) == "11 > 20"
+}
+
+test "a request whose maker can't be found is still a wait" {
+  list_locks([
+    near,
+    each("-> {near}", "-> POSIX ADVISORY WRITE 77 fe:00:5 0 9"),
+    far,
+    "-> POSIX ADVISORY WRITE 10 fe:00:5 10 10",
+  ])
+  open_file(20, near)
+  expect look_once([10, 20]) == "10 > unknown, unknown > 20"
 }
 
 test "a process whose calls are hidden is taken to be waiting, if it has the file open" {
@@ -353,6 +365,21 @@ test "a new OFD wait is traced at once, though both ends have reused a descripto
   is_hidden = each(false, true)
   if is_hidden { file_details.chmod("/proc/10/task/10/syscall", 0) }
   expect tracer.look(everyone) == "11 > 21, 10 {if is_hidden { "?>" } else { ">" }} 20"
+}
+
+test "behind an outsider, a held job's awaited lock is traced at once under a reused number" {
+  everyone = [10, 11, 20, 21, 30].map(pid => process(pid))
+  var all = [Job.new(JobId(1), :foreground, ["sh"], 10), Job.new(JobId(2), :background, ["sh"], 20)]
+  for edit job in all { _ = job.update(everyone) }
+  all[1].set_hold(true)
+  var tracer = tracer_that_has_read_hoards(everyone)
+  outer = ["FLOCK ADVISORY WRITE 30 fe:00:7 0 EOF", "-> FLOCK ADVISORY WRITE 11 fe:00:7 0 EOF"]
+  list_locks(outer)
+  expect relief.held(all, tracer.trace(everyone, all, Clock.monotonic())).size == 1
+
+  open_file(20, near)
+  list_locks(outer + [near, each("-> {near}", "-> POSIX ADVISORY WRITE 30 fe:00:5 0 9")])
+  expect relief.held(all, tracer.trace(everyone, all, Clock.monotonic())).is_empty()
 }
 
 test "a skipped lock is still found under a number that was reused" {
