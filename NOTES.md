@@ -1,7 +1,7 @@
 # Notes
 
 ## Open questions about the spec
-None.
+- **Should a job run unthrottled when no order of stopping it is safe?** That's so while a process's descendant is in its group, and one between them isn't, as in bash's `timeout 60 work > >(tee log)`. Whichever is stopped first or continued last, an exit at that moment gets a group hung up on. So rule 14 wins over rules 4 and 12, and they all run on, though the job reads `throttled` or `held`. The other choice is to throttle them, and to lose one now and then.
 
 ## Rules that must always hold
 1. A process that the daemon didn't launch is never signaled.
