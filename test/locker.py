@@ -45,6 +45,12 @@ def take(step, waits=True):
         opened(name, access if waits else access | os.O_NONBLOCK)
     elif action == "release":
         os.close(files.pop(name))
+    elif action == "move":
+        moved = os.dup2(files[name], int(extent[0]))
+        os.close(files[name])
+        files[name] = moved
+    elif action == "close":
+        os.close(int(name))
     elif action == "unlock-ofd":
         lock(fcntl.F_OFD_SETLK, fcntl.F_UNLCK, files[name])
     elif action == "hoard":
@@ -58,6 +64,7 @@ def take(step, waits=True):
         with socket.socket(socket.AF_UNIX, socket.SOCK_DGRAM) as receiver:
             receiver.bind(f"{name}.socket")
             [files[name]] = socket.recv_fds(receiver, 1, 1)[1]
+            receiver.detach()  # Closing it would be a sign that something has changed.
     elif action == "await":
         while not os.path.exists(name):
             time.sleep(0.01)

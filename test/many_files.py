@@ -94,6 +94,19 @@ def test_so_do_a_hundred_needs_that_all_have_a_lock_in_their_way(scene):
     promptly(lambda: scene.status().count(f"held by job {holder.id}") == 100, "the last lock is traced")
 
 
+def check_lock_under_a_high_number(scene, delay):
+    scene.serve("--pause", "100ms", "--run", "1h")
+    scene.spawn(*locker("flock a", "touch locked", "await go", "send a"))
+    eventually(lambda: os.path.exists("locked"), "the outsider has the lock")
+    job = scene.launch("bg", *locker(HOARD, "receive a", "move a 15500", "close 7000", "touch moved", "release moved"))
+    eventually(lambda: os.path.exists("a.socket"), "the job is ready")
+    scene.launch("fg", "flock", "a", "true")
+    time.sleep(delay)
+    touch("go")
+    eventually(lambda: os.path.exists("moved"), "the job has the lock")
+    promptly(lambda: "favored for job 2" in state_of(scene, job), "it's favored")
+
+
 def in_the_holder(scene, kind):
     scene.holder(kind, "L", HOARD, "touch hoarded")
 
@@ -132,6 +145,9 @@ if most < 16_000:
     sys.exit()
 resource.setrlimit(resource.RLIMIT_NOFILE, (most, most))
 run_tests(globals(), alone=True)
+for delay in 2, 2.08, 2.16, 2.24:
+    with Scene(alone=True) as scene:
+        check_lock_under_a_high_number(scene, delay)
 for case in [
     ("flock", "flock", "fg", in_the_holder),
     ("lease", "open", "fg", in_the_holder),
