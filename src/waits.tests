@@ -412,23 +412,28 @@ test "descriptors are seldom listed while there's no sign of a new one" {
   expect Fs.list.calls.size - before == 2 * 20 + 2 * 2
 }
 
-test "a lock that's shared under a new number is found, even if the count stays the same" {
+type Closed = List<u8> where it.size <= 3
+
+test "a lock that's shared under any unused number is found by the next listing" (
+  numbers_passed_over: u16,
+  closed: Closed,
+  quiet_looks: u8,
+) {
   everyone = [10, 11, 20, 21].map(pid => process(pid))
   var tracer = tracer_that_has_read_hoards(everyone)
-  numbers_passed_over = each(0, 7, 8, 5000)
-  closes_another = each(false, true)
-  set_descriptor(20, Hoard.many.size + numbers_passed_over, 7, other_file)
-  if closes_another { _ = Fs.files.swap_remove("/proc/20/fdinfo/0") }
   show_descriptor_count(20)
-
-  has_no_sign = closes_another and numbers_passed_over >= 8
-  var found = Text()
-  for _ in 0..if has_no_sign { 10 } else { 1 } {
+  for _ in 0..quiet_looks % 12 {
     _ = tasks.sleep(50ms)
-    found = tracer.look(everyone)
+    expect tracer.look(everyone) == "11 > 21"
   }
 
-  expect found == "11 > 20"
+  set_descriptor(20, Hoard.many.size + numbers_passed_over, 7, other_file)
+  for number in closed { _ = Fs.files.swap_remove("/proc/20/fdinfo/{number}") }
+  show_descriptor_count(20)
+
+  // These 2,400 descriptors are due every 48 ms, as 15,000 are every 300 ms.
+  _ = tasks.sleep(50ms)
+  expect tracer.look(everyone) == "11 > 20"
 }
 
 test "a throttled waiter's turns don't make the descriptors be read again" {
