@@ -48,8 +48,8 @@
 
 ### Locks
 - The daemon looks every 50 ms while there's foreground work, and every second otherwise. While a job that should be stopped keeps showing new processes, it looks again at once, for up to 10 ms more. Throttling begins with a pause.
-- While the locks and the processes stay as they are, the daemon uses less than a fifth of a core with 15,000 files open. Relief still begins within half a second of the wait, ends within half a second of the release, and follows a lock that passes to another process. Before Linux 6.2, which began to show how many descriptors a process has, the daemon uses about a twentieth of a core more, and may pass that bound on a slow machine.
-- For that, it only reads all the descriptors of a new process, and everyone's when a job's wait begins or a lock leaves its holder. A process may also come by a lock with no such sign, as when it's sent a descriptor that the sender keeps, or that was on its way for a while. With 15,000 files open, that's noticed within half a second, or about four seconds if the process has just closed another descriptor, and the new one either takes over that number or has none of the eight lowest that were free. Both times grow with the number of files, and the second is up to twice as long while many needed locks are held.
+- While the locks and the processes stay as they are, the daemon uses less than a third of a core with 15,000 files open. Relief still begins within half a second of the wait, ends within half a second of the release, and follows a lock that passes to another process. Where the two clash, relief wins.
+- For that, it only reads all the descriptors of a new process, and everyone's when a job's wait begins or a lock leaves its holder. A process may also come by a lock with no such sign, as when it's sent a descriptor that the sender keeps, or that was on its way for a while. With 15,000 files open, that's noticed within half a second, or about four seconds if the descriptor takes over the number of one that has just been closed. Both times grow with the number of files, and the second is up to twice as long while many needed locks are held.
 - A job is favored as a whole, and so is whatever any of its processes waits for. A chain goes on through an outside process that's waiting for a job. It ends at an outsider that holds an OFD lock, or whose child does the waiting, as with `flock -o`. That outsider is reported, and the job behind it stays throttled, with turns even if it's held.
 - Merely having a locked file open earns no relief, and nor does retrying its lock, unless the job has declared that it needs the file.
 - A wait counts for 200 ms after it was last seen, unless the lock is released first. Time for which its process is stopped doesn't count toward that.

@@ -129,12 +129,6 @@ pub fn list_descriptors(process: Details) -> List<Int> {
   processes.list_numbers("/proc/{process.live_thread()}/fdinfo")
 }
 
-// Since Linux 6.2, that's the size of their folder. Returns none if the system doesn't say.
-pub fn count_descriptors(process: Details) -> Int? {
-  folder = try (io.stat("/proc/{process.live_thread()}/fd") catch _ { none })
-  if folder.size > 0 { some(folder.size) } else { none }
-}
-
 // Returns none if it has been closed.
 pub fn read_descriptor(process: Details, number: Int) -> Descriptor? {
   info = try processes.read_if_visible("/proc/{process.live_thread()}/fdinfo/{number}")

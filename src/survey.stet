@@ -8,11 +8,6 @@ import ./waits { Actor, Party }
 const reads_per_glance = 200
 const listing_interval_per_descriptor = 20us
 
-// The two together would be half of all that the daemon may use. So a listing is skipped, up to
-// this many times in a row, if there's no sign of a new descriptor.
-const max_skipped_listings = 9
-const free_numbers_to_try = 8
-
 // The processes and the files that a look is about.
 pub data Focus {
   suspects: List<Actor> = [],
@@ -35,9 +30,7 @@ pub type Survey { tables: Map<ProcessId, Table> = Map() }
 // One process's descriptors by number, each as it was when it was last read.
 type Table {
   open: Map<Int, Descriptor>,
-  // When they were last listed, or a listing was skipped.
-  checked: MonotonicTime,
-  skipped_listings: Int = 0,
+  listed: MonotonicTime,
   // Whether all of them were read at this look.
   is_current: Bool = true,
   // The numbers whose turn to be read again hasn't come yet.
@@ -69,7 +62,7 @@ pub fn Survey.glance(edit self, focus: Focus, now: MonotonicTime) -> Map<Int, Li
       // An OFD request doesn't say who made it, so a waiter is only known by its descriptor.
       calls = if focus.has_ofd_request { locks.read_ofd_waits(pid) } else { some([]) }
       if calls is not none or not focus.has_new_ofd_request {
-        if now - table.checked >= listing_interval { table.check_for_new(process, now) }
+        if now - table.listed >= listing_interval { table.list_again(process, now) }
         table.read_next(process, share)
         found[pid] = table.sample(process, calls else [], each => focus.covers(each, confirmed))
         for each in found[pid] { confirmed.extend(each.locks) }
@@ -112,46 +105,19 @@ fn fair_share(sizes: [Int], reads: Int) -> Int {
 }
 
 fn Table.read(process: Details, now: MonotonicTime) -> Table {
-  Table { open: Map.of(locks.read_descriptors(process), each => (each.number, each)), checked: now }
+  Table { open: Map.of(locks.read_descriptors(process), each => (each.number, each)), listed: now }
 }
 
 fn Table.filter(self, matters: fn(Descriptor) -> Bool) -> List<Descriptor> {
   @open.filter_map((_, each) => if matters(each) { some(each) } else { none })
 }
 
-fn Table.check_for_new(edit self, process: Details, now: MonotonicTime) {
-  if @skipped_listings < max_skipped_listings and @seems_to_have_all(process) {
-    @skipped_listings += 1
-  } else {
-    @list_again(process)
-  }
-
-  @checked = now
-}
-
-// A new descriptor changes the count, unless another has been closed. Even then it has the lowest
-// number that was free, unless its process chose one. A short table is cheaper to list than to try.
-fn Table.seems_to_have_all(self, process: Details) -> Bool {
-  @open.size > 10 * free_numbers_to_try
-    and locks.count_descriptors(process) == @open.size
-    and @lowest_free_numbers().all(number => locks.read_descriptor(process, number) is none)
-}
-
-fn Table.lowest_free_numbers(self) -> List<Int> {
-  var free = List<Int>()
-  for number in 0..@open.size + free_numbers_to_try {
-    if free.size < free_numbers_to_try and not @open.has(number) { free.push(number) }
-  }
-
-  free
-}
-
 // This finds new descriptors, apart from one that has taken the number of another.
-fn Table.list_again(edit self, process: Details) {
+fn Table.list_again(edit self, process: Details, now: MonotonicTime) {
   numbers = Set.of(locks.list_descriptors(process))
   @open.retain((number, _) => numbers.has(number))
   _ = @read_again(process, numbers.keys().filter(number => not @open.has(number)))
-  @skipped_listings = 0
+  @listed = now
 }
 
 fn Table.read_next(edit self, process: Details, count: Int) {

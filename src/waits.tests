@@ -393,25 +393,6 @@ test "a skipped lock is still found under a number that was reused" {
   expect tracer.look([process(10, :stopped), process(20)]) == "10 > 20"
 }
 
-// Linux gives the count as the size of a folder, for which a file stands in here.
-fn show_descriptor_count(pid: Int) {
-  Fs.files["/proc/{pid}/fd"] = List.filled(locks.list_descriptors(process(pid)).size, u8(0))
-}
-
-test "descriptors are seldom listed while there's no sign of a new one" {
-  everyone = [10, 11, 20, 21].map(pid => process(pid))
-  var tracer = tracer_that_has_read_hoards(everyone)
-  for pid in [10, 20] { show_descriptor_count(pid) }
-  before = Fs.list.calls.size
-  for _ in 0..20 {
-    _ = tasks.sleep(50ms)
-    expect tracer.look(everyone) == "11 > 21"
-  }
-
-  // The two small processes are listed at every look, and the two large ones at every tenth.
-  expect Fs.list.calls.size - before == 2 * 20 + 2 * 2
-}
-
 type Closed = List<u8> where it.size <= 3
 
 test "a lock that's shared under any unused number is found by the next listing" (
@@ -421,7 +402,6 @@ test "a lock that's shared under any unused number is found by the next listing"
 ) {
   everyone = [10, 11, 20, 21].map(pid => process(pid))
   var tracer = tracer_that_has_read_hoards(everyone)
-  show_descriptor_count(20)
   for _ in 0..quiet_looks % 12 {
     _ = tasks.sleep(50ms)
     expect tracer.look(everyone) == "11 > 21"
@@ -429,7 +409,6 @@ test "a lock that's shared under any unused number is found by the next listing"
 
   set_descriptor(20, Hoard.many.size + numbers_passed_over, 7, other_file)
   for number in closed { _ = Fs.files.swap_remove("/proc/20/fdinfo/{number}") }
-  show_descriptor_count(20)
 
   // These 2,400 descriptors are due every 48 ms, as 15,000 are every 300 ms.
   _ = tasks.sleep(50ms)

@@ -20,7 +20,7 @@ def expect_cheap(daemon, seconds):
     before = cpu_seconds(daemon)
     time.sleep(seconds)
     share = (cpu_seconds(daemon) - before) / seconds
-    assert share < 0.2, f"the daemon used {share:.0%} of a core"
+    assert share < 1 / 3, f"the daemon used {share:.0%} of a core"
 
 
 def state_of(scene, job):
