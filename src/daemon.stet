@@ -139,6 +139,7 @@ fn Daemon.do_round(edit self) {
   // Every round either throttles by what it sees, or else thaws everything.
   claim Throttler.throttle returned _ or Throttler.thaw_all called
   claim after Daemon.look(_) failed _ { Throttler.thaw_all called }
+  claim after Freezer.check_record(_) failed _ { Throttler.thaw_all called }
 
   // Nothing is launched unless a caller asked for just that, and a status only goes to one who
   // asked.
@@ -249,6 +250,15 @@ fn Daemon.look(edit self) {
       and last Throttler.update_jobs(_, used) returned _
       and used == listed
   }
+
+  // A job is only dropped, and its end reported, once a search has found its session empty.
+  claim before Launcher.reap(_, id) {
+    last Throttler.update_jobs(_, _) returned ended
+      and last processes.find_empty(_) returned found
+      and ended.any(job => job.id == id and found.has(job.session))
+  }
+
+  claim before Throttler.remove(_, id) { Launcher.reap(_, id) returned some(_) }
 
   everyone = @scanner.scan(Set.of(@throttler.jobs.map(job => job.session)), Clock.monotonic())
   over = @throttler.update_jobs(everyone)

@@ -5,7 +5,7 @@ import json { Json }
 import tasks
 import unix { SignalKind }
 import ./home { Tenancy }
-import ./kin { Kin }
+import ./kin { Junior }
 import ./processes { Details, ProcessId }
 
 // A job is stopped a generation at a time, for as long as that gets anywhere. Any that are left
@@ -58,40 +58,16 @@ pub spec fn forgets_none(before: [ProcessId], now: [ProcessId]) -> Bool {
   every id in before { now.has(id) or was_sent(id, :cont) }
 }
 
-// Its parent was found to have stopped. If that isn't one of `live`, so was every member of its
-// group that has a parent in another, or that parent if the member has exited.
-spec fn is_safe_to_stop(child: Details, live: [Details], exited: [Details]) -> Bool {
-  if live.any(process => process.id.pid == child.parent) {
-    was_found_stopped(child.parent, live)
-  } else {
-    (every member in live {
-      if is_tie_of(child, member, live) { was_found_stopped(member.id.pid, live) }
-    })
-      and every member in exited {
-        if is_tie_of(child, member, live) { was_found_stopped(member.parent, live) }
-      }
-  }
-}
-
-spec fn was_found_untraced(id: ProcessId) -> Bool {
-  any processes.is_traced(process) returned false { process.id == id }
-}
-
-spec fn was_found_stopped(pid: Int, live: [Details]) -> Bool {
+// It's one of `live`, and was found to be untraced, and each that it has to wait for to have
+// stopped.
+spec fn is_safe_to_stop(id: ProcessId, live: [Details], exited: [Details]) -> Bool {
   any process in live {
-    process.id.pid == pid and processes.has_stopped(process) returned true
-  }
-}
-
-spec fn is_tie_of(process: Details, member: Details, live: [Details]) -> Bool {
-  member.session == process.session
-    and member.group == process.group
-    and (any parent in live { parent.id.pid == member.parent })
-    and every parent in live {
-      if parent.id.pid == member.parent {
-        parent.session == member.session and parent.group != member.group
+    process.id == id and processes.is_traced(process) returned false and every pid: Int {
+      if kin.has_to_wait_for(process, pid, live, exited) {
+        any processes.has_stopped(elder) returned true { elder.id.pid == pid }
       }
     }
+  }
 }
 
 // It wasn't stopped at this look, because it's traced, or its parent or another in its session
@@ -172,18 +148,12 @@ pub fn Freezer.freeze_only(
     }
   }
 
-  // No process is stopped while its parent could see that happen, or an exit could get it killed.
+  // No process is stopped while its parent or a tracer could see that happen, or an exit could get
+  // it killed.
   claim before ProcessControl.signal_exact(pid, start_time, signal) {
     if signal == :stop {
-      any child in wanted {
-        child.id == ProcessId { pid, start_time } and is_safe_to_stop(child, wanted, exited)
-      }
+      is_safe_to_stop(ProcessId { pid, start_time }, wanted, exited)
     }
-  }
-
-  // A tracer would be told of the signal, and a debugger may then give up on its program.
-  claim before ProcessControl.signal_exact(pid, start_time, signal) {
-    if signal == :stop { was_found_untraced(ProcessId { pid, start_time }) }
   }
 
   // Whatever isn't wanted any more is continued, and nothing is forgotten until it has been.
@@ -208,9 +178,7 @@ pub fn Freezer.freeze_only(
 // One that someone else has stopped is left out, so it isn't continued later either.
 fn Freezer.stop_in_order(edit self, wanted: [Details], exited: [Details]) -> List<ProcessId> {
   claim before ProcessControl.signal_exact(pid, start_time, signal) {
-    signal == :stop and any child in wanted {
-      child.id == ProcessId { pid, start_time } and is_safe_to_stop(child, wanted, exited)
-    }
+    signal == :stop and is_safe_to_stop(ProcessId { pid, start_time }, wanted, exited)
   }
 
   claim if succeeds {
@@ -227,18 +195,24 @@ fn Freezer.stop_in_order(edit self, wanted: [Details], exited: [Details]) -> Lis
 
   claim if succeeds { is_time_stopping(@time_taken) }
 
-  var pending = wanted.filter(process => process.state == :running)
-  family = Kin.of(wanted, exited)
+  var pending = kin.juniors_in(wanted, exited)
   var denied = List<ProcessId>()
   var unsent = Set<Int>()
-  var on_their_way = List<Details>()
+  var on_their_way = List<ProcessId>()
   start = Clock.monotonic()
   var last_stop = start
   while not pending.is_empty() {
-    invariant every process in pending { wanted.has(process) }
-    invariant unsent.is_empty() or every process in pending { was_put_off(process) }
+    invariant every junior in pending {
+      wanted.has(junior.process)
+        and kin.has_only_kin(junior)
+        and kin.has_every_elder(junior, wanted, exited)
+    }
+
+    invariant unsent.is_empty() or every junior in pending { was_put_off(junior.process) }
     invariant every process in wanted {
-      if process.state == :running { was_sent(process.id, :stop) or pending.has(process) }
+      if process.state == :running {
+        was_sent(process.id, :stop) or pending.any(junior => junior.process == process)
+      }
     }
 
     invariant is_thawed_except(@stopped)
@@ -250,74 +224,85 @@ fn Freezer.stop_in_order(edit self, wanted: [Details], exited: [Details]) -> Lis
     invariant Clock.monotonic() returned start and Clock.monotonic() returned last_stop
     invariant last_stop == start or not sends_no_stop()
 
-    (ready, later) = split_ready(pending, family, unsent)
+    (ready, later) = split_ready(pending, unsent)
     if not ready.is_empty() {
-      denied.append(@stop(ready.map(process => process.id)))
+      ids = ready.map(junior => junior.process.id)
+      prove every id in ids { is_safe_to_stop(id, wanted, exited) }
+      denied.append(@stop(ids))
+      prove was_sent(ids[0], :stop)
       last_stop = Clock.monotonic()
-      on_their_way.extend(ready)
+      on_their_way.extend(ids)
     }
 
     pending = later
-    unsent = Set.of(pending.map(process => process.id.pid))
+    unsent = Set.of(pending.map(junior => junior.process.id.pid))
     now = Clock.monotonic()
     if now - last_stop >= max_wait_for_a_generation or now - start >= max_time_stopping { break }
     if not ready.is_empty() { continue }
 
     // The rest may be traced, or be waiting for one that has exited, or for each other.
     if on_their_way.is_empty() { break }
-    on_their_way.retain(process => not processes.is_at_rest(process.id.pid))
-    if not on_their_way.is_empty() { _ = tasks.sleep(max(least_nap, (now - last_stop) / 4)) }
+    on_their_way = wait_for_rest(on_their_way, max(least_nap, (now - last_stop) / 4))
   }
 
   @time_taken = last_stop - start
   denied
 }
 
+// Returns those that weren't at rest yet, after a nap if there are any.
+fn wait_for_rest(sent: [ProcessId], nap: Duration) -> List<ProcessId> {
+  left = sent.filter(id => not processes.is_at_rest(id.pid))
+  if not left.is_empty() { _ = tasks.sleep(nap) }
+  left
+}
+
 // Returns the processes that can be stopped now without harm, and then the others. `unsent` are
 // the pids that an earlier pass put off, which it's no use asking about.
-fn split_ready(
-  pending: [Details],
-  family: Kin,
-  unsent: Set<Int>,
-) -> (List<Details>, List<Details>) {
+fn split_ready(pending: [Junior], unsent: Set<Int>) -> (List<Junior>, List<Junior>) {
+  proved require every junior in pending { kin.has_only_kin(junior) }
   claim if succeeds {
-    (every process in pending { result.0.has(process) or result.1.has(process) })
-      and (every process in result.1 {
-        pending.has(process) and (was_put_off(process) or not unsent.is_empty())
+    (every junior in pending { result.0.has(junior) or result.1.has(junior) })
+      and (every junior in result.1 {
+        pending.has(junior) and (was_put_off(junior.process) or not unsent.is_empty())
       })
-      and every process in result.0 {
-        pending.has(process) and have_stopped(family.elders_of(process))
-      }
+      and every junior in result.0 { pending.has(junior) and was_found_ready(junior) }
   }
 
   var answers = Map<Details, Bool>()
-  var ready = List<Details>(), later = List<Details>()
-  for at, process in pending {
+  var ready = List<Junior>(), later = List<Junior>()
+  for at, junior in pending {
     invariant every elder, answer in answers { processes.has_stopped(elder) returned answer }
     invariant every each in pending[..at] { ready.has(each) or later.has(each) }
     invariant every each in later {
-      pending.has(each) and (was_put_off(each) or not unsent.is_empty())
+      pending.has(each) and (was_put_off(each.process) or not unsent.is_empty())
     }
 
-    invariant every each in ready { pending.has(each) and have_stopped(family.elders_of(each)) }
+    invariant every each in ready { pending.has(each) and was_found_ready(each) }
 
-    is_next = family.elders_of(process).all(elder => {
-      not unsent.has(elder.id.pid)
+    var is_next = true
+    for place, elder in junior.elders {
+      invariant every each, answer in answers { processes.has_stopped(each) returned answer }
+      invariant is_next
+        and every each in junior.elders[..place] { processes.has_stopped(each) returned true }
+
+      is_next = not unsent.has(elder.id.pid)
         and answers.get_or_insert_by(elder, () => processes.has_stopped(elder))
-    })
+      if not is_next { break }
+    }
 
-    if is_next and not processes.is_traced(process) {
-      ready.push(process)
+    if is_next and not processes.is_traced(junior.process) {
+      ready.push(junior)
     } else {
-      later.push(process)
+      later.push(junior)
     }
   }
 
   (ready, later)
 }
 
-spec fn have_stopped(elders: [Details]) -> Bool {
-  every elder in elders { processes.has_stopped(elder) returned true }
+spec fn was_found_ready(junior: Junior) -> Bool {
+  processes.is_traced(junior.process) returned false
+    and every elder in junior.elders { processes.has_stopped(elder) returned true }
 }
 
 // Fails if something is stopped that a restart wouldn't find.

@@ -6,17 +6,115 @@
 // reaped or its parent exits.
 import ./processes { Details }
 
-pub type Kin { by_pid: Map<Int, Details>, ties: List<Tie> }
+// A process, and those that have to stop before it does.
+pub data Junior { process: Details, elders: List<Details> }
 
 // It can't be cut while its `keeper` is stopped.
 data Tie { member: Details, keeper: Details }
 
-pub fn Kin.of(live: [Details], exited: [Details]) -> Kin {
+// A parent that has stopped is enough: either its child is a tie that can't be cut once it's
+// stopped, or the group has a stopped member already. Any other process waits for each of its
+// group's ties, or for the parent of one that has exited.
+pub spec fn has_to_wait_for(
+  process: Details,
+  pid: Int,
+  live: [Details],
+  exited: [Details],
+) -> Bool {
+  if live.any(each => each.id.pid == process.parent) {
+    pid == process.parent
+  } else {
+    (any member in live {
+      member.id.pid == pid and is_in_group_of(process, member) and is_tie(member, live)
+    })
+      or any member in exited {
+        member.parent == pid and is_in_group_of(process, member) and is_tie(member, live)
+      }
+  }
+}
+
+spec fn is_in_group_of(process: Details, member: Details) -> Bool {
+  member.session == process.session and member.group == process.group
+}
+
+spec fn is_tie(member: Details, live: [Details]) -> Bool {
+  (any parent in live { parent.id.pid == member.parent }) and every parent in live {
+    if parent.id.pid == member.parent {
+      parent.session == member.session and parent.group != member.group
+    }
+  }
+}
+
+// Each live process that's running, with its elders. An elder that descends from the process waits
+// for it in turn, and neither is ever stopped, since no order would be safe.
+pub fn juniors_in(live: [Details], exited: [Details]) -> List<Junior> {
+  claim every process in live {
+    if process.state == :running { result.any(junior => junior.process == process) }
+  }
+
+  claim every junior in result { live.has(junior.process) and has_only_kin(junior) }
+  claim every junior in result { has_every_elder(junior, live, exited) }
+
   by_pid = Map.of(live, process => (process.id.pid, process))
-  of_live = live.filter(member => tied_parent(member, by_pid) is not none)
-  ties = of_live.map(member => Tie { member, keeper: member })
+  prove is_index(by_pid, live)
+  ties = ties_in(live, exited, by_pid)
+  var juniors = List<Junior>()
+  for at, process in live {
+    invariant every each in live[..at] {
+      if each.state == :running { juniors.any(junior => junior.process == each) }
+    }
+
+    invariant every junior in juniors { live.has(junior.process) and has_only_kin(junior) }
+    invariant every junior in juniors { has_every_elder(junior, live, exited) }
+
+    if process.state != :running { continue }
+    junior = junior_of(process, by_pid, ties)
+    prove has_every_elder(junior, live, exited) by { cases by_pid.has(process.parent) }
+    juniors.push(junior)
+  }
+
+  juniors
+}
+
+spec fn is_index(by_pid: Map<Int, Details>, live: [Details]) -> Bool {
+  (every process in live { by_pid.has(process.id.pid) })
+    and every pid, process in by_pid { process.id.pid == pid and live.has(process) }
+}
+
+pub spec fn has_only_kin(junior: Junior) -> Bool {
+  every elder in junior.elders {
+    elder.id.pid == junior.process.parent or elder.session == junior.process.session
+  }
+}
+
+pub spec fn has_every_elder(junior: Junior, live: [Details], exited: [Details]) -> Bool {
+  every pid: Int {
+    if has_to_wait_for(junior.process, pid, live, exited) {
+      any elder in junior.elders { elder.id.pid == pid }
+    }
+  }
+}
+
+fn ties_in(live: [Details], exited: [Details], by_pid: Map<Int, Details>) -> List<Tie> {
+  proved require is_index(by_pid, live)
+  claim every member in live {
+    if is_tie(member, live) { result.has(Tie { member, keeper: member }) }
+  }
+
+  claim every member in exited {
+    if is_tie(member, live) {
+      any tie in result {
+        tie.member == member
+          and tie.keeper.id.pid == member.parent
+          and tie.keeper.session == member.session
+      }
+    }
+  }
+
+  live
+      .filter(member => tied_parent(member, by_pid) is not none)
+      .map(member => Tie { member, keeper: member })
     + exited.filter_map(member => Tie { member, keeper: try tied_parent(member, by_pid) })
-  Kin { by_pid, ties }
 }
 
 fn tied_parent(child: Details, by_pid: Map<Int, Details>) -> Details? {
@@ -24,13 +122,20 @@ fn tied_parent(child: Details, by_pid: Map<Int, Details>) -> Details? {
   if parent.session == child.session and parent.group != child.group { parent } else { none }
 }
 
-// A parent that has stopped is enough: either this is a tie that can't be cut once it's stopped, or
-// the group has a stopped member already. A keeper that descends from the process waits for it in
-// turn, and neither is ever stopped, since no order would be safe.
-pub fn Kin.elders_of(self, process: Details) -> List<Details> {
-  if @by_pid.get(process.parent) is some(parent) { return [parent] }
+fn junior_of(process: Details, by_pid: Map<Int, Details>, ties: [Tie]) -> Junior {
+  claim result.process == process
+  claim if not by_pid.has(process.parent) {
+    every tie in ties {
+      if tie.member.group == process.group and tie.keeper.session == process.session {
+        result.elders.has(tie.keeper)
+      }
+    }
+  }
 
-  @ties
-    .filter(tie => tie.member.group == process.group and tie.keeper.session == process.session)
-    .map(tie => tie.keeper)
+  if by_pid.get(process.parent) is some(parent) { return Junior { process, elders: [parent] } }
+
+  own = ties.filter(
+    tie => tie.member.group == process.group and tie.keeper.session == process.session
+  )
+  Junior { process, elders: own.map(tie => tie.keeper) }
 }

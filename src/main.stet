@@ -51,6 +51,9 @@ claim never uses programs except [
 claim never uses launcher.Launcher.start except [daemon.Daemon.do_round]
 claim never uses status.text except [daemon.Daemon.do_round]
 
+// A job only leaves the list by way of a look.
+claim never uses throttler.Throttler.remove except [daemon.Daemon.look]
+
 // A hold only changes by way of a request.
 claim never uses daemon.Daemon.set_hold except [daemon.Daemon.do_round]
 claim never uses throttler.Throttler.set_hold except [daemon.Daemon.set_hold]

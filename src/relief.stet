@@ -69,7 +69,18 @@ pub fn held(jobs: [Job], waits: [Wait]) -> List<Job> {
 }
 
 fn is_foreground_behind_outsider(jobs: [Job], waits: [Wait]) -> Bool {
-  delaying = follow(foreground_of(jobs), waits)
+  claim every group: Set<Party> {
+    if result and has_all_foreground(group, jobs) and is_closed(group, waits) {
+      any party in group { leads_outside(party, waits) }
+    }
+  }
+
+  foreground = foreground_of(jobs)
+  prove every group: Set<Party> {
+    if has_all_foreground(group, jobs) { foreground.all(start => group.has(start)) }
+  }
+
+  delaying = follow(foreground, waits)
   waits.any(wait => delaying.has(wait.waiter.party()) and wait.has_outside_holder())
 }
 

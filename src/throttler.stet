@@ -96,6 +96,11 @@ pub fn Throttler.throttle(edit self, everyone: [Details], now: MonotonicTime) {
     }
   }
 
+  // The freezer is told of every process that has exited, since one may still be a group's tie.
+  claim before Freezer.freeze_only(_, _, given) {
+    every process in everyone { process.state != :exited or given.has(process) }
+  }
+
   // It goes by this look's waits, and there are turns for just as long as there's foreground work.
   claim identical(@jobs, old @jobs)
   claim if succeeds {
