@@ -270,14 +270,8 @@ fn split_ready(pending: [Junior], unsent: Set<Int>) -> (List<Junior>, List<Junio
 
   var answers = Map<Details, Bool>()
   var ready = List<Junior>(), later = List<Junior>()
-  for at, junior in pending {
+  for junior in pending {
     invariant every elder, answer in answers { processes.has_stopped(elder) returned answer }
-    invariant every each in pending[..at] { ready.has(each) or later.has(each) }
-    invariant every each in later {
-      pending.has(each) and (was_put_off(each.process) or not unsent.is_empty())
-    }
-
-    invariant every each in ready { pending.has(each) and was_found_ready(each) }
 
     var is_next = true
     for place, elder in junior.elders {

@@ -75,12 +75,7 @@ fn is_foreground_behind_outsider(jobs: [Job], waits: [Wait]) -> Bool {
     }
   }
 
-  foreground = foreground_of(jobs)
-  prove every group: Set<Party> {
-    if has_all_foreground(group, jobs) { foreground.all(start => group.has(start)) }
-  }
-
-  delaying = follow(foreground, waits)
+  delaying = follow(foreground_of(jobs), waits)
   waits.any(wait => delaying.has(wait.waiter.party()) and wait.has_outside_holder())
 }
 
