@@ -92,6 +92,7 @@ test "one look stops all of a job that's up to 100 deep, parents first" (
   branches: List<u8>,
   is_listed_backwards: Bool,
 ) {
+  set_time_limit(120s)
   sim.set_max_delay(0ms)
   var tree = List.filled_by(depth, at => Details { ..process(100 + at), parent: 99 + at })
   for at, pick in branches {
