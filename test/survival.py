@@ -37,6 +37,19 @@ def test_a_program_finishes_under_a_debugger(scene):
     assert caller.returncode == 0 and read("out") == "done\n"
 
 
+def test_a_loop_of_commands_that_leave_a_child_in_its_group_isnt_hung_up_on(scene):
+    scene.serve("--pause", "50ms", "--run", "20ms")
+    loops = [f"while :; do timeout 5 sleep 0.02 {tie}; done" for tie in ("> >(cat)", "< <(echo)")]
+    jobs = [scene.launch("bg", "bash", "-c", loop) for loop in loops * 3]
+    # Each status is a look. A job's first such command may come just as it's stopped: see README.md.
+    for _ in range(10):
+        scene.status()
+        time.sleep(0.01)
+    scene.launch("fg", "sleep", "600")
+    time.sleep(5)
+    assert all(job.states() for job in jobs), [job.states() for job in jobs]
+
+
 def live(draw, size):
     """Makes this process the root of `size`, in drawn groups. Each ends a drawn time after `go`."""
     leaves = None if os.getpid() == os.getsid(0) else draw.choice(["first", "first", "last", None, None, None])
