@@ -1,7 +1,7 @@
 # Notes
 
 ## Open questions about the spec
-- **Should a job run unthrottled when no order of stopping it is safe?** That's so while a process's descendant is in its group, and one between them isn't, as in bash's `timeout 60 work > >(tee log)`. Whichever is stopped first or continued last, an exit at that moment gets a group hung up on. So rule 14 wins over rules 4 and 12, and they all run on, though the job reads `throttled` or `held`. The other choice is to throttle them, and to lose one now and then.
+- **Should a job run unthrottled when no order of stopping it is safe?** That's so while a process's descendant is in its group, and one between them isn't, as in bash's `timeout 60 work > >(tee log)`. Whichever is stopped first or continued last, an exit at that moment gets a group hung up on. So rule 14 wins over rules 4 and 12, and the whole job runs on until about a second after that has ended, though it reads `throttled` or `held`. The other choice is to throttle it, and to lose it now and then. Even so, rule 14 has the gap that README.md gives, which stopping by signals can't close.
 
 ## Rules that must always hold
 1. A process that the daemon didn't launch is never signaled.
@@ -47,7 +47,7 @@
 - Linux keeps most signals, such as SIGTERM, from a stopped process until it's continued. So to end a held job during foreground work, release it too, or use SIGKILL.
 
 ### Locks
-- The daemon looks every 50 ms while there's foreground work, and every second otherwise. While a job that should be stopped keeps showing new processes, it looks again at once, for up to 10 ms more. Throttling begins with a pause.
+- The daemon looks every 50 ms while there's foreground work, and every second otherwise. It looks again at once, for up to 10 ms more, after it has stopped a process, and while a job that should be stopped keeps showing new ones. Throttling begins with a pause.
 - While the locks and the processes stay as they are, the daemon uses less than a third of a core with 15,000 files open. Relief still begins within half a second of the wait, ends within half a second of the release, and follows a lock that passes to another process. Where the two clash, relief wins.
 - For that, it only reads all the descriptors of a new process, and everyone's when a job's wait begins or a lock leaves its holder. A process may also come by a lock with no such sign, as when it's sent a descriptor that the sender keeps, or that was on its way for a while. With 15,000 files open, that's noticed within half a second, or about four seconds if the descriptor takes over the number of one that has just been closed. Both times grow with the number of files, and the second is up to twice as long while many needed locks are held.
 - A job is favored as a whole, and so is whatever any of its processes waits for. A chain goes on through an outside process that's waiting for a job. It ends at an outsider that holds an OFD lock, or whose child does the waiting, as with `flock -o`. That outsider is reported, and the job behind it stays throttled, with turns even if it's held.

@@ -18,8 +18,8 @@ import ./status
 import ./throttler { Throttler }
 import ./warnings { Warnings }
 
-// A short-lived process may have handed on to another by the time that its stop is sent. So a look
-// is repeated at once while that may have happened, within both of these limits.
+// By the time that a stop is sent, the process may have started another or changed its group. So a
+// look is repeated at once while that may have happened, within both of these limits.
 const max_repeated_looks = 20
 const max_time_repeating = 10ms
 
@@ -231,10 +231,15 @@ fn Daemon.thaw_all(edit self) {
 
 fn Daemon.look_until_caught_up(edit self) {
   @throttler.freezer.check_record()
+  var stopped_count = @throttler.freezer.stopped.size
   @look()
   start = Clock.monotonic()
   for _ in 0..max_repeated_looks {
-    if not @throttler.may_be_outrun() or Clock.monotonic() - start >= max_time_repeating { break }
+    has_stopped_more = @throttler.freezer.stopped.size > stopped_count
+    if not (has_stopped_more or @throttler.may_be_outrun()) { break }
+    if Clock.monotonic() - start >= max_time_repeating { break }
+
+    stopped_count = @throttler.freezer.stopped.size
     @look()
   }
 }

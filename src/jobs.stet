@@ -1,5 +1,6 @@
 // What a job is, and which processes are in it.
 import json { Json }
+import ./kin
 import ./needs { Need }
 import ./processes { Details }
 
@@ -8,6 +9,9 @@ pub type Priority = foreground | background
 
 // Sessions 0 and 1 are the kernel's and init's, so no job can have them.
 pub type Session = Int where it > 1
+
+// A loop may tangle its job again faster than it can be stopped. This is about a second.
+const updates_to_stay_tangled = 20
 
 pub JobId is Json
 pub Priority is Json
@@ -25,6 +29,8 @@ pub type Job {
   pub readonly is_held: Bool = false,
   // Whether the latest update found a new member, or none at all. Others may have been born since.
   pub readonly is_in_flux: Bool = false,
+  // For how many more updates it counts as tangled.
+  tangled_for: Int = 0,
   was_empty: Bool = false,
 }
   claim every member in @members { member.session == @session }
@@ -39,6 +45,9 @@ pub fn Job.new(
   Job { id, priority, command: copy command, session, needs: copy needs }
 }
 
+// Whether there's no safe order in which to stop its members, or wasn't lately.
+pub fn Job.is_tangled(self) -> Bool { @tangled_for > 0 }
+
 pub fn Job.set_hold(edit self, is_held: Bool) { @is_held = is_held }
 
 // Takes the job's members from a list of all processes, and returns whether the job seems over.
@@ -52,6 +61,13 @@ pub fn Job.update(edit self, everyone: [Details]) -> Bool {
   before = Set.of(@members.map(member => member.id))
   @members = everyone.filter(process => process.session == @session and process.state != :exited)
   @is_in_flux = @members.is_empty() or @members.any(member => not before.has(member.id))
+  exited = everyone.filter(process => process.session == @session and process.state == :exited)
+  if kin.is_tangled(@members, exited) {
+    @tangled_for = updates_to_stay_tangled
+  } else if @tangled_for > 0 {
+    @tangled_for -= 1
+  }
+
   seems_over = @was_empty and @members.is_empty()
   @was_empty = @members.is_empty()
   seems_over

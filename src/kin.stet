@@ -4,6 +4,7 @@
 // process group that has a stopped member if an exit cuts its last *tie*, which is a member whose
 // parent is in another of the session's groups. A member that has exited counts too, until it's
 // reaped or its parent exits.
+import graph
 import ./processes { Details }
 
 // A process, and those that have to stop before it does.
@@ -74,6 +75,18 @@ pub fn juniors_in(live: [Details], exited: [Details]) -> List<Junior> {
   }
 
   juniors
+}
+
+// Whether some of these processes would have to wait for each other.
+pub fn is_tangled(live: [Details], exited: [Details]) -> Bool {
+  if Set.of(live.map(process => process.group)).size <= 1 and exited.is_empty() { return false }
+
+  by_pid = Map.of(live, process => (process.id.pid, process))
+  ties = ties_in(live, exited, by_pid)
+  edges = live.flat_map(
+    process => junior_of(process, by_pid, ties).elders.map(elder => (process.id.pid, elder.id.pid))
+  )
+  graph.strongly_connected_components(by_pid.keys(), edges).any(circle => circle.size > 1)
 }
 
 spec fn is_index(by_pid: Map<Int, Details>, live: [Details]) -> Bool {

@@ -127,12 +127,14 @@ pub fn Throttler.throttle(edit self, everyone: [Details], now: MonotonicTime) {
         and planned.ends <= turn.ends <= planned.ends + @freezer.time_taken * 2)
   }
 
-  // In a pause, every running process of every throttled job is stopped, unless its parent has to
-  // stop first. None is continued.
+  // In a pause, every running process of every throttled job is stopped, unless another has to
+  // stop first. None is continued. A job that's tangled is let off.
   claim if succeeds and @turn?.phase == :pause {
     every job in relief.throttled(@jobs, @waits) {
       every member in job.members {
-        if member.state == :running { was_sent(member.id, :stop) or was_put_off(member) }
+        if member.state == :running and not job.is_tangled() {
+          was_sent(member.id, :stop) or was_put_off(member)
+        }
       }
     }
   }
@@ -148,7 +150,9 @@ pub fn Throttler.throttle(edit self, everyone: [Details], now: MonotonicTime) {
   claim if succeeds {
     every job in relief.held(@jobs, @waits) {
       every member in job.members {
-        if member.state == :running { was_sent(member.id, :stop) or was_put_off(member) }
+        if member.state == :running and not job.is_tangled() {
+          was_sent(member.id, :stop) or was_put_off(member)
+        }
       }
     }
   }
@@ -190,6 +194,10 @@ pub fn Throttler.throttle(edit self, everyone: [Details], now: MonotonicTime) {
     every member in job.members { wanted.has(member) }
   }
 
+  prove if @turn?.phase != :pause {
+    every member in wanted { is_in(member.id, relief.held(@jobs, @waits)) }
+  }
+
   exited = everyone.filter(process => process.state == :exited)
   for denied in @freezer.freeze_only(wanted, exited) {
     for job in paused {
@@ -200,8 +208,15 @@ pub fn Throttler.throttle(edit self, everyone: [Details], now: MonotonicTime) {
   @turn = @turn.map(turn => @rhythm.make_up_for(@freezer.time_taken, turn))
 }
 
+// A job may have become tangled just as it was being stopped, and is then continued at once.
 fn Throttler.paused_jobs(self) -> List<Job> {
-  if @turn?.phase == :pause { relief.throttled(@jobs, @waits) } else { relief.held(@jobs, @waits) }
+  due = if @turn?.phase == :pause {
+    relief.throttled(@jobs, @waits)
+  } else {
+    relief.held(@jobs, @waits)
+  }
+
+  due.filter(job => not job.is_tangled())
 }
 
 // Whether a job that's meant to be stopped may have started a process that the last look missed.
@@ -209,9 +224,10 @@ pub fn Throttler.may_be_outrun(self) -> Bool {
   @jobs.any(job => job.is_in_flux) and @paused_jobs().any(job => job.is_in_flux)
 }
 
+// It's in one of these jobs, and that can be stopped safely.
 spec fn is_in(id: ProcessId, group: [Job]) -> Bool {
   any job in group {
-    any member in job.members { member.id == id }
+    not job.is_tangled() and any member in job.members { member.id == id }
   }
 }
 

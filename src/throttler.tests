@@ -84,6 +84,29 @@ test "behind an unknown holder, an awaited held job takes the same turns as one 
   }
 }
 
+test "a job that becomes tangled is continued at once, and is left alone for a second after" {
+  var throttler = throttler_of([:background, :foreground])
+  throttler.set_hold(JobId(1), true)
+  throttler.look(Clock.monotonic())
+  expect throttler.frozen_jobs() == [1]
+
+  // Its child has left the group, and a grandchild hasn't.
+  everyone = [
+    Details { ..actor(10).process, state: :stopped },
+    Details { ..actor(11).process, parent: 10 },
+    Details { ..actor(12).process, parent: 11, group: 10, state: each(:running, :exited) },
+  ]
+
+  _ = throttler.update_jobs(everyone)
+  throttler.throttle(everyone, Clock.monotonic())
+  for _ in 0..20 {
+    expect throttler.freezer.stopped.is_empty() and not is_frozen(10)
+    throttler.look(Clock.monotonic())
+  }
+
+  expect throttler.frozen_jobs() == [1]
+}
+
 // Jobs 1 and 2 are in the background, job 3 is in the foreground or else gone, and there's no
 // job 4.
 type Number = Int where 1 <= it <= 4
