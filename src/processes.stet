@@ -59,10 +59,8 @@ pub fn Scanner.scan(edit self, watched: Set<Int>, now: MonotonicTime) -> List<De
   for process in born_after(newest).found { @known[process.id.pid] = process }
 
   // An init that's slow to reap may have thousands, which would make the rest out of date.
-  @known.filter_map((_, each) => if each.state == :exited and each.parent == 1 {
-    none
-  } else {
-    some(each)
+  @known.filter_map((_, each) => {
+    if each.state == :exited and each.parent == 1 { none } else { some(each) }
   })
 }
 
