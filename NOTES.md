@@ -1,25 +1,20 @@
 # Notes
 
-## Open questions about the spec
-- **Should a job run unthrottled when no order of stopping it is safe?** That's so while a process's descendant is in its group, and one between them isn't, as in bash's `timeout 60 work > >(tee log)`. Whichever is stopped first or continued last, an exit at that moment gets a group hung up on. So rule 14 wins over rules 4 and 12, and the whole job runs on until about a second after that has ended, though it reads `throttled` or `held`. The other choice is to throttle it, and to lose it now and then. Even so, rule 14 has the gap that README.md gives, which stopping by signals can't close.
-
 ## Rules that must always hold
 1. A process that the daemon didn't launch is never signaled.
 2. Foreground work is never stopped, and nothing is stopped while there's no foreground work.
 3. A job whose lock delays foreground work runs freely, however long the chain of needs and waits is, and however many files it has open.
-4. Every other background job stays throttled while foreground work runs, and still gets its turns unless it's held.
+4. Every other background job stays throttled while foreground work runs, except where rule 5, 6 or 14 needs it to run. It gets its turns unless it's held. A held job gets them only if anyone is waiting for its lock while the foreground is waiting for an outside or unknown holder, directly or through a chain.
 5. No job is left frozen when the daemon exits. After a hard kill, a restart thaws whatever was stopped, whichever daemons used that folder before.
 6. No process of a job sees the daemon stop its child, since it could take that for Ctrl-Z, and nor does a debugger. The limit is that a parent that handles SIGCHLD is told of the stop once it's continued.
 7. Nobody but the daemon's own user can launch, hold or release a job, or see the status, not even root.
 8. One caller's umask and limits reach that caller's job alone, and never the daemon or another job, even when a launch fails. The daemon may borrow the umask for the one call that starts the command.
-9. Declaring a need never creates, changes or locks the file, breaks a lease on it, or gets an outsider signaled.
+9. Declaring a need never creates, changes or locks the file, or breaks a lease on it.
 10. A need is never a link in a reported deadlock.
 11. A pause is lengthened by no more than twice the time that stopping took.
-12. A held job gets no turns while there's foreground work. It only runs then for the sake of rule 3, 5, 6, 14 or 16.
+12. A job isn't reported as ended while any process is left in its session.
 13. A refused hold or release changes nothing.
-14. If nobody else signals a job, throttling never gets any of its processes killed. This outranks rules 4 and 12.
-15. A job isn't reported as ended while any process is left in its session.
-16. While the foreground is waiting for an outside or unknown holder, directly or through a chain, a held job whose lock anyone is waiting for takes its usual turns.
+14. If nobody else signals a job, throttling never gets any of its processes killed. So a tangled job, which can't be stopped safely in any order, runs unthrottled even if it's held. One gap remains, which stopping by signals can't close. If a job becomes tangled in the few milliseconds in which it's being stopped or continued, and one of those processes exits at once, it can still get a SIGHUP.
 
 ## Other rules
 ### Jobs
@@ -40,7 +35,7 @@
 - A hold or a release takes effect at the next look, which may come just after the command has exited. It doesn't restart the rhythm.
 - JOB is written in digits alone, so `-1` and `+1` are usage errors. Any number, however large, is otherwise taken for a job's. A job has ended once the status would no longer list it.
 - A hold changes nothing about who is favored. A favored job can be held, and is stopped once its relief ends. Meanwhile it reads `favored for job 3`, with no sign of its hold.
-- In rule 16, a need counts as waiting, at either end, and so does one of the held job's own processes. An unknown holder counts once it would be reported.
+- For a held job's turns in rule 4, a need counts as waiting, at either end, and so does one of the held job's own processes. An unknown holder counts once it would be reported.
 - While throttling is suspended, held jobs are thawed with the rest, since the daemon may not see whom the foreground is waiting for, or can't record what it stops. Holds are kept, and can be given and released meanwhile.
 - A launch leaves a held job stopped, unless that job has a lock, and some job has a lease on an executable file. The launch could then be waiting for it, so it's thawed for that long.
 - Where the daemon can't see that the foreground is waiting for a held job, as with a retried lock that no need declares, the wait lasts until the job is released.
@@ -48,7 +43,7 @@
 
 ### Locks
 - The daemon looks every 50 ms while there's foreground work, and every second otherwise. It looks again at once, for up to 10 ms more, after it has stopped a process, and while a job that should be stopped keeps showing new ones. Throttling begins with a pause.
-- While the locks and the processes stay as they are, the daemon uses less than a third of a core with 15,000 files open. Relief still begins within half a second of the wait, ends within half a second of the release, and follows a lock that passes to another process. Where the two clash, relief wins.
+- While the locks and the processes stay as they are, the daemon uses less than a third of a core with 15,000 files open in a few processes, and few locks. That bound isn't general: inotify watches, many processes, many locks or a long queue for one file cost more. Relief still begins within half a second of the wait, ends within half a second of the release, and follows a lock that passes to another process. Where the two clash, relief wins.
 - For that, it only reads all the descriptors of a new process, and everyone's when a job's wait begins or a lock leaves its holder. A process may also come by a lock with no such sign, as when it's sent a descriptor that the sender keeps, or that was on its way for a while. With 15,000 files open, that's noticed within half a second, or about four seconds if the descriptor takes over the number of one that has just been closed. Both times grow with the number of files, and the second is up to twice as long while many needed locks are held.
 - A job is favored as a whole, and so is whatever any of its processes waits for. A chain goes on through an outside process that's waiting for a job. It ends at an outsider that holds an OFD lock, or whose child does the waiting, as with `flock -o`. That outsider is reported, and the job behind it stays throttled, with turns even if it's held.
 - Merely having a locked file open earns no relief, and nor does retrying its lock, unless the job has declared that it needs the file.
@@ -75,7 +70,7 @@
 ### Locks whose owner is unclear
 - A flock, an OFD lock or a lease is held by every process that has its descriptor. The daemon looks in its jobs' processes, and in those that /proc/locks names. If it finds none, it takes the pid in /proc/locks, if that's alive.
 - Failing that, the lock is reported as an unknown outside holder's, and nobody is favored for it. If it's really a job's, that job still gets its usual turns, unless it's held, since nobody is then known to be waiting for it. An OFD lock that jobs pass around thousands of times a second can now and then be reported in this way.
-- Linux doesn't say who waits for an OFD lock, so the daemon asks what each process with the file open is doing. If that's hidden, the process is taken to be waiting.
+- Linux doesn't say who waits for an OFD lock, so the daemon asks what each process with the file open is doing. If just that is hidden, the process is taken to be waiting. One whose open files are hidden too, as an undumpable one's are, gets no relief.
 - Nor does it say which of a file's OFD requests is whose. Rule 3 then wins over rule 4: a process is taken to wait for whatever blocks any that it could have made, which may favor a job needlessly. Among jobs, that's usually settled once the other waiters have been stopped, and it lasts for as long as an outsider is among them. Files on two devices that have the same inode number count as one for this. A wait or a deadlock that rests on a guess is worded "may be waiting".
 - OFD read locks on the same bytes look alike. So an outsider's isn't reported while a job has one too, and a process that asks to write through one of its own isn't seen to wait for another of its own.
 - In a PID namespace, Linux leaves a flock out of /proc/locks once the process that took it has exited. It earns no relief there.
