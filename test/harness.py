@@ -2,11 +2,13 @@
 import contextlib
 import fcntl
 import os
+import re
 import signal
 import subprocess
 import sys
 import tempfile
 import time
+from collections import namedtuple
 
 PROGRAM = os.environ["PROGRAM"]
 
@@ -64,6 +66,20 @@ def processes():
                 fields = stat(os.listdir(f"/proc/{name}/task")[-1])
             if fields[0] not in "ZX":
                 yield int(name), fields[0], int(fields[3])
+
+
+def cpu_over(seconds, *measured, after=0.5):
+    """The CPU time that each of these processes, or jobs' commands, uses once things have settled."""
+    def ticks():
+        return [sum(map(int, stat(each.pid)[11:13])) for each in measured]
+
+    time.sleep(after)
+    before = ticks()
+    time.sleep(seconds)
+    return [(end - start) / os.sysconf("SC_CLK_TCK") for start, end in zip(before, ticks())]
+
+
+Row = namedtuple("Row", "id pid priority state")
 
 
 class Job:
@@ -131,6 +147,12 @@ class Scene:
         self.jobs.append(Job(result.stdout))
         return self.jobs[-1]
 
+    def launch_waiting(self, priority, *command, **options):
+        """Returns a caller of `--wait`, which goes on running, and its job."""
+        caller = self.spawn(PROGRAM, priority, "--wait", *command, stdout=subprocess.PIPE, text=True, **options)
+        self.jobs.append(Job(caller.stdout.readline()))
+        return caller, self.jobs[-1]
+
     def holder(self, kind, file, *steps):
         """Launches a background job, and returns once it has this lock."""
         ready = f"ready{len(self.jobs)}"
@@ -138,10 +160,36 @@ class Scene:
         eventually(lambda: os.path.exists(ready), f"{file} is locked")
         return job
 
+    def lease_holder(self, file, *then_locks):
+        """Launches a job that gives its lease up when it's asked, once it has taken these flocks."""
+        job = self.launch("bg", sys.executable, "-c", """
+import fcntl, os, signal, sys, time
+def give_up(*_):
+    for name in sys.argv[2:]:
+        fcntl.flock(open(name), fcntl.LOCK_EX)
+    os.close(file)
+file = os.open(sys.argv[1], os.O_RDONLY)
+signal.signal(signal.SIGIO, give_up)
+fcntl.fcntl(file, fcntl.F_SETLEASE, fcntl.F_WRLCK)
+print("leased", flush=True)
+time.sleep(600)
+""", file, *then_locks)
+        eventually(lambda: read(job.log), "the job has its lease")
+        return job
+
     def status(self):
         result = throttle("status")
         assert result.returncode == 0, result
         return result.stdout
+
+    def rows(self):
+        """The status's table of jobs."""
+        lines = self.status().partition("\n\n")[0].splitlines()[1:]
+        return [Row(*re.split("  +", line)[:4]) for line in lines]
+
+    def states(self):
+        """What the status says of each job, by its number."""
+        return {int(row.id): row.state for row in self.rows()}
 
 
 def run_tests(names, alone=False):

@@ -1,16 +1,15 @@
 #!/usr/bin/env python3
-"""Holding and releasing real jobs. The first six tests are their ticket's cases."""
+"""Holding and releasing real jobs."""
 import os
 import re
 import shutil
 import signal
 import subprocess
-import sys
 import time
 from concurrent.futures import ThreadPoolExecutor
 
-from harness import PROGRAM, Job, eventually, locker, promptly, read, run_tests, steadily, throttle, touch
-from holding import answer, busy, cpu_over, hold, release, states
+from harness import PROGRAM, cpu_over, eventually, locker, promptly, read, run_tests, steadily, throttle, touch
+from holding import answer, busy, hold, release
 
 
 def test_a_held_job_gets_no_turns_until_its_released(scene):
@@ -18,12 +17,12 @@ def test_a_held_job_gets_no_turns_until_its_released(scene):
     first, second = busy(scene), busy(scene)
     scene.launch("fg", "sleep", "30")
     hold(first)
-    assert states(scene) == {1: "held", 2: "throttled", 3: "running"}
+    assert scene.states() == {1: "held", 2: "throttled", 3: "running"}
     used = cpu_over(3, first, second)
     assert used[0] == 0 and 0.2 <= used[1] <= 1, used
 
     release(first)
-    assert states(scene) == {1: "throttled", 2: "throttled", 3: "running"}
+    assert scene.states() == {1: "throttled", 2: "throttled", 3: "running"}
     used = cpu_over(3, first, second)
     assert all(0.2 <= each <= 1 for each in used), used
 
@@ -32,18 +31,18 @@ def test_a_hold_lasts_while_foreground_work_comes_and_goes(scene):
     scene.serve()
     job = busy(scene)
     hold(job)
-    assert states(scene) == {1: "running (held)"}
+    assert scene.states() == {1: "running (held)"}
     steadily(job.is_free, "it runs with no foreground work")
 
     urgent = scene.launch("fg", "sleep", "30")
     promptly(job.is_frozen, "it's stopped")
-    assert states(scene)[1] == "held"
+    assert scene.states()[1] == "held"
     os.kill(urgent.pid, signal.SIGKILL)
     promptly(job.is_free, "it's continued")
-    assert states(scene) == {1: "running (held)"}
+    assert scene.states() == {1: "running (held)"}
 
     scene.launch("fg", "sleep", "30")
-    assert states(scene)[1] == "held" and cpu_over(2, job) == [0]
+    assert scene.states()[1] == "held" and cpu_over(2, job) == [0]
 
 
 def test_both_take_effect_in_the_middle_of_a_turn(scene):
@@ -65,7 +64,7 @@ def test_repeating_either_changes_nothing(scene):
     scene.launch("fg", "sleep", "30")
     for command, state in (release, "throttled"), (hold, "held"), (hold, "held"), (release, "throttled"):
         command(job)
-        assert states(scene)[1] == state
+        assert scene.states()[1] == state
 
 
 def test_refusals_change_nothing(scene):
@@ -79,20 +78,19 @@ def test_refusals_change_nothing(scene):
         assert answer(command, 3) == (1, "", "throttle: job 3 is in the foreground\n")
     for line in "hold", "hold two", "release 2.5":
         assert answer(*line.split())[:2] == (2, "")
-    assert states(scene) == {2: "throttled", 3: "running"}
+    assert scene.states() == {2: "throttled", 3: "running"}
 
 
 def test_a_hold_ends_with_its_job(scene):
     scene.serve()
-    caller = scene.spawn(PROGRAM, "bg", "--wait", "sleep", "30", stdout=subprocess.PIPE, text=True)
-    scene.jobs.append(job := Job(caller.stdout.readline()))
+    caller, job = scene.launch_waiting("bg", "sleep", "30")
     scene.launch("fg", "sleep", "30")
     hold(job)
     promptly(job.is_frozen, "it's stopped")
     os.kill(job.pid, signal.SIGKILL)
     promptly(lambda: caller.poll() == 137, "its caller exits")
     scene.launch("bg", "sleep", "30")
-    assert states(scene) == {2: "running", 3: "throttled"}
+    assert scene.states() == {2: "running", 3: "throttled"}
 
 
 def test_a_job_is_refused_even_if_it_ended_while_the_daemon_slept(scene):
@@ -114,11 +112,11 @@ def test_a_held_job_is_favored_until_it_lets_go(scene):
         urgent = scene.launch("fg", *command)
         promptly(job.is_free, "it's favored")
         steadily(job.is_free, "it runs through a pause", seconds=0.6)
-        assert states(scene)[job.id] == f"favored for job {urgent.id}"
+        assert scene.states()[job.id] == f"favored for job {urgent.id}"
         touch(f"go-{name}")
         promptly(job.is_frozen, "it's held again")
         steadily(job.is_frozen, "it gets no turn", seconds=0.6)
-        assert states(scene)[job.id] == "held"
+        assert scene.states()[job.id] == "held"
 
 
 def test_a_held_job_is_thawed_by_an_exit_or_a_restart(scene):
@@ -144,7 +142,7 @@ def test_a_hold_can_be_given_while_throttling_is_suspended(scene):
     assert "throttling is suspended" in throttle("status").stderr and job.is_free()
     os.rmdir("home/stopped.json")
     promptly(job.is_frozen, "throttling resumes")
-    assert states(scene)[1] == "held"
+    assert scene.states()[1] == "held"
 
 
 def test_callers_who_act_at_once_each_get_their_own_way(scene):
@@ -155,7 +153,7 @@ def test_callers_who_act_at_once_each_get_their_own_way(scene):
     def act(job):
         for command in ([release, hold] if job.id % 2 else [hold, release]) * 3:
             command(job)
-            assert states(scene)[job.id] == ("held" if command is hold else "throttled")
+            assert scene.states()[job.id] == ("held" if command is hold else "throttled")
 
     with ThreadPoolExecutor(len(jobs)) as pool:
         list(pool.map(act, jobs))
@@ -168,22 +166,8 @@ def switches(job):
 
 
 def lease_a_program(scene, *then_locks):
-    """Launches a job that gives its lease up when it's asked, once it has taken these locks."""
     shutil.copy("/bin/true", "program")
-    job = scene.launch("bg", sys.executable, "-c", """
-import fcntl, os, signal, sys, time
-def give_up(*_):
-    for name in sys.argv[1:]:
-        fcntl.flock(open(name), fcntl.LOCK_EX)
-    os.close(file)
-file = os.open("program", os.O_RDONLY)
-signal.signal(signal.SIGIO, give_up)
-fcntl.fcntl(file, fcntl.F_SETLEASE, fcntl.F_WRLCK)
-print("leased", flush=True)
-time.sleep(600)
-""", *then_locks)
-    eventually(lambda: read(job.log), "the job has its lease")
-    return job
+    return scene.lease_holder("program", *then_locks)
 
 
 def hold_until_frozen(scene, *jobs):

@@ -3,7 +3,6 @@
 import os
 import shutil
 import signal
-import sys
 from concurrent.futures import ThreadPoolExecutor
 
 from harness import PROGRAM, Job, eventually, read, run_tests, throttle, touch
@@ -75,15 +74,7 @@ def test_jobs_outlive_the_daemon_and_keep_their_logs(scene):
 
 def launch_past_a_lease(scene, leased, priority, program):
     """A stopped job has a lease, which it gives up when it's asked. Linux would wait 45 s for that."""
-    holder = scene.launch("bg", sys.executable, "-c", """
-import fcntl, os, signal, sys, time
-file = os.open(sys.argv[1], os.O_RDONLY)
-signal.signal(signal.SIGIO, lambda *_: os.close(file))
-fcntl.fcntl(file, fcntl.F_SETLEASE, fcntl.F_WRLCK)
-print("leased", flush=True)
-time.sleep(600)
-""", leased)
-    eventually(lambda: read(holder.log), "the job has its lease")
+    holder = scene.lease_holder(leased)
     urgent = scene.launch("fg", "sleep", "600")
     eventually(holder.is_frozen, "it's stopped")
     client = scene.spawn(PROGRAM, priority, program)

@@ -6,25 +6,14 @@ import signal
 import sys
 import time
 
-from harness import Scene, eventually, locker, promptly, run_tests, stat, steadily, touch
+from harness import Scene, cpu_over, eventually, locker, promptly, run_tests, steadily, touch
 
 HOARD = "hoard 15000"
 
 
-def cpu_seconds(process):
-    return sum(map(int, stat(process.pid)[11:13])) / os.sysconf("SC_CLK_TCK")
-
-
 def expect_cheap(daemon, seconds):
-    time.sleep(1)
-    before = cpu_seconds(daemon)
-    time.sleep(seconds)
-    share = (cpu_seconds(daemon) - before) / seconds
-    assert share < 1 / 3, f"the daemon used {share:.0%} of a core"
-
-
-def state_of(scene, job):
-    return next(line for line in scene.status().splitlines() if line.startswith(f"{job.id} "))
+    [used] = cpu_over(seconds, daemon, after=1)
+    assert (share := used / seconds) < 1 / 3, f"the daemon used {share:.0%} of a core"
 
 
 def test_a_contested_flock_costs_little_and_is_still_followed(scene):
@@ -35,10 +24,10 @@ def test_a_contested_flock_costs_little_and_is_still_followed(scene):
     waiter = scene.launch("bg", "flock", "L", "true")
     scene.launch("fg", "sleep", "600")
     expect_cheap(daemon, seconds=5)
-    assert "throttled" in state_of(scene, holder) and "throttled" in state_of(scene, waiter)
+    assert scene.states()[holder.id] == "throttled" and scene.states()[waiter.id] == "throttled"
 
     urgent = scene.launch("fg", "flock", "L", "true")
-    is_favored = lambda: f"favored for job {urgent.id}" in state_of(scene, holder)
+    is_favored = lambda: scene.states()[holder.id] == f"favored for job {urgent.id}"
     promptly(is_favored, "it's favored")
     touch("fork")
     steadily(lambda: is_favored() and holder.is_free(), "it stays favored", seconds=1)
@@ -46,7 +35,7 @@ def test_a_contested_flock_costs_little_and_is_still_followed(scene):
 
     touch("close")
     eventually(lambda: not urgent.states(), "the foreground finishes")
-    promptly(lambda: "throttled" in state_of(scene, holder), "it's throttled again")
+    promptly(lambda: scene.states()[holder.id] == "throttled", "it's throttled again")
 
 
 def test_relief_follows_a_lock_that_is_sent_to_another_job(scene):
@@ -56,15 +45,15 @@ def test_relief_follows_a_lock_that_is_sent_to_another_job(scene):
         receiver = scene.launch("bg", *locker(HOARD, f"receive {kind}", f"touch has-{kind}"))
         eventually(lambda: os.path.exists(f"{kind}.socket"), "the receiver is ready")
         urgent = scene.launch("fg", *locker(f"{kind} {kind}"))
-        eventually(lambda: "favored" in state_of(scene, sender), "the sender is favored")
-        assert "throttled" in state_of(scene, receiver)
+        eventually(lambda: scene.states()[sender.id] == f"favored for job {urgent.id}", "the sender is favored")
+        assert scene.states()[receiver.id] == "throttled"
 
         touch(f"send-{kind}")
         eventually(lambda: os.path.exists(f"has-{kind}"), "they share the lock")
-        promptly(lambda: "favored" in state_of(scene, receiver), "the receiver is favored")
+        promptly(lambda: scene.states()[receiver.id] == f"favored for job {urgent.id}", "the receiver is favored")
         touch(f"close-{kind}")
-        promptly(lambda: "throttled" in state_of(scene, sender), "the sender is throttled")
-        assert "favored" in state_of(scene, receiver)
+        promptly(lambda: scene.states()[sender.id] == "throttled", "the sender is throttled")
+        assert scene.states()[receiver.id] == f"favored for job {urgent.id}"
         for job in urgent, receiver:
             os.kill(job.pid, signal.SIGKILL)
 
@@ -75,11 +64,11 @@ def test_a_hundred_needs_cost_little_and_are_still_followed(scene):
     holder = scene.launch("bg", *locker(*steps))
     eventually(lambda: os.path.exists("ready"), "it has the lock")
     scene.launch("fg", "--needs", "L", *[f"--needs=hoard{n}" for n in range(99)], "sleep", "600")
-    promptly(lambda: "favored for job 2" in state_of(scene, holder), "it's favored")
+    promptly(lambda: scene.states()[holder.id] == "favored for job 2", "it's favored")
     expect_cheap(daemon, seconds=5)
 
     touch("close")
-    promptly(lambda: "throttled" in state_of(scene, holder), "it's throttled again")
+    promptly(lambda: scene.states()[holder.id] == "throttled", "it's throttled again")
 
 
 def test_so_do_a_hundred_needs_that_all_have_a_lock_in_their_way(scene):
@@ -104,7 +93,7 @@ def check_lock_under_a_high_number(scene, delay):
     time.sleep(delay)
     touch("go")
     eventually(lambda: os.path.exists("moved"), "the job has the lock")
-    promptly(lambda: "favored for job 2" in state_of(scene, job), "it's favored")
+    promptly(lambda: scene.states()[job.id] == "favored for job 2", "it's favored")
 
 
 def in_the_holder(scene, kind):

@@ -7,16 +7,12 @@ import sqlite3
 import sys
 import time
 
-from harness import PROGRAM, Job, eventually, locker, promptly, read, run_tests, steadily, throttle, touch
-
-
-def states(scene):
-    rows = [re.split(r"  +", row) for row in scene.status().split("\n\n")[0].splitlines()[1:]]
-    return [state for _, _, priority, state, *_ in rows if priority == "background"]
+from harness import Job, eventually, promptly, read, run_tests, steadily, throttle, touch
 
 
 def expect_states(scene, *expected):
-    promptly(lambda: states(scene) == list(expected), f"the background jobs are {expected}")
+    states = lambda: [row.state for row in scene.rows() if row.priority == "background"]
+    promptly(lambda: states() == list(expected), f"the background jobs are {expected}")
 
 
 def notes(scene):
@@ -52,7 +48,7 @@ time.sleep(600)
     eventually(lambda: os.path.exists("begun"), "the transaction begins")
     start = time.monotonic()
     insert = "import sqlite3; sqlite3.connect('d', timeout=5).executescript('insert into t values (2)')"
-    client = scene.spawn(PROGRAM, "fg", "--wait", "--needs", "d", sys.executable, "-c", insert)
+    client, _ = scene.launch_waiting("fg", "--needs", "d", sys.executable, "-c", insert)
     expect_states(scene, "favored for job 3", "throttled")
     assert notes(scene) == ["job 3 needs /w/d, held by job 1: POSIX lock"]
     assert client.wait(20) == 0 and time.monotonic() - start < 4

@@ -3,11 +3,10 @@
 import os
 import re
 import signal
-import subprocess
 import time
 
-from harness import PROGRAM, Job, Scene, eventually, locker, processes, promptly, read, run_tests, steadily, touch
-from holding import busy, cpu_over, hold, states
+from harness import Scene, cpu_over, eventually, locker, processes, promptly, read, run_tests, steadily, touch
+from holding import busy, hold
 
 
 def is_requested(name):
@@ -37,9 +36,8 @@ def test_a_held_job_doesnt_hang_the_foreground_through_an_outsider(scene):
     hold(bystander)
     outsider = start_outsider(scene)
     start = time.monotonic()
-    caller = scene.spawn(PROGRAM, "fg", "--wait", "flock", "A", "true", stdout=subprocess.PIPE, text=True)
-    scene.jobs.append(Job(caller.stdout.readline()))
-    promptly(lambda: states(scene) == {1: "throttled (held)", 2: "held", 3: "running"}, "job 1 has turns")
+    caller, _ = scene.launch_waiting("fg", "flock", "A", "true")
+    promptly(lambda: scene.states() == {1: "throttled (held)", 2: "held", 3: "running"}, "job 1 has turns")
     assert f"waits for an outside process (pid {outsider.pid}, flock)" in scene.status().partition("outside holder: job 3")[2]
     assert cpu_over(1, bystander) == [0]
     steadily(lambda: all(state != "T" for _, state, session in processes() if session == outsider.pid), "it runs", 0.6)
@@ -53,12 +51,12 @@ def test_its_turns_last_just_as_long_as_the_foreground_waits(scene):
     hold(job)
     scene.launch("fg", "sleep", "99")
     start_outsider(scene)
-    is_held = lambda: states(scene)[1] == "held" and job.is_frozen()
+    is_held = lambda: scene.states()[1] == "held" and job.is_frozen()
     promptly(is_held, "it's held")
     steadily(is_held, "it's held", seconds=2)
 
     urgent = scene.launch("fg", "flock", "A", "true")
-    promptly(lambda: states(scene)[1] == "throttled (held)", "it has turns")
+    promptly(lambda: scene.states()[1] == "throttled (held)", "it has turns")
     expect_turns(job, seconds=2)
 
     os.kill(urgent.pid, signal.SIGKILL)
@@ -75,7 +73,7 @@ def check_mix(scene, outer, held, wanted, waiter):
     scene.spawn(*locker(f"{outer} A", "touch has-A"))
     eventually(lambda: os.path.exists("has-A"), "the outsider has its lock")
     scene.launch("fg", *(["--needs", "A", "sleep", "600"] if waiter == "need" else locker(f"{outer} A")))
-    promptly(lambda: job.is_frozen() and states(scene)[1] == "held", "it's held while nobody waits for it")
+    promptly(lambda: job.is_frozen() and scene.states()[1] == "held", "it's held while nobody waits for it")
 
     if waiter == "outsider":
         asker = scene.spawn(*locker("touch asks", f"{wanted} B"))
@@ -85,12 +83,12 @@ def check_mix(scene, outer, held, wanted, waiter):
         asker = scene.launch("bg", "--needs", "B", "sleep", "600")
         touch("asks")
     eventually(lambda: os.path.exists("asks"), "it's about to ask")
-    promptly(lambda: states(scene)[1] == "throttled (held)", "it has turns")
+    promptly(lambda: scene.states()[1] == "throttled (held)", "it has turns")
     expect_turns(job, seconds=0.5)
-    assert states(scene)[2] == "held" and bystander.is_frozen()
+    assert scene.states()[2] == "held" and bystander.is_frozen()
 
     os.kill(asker.pid, signal.SIGKILL)
-    promptly(lambda: job.is_frozen() and states(scene)[1] == "held", "it's held again")
+    promptly(lambda: job.is_frozen() and scene.states()[1] == "held", "it's held again")
 
 
 run_tests(globals(), alone=True)

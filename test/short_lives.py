@@ -7,7 +7,7 @@ import sys
 import threading
 import time
 
-from harness import PROGRAM, Job, eventually, promptly, read, run_tests, steadily, throttle
+from harness import PROGRAM, eventually, promptly, read, run_tests, steadily, throttle
 
 AGAIN = """#!/bin/sh
 echo >> count
@@ -21,10 +21,9 @@ def steps_taken():
 
 def follow(scene, steps, *command):
     """Runs a job that adds a byte to `count` at each step. It has to be listed until its last."""
-    caller = scene.spawn(PROGRAM, "bg", "--wait", *command, stdout=subprocess.PIPE, text=True)
-    scene.jobs.append(job := Job(caller.stdout.readline()))
+    caller, job = scene.launch_waiting("bg", *command)
     while caller.poll() is None:
-        is_listed = f"\n{job.id} " in scene.status()
+        is_listed = job.id in scene.states()
         assert is_listed or steps_taken() == steps, f"it wasn't listed at step {steps_taken()} of {steps}"
     assert (caller.returncode, steps_taken(), read(job.log)) == (0, steps, ""), steps_taken()
     os.remove("count")

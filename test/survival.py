@@ -3,11 +3,10 @@
 import os
 import random
 import shutil
-import subprocess
 import sys
 import time
 
-from harness import PROGRAM, Job, eventually, read, run_tests, touch
+from harness import eventually, read, run_tests, touch
 
 
 def test_detached_workers_outlive_the_pipeline_that_started_them(scene):
@@ -28,10 +27,9 @@ def test_a_program_finishes_under_a_debugger(scene):
     scene.launch("fg", "sleep", "99")
     scene.launch("bg", "sh", "-c", "while :; do :; done")
     command = ["gdb", "-batch", "-ex", "run", "--args", "sh", "-c", "sleep 2; echo done > out"]
-    caller = scene.spawn(PROGRAM, "bg", "--wait", *command, stdout=subprocess.PIPE, text=True)
-    scene.jobs.append(job := Job(caller.stdout.readline()))
+    caller, job = scene.launch_waiting("bg", *command)
     while caller.poll() is None:
-        assert "throttled" in scene.status().splitlines()[2]
+        assert scene.states()[2] == "throttled"
         time.sleep(0.05)
     assert "SIGSTOP" not in read(job.log), read(job.log)
     assert caller.returncode == 0 and read("out") == "done\n"
