@@ -6,7 +6,7 @@ import sys
 import threading
 import time
 
-from harness import Scene, eventually, processes, promptly, read, run_tests, stat, throttle
+from harness import Scene, eventually, processes, promptly, read, run_tests, stat, steadily, throttle
 
 
 def watch(child):
@@ -60,6 +60,30 @@ def test_a_deep_tree_is_stopped_and_thawed_unnoticed_even_across_a_kill(scene):
     assert job.is_free()
     time.sleep(0.3)
     assert not read(job.log), read(job.log)
+
+
+def test_a_script_with_job_control_doesnt_abandon_its_steps(scene):
+    scene.serve("--pause", "20ms", "--run", "20ms")
+    scene.launch("fg", "sleep", "600")
+    assert throttle("bg", "--wait", "bash", "-c", "set -m; sleep 1; exit $?").returncode == 0
+
+
+def test_a_wrapper_that_stops_along_with_its_child_isnt_left_frozen(scene):
+    """This is what su and sudo do, so that Ctrl-Z works through them."""
+    daemon = scene.serve("--pause", "20ms", "--run", "20ms")
+    job = scene.launch("bg", sys.executable, "-c", """
+import os, signal
+child = os.fork()
+while not child:
+    pass
+while os.WIFSTOPPED(os.waitpid(child, os.WUNTRACED)[1]):
+    os.kill(os.getpid(), signal.SIGSTOP)
+    os.kill(child, signal.SIGCONT)
+""")
+    assert throttle("fg", "--wait", "sleep", "1.5").returncode == 0
+    daemon.terminate()
+    daemon.wait(20)
+    steadily(job.is_free, "it's thawed")
 
 
 def check_shares(scene, seed):

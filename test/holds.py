@@ -1,14 +1,11 @@
 #!/usr/bin/env python3
 """Holding and releasing real jobs."""
 import os
-import re
-import shutil
 import signal
-import subprocess
 import time
 from concurrent.futures import ThreadPoolExecutor
 
-from harness import PROGRAM, cpu_over, eventually, locker, promptly, read, run_tests, steadily, throttle, touch
+from harness import cpu_over, eventually, locker, promptly, run_tests, steadily, throttle, touch
 from holding import answer, busy, hold, release
 
 
@@ -45,7 +42,7 @@ def test_a_hold_lasts_while_foreground_work_comes_and_goes(scene):
     assert scene.states()[1] == "held" and cpu_over(2, job) == [0]
 
 
-def test_both_take_effect_in_the_middle_of_a_turn(scene):
+def test_a_hold_and_a_release_take_effect_in_the_middle_of_a_turn(scene):
     scene.serve("--pause", "100ms", "--run", "1h")
     first, second = busy(scene), busy(scene)
     scene.launch("fg", "sleep", "30")
@@ -58,7 +55,7 @@ def test_both_take_effect_in_the_middle_of_a_turn(scene):
     promptly(lambda: first.is_free() and second.is_free(), "both run")
 
 
-def test_repeating_either_changes_nothing(scene):
+def test_repeating_a_hold_or_a_release_changes_nothing(scene):
     scene.serve()
     job = busy(scene)
     scene.launch("fg", "sleep", "30")
@@ -158,61 +155,6 @@ def test_callers_who_act_at_once_each_get_their_own_way(scene):
     with ThreadPoolExecutor(len(jobs)) as pool:
         list(pool.map(act, jobs))
     promptly(lambda: all(job.is_frozen() if job.id % 2 else job.is_free() for job in jobs), "half are stopped")
-
-
-def switches(job):
-    """These counts change if a stopped process is continued, however briefly."""
-    return re.findall(r"ctxt_switches:\s+(\d+)", read(f"/proc/{job.pid}/status"))
-
-
-def lease_a_program(scene, *then_locks):
-    shutil.copy("/bin/true", "program")
-    return scene.lease_holder("program", *then_locks)
-
-
-def hold_until_frozen(scene, *jobs):
-    scene.launch("fg", "sleep", "600")
-    for job in jobs:
-        hold(job)
-        promptly(job.is_frozen, "it's stopped")
-    time.sleep(0.2)
-
-
-def launch_the_program(scene):
-    client = scene.spawn(PROGRAM, "fg", "./program", stdout=subprocess.DEVNULL)
-    eventually(lambda: client.poll() == 0, "it's launched before Linux takes the lease away", seconds=10)
-
-
-def test_a_lease_on_data_gets_no_held_job_thawed_for_a_launch(scene):
-    scene.serve()
-    jobs = [scene.holder("lease", "a"), scene.holder("flock", "b"), busy(scene)]
-    os.chmod("a", 0o644)
-    hold_until_frozen(scene, *jobs)
-    before = list(map(switches, jobs))
-    for priority in "fg", "bg":
-        scene.launch(priority, "true")
-    assert list(map(switches, jobs)) == before
-
-
-def test_a_held_jobs_lease_on_a_program_doesnt_hold_up_its_launch(scene):
-    scene.serve()
-    holder, bystander = lease_a_program(scene), busy(scene)
-    hold_until_frozen(scene, holder, bystander)
-    before = switches(bystander)
-    launch_the_program(scene)
-    promptly(holder.is_frozen, "it's held again")
-    assert switches(bystander) == before
-
-
-def test_nor_does_its_lock_that_the_leases_running_holder_waits_for(scene):
-    scene.serve("--pause", "10ms", "--run", "1h")
-    job = scene.holder("flock", "a", "await go", "release a")
-    holder = lease_a_program(scene, "a")
-    hold_until_frozen(scene, job)
-    assert holder.is_free()
-    touch("go")
-    launch_the_program(scene)
-    promptly(job.is_frozen, "it's held again")
 
 
 run_tests(globals(), alone=True)

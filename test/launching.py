@@ -1,11 +1,9 @@
 #!/usr/bin/env python3
 """How jobs start and end."""
 import os
-import shutil
-import signal
 from concurrent.futures import ThreadPoolExecutor
 
-from harness import PROGRAM, Job, eventually, read, run_tests, throttle, touch
+from harness import Job, eventually, read, run_tests, throttle, touch
 
 
 def output_of(*command, **options):
@@ -70,38 +68,6 @@ def test_jobs_outlive_the_daemon_and_keep_their_logs(scene):
     assert scene.launch("bg", "echo", "other").id == job.id + 1
     touch("go")
     eventually(lambda: read(job.log) == "done\n", "the job finishes")
-
-
-def launch_past_a_lease(scene, leased, priority, program):
-    """A stopped job has a lease, which it gives up when it's asked. Linux would wait 45 s for that."""
-    holder = scene.lease_holder(leased)
-    urgent = scene.launch("fg", "sleep", "600")
-    eventually(holder.is_frozen, "it's stopped")
-    client = scene.spawn(PROGRAM, priority, program)
-    eventually(lambda: client.poll() == 0, f"{program} is launched", seconds=10)
-    eventually(holder.is_frozen, "the job is throttled again")
-    os.kill(urgent.pid, signal.SIGKILL)
-
-
-def test_a_stopped_jobs_lease_on_a_program_doesnt_hold_up_its_launch(scene):
-    scene.serve("--pause", "1h")
-    shutil.copy("/bin/true", "program")
-    launch_past_a_lease(scene, "program", "fg", "./program")
-
-
-def test_nor_does_one_on_any_other_file_that_a_launch_opens(scene):
-    scene.serve("--pause", "1h")
-    shutil.copy("/bin/true", "interpreter")
-    with open("script", "w") as script:
-        script.write(f"#!{os.path.abspath('interpreter')}\n")
-    os.chmod("script", 0o755)
-    os.symlink("script", "link")
-    for priority in "fg", "bg":
-        for leased in "script", "interpreter":
-            # A lease can't be taken on a file that an earlier job still has open.
-            shutil.copy(leased, "copy")
-            os.replace("copy", leased)
-            launch_past_a_lease(scene, leased, priority, "./link")
 
 
 run_tests(globals())

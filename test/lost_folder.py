@@ -46,7 +46,7 @@ def test_the_first_daemons_held_job_isnt_left_frozen(scene):
     assert job.is_free()
 
 
-def test_it_says_why_it_exits_even_if_its_folder_was_reached_by_a_link(scene):
+def test_a_daemon_says_why_it_exits_even_if_its_folder_was_reached_by_a_link(scene):
     os.mkdir("real", 0o700)
     os.symlink("real", "home")
     daemon = scene.serve()

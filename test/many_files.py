@@ -71,7 +71,7 @@ def test_a_hundred_needs_cost_little_and_are_still_followed(scene):
     promptly(lambda: scene.states()[holder.id] == "throttled", "it's throttled again")
 
 
-def test_so_do_a_hundred_needs_that_all_have_a_lock_in_their_way(scene):
+def test_a_hundred_needs_that_all_have_a_lock_in_their_way_cost_little(scene):
     daemon = scene.serve()
     steps = [f"{['flock', 'posix', 'ofd', 'lease'][n % 4]} L{n}" for n in range(99)]
     holder = scene.launch("bg", *locker(HOARD, *steps, "touch ready", "await go", "ofd L99"))

@@ -44,7 +44,7 @@ def test_a_held_job_doesnt_hang_the_foreground_through_an_outsider(scene):
     assert caller.wait(20) == 0 and time.monotonic() - start < 5 and outsider.wait(20) == 0
 
 
-def test_its_turns_last_just_as_long_as_the_foreground_waits(scene):
+def test_a_held_jobs_turns_last_just_as_long_as_the_foreground_waits(scene):
     scene.serve()
     job = scene.launch("bg", "flock", "B", "sleep", "99")
     eventually(lambda: len(job.states()) == 2, "it has the lock")

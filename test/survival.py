@@ -6,7 +6,7 @@ import shutil
 import sys
 import time
 
-from harness import eventually, read, run_tests, touch
+from harness import eventually, processes, read, run_tests, touch
 
 
 def test_detached_workers_outlive_the_pipeline_that_started_them(scene):
@@ -18,6 +18,31 @@ def test_detached_workers_outlive_the_pipeline_that_started_them(scene):
         scene.launch("bg", "--wait", "bash", "-c", "set -m; echo go | sh start; sleep 3")
         assert (count := len(read("done"))) == 20, f"{count} workers finished"
         os.remove("done")
+
+
+def test_a_worker_survives_an_exit_that_a_pause_begins_in(scene):
+    """Linux hangs up on a group with a stopped process, when its last tie to the session exits."""
+    scene.serve("--pause", "10ms", "--run", "10ms")
+    scene.launch("fg", "sleep", "600")
+    code = """
+import mmap, os, subprocess, sys
+work = "until [ -e go ]; do sleep 0.05; done; echo done"
+if sys.argv[1] == "its child":
+    subprocess.Popen(["timeout", "600", "sh", "-c", work])
+else:
+    os.setpgid(0, 0)
+    os.system(f"({work}) &")
+# Freeing this makes the exit slow.
+memory = mmap.mmap(-1, 100 << 20, mmap.MAP_SHARED | mmap.MAP_POPULATE)
+os._exit(0)
+"""
+    jobs = []
+    for worker in ["its child", "an orphan in its group"] * 4:
+        jobs.append(scene.launch("bg", "sh", "-c", '"$@"; :', "sh", sys.executable, "-c", code, worker))
+        eventually(lambda: jobs[-1].pid not in [pid for pid, _, _ in processes()], "the command ends")
+    touch("go")
+    eventually(lambda: not any(job.states() for job in jobs), "the workers end")
+    assert [read(job.log) for job in jobs] == ["done\n"] * len(jobs), [read(job.log) for job in jobs]
 
 
 def test_a_program_finishes_under_a_debugger(scene):
