@@ -2,6 +2,7 @@
 """Holding and releasing real jobs."""
 import os
 import signal
+import sys
 import time
 from concurrent.futures import ThreadPoolExecutor
 
@@ -114,6 +115,41 @@ def test_a_held_job_is_favored_until_it_lets_go(scene):
         promptly(job.is_frozen, "it's held again")
         steadily(job.is_frozen, "it gets no turn", seconds=0.6)
         assert scene.states()[job.id] == "held"
+
+
+def test_a_held_job_runs_while_its_tangled_and_is_stopped_afterwards(scene):
+    scene.serve()
+    start = time.monotonic()
+    tangled = scene.launch("bg", "bash", "-c", "timeout 60 sleep 4 > >(cat); sleep 60")
+    piped = scene.launch("bg", "bash", "-c", "timeout 60 sleep 60 | cat")
+    hold(tangled)
+    hold(piped)
+    time.sleep(0.5)
+    scene.launch("fg", "sleep", "99")
+    assert scene.states() == {1: "held", 2: "held", 3: "running"}
+    promptly(lambda: piped.states() == ["T"] * 4, "the pipeline is stopped")
+    steadily(tangled.is_free, "the tangled job runs", seconds=2)
+    time.sleep(start + 7 - time.monotonic())
+    assert scene.states()[1] == "held" and tangled.is_frozen()
+
+
+def test_an_orphan_that_joins_its_childs_group_is_held_and_thawed(scene):
+    scene.serve()
+    job = scene.launch("bg", sys.executable, "-S", "-c", """
+import os, time
+if not os.fork():
+    if child := os.fork():
+        os.setpgid(child, child)
+        os.setpgid(0, child)
+    time.sleep(600)
+""")
+    hold(job)
+    time.sleep(0.5)
+    urgent = scene.launch("fg", "sleep", "99")
+    promptly(lambda: job.states() == ["T"] * 2, "both are stopped")
+    steadily(lambda: job.states() == ["T"] * 2, "both are stopped", seconds=2)
+    os.kill(urgent.pid, signal.SIGKILL)
+    promptly(lambda: job.states() == ["S"] * 2, "both are alive and continued")
 
 
 def test_a_held_job_is_thawed_by_an_exit_or_a_restart(scene):

@@ -1,9 +1,12 @@
 #!/usr/bin/env python3
 """How jobs start and end."""
+import contextlib
 import os
+import signal
+import subprocess
 from concurrent.futures import ThreadPoolExecutor
 
-from harness import Job, eventually, read, run_tests, throttle, touch
+from harness import Job, eventually, processes, read, run_tests, stat, steadily, throttle, touch
 
 
 def output_of(*command, **options):
@@ -49,6 +52,38 @@ def test_a_job_lasts_until_its_last_process_ends(scene):
     scene.serve()
     assert output_of("sh", "-c", "(sleep 0.5; echo late) &") == b"late\n"
     assert "No jobs" in scene.status()
+
+
+def test_a_process_that_starts_a_session_of_its_own_leaves_its_job(scene):
+    scene.serve()
+    scene.launch("fg", "sleep", "99")
+    caller, _ = scene.launch_waiting("bg", "setsid", "-f", "sleep", "30")
+    assert caller.wait(2) == 0 and list(scene.states()) == [1]
+
+    def is_the_sleep(pid):
+        with contextlib.suppress(OSError):
+            return os.readlink(f"/proc/{pid}/cwd") == os.getcwd() and read(f"/proc/{pid}/cmdline") == "sleep\x0030\x00"
+
+    [pid] = eventually(lambda: [pid for pid, _, _ in processes() if is_the_sleep(pid)], "it has started")
+    try:
+        steadily(lambda: stat(pid)[0] not in "TZX", "it runs", seconds=2)
+    finally:
+        os.kill(pid, signal.SIGKILL)
+
+
+def test_a_job_outlives_a_caller_that_is_interrupted_or_hung_up_on(scene):
+    daemon = scene.serve()
+    # A script that's run in the background inherits SIGINT as ignored.
+    heed_interrupts = lambda: signal.signal(signal.SIGINT, signal.SIG_DFL)
+    caller, _ = scene.launch_waiting("bg", "sleep", "30", preexec_fn=heed_interrupts)
+    caller.send_signal(signal.SIGINT)
+    caller.wait(20)
+    assert scene.states() == {1: "running"}
+
+    caller, job = scene.launch_waiting("bg", "sleep", "30", stderr=subprocess.PIPE)
+    daemon.terminate()
+    assert caller.wait(20) == 1 and caller.stderr.read() == "throttle: the daemon hung up\n"
+    steadily(lambda: job.states() and job.is_free(), "the job runs on")
 
 
 def test_a_missing_program_is_refused(scene):

@@ -8,6 +8,7 @@ import sys
 import time
 
 from harness import Job, eventually, promptly, read, run_tests, steadily, throttle, touch
+from holding import hold
 
 
 def expect_states(scene, *expected):
@@ -68,6 +69,25 @@ time.sleep(600)
         eventually(lambda: read(job.log), "the statement has run")
     scene.launch("fg", "--needs-shared", "d-shm", "sleep", "30")
     expect_states(scene, "throttled", "favored for job 3")
+
+
+def test_in_wal_mode_a_lock_on_the_database_itself_takes_a_need_of_its_own(scene):
+    scene.serve()
+    sqlite3.connect("wal.db").executescript("pragma journal_mode=wal; create table t(x)").connection.close()
+    job = scene.launch("bg", sys.executable, "-c", """
+import sqlite3, time
+database = sqlite3.connect("wal.db")
+database.executescript("pragma locking_mode=exclusive; insert into t values (1)")
+print("inserted", flush=True)
+time.sleep(600)
+""")
+    eventually(lambda: read(job.log), "the insert has run")
+    hold(job)
+    scene.launch(*"fg --needs-shared wal.db-shm sleep 99".split())
+    steadily(lambda: scene.states()[1] == "held", "that need isn't enough", seconds=0.5)
+    scene.launch(*"fg --needs-shared wal.db-shm --needs-shared wal.db sleep 99".split())
+    expect_states(scene, "favored for job 3")
+    assert notes(scene) == ["job 3 needs /w/wal.db, held by job 1: POSIX lock"]
 
 
 def test_a_shared_need_only_minds_exclusive_locks(scene):

@@ -1,6 +1,7 @@
 #!/usr/bin/env python3
 """Deadlocks and outside holders, with real locks."""
 import os
+import re
 import signal
 import sys
 import time
@@ -55,6 +56,16 @@ def test_a_job_that_waits_for_its_own_lock(scene):
     scene.serve()
     scene.launch("bg", "flock", "a", "flock", "a", "true")
     expect_report(scene, "deadlock: job 1 is waiting for itself")
+
+
+def test_a_wait_for_a_parents_lock_is_shown_and_isnt_a_deadlock(scene):
+    scene.serve()
+    scene.launch("bg", "flock", "-o", "a", "flock", "a", "true")
+    scene.launch("fg", "sleep", "99")
+    time.sleep(2.5)
+    assert scene.states()[1] == "throttled"
+    assert re.search(r"^job 1 \(.*\) waits for job 1 ", status := scene.status(), re.MULTILINE), status
+    assert "deadlock" not in status + read("daemon.log")
 
 
 def test_an_outside_holder_is_reported_and_never_signaled(scene):

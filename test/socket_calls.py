@@ -3,6 +3,7 @@
 import os
 import socket
 from concurrent.futures import ThreadPoolExecutor
+from unittest import mock
 
 from harness import run_tests, throttle
 
@@ -12,6 +13,24 @@ def connect():
     caller.settimeout(30)
     caller.connect("home/socket")
     return caller
+
+
+def test_the_folder_is_under_the_runtime_folder_or_else_the_home_folder(scene):
+    os.mkdir(runtime := os.path.abspath("x"))
+    os.mkdir(home := os.path.abspath("h"))
+    with mock.patch.dict(os.environ, XDG_RUNTIME_DIR=runtime, HOME=home):
+        del os.environ["THROTTLE_DIR"]
+        scene.serve()
+        assert scene.launch("bg", "true").log == f"{runtime}/throttle/logs/1.log"
+
+        del os.environ["XDG_RUNTIME_DIR"]
+        scene.serve()
+        assert scene.launch("bg", "true").log == f"{home}/.local/state/throttle/logs/1.log"
+
+        del os.environ["HOME"]
+        assert throttle("serve").returncode == 1
+        result = throttle("bg", "true")
+        assert (result.returncode, result.stderr) == (1, "throttle: set THROTTLE_DIR, XDG_RUNTIME_DIR or HOME\n")
 
 
 def test_a_folder_that_others_can_enter_is_refused(scene):
