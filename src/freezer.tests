@@ -2,8 +2,7 @@ import exec { FakeChildren, FakeExec, Scripts }
 import sim
 import system { Disks, FakeDisk, FakeLog }
 import unix { Children, FakeProcess }
-import ./processes { State }
-import ./samples { tenancy }
+import ./samples { is_frozen, process, stat_line, tenancy }
 
 const boot_file = "/proc/sys/kernel/random/boot_id"
 
@@ -19,17 +18,7 @@ with Fs, Disk, Disks, FileInfo, FileControl = disk(),
   Process, ProcessControl = FakeProcess { live_pids: [10, 11, 12] },
   Log = FakeLog.new()
 
-fn process(pid: Int, state: State = :running) -> Details {
-  Details {
-    id: ProcessId { pid, start_time: pid },
-    name: "sh",
-    state,
-    parent: 1,
-    group: pid,
-    session: 10,
-    thread_count: 1,
-  }
-}
+fn child_of(parent: Int, pid: Int) -> Details { Details { ..process(pid), parent, session: 10 } }
 
 fn signals() -> Text {
   Process.sent_signals.map(sent => "{sent.what.name} {sent.pid}").join(", ")
@@ -56,14 +45,14 @@ test "what was stopped first is continued last" {
 }
 
 fn show_thread(pid: Int, thread: Int, state: Str) {
-  stat = "{thread} (sh) {state} 1 10 10{" 0".repeat(13)} 2 0 7\n"
+  stat = stat_line(thread, state, session: 10, thread_count: 2)
   Fs.files["/proc/{pid}/task/{thread}/stat"] = stat.into_bytes()
 }
 
 test "a process waits for every thread of its parent to stop, or else of its group's tie" {
   var freezer = frozen([])
-  younger = each(Details { ..process(10), parent: 11 }, Details { ..process(10), group: 11 })
-  elder = Details { ..process(11), parent: 12 }
+  younger = each(child_of(11, 10), Details { ..process(10), group: 11 })
+  elder = child_of(12, 11)
   show_thread(12, 12, "T")
   show_thread(11, 11, "T")
   show_thread(11, 20, each("R", "S", "D"))
@@ -94,10 +83,8 @@ test "one look stops all of a job that's up to 100 deep, parents first" (
 ) {
   set_time_limit(120s)
   sim.set_max_delay(0ms)
-  var tree = List.filled_by(depth, at => Details { ..process(100 + at), parent: 99 + at })
-  for at, pick in branches {
-    tree.push(Details { ..process(1000 + at), parent: 99 + Int(pick) % depth })
-  }
+  var tree = List.filled_by(depth, at => child_of(99 + at, 100 + at))
+  for at, pick in branches { tree.push(child_of(99 + Int(pick) % depth, 1000 + at)) }
 
   for member in tree {
     show_thread(member.id.pid, member.id.pid, "S")
@@ -119,7 +106,7 @@ test "one look stops all of a job that's up to 100 deep, parents first" (
 
 test "a parent that doesn't stop, or a job of any depth, only holds a look up for so long" {
   sim.set_max_delay(0ms)
-  chain = List.filled_by(300, at => Details { ..process(100 + at), parent: 99 + at })
+  chain = List.filled_by(300, at => child_of(99 + at, 100 + at))
   for member in chain { show_thread(member.id.pid, member.id.pid, "S") }
   Process.live_pids = chain.map(member => member.id.pid)
 
@@ -134,7 +121,7 @@ test "the time that stopping took is this look's alone, and ends with its last s
   sim.set_max_delay(0ms)
   show_thread(10, 10, "S")
   var freezer = frozen([])
-  child = Details { ..process(11), parent: 10 }
+  child = child_of(10, 11)
   _ = tasks.race(() => freezer.freeze_only([process(10), child]), () => apply_stops(8ms))
   expect 8ms <= freezer.time_taken <= 11ms
 
@@ -311,10 +298,6 @@ test "a process that may not be stopped is returned" {
   ProcessControl.signal_exact.answer_next(:failed(:denied))
   expect freezer.freeze_only([process(10), process(11)]) == [process(10).id]
   expect signals() == "stop 11"
-}
-
-fn is_frozen(pid: Int) -> Bool {
-  Process.sent_signals.last_where(sent => sent.pid == pid)?.what == :stop
 }
 
 test "whatever the disk does, and wherever the daemon is killed, a restart thaws everything" {

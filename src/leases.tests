@@ -1,6 +1,6 @@
 import file_details
 import system { FakeDisk }
-import ./samples { actor, jobs_of }
+import ./samples { jobs_of, process }
 
 with Fs, Disk, FileInfo, FileControl = FakeDisk.new()
 
@@ -20,12 +20,12 @@ fn give(pid: Int, holding: Holding) {
 fn thawed(held: Holding, other: Holding, is_pause: Bool) -> List<Int> {
   give(10, held)
   give(20, other)
-  everyone = [actor(10).process, actor(20).process]
+  everyone = [process(10), process(20)]
   var all = jobs_of([:background, :background])
   for edit job in all { _ = job.update(everyone) }
   all[0].set_hold(true)
 
-  stopped = everyone.map(process => process.id).filter(id => is_pause or id.pid == 10)
+  stopped = everyone.map(each => each.id).filter(id => is_pause or id.pid == 10)
   jobs_to_thaw(all, Set.of(stopped)).map(job => Int(job.id))
 }
 
@@ -44,6 +44,6 @@ test "any other job is thawed just if a stopped process has any lease" {
 test "a lease counts even if its holder was left running, as a traced one is" {
   give(11, :leased_program)
   var all = jobs_of([:background])
-  _ = all[0].update([actor(10).process, actor(11).process])
-  expect jobs_to_thaw(all, Set.of([actor(10).process.id])).size == 1
+  _ = all[0].update([process(10), process(11)])
+  expect jobs_to_thaw(all, Set.of([process(10).id])).size == 1
 }

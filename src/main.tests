@@ -4,6 +4,9 @@ import sim
 import sockets { Credentials }
 import unix
 import server/scenarios { CommandResult, HostProcess, becomes_true, run_command, start_command }
+import ./samples { stat_line }
+
+with scenarios
 
 fn with_machine(scene: fn()) {
   scenarios.run(
@@ -15,7 +18,11 @@ fn with_machine(scene: fn()) {
       ("/proc/loadavg", "0.00 0.00 0.00 1/9 9\n"),
       ("/proc/sys/kernel/random/boot_id", "boot\n"),
     ],
-    scene,
+    () => {
+      Exec.register("work", Script { steps: [:sleep(1h)] })
+      Exec.register("/bin/sh", Script {})
+      scene()
+    },
   )
 }
 
@@ -25,7 +32,7 @@ fn start_daemon(options: Str = "") -> HostProcess {
   server
 }
 
-test "the daemon answers until it's told to stop" with scenarios {
+test "the daemon answers until it's told to stop" {
   with_machine(() => {
     server = start_daemon()
     expect run_command("status") == CommandResult { stdout: "No jobs are running.\n" }
@@ -37,7 +44,7 @@ test "the daemon answers until it's told to stop" with scenarios {
   })
 }
 
-test "a second daemon refuses to start, but one can follow a hard kill" with scenarios {
+test "a second daemon refuses to start, but one can follow a hard kill" {
   with_machine(() => {
     first = start_daemon()
     second = run_command("serve")
@@ -54,7 +61,7 @@ test "a second daemon refuses to start, but one can follow a hard kill" with sce
 fn launch(class: Str) -> Int {
   words = run_command("{class} work").stdout.replace(",", "")
   pid = (words.words().get(4) else "").to_int() else panic("it wasn't launched")
-  scenarios.write_file("/proc/{pid}/stat", "{pid} (work) R 2 {pid} {pid}{" 0".repeat(13)} 1 0 7\n")
+  scenarios.write_file("/proc/{pid}/stat", stat_line(pid, "R", session: pid))
   pid
 }
 
@@ -62,11 +69,9 @@ fn last_signal() -> (Int, unix.SignalKind)? {
   ProcessControl.signal_exact.calls.last().map(call => (call.args.pid, call.args.what))
 }
 
-test "even a panic leaves no job frozen" with scenarios {
+test "even a panic leaves no job frozen" {
   sim.allow_panics(1)
   with_machine(() => {
-    Exec.register("work", Script { steps: [:sleep(1h)] })
-    Exec.register("/bin/sh", Script {})
     server = start_daemon("--pause 1h")
     background = launch("bg")
     _ = launch("fg")
@@ -81,10 +86,8 @@ test "even a panic leaves no job frozen" with scenarios {
   })
 }
 
-test "a job that can't be stopped is reported" with scenarios {
+test "a job that can't be stopped is reported" {
   with_machine(() => {
-    Exec.register("work", Script { steps: [:sleep(1h)] })
-    Exec.register("/bin/sh", Script {})
     server = start_daemon()
     _ = launch("bg")
     ProcessControl.signal_exact.answer_next(:failed(:denied))
@@ -95,10 +98,8 @@ test "a job that can't be stopped is reported" with scenarios {
   })
 }
 
-test "a continue that fails as the daemon exits is tried again" with scenarios {
+test "a continue that fails as the daemon exits is tried again" {
   with_machine(() => {
-    Exec.register("work", Script { steps: [:sleep(1h)] })
-    Exec.register("/bin/sh", Script {})
     server = start_daemon("--pause 1h")
     background = launch("bg")
     _ = launch("fg")
@@ -115,10 +116,8 @@ test "a continue that fails as the daemon exits is tried again" with scenarios {
   })
 }
 
-test "nothing is launched, held or shown unless both ends are the same user" with scenarios {
+test "nothing is launched, held or shown unless both ends are the same user" {
   with_machine(() => {
-    Exec.register("work", Script { steps: [:sleep(1h)] })
-    Exec.register("/bin/sh", Script {})
     server = start_daemon()
     own_user = scenarios.main_host().run_function(() => Process.user())
 
@@ -136,11 +135,8 @@ test "nothing is launched, held or shown unless both ends are the same user" wit
   })
 }
 
-test "a launch thaws the jobs just if one has a lease, even one that the listing skips"
-    with scenarios {
+test "a launch thaws the jobs just if one has a lease, even one that the listing skips" {
   with_machine(() => {
-    Exec.register("work", Script { steps: [:sleep(1h)] })
-    Exec.register("/bin/sh", Script {})
     _ = start_daemon("--pause 1h")
     background = launch("bg")
     _ = launch("fg")
@@ -155,11 +151,8 @@ test "a launch thaws the jobs just if one has a lease, even one that the listing
   })
 }
 
-test "a job gets each of its caller's limits, or the daemon's own if a higher one is refused"
-    with scenarios {
+test "a job gets each of its caller's limits, or the daemon's own if a higher one is refused" {
   with_machine(() => {
-    Exec.register("work", Script { steps: [:sleep(1h)] })
-    Exec.register("/bin/sh", Script {})
     _ = start_daemon()
 
     // The client asks first, and then the daemon. No shell's limits are in this /proc, so the soft
@@ -183,10 +176,8 @@ test "a job gets each of its caller's limits, or the daemon's own if a higher on
   })
 }
 
-test "an omitted or empty path is a usage error, and starts no job" with scenarios {
+test "an omitted or empty path is a usage error, and starts no job" {
   with_machine(() => {
-    Exec.register("work", Script { steps: [:sleep(1h)] })
-    Exec.register("/bin/sh", Script {})
     _ = start_daemon()
     start = "{each("fg", "bg")} {each("--needs", "--needs-shared")}"
     for rest in ["", "= work", " '' work", " --wait work"] {
@@ -197,7 +188,7 @@ test "an omitted or empty path is a usage error, and starts no job" with scenari
   })
 }
 
-test "any whole number is taken for a job's, and anything else is a usage error" with scenarios {
+test "any whole number is taken for a job's, and anything else is a usage error" {
   with_machine(() => {
     _ = start_daemon()
     command = each("hold", "release")

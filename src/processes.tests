@@ -1,5 +1,6 @@
 import system { FakeDisk }
 import unix
+import ./samples { stat_line }
 
 fn disk() -> FakeDisk {
   var fake = FakeDisk.new()
@@ -9,13 +10,13 @@ fn disk() -> FakeDisk {
 
 with Fs, Disk, FileInfo, FileControl = disk()
 
-fn stat_line(name: [u8], state: Str, thread_count: Int) -> List<u8> {
+fn stat_of_42(name: [u8], state: Str, thread_count: Int) -> List<u8> {
   rest = "7 41 40 0 -1 4194304 101 0 0 0 0 0 0 0 20 0 {thread_count} 0 6284 3133440 417\n"
   concat(["42 (", name, ") {state} {rest}"])
 }
 
 test "a line of stat is read" {
-  expect parse_stat(stat_line("cat", "R", 1)) == Details {
+  expect parse_stat(stat_of_42("cat", "R", 1)) == Details {
     id: ProcessId { pid: 42, start_time: 6284 },
     name: "cat",
     state: :running,
@@ -25,29 +26,29 @@ test "a line of stat is read" {
     thread_count: 1,
   }
 
-  expect parse_stat(stat_line("cat", each("T", "t"), 1))?.state == :stopped
-  expect parse_stat(stat_line("cat", "Z", 1))?.state == :exited
+  expect parse_stat(stat_of_42("cat", each("T", "t"), 1))?.state == :stopped
+  expect parse_stat(stat_of_42("cat", "Z", 1))?.state == :exited
   expect parse_stat("42 (cat) R 7") is none
 }
 
 test "a process whose first thread has ended goes by another" {
-  Fs.files["/proc/42/stat"] = stat_line("cat", "Z", 2)
-  Fs.files["/proc/42/task/42/stat"] = stat_line("cat", "Z", 2)
+  Fs.files["/proc/42/stat"] = stat_of_42("cat", "Z", 2)
+  Fs.files["/proc/42/task/42/stat"] = stat_of_42("cat", "Z", 2)
   expect find(42)?.state == :running
 
   (letter, state) = each(("S", State.running), ("T", State.stopped))
-  Fs.files["/proc/42/task/43/stat"] = stat_line("cat", letter, 2).replace("42 (", "43 (")
+  Fs.files["/proc/42/task/43/stat"] = stat_of_42("cat", letter, 2).replace("42 (", "43 (")
   expect find(42) is some(process) and process.state == state and process.live_thread() == 43
   expect find(42)?.thread_count == 1
 }
 
 test "no name lets a process pose as a member of another session" (name: List<u8>) {
   posing = concat([name, ") S 1 9 9 (\n", name])
-  expect parse_stat(stat_line(posing, "S", 1))?.session == 40
+  expect parse_stat(stat_of_42(posing, "S", 1))?.session == 40
 }
 
 test "a process that has gone is left out, but a line that can't be read is a failure" {
-  Fs.files["/proc/42/stat"] = stat_line("cat", "S", 1)
+  Fs.files["/proc/42/stat"] = stat_of_42("cat", "S", 1)
   Fs.files["/proc/43/status"] = []
   Fs.files["/proc/locks"] = []
   var scanner = Scanner.new()
@@ -60,14 +61,14 @@ test "a process that has gone is left out, but a line that can't be read is a fa
 test "only the watched sessions are read at every scan" {
   var scanner = Scanner.new()
   start = Clock.monotonic()
-  Fs.files["/proc/42/stat"] = stat_line("cat", "S", 1)
+  Fs.files["/proc/42/stat"] = stat_of_42("cat", "S", 1)
   _ = scanner.scan(Set(), start)
 
-  Fs.files["/proc/42/stat"] = stat_line("cat", "T", 1)
+  Fs.files["/proc/42/stat"] = stat_of_42("cat", "T", 1)
   expect scanner.scan(Set(), start + 999ms)[0].state == :running
   expect scanner.scan(Set.of([40]), start + 999ms)[0].state == :stopped
 
-  Fs.files["/proc/42/stat"] = stat_line("cat", "Z", 1)
+  Fs.files["/proc/42/stat"] = stat_of_42("cat", "Z", 1)
   expect scanner.scan(Set(), start + 1s)[0].state == :exited
 }
 
@@ -125,9 +126,7 @@ Relay is Fs {
     if not @shown.has(pid) and not @threads.has(pid) { return :failed(:missing) }
 
     (session, exit_signal) = if @shown.has(pid) { (40, 17) } else { (50, -1) }
-    :ok(concat([
-      "{pid} (sh) R 1 {session} {session}{" 0".repeat(13)} 1 0 7{" 0".repeat(15)} {exit_signal}\n",
-    ]))
+    :ok(stat_line(pid, "R", session, exit_signal: exit_signal).into_bytes())
   }
 }
 

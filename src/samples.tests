@@ -1,10 +1,13 @@
-// Jobs and waits for tests. Job N has the pids from 10 × N, and pids from 100 up are outsiders'.
+// Processes, jobs and waits. Job N has the pids from 10 × N, and pids from 100 up are outsiders'.
 import io
+import unix { FakeProcess }
 import ./home { Tenancy }
 import ./jobs { Job, JobId, Priority }
 import ./locks { FileId, Lock }
-import ./processes { Details, ProcessId }
+import ./processes { Details, ProcessId, State }
 import ./waits { Actor, Wait }
+
+with Process, ProcessControl = FakeProcess {}
 
 // Jobs with these priorities, numbered from 1.
 pub fn jobs_of(priorities: [Priority]) -> List<Job> {
@@ -13,19 +16,16 @@ pub fn jobs_of(priorities: [Priority]) -> List<Job> {
   })
 }
 
+// Its start time is the one that FakeProcess gives that pid.
+pub fn process(pid: Int, state: State = :running) -> Details {
+  id = ProcessId { pid, start_time: pid }
+  Details { id, name: "sh", state, parent: 1, group: pid, session: pid / 10 * 10, thread_count: 1 }
+}
+
 pub fn actor(pid: Int) -> Actor {
-  id = ProcessId { pid, start_time: 1 }
   Actor {
     party: if pid < 100 { :job(JobId(pid / 10)) } else { :outsider(pid) },
-    process: Details {
-      id,
-      name: "sh",
-      state: :running,
-      parent: 1,
-      group: pid,
-      session: pid / 10 * 10,
-      thread_count: 1,
-    },
+    process: process(pid),
   }
 }
 
@@ -54,4 +54,22 @@ pub fn threaded_actor(pid: Int) -> Actor {
 pub fn tenancy() -> Tenancy {
   io.make_folders("home")
   Tenancy.of("home", io.lock("home/lock"))
+}
+
+// What /proc/PID/stat has for an orphan in its session's first group. An exit signal of -1 marks a
+// thread that isn't its process's first.
+pub fn stat_line(
+  pid: Int,
+  state: Str,
+  session: Int,
+  thread_count: Int = 1,
+  exit_signal: Int = 17,
+) -> Text {
+  start = "{pid} (sh) {state} 1 {session} {session}"
+  "{start}{" 0".repeat(13)} {thread_count} 0 7{" 0".repeat(15)} {exit_signal}\n"
+}
+
+// Whether the last signal that FakeProcess sent it was a stop.
+pub fn is_frozen(pid: Int) -> Bool {
+  Process.sent_signals.last_where(sent => sent.pid == pid)?.what == :stop
 }

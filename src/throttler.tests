@@ -3,7 +3,7 @@ import sim
 import system { Disks, FakeDisk }
 import unix { Children, FakeProcess }
 import ./jobs { Priority }
-import ./samples { actor, jobs_of, tenancy }
+import ./samples { is_frozen, jobs_of, process, tenancy }
 
 fn disk() -> FakeDisk {
   var fake = FakeDisk.new()
@@ -20,15 +20,10 @@ fn throttler_of(priorities: [Priority]) -> Throttler {
   var throttler = Throttler.new(Rhythm { pause: 400ms, run: 200ms }, Freezer.open(tenancy()))
   for job in jobs_of(priorities) {
     Process.live_pids.push(job.session)
-    Process.start_times[job.session] = 1
     throttler.add(job)
   }
 
   throttler
-}
-
-fn is_frozen(pid: Int) -> Bool {
-  Process.sent_signals.last_where(sent => sent.pid == pid)?.what == :stop
 }
 
 fn Throttler.frozen_jobs(self) -> List<Int> {
@@ -36,11 +31,8 @@ fn Throttler.frozen_jobs(self) -> List<Int> {
 }
 
 fn Throttler.look(edit self, now: MonotonicTime) {
-  everyone = @jobs.map(job => Details {
-    ..actor(job.session).process,
-    state: if is_frozen(job.session) { :stopped } else { :running },
-  })
-
+  everyone =
+    @jobs.map(job => process(job.session, if is_frozen(job.session) { :stopped } else { :running }))
   _ = @update_jobs(everyone)
   @throttle(everyone, now)
 }
@@ -92,9 +84,9 @@ test "a job that becomes tangled is continued at once, and is left alone for a s
 
   // Its child has left the group, and a grandchild hasn't.
   everyone = [
-    Details { ..actor(10).process, state: :stopped },
-    Details { ..actor(11).process, parent: 10 },
-    Details { ..actor(12).process, parent: 11, group: 10, state: each(:running, :exited) },
+    process(10, :stopped),
+    Details { ..process(11), parent: 10 },
+    Details { ..process(12), parent: 11, group: 10, state: each(:running, :exited) },
   ]
 
   _ = throttler.update_jobs(everyone)

@@ -5,23 +5,17 @@ import tasks
 import unix
 import ./lookups
 import ./needs { Need }
-import ./processes { State }
+import ./samples { process }
 
 with Fs, Disk, FileInfo, FileControl = FakeDisk.new()
-
-// Processes 10 to 19 are in job 1, and 20 to 29 in job 2. The rest are outsiders.
-fn process(pid: Int, state: State = :running) -> Details {
-  id = ProcessId { pid, start_time: 1 }
-  Details { id, name: "sh", state, parent: 1, group: pid, session: pid / 10 * 10, thread_count: 1 }
-}
 
 fn list_locks(lines: [Str]) {
   Fs.files["/proc/locks"] = lines.map(line => "1: {line}\n").join("").into_bytes()
 }
 
-fn open_file(pid: Int, lock: Str? = none) {
+fn set_descriptor(pid: Int, number: Int, inode: Int, lock: Str? = none) {
   held = if lock is some(line) { "lock:\t1: {line}\n" } else { "" }
-  Fs.files["/proc/{pid}/fdinfo/3"] = concat(["pos:\t0\nino:\t5\n", held])
+  Fs.files["/proc/{pid}/fdinfo/{number}"] = concat(["ino:\t{inode}\n", held])
 }
 
 // Any needs are job 1's.
@@ -68,19 +62,19 @@ test "a writer waits for every reader that's in its way" {
 test "a flock is traced to whoever has its descriptor, and not to the pid in the listing" {
   held = "FLOCK ADVISORY WRITE 30 fe:00:5 0 EOF"
   list_locks([held, "-> FLOCK ADVISORY WRITE 10 fe:00:5 0 EOF"])
-  open_file(21)
+  set_descriptor(21, 3, inode: 5)
   expect look_once([10, 21]) == "10 > unknown"
   expect look_once([10, 21, 30]) == "10 > 30 outside"
 
-  open_file(20, held)
+  set_descriptor(20, 3, inode: 5, lock: held)
   expect look_once([10, 20, 21, 30]) == "10 > 20"
 }
 
 test "an OFD request is traced to the process that's in the call" {
   held = "OFDLCK ADVISORY WRITE -1 fe:00:5 0 EOF"
   list_locks([held, "-> {held}"])
-  open_file(20, held)
-  for pid in [10, 11] { open_file(pid) }
+  set_descriptor(20, 3, inode: 5, lock: held)
+  for pid in [10, 11] { set_descriptor(pid, 3, inode: 5) }
   Fs.files["/proc/10/task/10/syscall"] = copy "running\n".bytes
   Fs.files["/proc/11/task/12/syscall"] = copy "72 0x3 0x26 0x7ffe15b1171c\n".bytes
   expect look_once([10, 11, 20]) == "11 > 20"
@@ -93,15 +87,15 @@ test "a request whose maker can't be found is still a wait" {
     far,
     "-> POSIX ADVISORY WRITE 10 fe:00:5 10 10",
   ])
-  open_file(20, near)
+  set_descriptor(20, 3, inode: 5, lock: near)
   expect look_once([10, 20]) == "10 > unknown, unknown > 20"
 }
 
 test "a process whose calls are hidden is taken to be waiting, if it has the file open" {
   held = "OFDLCK ADVISORY WRITE -1 fe:00:5 0 EOF"
   list_locks([held, "-> {held}"])
-  open_file(20, held)
-  open_file(10)
+  set_descriptor(20, 3, inode: 5, lock: held)
+  set_descriptor(10, 3, inode: 5)
   for pid in [10, 11, 20] {
     Fs.files["/proc/{pid}/task/{pid}/syscall"] = []
     file_details.chmod("/proc/{pid}/task/{pid}/syscall", 0)
@@ -137,7 +131,7 @@ test "a wait is remembered while its process is stopped, until it or the lock is
 test "one process stands for a job's holders, unless another is waiting too" {
   held = "FLOCK ADVISORY WRITE 20 fe:00:5 0 EOF"
   list_locks([held, "-> FLOCK ADVISORY WRITE 22 fe:00:5 0 EOF"])
-  for pid in [10, 20, 21, 22] { open_file(pid, held) }
+  for pid in [10, 20, 21, 22] { set_descriptor(pid, 3, inode: 5, lock: held) }
   expect look_once([10, 20, 21, 22]) == "22 > 10, 22 > 20, 22 > 22"
 }
 
@@ -146,12 +140,12 @@ test "a lock that the listing skips is still held if a descriptor has it" {
   kind = each("POSIX", "FLOCK")
   held = "{kind} ADVISORY WRITE 20 fe:00:5 0 EOF"
   list_locks([held, "-> {kind} ADVISORY WRITE 10 fe:00:5 0 EOF"])
-  open_file(20, held)
+  set_descriptor(20, 3, inode: 5, lock: held)
   expect tracer.look([process(10), process(20)]) == "10 > 20"
 
   list_locks([])
   expect tracer.look([process(10, :stopped), process(20)]) == "10 > 20"
-  open_file(20)
+  set_descriptor(20, 3, inode: 5)
   expect tracer.look([process(10, :stopped), process(20)]) == ""
 }
 
@@ -165,10 +159,10 @@ const far = "OFDLCK ADVISORY WRITE -1 fe:00:5 10 19"
 test "a file's OFD waiters are guessed at, until one of them has been stopped" {
   var tracer = Tracer.new()
   list_locks([near, "-> {near}", far, "-> {far}"])
-  open_file(20, near)
-  open_file(21, far)
+  set_descriptor(20, 3, inode: 5, lock: near)
+  set_descriptor(21, 3, inode: 5, lock: far)
   for pid in [10, 11] {
-    open_file(pid)
+    set_descriptor(pid, 3, inode: 5)
     await_ofd_lock(pid)
   }
 
@@ -185,34 +179,34 @@ test "a file's OFD waiters are guessed at, until one of them has been stopped" {
 
 test "a request that only a process's own open file is in the way of is someone else's" {
   list_locks([near, "-> {near}", far, "-> {far}"])
-  open_file(10, near)
-  open_file(20, far)
+  set_descriptor(10, 3, inode: 5, lock: near)
+  set_descriptor(20, 3, inode: 5, lock: far)
   for pid in [10, 20] { await_ofd_lock(pid) }
   expect look_once([10, 20]) == "10 > 20, 20 > 10"
 }
 
 test "a process may wait for its own OFD lock, but not for one that it has just been given" {
   list_locks([near, "-> POSIX ADVISORY WRITE 10 fe:00:5 0 EOF"])
-  open_file(10, near)
+  set_descriptor(10, 3, inode: 5, lock: near)
   expect look_once([10]) == "10 > 10"
 
   var tracer = Tracer.new()
   list_locks([near, "-> {near}"])
-  open_file(10)
-  open_file(20, near)
+  set_descriptor(10, 3, inode: 5)
+  set_descriptor(20, 3, inode: 5, lock: near)
   await_ofd_lock(10)
   expect tracer.look([process(10), process(20)]) == "10 > 20"
 
   list_locks([near])
-  open_file(10, near)
-  open_file(20)
+  set_descriptor(10, 3, inode: 5, lock: near)
+  set_descriptor(20, 3, inode: 5)
   expect tracer.look([process(10), process(20)]) == ""
 }
 
 test "a reader that asks to write waits for another reader, whose lock looks like its own" {
   shared = "OFDLCK ADVISORY READ -1 fe:00:5 0 9"
   list_locks([shared, shared, "-> {near}"])
-  for pid in [10, 20] { open_file(pid, shared) }
+  for pid in [10, 20] { set_descriptor(pid, 3, inode: 5, lock: shared) }
   await_ofd_lock(10)
   expect look_once([10, 20]) == "10 > 20"
 }
@@ -236,15 +230,15 @@ test "a wait ends when its OFD lock is released, though the next holder's looks 
   var tracer = Tracer.new()
   everyone = [10, 20, 21].map(pid => process(pid))
   list_locks([near, "-> {near}"])
-  open_file(10)
-  open_file(20, near)
+  set_descriptor(10, 3, inode: 5)
+  set_descriptor(20, 3, inode: 5, lock: near)
   await_ofd_lock(10)
   expect tracer.look(everyone) == "10 > 20"
 
   // Process 10 has had its turn since.
   list_locks([near])
-  open_file(20)
-  open_file(21, near)
+  set_descriptor(20, 3, inode: 5)
+  set_descriptor(21, 3, inode: 5, lock: near)
   expect tracer.look(everyone) == ""
 }
 
@@ -274,11 +268,6 @@ data Handover { to: Receiver, reuses_number: Bool, is_shared: Bool, has_new_wait
 type Receiver = Int where 2 <= it <= 4
 type Handovers = List<Handover> where it.size <= 4
 
-fn set_descriptor(pid: Int, number: Int, inode: Int, lock: Str? = none) {
-  held = if lock is some(line) { "lock:\t1: {line}\n" } else { "" }
-  Fs.files["/proc/{pid}/fdinfo/{number}"] = concat(["ino:\t{inode}\n", held])
-}
-
 // `holders` has the number of the lock's descriptor in each process that has it.
 fn hand_over(edit holders: Map<Int, Int>, handover: Handover, step: Int, inode: Int, held: Str) {
   if not handover.is_shared {
@@ -306,7 +295,7 @@ test "however many files are open, a lock is followed promptly, and a quiet look
     each(("FLOCK", 20, 10), ("FLOCK", 99, 10), ("LEASE", 20, 10), ("OFDLCK", -1, -1))
   held = "{kind} ADVISORY WRITE {taker} fe:00:5 0 EOF"
   list_locks([held, "-> {kind} ADVISORY WRITE {asker} fe:00:5 0 EOF"])
-  open_file(10)
+  set_descriptor(10, 3, inode: 5)
   await_ofd_lock(10)
   for at, hoard in hoards {
     for number in 0..hoard.size { set_descriptor((at + 2) * 10, number, inode: 100 + number) }
@@ -359,8 +348,8 @@ test "a new OFD wait is traced at once, though both ends have reused a descripto
   everyone = [10, 11, 20, 21].map(pid => process(pid))
   var tracer = tracer_that_has_read_hoards(everyone)
   list_locks([other_file, near, "-> {near}"])
-  open_file(10)
-  open_file(20, near)
+  set_descriptor(10, 3, inode: 5)
+  set_descriptor(20, 3, inode: 5, lock: near)
   await_ofd_lock(10)
   is_hidden = each(false, true)
   if is_hidden { file_details.chmod("/proc/10/task/10/syscall", 0) }
@@ -377,7 +366,7 @@ test "behind an outsider, a held job's awaited lock is traced at once under a re
   list_locks(outer)
   expect relief.held(all, tracer.trace(everyone, all, Clock.monotonic())).size == 1
 
-  open_file(20, near)
+  set_descriptor(20, 3, inode: 5, lock: near)
   list_locks(outer + [near, each("-> {near}", "-> POSIX ADVISORY WRITE 30 fe:00:5 0 9")])
   expect relief.held(all, tracer.trace(everyone, all, Clock.monotonic())).is_empty()
 }
@@ -386,7 +375,7 @@ test "a skipped lock is still found under a number that was reused" {
   var tracer = tracer_that_has_read_hoards([10, 11, 20, 21].map(pid => process(pid)))
   held = "POSIX ADVISORY WRITE 20 fe:00:5 0 EOF"
   list_locks([held, "-> POSIX ADVISORY WRITE 10 fe:00:5 0 EOF"])
-  open_file(20, held)
+  set_descriptor(20, 3, inode: 5, lock: held)
   expect tracer.look([process(10), process(20)]) == "10 > 20"
 
   list_locks([])
@@ -418,8 +407,8 @@ test "a lock that's shared under any unused number is found by the next listing"
 test "a throttled waiter's turns don't make the descriptors be read again" {
   var tracer = tracer_that_has_read_hoards([10, 11, 20, 21].map(pid => process(pid)))
   held = each(near, "POSIX ADVISORY WRITE 20 fe:00:5 0 9")
-  open_file(10)
-  open_file(20, held)
+  set_descriptor(10, 3, inode: 5)
+  set_descriptor(20, 3, inode: 5, lock: held)
   await_ofd_lock(10)
   for turn in 0..6 {
     is_paused = turn % 2 == 1
