@@ -25,7 +25,7 @@ pub type Job {
   pub readonly session: Session,
   pub readonly needs: List<Need>,
   pub readonly members: List<Details> = [],
-  // A held job gets no turns while it's throttled, unless `relief.held` says otherwise.
+  // A held job gets no turns while it's throttled, unless `relief.share_of` says otherwise.
   pub readonly is_held: Bool = false,
   // Whether the latest update found a new member, or none at all. Others may have been born since.
   pub readonly is_in_flux: Bool = false,

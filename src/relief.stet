@@ -1,82 +1,109 @@
-// Decides which jobs are throttled, given who is waiting for whom. A need that has a lock in its
-// way is a wait like any other here.
+// Decides what each job may do, given who is waiting for whom. A need that has a lock in its way is
+// a wait like any other here.
 import graph
 import ./jobs { Job, JobId }
+import ./rhythm { Phase }
 import ./waits { Party, Wait }
 
-// The background jobs that no foreground job is waiting for, however indirectly. There are none
-// unless there's foreground work.
-pub fn throttled(jobs: [Job], waits: [Wait]) -> List<Job> {
-  claim every job in result { jobs.has(job) and job.priority == :background }
-  claim if jobs.all(job => job.priority == :background) { result.is_empty() }
+// What a job may do right now. Both the signals and the status go by this.
+pub type Allowance =
+  | free     // It's in the foreground, or there's no foreground work.
+  | favored  // The foreground is waiting for it, however indirectly.
+  | throttled(Share)
+  | tangled(Share)  // It would be throttled, but it runs, since no order of stopping it is safe.
 
-  // The foreground never waits for a throttled job, through any chain of waits.
+pub type Share = turns | no_turns
+
+pub table stops_job(allowance: Allowance, phase: Phase) -> Bool {
+  :throttled(:no_turns)            | _      => true
+  :throttled(:turns)               | :pause => true
+  :throttled(:turns)               | :run   => false
+  :free or :favored or :tangled(_) | _      => false
+}
+
+// Each job's allowance, in the same order.
+pub fn allowances(jobs: [Job], waits: [Wait]) -> List<Allowance> {
+  claim result.size == jobs.size
+
+  // Only background jobs are held back, and only for foreground work.
+  claim every at, job in jobs {
+    (result[at] == :free)
+      == (job.priority == :foreground or jobs.all(each => each.priority == :background))
+  }
+
+  // The foreground never waits for a job that's held back, through any chain of waits.
   claim every chain: [Party] {
     if is_foreground_chain(chain, jobs, waits) {
-      every job in result { not chain.has(:job(job.id)) }
+      every at, job in jobs { not chain.has(:job(job.id)) or share_in(result[at]) is none }
     }
   }
 
   // Nobody else is let off. Take any group that has the foreground in it, and waits for nobody
-  // outside itself. While there's foreground work, each job that's outside the group is throttled.
+  // outside itself. No job that's outside the group is favored.
   claim every group: Set<Party> {
-    if jobs.any(job => job.priority == :foreground)
-        and has_all_foreground(group, jobs)
-        and is_closed(group, waits) {
-      every job in jobs { group.has(:job(job.id)) or result.has(job) }
+    if has_all_foreground(group, jobs) and is_closed(group, waits) {
+      every at, job in jobs { group.has(:job(job.id)) or result[at] != :favored }
     }
   }
 
-  foreground = foreground_of(jobs)
-  if foreground.is_empty() { return [] }
-
-  needed = follow(foreground, waits)
-  prove has_all_foreground(needed, jobs)
-
-  jobs.filter(job => not needed.has(:job(job.id)))
-}
-
-// The throttled jobs that get no turns. An outsider may depend on any wait, in ways that can't be
-// seen. So while the foreground is waiting for one, a held job that anyone is waiting for has
-// turns.
-pub fn held(jobs: [Job], waits: [Wait]) -> List<Job> {
-  claim every job in result { job.is_held and throttled(jobs, waits).has(job) }
+  // Of those that are held back, just the tangled ones run. Only a hold takes their turns away, and
+  // it does so whenever nobody is waiting for the job.
+  claim every at, job in jobs {
+    if share_in(result[at]) is some(share) {
+      (result[at] is :tangled(_)) == job.is_tangled()
+        and (job.is_held or share == :turns)
+        and (not job.is_held or is_awaited(job, waits) or share == :no_turns)
+    }
+  }
 
   // If a chain leads from the foreground out of sight, no wait is for a job that has no turns.
   claim every chain: [Party] {
     if is_foreground_chain(chain, jobs, waits) and leads_outside(chain.last(), waits) {
-      every job in result { not is_awaited(job, waits) }
+      every at, job in jobs {
+        not is_awaited(job, waits) or share_in(result[at]) != :no_turns
+      }
     }
   }
 
   // A hold is only set aside for that. It never is if the foreground keeps to a closed group in
   // which nobody waits for an outside or unknown holder.
-  claim every job in throttled(jobs, waits) {
-    if job.is_held and not is_awaited(job, waits) { result.has(job) }
-  }
-
   claim every group: Set<Party> {
     if has_all_foreground(group, jobs)
         and is_closed(group, waits)
         and (every party in group { not leads_outside(party, waits) }) {
-      every job in throttled(jobs, waits) { not job.is_held or result.has(job) }
+      every at, job in jobs { not job.is_held or share_in(result[at]) != :turns }
     }
   }
 
-  on_hold = throttled(jobs, waits).filter(job => job.is_held)
-  if on_hold.is_empty() or not is_foreground_behind_outsider(jobs, waits) { return on_hold }
-  on_hold.filter(job => not waits.any(wait => wait.holder?.party == :job(job.id)))
+  foreground = foreground_of(jobs)
+  delaying = follow(foreground, waits)
+  prove has_all_foreground(delaying, jobs)
+
+  is_behind_outsider = jobs.any(job => job.is_held) and waits_for_outsider(delaying, waits)
+  jobs.map(job => {
+    if foreground.is_empty() or job.priority == :foreground { return :free }
+    if delaying.has(:job(job.id)) { return :favored }
+
+    share = share_of(job, is_behind_outsider, waits)
+    if job.is_tangled() { :tangled(share) } else { :throttled(share) }
+  })
 }
 
-fn is_foreground_behind_outsider(jobs: [Job], waits: [Wait]) -> Bool {
-  claim every group: Set<Party> {
-    if result and has_all_foreground(group, jobs) and is_closed(group, waits) {
-      any party in group { leads_outside(party, waits) }
-    }
+// An outsider may depend on any wait, in ways that can't be seen. So while the foreground is
+// waiting for one, a held job that anyone is waiting for has turns.
+fn share_of(job: Job, is_behind_outsider: Bool, waits: [Wait]) -> Share {
+  if not job.is_held { return :turns }
+
+  may_be_needed = is_behind_outsider and waits.any(wait => wait.holder?.party == :job(job.id))
+  if may_be_needed { :turns } else { :no_turns }
+}
+
+fn waits_for_outsider(group: Set<Party>, waits: [Wait]) -> Bool {
+  claim if result {
+    any party in group { leads_outside(party, waits) }
   }
 
-  delaying = follow(foreground_of(jobs), waits)
-  waits.any(wait => delaying.has(wait.waiter.party()) and wait.has_outside_holder())
+  waits.any(wait => group.has(wait.waiter.party()) and wait.has_outside_holder())
 }
 
 fn foreground_of(jobs: [Job]) -> List<Party> {
@@ -135,7 +162,8 @@ pub fn waits_behind(jobs: [Job], waits: [Wait]) -> List<Wait> {
 // earn a held job its turns.
 pub fn urgent_waits(jobs: [Job], waits: [Wait]) -> List<Wait> {
   behind = waits_behind(jobs, waits)
-  if not (jobs.any(job => job.is_held) and is_foreground_behind_outsider(jobs, waits)) {
+  if not (jobs.any(job => job.is_held)
+      and waits_for_outsider(follow(foreground_of(jobs), waits), waits)) {
     return behind
   }
 
@@ -180,6 +208,14 @@ pub fn follow(starts: [Party], waits: [Wait]) -> Set<Party> {
 
 fn awaited_by(party: Party, waits: [Wait]) -> List<Party> {
   waits.filter(wait => wait.waiter.party() == party).filter_map(wait => wait.holder?.party)
+}
+
+// This is none unless the job is held back.
+spec fn share_in(allowance: Allowance) -> Share? {
+  match allowance {
+    :free | :favored => none
+    :throttled(share) | :tangled(share) => share
+  }
 }
 
 spec fn waits_for(waiter: Party, holder: Party, waits: [Wait]) -> Bool {

@@ -2,7 +2,12 @@ import ./jobs { Priority }
 import ./samples { jobs_of, wait }
 
 fn throttled_ids(priorities: [Priority], waits: [Wait]) -> List<Int> {
-  throttled(jobs_of(priorities), waits).map(job => Int(job.id))
+  var ids = List<Int>()
+  for at, allowance in allowances(jobs_of(priorities), waits) {
+    if allowance is :throttled(_) { ids.push(at + 1) }
+  }
+
+  ids
 }
 
 const one_urgent: List<Priority> = [:foreground, :background, :background, :background]

@@ -5,7 +5,7 @@ import unicode
 import ./deadlocks
 import ./jobs { Job, JobId }
 import ./locks { FileId, Kind, Lock }
-import ./relief
+import ./relief { Allowance }
 import ./waits { Actor, Party, Wait }
 
 pub fn text(jobs: [Job], waits: [Wait], unstoppable: Set<JobId>) -> Text {
@@ -35,28 +35,28 @@ pub fn warnings(jobs: [Job], waits: [Wait], unstoppable: Set<JobId>) -> List<Tex
 fn is_held_by_job(wait: Wait) -> Bool { wait.holder?.party is some(:job(_)) }
 
 fn job_table(jobs: [Job], waits: [Wait]) -> Text {
-  throttled = Set.of(relief.throttled(jobs, waits).map(job => job.id))
-  held = Set.of(relief.held(jobs, waits).map(job => job.id))
+  allowances = relief.allowances(jobs, waits)
   delayed_by_each = relief.delayed_by_each(jobs, waits)
 
   var rows: List<List<Text>> = [["JOB", "PID", "CLASS", "STATE", "COMMAND"]]
   for at, job in jobs {
-    delayed = delayed_by_each[at].map(id => "job {Int(id)}")
-    state: Text = if held.has(job.id) {
-      "held"
-    } else if throttled.has(job.id) {
-      if job.is_held { "throttled (held)" } else { "throttled" }
-    } else if job.priority == :background and not delayed.is_empty() {
-      "favored for {delayed.join(", ")}"
-    } else {
-      if job.is_held { "running (held)" } else { "running" }
-    }
-
+    state = describe_state(allowances[at], job.is_held, delayed_by_each[at])
     command = job.command.map(word => shlex.quote(word)).join(" ")
     rows.push(["{Int(job.id)}", "{job.session}", "{job.priority.name}", state, command])
   }
 
   unicode.format_table(rows, [])
+}
+
+// The status doesn't say that a job is tangled.
+fn describe_state(allowance: Allowance, is_held: Bool, delayed: [JobId]) -> Text {
+  mark = if is_held { " (held)" } else { "" }
+  match allowance {
+    :free => "running{mark}"
+    :favored => "favored for {delayed.map(id => name_of(:job(id))).join(", ")}"
+    :throttled(:turns) | :tangled(:turns) => "throttled{mark}"
+    :throttled(:no_turns) | :tangled(:no_turns) => "held"
+  }
 }
 
 // The waits that hold some job up, with only one for each pair of parties and each kind of lock on

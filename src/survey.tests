@@ -78,11 +78,17 @@ test "behind an outsider, a held job's awaited lock is traced at once under a re
   var tracer = tracer_that_has_read_hoards(everyone)
   outer = ["FLOCK ADVISORY WRITE 30 fe:00:7 0 EOF", "-> FLOCK ADVISORY WRITE 11 fe:00:7 0 EOF"]
   list_locks(outer)
-  expect relief.held(all, tracer.trace(everyone, all, Clock.monotonic())).size == 1
+  expect relief.allowances(all, tracer.trace(everyone, all, Clock.monotonic()))[1]
+    == :throttled(:no_turns)
 
   set_descriptor(20, 3, inode: 5, lock: near)
-  list_locks(outer + [near, each("-> {near}", "-> POSIX ADVISORY WRITE 30 fe:00:5 0 9")])
-  expect relief.held(all, tracer.trace(everyone, all, Clock.monotonic())).is_empty()
+  (request, expected) = each(
+    ("-> {near}", relief.Allowance.throttled(:turns)),
+    ("-> POSIX ADVISORY WRITE 30 fe:00:5 0 9", relief.Allowance.favored),
+  )
+
+  list_locks(outer + [near, request])
+  expect relief.allowances(all, tracer.trace(everyone, all, Clock.monotonic()))[1] == expected
 }
 
 test "a skipped lock is still found under a number that was reused" {

@@ -1,4 +1,4 @@
-// Keeps the jobs, decides at each look which of them to pause, and has the freezer do it.
+// Keeps the jobs, decides at each look which of them to stop, and has the freezer do it.
 import unix
 import ./freezer {
   Freezer, forgets_none, is_thawed_except, is_time_stopping, was_put_off, was_sent,
@@ -6,8 +6,8 @@ import ./freezer {
 import ./jobs { Job, JobId }
 import ./leases
 import ./processes { Details, ProcessId }
-import ./relief
-import ./rhythm { Rhythm, Turn }
+import ./relief { Allowance }
+import ./rhythm { Phase, Rhythm, Turn }
 import ./waits { Tracer, Wait }
 
 // How long the daemon may wait between two looks at /proc, with and without foreground work.
@@ -81,154 +81,148 @@ pub fn Throttler.update_jobs(edit self, everyone: [Details]) -> List<Job> {
 }
 
 pub fn Throttler.throttle(edit self, everyone: [Details], now: MonotonicTime) {
-  // Only the processes of throttled background jobs are stopped, and only for foreground work.
-  claim before ProcessControl.signal_exact(pid, start_time, signal) {
-    if signal == :stop {
-      last Tracer.trace(_, _, _, _) returned found
-        and (old @jobs).any(job => job.priority == :foreground)
-        and any job in relief.throttled(old @jobs, found) {
-          (old @jobs).has(job)
-            and job.priority == :background
-            and job.members.any(member => member.id == ProcessId { pid, start_time })
-        }
-    } else {
-      signal == :cont and (old @freezer.stopped).has(ProcessId { pid, start_time })
-    }
+  spec planned = (old @rhythm).turn_at(now, old @turn)
+
+  // What it goes by: the jobs as they are, this look's waits, and every process that has exited,
+  // since one may still be a group's tie.
+  claim identical(@jobs, old @jobs)
+  claim if succeeds {
+    last Tracer.trace(_, seen, listed, _) returned found
+      and seen == everyone
+      and listed == @jobs
+      and found == @waits
   }
 
-  // The freezer is told of every process that has exited, since one may still be a group's tie.
   claim before Freezer.freeze_only(_, _, given) {
     every process in everyone { process.state != :exited or given.has(process) }
   }
 
-  // It goes by this look's waits, and there are turns for just as long as there's foreground work.
-  claim identical(@jobs, old @jobs)
-  claim if succeeds {
-    last Tracer.trace(_, seen, traced, _) returned found
-      and seen == everyone
-      and traced == @jobs
-      and found == @waits
+  // Which signals may go: a stop to a process that's due for one, and a continue to any other that
+  // it had stopped.
+  claim before ProcessControl.signal_exact(pid, start_time, signal) {
+    id = ProcessId { pid, start_time }
+    last Tracer.trace(_, _, _, _) returned found
+      and if is_due(id, old @jobs, relief.allowances(old @jobs, found), planned.phase) {
+        signal == :stop
+      } else {
+        signal == :cont and (old @freezer.stopped).has(id)
+      }
+  }
+
+  // Which signals must go: each running process that's due is stopped, unless it has to wait. No
+  // other stays on the list of stopped ones, and none leaves that without being continued.
+  claim if succeeds and @jobs.any(job => job.priority == :foreground) {
+    every at, job in @jobs {
+      every member in job.members {
+        if is_kept_still(relief.allowances(@jobs, @waits)[at], planned.phase)
+            and member.state == :running {
+          was_sent(member.id, :stop) or was_put_off(member)
+        }
+      }
+    }
   }
 
   claim if succeeds {
+    every id in @freezer.stopped {
+      is_due(id, @jobs, relief.allowances(@jobs, @waits), planned.phase)
+    }
+  }
+
+  claim forgets_none(old @freezer.stopped, @freezer.stopped)
+  claim is_thawed_except(@freezer.stopped)
+
+  // The harm that those rule out, whatever the allowances say: foreground work is never stopped,
+  // and nothing is stopped without any.
+  claim before ProcessControl.signal_exact(pid, start_time, signal) {
+    if signal == :stop {
+      (old @jobs).any(job => job.priority == :foreground) and any job in old @jobs {
+        job.priority == :background
+          and job.members.any(member => member.id == ProcessId { pid, start_time })
+      }
+    }
+  }
+
+  claim if succeeds and @turn is none { @freezer.stopped.is_empty() }
+
+  // The rhythm: there are turns for just as long as there's foreground work. One ends as planned,
+  // or at most twice this look's time spent stopping later.
+  claim if succeeds {
     if @jobs.any(job => job.priority == :foreground) {
-      @turn == @rhythm.make_up_for(@freezer.time_taken, @rhythm.turn_at(now, old @turn))
+      @turn == @rhythm.make_up_for(@freezer.time_taken, planned)
     } else {
       @turn is none
     }
   }
 
-  // A turn ends when the rhythm says, or at most twice this look's time spent stopping later.
   claim if succeeds and @turn is some(turn) {
-    planned = @rhythm.turn_at(now, old @turn)
     turn.ends == planned.ends
       or (turn.phase == :pause
         and is_time_stopping(@freezer.time_taken)
         and planned.ends <= turn.ends <= planned.ends + @freezer.time_taken * 2)
   }
 
-  // In a pause, every running process of every throttled job is stopped, unless another has to
-  // stop first. None is continued. A job that's tangled is let off.
-  claim if succeeds and @turn?.phase == :pause {
-    every job in relief.throttled(@jobs, @waits) {
-      every member in job.members {
-        if member.state == :running and not job.is_tangled() {
-          was_sent(member.id, :stop) or was_put_off(member)
-        }
-      }
-    }
-  }
-
-  claim before ProcessControl.signal_exact(pid, start_time, signal) {
-    if signal == :cont and Rhythm.turn_at returned Turn { phase: :pause, .. } {
-      last Tracer.trace(_, _, _, _) returned found
-        and not is_in(ProcessId { pid, start_time }, relief.throttled(old @jobs, found))
-    }
-  }
-
-  // The same goes for a held job that gets no turns, whatever the turn.
-  claim if succeeds {
-    every job in relief.held(@jobs, @waits) {
-      every member in job.members {
-        if member.state == :running and not job.is_tangled() {
-          was_sent(member.id, :stop) or was_put_off(member)
-        }
-      }
-    }
-  }
-
-  claim before ProcessControl.signal_exact(pid, start_time, signal) {
-    if signal == :cont {
-      last Tracer.trace(_, _, _, _) returned found
-        and not is_in(ProcessId { pid, start_time }, relief.held(old @jobs, found))
-    }
-  }
-
-  // Anything else that was stopped is continued at this look. So that happens as soon as its job is
-  // favored, its turn has come and it isn't held, or the foreground work is over.
-  claim if succeeds {
-    every id in old @freezer.stopped {
-      was_sent(id, :cont)
-        or (@turn?.phase == :pause and is_in(id, relief.throttled(@jobs, @waits)))
-        or is_in(id, relief.held(@jobs, @waits))
-    }
-  }
-
-  // Outside a pause, only held jobs are left stopped, and with no foreground work, nothing is.
-  claim if succeeds and @turn?.phase != :pause {
-    every id in @freezer.stopped { is_in(id, relief.held(@jobs, @waits)) }
-  }
-
-  claim if succeeds and @turn is none { @freezer.stopped.is_empty() }
-
-  claim is_thawed_except(@freezer.stopped)
-  claim forgets_none(old @freezer.stopped, @freezer.stopped)
-
   @waits = @tracer.trace(everyone, @jobs, now)
   @turn = if jobs.has_foreground(@jobs) { @rhythm.turn_at(now, @turn) } else { none }
-  if @turn is none { return @freezer.thaw_all() }
+  turn = @turn else return @freezer.thaw_all()
 
-  paused = @paused_jobs()
-  wanted = paused.flat_map(job => job.members)
-  prove every job in paused {
+  allowances = relief.allowances(@jobs, @waits)
+  due = jobs_to_stop(@jobs, allowances, turn.phase)
+  wanted = due.flat_map(job => job.members)
+  prove every job in due {
     every member in job.members { wanted.has(member) }
   }
 
-  prove if @turn?.phase != :pause {
-    every member in wanted { is_in(member.id, relief.held(@jobs, @waits)) }
+  prove every member in wanted { is_due(member.id, @jobs, allowances, turn.phase) }
+  prove every at, job in @jobs {
+    if is_kept_still(allowances[at], turn.phase) {
+      job.priority == :background and every member in job.members { wanted.has(member) }
+    }
   }
 
   exited = everyone.filter(process => process.state == :exited)
   for denied in @freezer.freeze_only(wanted, exited) {
-    for job in paused {
+    for job in due {
       if job.members.any(member => member.id == denied) { @unstoppable.add(job.id) }
     }
   }
 
-  @turn = @turn.map(turn => @rhythm.make_up_for(@freezer.time_taken, turn))
+  @turn = @rhythm.make_up_for(@freezer.time_taken, turn)
 }
 
-// A job may have become tangled just as it was being stopped, and is then continued at once.
-fn Throttler.paused_jobs(self) -> List<Job> {
-  due = if @turn?.phase == :pause {
-    relief.throttled(@jobs, @waits)
-  } else {
-    relief.held(@jobs, @waits)
+// A job with no turns is stopped throughout, and one with turns during a pause.
+spec fn is_kept_still(allowance: Allowance, phase: Phase) -> Bool {
+  allowance is :throttled(share) and (share == :no_turns or phase == :pause)
+}
+
+// The process is in a job that has to be stopped in this phase.
+spec fn is_due(id: ProcessId, all: [Job], allowances: [Allowance], phase: Phase) -> Bool {
+  any at, job in all {
+    allowances.get(at) is some(allowance)
+      and is_kept_still(allowance, phase)
+      and any member in job.members { member.id == id }
+  }
+}
+
+fn jobs_to_stop(all: [Job], allowances: [Allowance], phase: Phase) -> List<Job> {
+  require allowances.size == all.size
+  claim every at, job in all { not is_kept_still(allowances[at], phase) or result.has(job) }
+  claim every job in result {
+    any at, each in all { each == job and is_kept_still(allowances[at], phase) }
   }
 
-  due.filter(job => not job.is_tangled())
+  var due = List<Job>()
+  for at, job in all {
+    if relief.stops_job(allowances[at], phase) { due.push(job) }
+  }
+
+  due
 }
 
 // Whether a job that's meant to be stopped may have started a process that the last look missed.
 pub fn Throttler.may_be_outrun(self) -> Bool {
-  @jobs.any(job => job.is_in_flux) and @paused_jobs().any(job => job.is_in_flux)
-}
-
-// It's in one of these jobs, and that can be stopped safely.
-spec fn is_in(id: ProcessId, group: [Job]) -> Bool {
-  any job in group {
-    not job.is_tangled() and any member in job.members { member.id == id }
-  }
+  @turn is some(turn)
+    and @jobs.any(job => job.is_in_flux)
+    and jobs_to_stop(@jobs, relief.allowances(@jobs, @waits), turn.phase).any(job => job.is_in_flux)
 }
 
 pub fn Throttler.thaw_all(edit self) {
