@@ -70,11 +70,11 @@ spec fn is_safe_to_stop(id: ProcessId, live: [Details], exited: [Details]) -> Bo
   }
 }
 
-// It wasn't stopped at this look, because it's traced, or its parent or another in its session
-// hadn't stopped yet.
-pub spec fn was_put_off(process: Details) -> Bool {
+// It wasn't stopped at this look, because it's traced, or one that it has to wait for hadn't
+// stopped yet.
+pub spec fn was_put_off(process: Details, live: [Details], exited: [Details]) -> Bool {
   processes.is_traced(process) returned true or any processes.has_stopped(elder) returned false {
-    elder.id.pid == process.parent or elder.session == process.session
+    kin.has_to_wait_for(process, elder.id.pid, live, exited)
   }
 }
 
@@ -144,7 +144,9 @@ pub fn Freezer.freeze_only(
 
   claim if succeeds {
     every process in wanted {
-      if process.state == :running { was_sent(process.id, :stop) or was_put_off(process) }
+      if process.state == :running {
+        was_sent(process.id, :stop) or was_put_off(process, wanted, exited)
+      }
     }
   }
 
@@ -183,7 +185,9 @@ fn Freezer.stop_in_order(edit self, wanted: [Details], exited: [Details]) -> Lis
 
   claim if succeeds {
     every process in wanted {
-      if process.state == :running { was_sent(process.id, :stop) or was_put_off(process) }
+      if process.state == :running {
+        was_sent(process.id, :stop) or was_put_off(process, wanted, exited)
+      }
     }
   }
 
@@ -204,11 +208,11 @@ fn Freezer.stop_in_order(edit self, wanted: [Details], exited: [Details]) -> Lis
   while not pending.is_empty() {
     invariant every junior in pending {
       wanted.has(junior.process)
-        and kin.has_only_kin(junior)
+        and kin.has_only_elders(junior, wanted, exited)
         and kin.has_every_elder(junior, wanted, exited)
     }
 
-    invariant unsent.is_empty() or every junior in pending { was_put_off(junior.process) }
+    invariant unsent.is_empty() or every junior in pending { was_found_unready(junior) }
     invariant every process in wanted {
       if process.state == :running {
         was_sent(process.id, :stop) or pending.any(junior => junior.process == process)
@@ -259,11 +263,10 @@ fn wait_for_rest(sent: [ProcessId], nap: Duration) -> List<ProcessId> {
 // Returns the processes that can be stopped now without harm, and then the others. `unsent` are
 // the pids that an earlier pass put off, which it's no use asking about.
 fn split_ready(pending: [Junior], unsent: Set<Int>) -> (List<Junior>, List<Junior>) {
-  proved require every junior in pending { kin.has_only_kin(junior) }
   claim if succeeds {
     (every junior in pending { result.0.has(junior) or result.1.has(junior) })
       and (every junior in result.1 {
-        pending.has(junior) and (was_put_off(junior.process) or not unsent.is_empty())
+        pending.has(junior) and (was_found_unready(junior) or not unsent.is_empty())
       })
       and every junior in result.0 { pending.has(junior) and was_found_ready(junior) }
   }
@@ -297,6 +300,11 @@ fn split_ready(pending: [Junior], unsent: Set<Int>) -> (List<Junior>, List<Junio
 spec fn was_found_ready(junior: Junior) -> Bool {
   processes.is_traced(junior.process) returned false
     and every elder in junior.elders { processes.has_stopped(elder) returned true }
+}
+
+spec fn was_found_unready(junior: Junior) -> Bool {
+  processes.is_traced(junior.process) returned true
+    or any elder in junior.elders { processes.has_stopped(elder) returned false }
 }
 
 // Fails if something is stopped that a restart wouldn't find.

@@ -65,6 +65,14 @@ test "a process waits for every thread of its parent to stop, or else of its gro
   expect signals() == "stop 11, stop 12, stop 10, cont 10, cont 12, cont 11"
 }
 
+test "a process isn't put off for one in its job that's neither its parent nor its group's tie" {
+  var freezer = frozen([])
+  for pid in [10, 11] { show_thread(pid, pid, "D") }
+  bystander = Details { ..process(12), group: each(10, 12) }
+  _ = freezer.freeze_only([process(10), child_of(10, 11), bystander])
+  expect signals() == "stop 10, stop 12"
+}
+
 // Plays Linux, where a stop takes effect some time after it's sent.
 fn apply_stops(lag: Duration) {
   var done = 0

@@ -39,11 +39,14 @@ spec fn is_in_group_of(process: Details, member: Details) -> Bool {
 }
 
 spec fn is_tie(member: Details, live: [Details]) -> Bool {
-  (any parent in live { parent.id.pid == member.parent }) and every parent in live {
-    if parent.id.pid == member.parent {
-      parent.session == member.session and parent.group != member.group
-    }
-  }
+  with_pid(member.parent, live) is some(parent)
+    and parent.session == member.session
+    and parent.group != member.group
+}
+
+// A listing has each pid once. Should one come twice, the later counts.
+spec fn with_pid(pid: Int, live: [Details]) -> Details? {
+  live.last_where(process => process.id.pid == pid)
 }
 
 // Each live process that's running, with its elders. An elder that descends from the process waits
@@ -53,11 +56,13 @@ pub fn juniors_in(live: [Details], exited: [Details]) -> List<Junior> {
     if process.state == :running { result.any(junior => junior.process == process) }
   }
 
-  claim every junior in result { live.has(junior.process) and has_only_kin(junior) }
+  claim every junior in result {
+    live.has(junior.process) and has_only_elders(junior, live, exited)
+  }
+
   claim every junior in result { has_every_elder(junior, live, exited) }
 
-  by_pid = Map.of(live, process => (process.id.pid, process))
-  prove is_index(by_pid, live)
+  by_pid = index_by_pid(live)
   ties = ties_in(live, exited, by_pid)
   var juniors = List<Junior>()
   for at, process in live {
@@ -65,12 +70,16 @@ pub fn juniors_in(live: [Details], exited: [Details]) -> List<Junior> {
       if each.state == :running { juniors.any(junior => junior.process == each) }
     }
 
-    invariant every junior in juniors { live.has(junior.process) and has_only_kin(junior) }
+    invariant every junior in juniors {
+      live.has(junior.process) and has_only_elders(junior, live, exited)
+    }
+
     invariant every junior in juniors { has_every_elder(junior, live, exited) }
 
     if process.state != :running { continue }
     junior = junior_of(process, by_pid, ties)
     prove has_every_elder(junior, live, exited) by { cases by_pid.has(process.parent) }
+    prove has_only_elders(junior, live, exited) by { cases by_pid.has(process.parent) }
     juniors.push(junior)
   }
 
@@ -81,7 +90,7 @@ pub fn juniors_in(live: [Details], exited: [Details]) -> List<Junior> {
 pub fn is_tangled(live: [Details], exited: [Details]) -> Bool {
   if Set.of(live.map(process => process.group)).size <= 1 and exited.is_empty() { return false }
 
-  by_pid = Map.of(live, process => (process.id.pid, process))
+  by_pid = index_by_pid(live)
   ties = ties_in(live, exited, by_pid)
   edges = live.flat_map(
     process => junior_of(process, by_pid, ties).elders.map(elder => (process.id.pid, elder.id.pid))
@@ -90,14 +99,17 @@ pub fn is_tangled(live: [Details], exited: [Details]) -> Bool {
 }
 
 spec fn is_index(by_pid: Map<Int, Details>, live: [Details]) -> Bool {
-  (every process in live { by_pid.has(process.id.pid) })
-    and every pid, process in by_pid { process.id.pid == pid and live.has(process) }
+  every pid: Int { by_pid.get(pid) == with_pid(pid, live) }
 }
 
-pub spec fn has_only_kin(junior: Junior) -> Bool {
-  every elder in junior.elders {
-    elder.id.pid == junior.process.parent or elder.session == junior.process.session
-  }
+fn index_by_pid(live: [Details]) -> Map<Int, Details> {
+  claim is_index(result, live)
+
+  Map.of(live, process => (process.id.pid, process))
+}
+
+pub spec fn has_only_elders(junior: Junior, live: [Details], exited: [Details]) -> Bool {
+  every elder in junior.elders { has_to_wait_for(junior.process, elder.id.pid, live, exited) }
 }
 
 pub spec fn has_every_elder(junior: Junior, live: [Details], exited: [Details]) -> Bool {
@@ -106,6 +118,13 @@ pub spec fn has_every_elder(junior: Junior, live: [Details], exited: [Details]) 
       any elder in junior.elders { elder.id.pid == pid }
     }
   }
+}
+
+spec fn is_kept_tie(tie: Tie, live: [Details], exited: [Details]) -> Bool {
+  is_tie(tie.member, live)
+    and tie.keeper.session == tie.member.session
+    and ((live.has(tie.member) and tie.keeper == tie.member)
+      or (exited.has(tie.member) and tie.keeper.id.pid == tie.member.parent))
 }
 
 fn ties_in(live: [Details], exited: [Details], by_pid: Map<Int, Details>) -> List<Tie> {
@@ -123,6 +142,8 @@ fn ties_in(live: [Details], exited: [Details], by_pid: Map<Int, Details>) -> Lis
       }
     }
   }
+
+  claim every tie in result { is_kept_tie(tie, live, exited) }
 
   live
       .filter(member => tied_parent(member, by_pid) is not none)

@@ -83,8 +83,8 @@ pub fn Throttler.update_jobs(edit self, everyone: [Details]) -> List<Job> {
 pub fn Throttler.throttle(edit self, everyone: [Details], now: MonotonicTime) {
   spec planned = (old @rhythm).turn_at(now, old @turn)
 
-  // What it goes by: the jobs as they are, this look's waits, and every process that has exited,
-  // since one may still be a group's tie.
+  // What it goes by: the jobs as they are, and this look's waits. The freezer only hears of
+  // processes that are due, and of all that have exited, since one may still be a group's tie.
   claim identical(@jobs, old @jobs)
   claim if succeeds {
     last Tracer.trace(_, seen, listed, _) returned found
@@ -93,8 +93,13 @@ pub fn Throttler.throttle(edit self, everyone: [Details], now: MonotonicTime) {
       and found == @waits
   }
 
-  claim before Freezer.freeze_only(_, _, given) {
-    every process in everyone { process.state != :exited or given.has(process) }
+  claim before Freezer.freeze_only(_, live, exited) {
+    (every process in everyone { process.state != :exited or exited.has(process) })
+      and (every process in exited { process.state == :exited and everyone.has(process) })
+      and last Tracer.trace(_, _, _, _) returned found
+      and every process in live {
+        is_due(process.id, old @jobs, relief.allowances(old @jobs, found), planned.phase)
+      }
   }
 
   // Which signals may go: a stop to a process that's due for one, and a continue to any other that
@@ -116,7 +121,10 @@ pub fn Throttler.throttle(edit self, everyone: [Details], now: MonotonicTime) {
       every member in job.members {
         if is_kept_still(relief.allowances(@jobs, @waits)[at], planned.phase)
             and member.state == :running {
-          was_sent(member.id, :stop) or was_put_off(member)
+          was_sent(member.id, :stop)
+            or any Freezer.freeze_only(_, live, exited) returned _ {
+              was_put_off(member, live, exited)
+            }
         }
       }
     }
