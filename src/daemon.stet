@@ -33,6 +33,9 @@ type Daemon {
   waiting: Map<JobId, CallerId> = Map(),
 }
 
+// The requests that are answered after a round's look, which may find that a job has ended.
+data Deferred { holds: List<(CallerId, Hold)> = [], askers: List<CallerId> = [] }
+
 pub fn serve(folder: Path, rhythm: Rhythm) {
   home.make_private(folder)
 
@@ -156,36 +159,57 @@ fn Daemon.do_round(edit self) {
     Callers.next_request(_) returned some((caller, :set_hold(hold)))
   }
 
-  var askers = List<CallerId>()
-  var holds = List<(CallerId, Hold)>()
+  deferred = @take_requests()
+  suspension = @throttle_or_suspend()
+  for (caller, hold) in deferred.holds { @set_hold(caller, hold) }
+  if suspension is some(trouble) {
+    @report_suspension(trouble, deferred.askers)
+  } else {
+    @report_status(deferred.askers)
+  }
+}
+
+// A launch is carried out at once, so that the look includes its job.
+fn Daemon.take_requests(edit self) -> Deferred {
+  var deferred = Deferred {}
   while @callers.next_request() is some((caller, request)) {
     // This is why a status only goes to a caller who asked for one.
-    invariant every asker in askers { Callers.next_request(_) returned some((asker, :status)) }
+    invariant every asker in deferred.askers {
+      Callers.next_request(_) returned some((asker, :status))
+    }
+
     invariant is_thawed_except(@throttler.freezer.stopped)
 
     match request {
       :launch(launch) => @launch(caller, launch)
-      :set_hold(hold) => holds.push((caller, hold))
-      :status => askers.push(caller)
+      :set_hold(hold) => deferred.holds.push((caller, hold))
+      :status => deferred.askers.push(caller)
     }
   }
 
-  // A daemon that can't see the locks, or can't keep its record, mustn't hold anything back.
-  var suspension: Text? = none
-  @look_until_caught_up() catch e {
+  deferred
+}
+
+// A daemon that can't see the locks, or can't keep its record, mustn't hold anything back. It then
+// thaws everything, and returns the reason.
+fn Daemon.throttle_or_suspend(edit self) -> Text? {
+  {
+    @throttler.freezer.check_record()
+    @look_until_caught_up()
+  } catch e {
     @thaw_all()
-    suspension = "throttling is suspended: {e}"
+    return "throttling is suspended: {e}"
   }
 
-  // These come after the look, which may find that the job has ended.
-  for (caller, hold) in holds { @set_hold(caller, hold) }
+  none
+}
 
-  if suspension is some(trouble) {
-    @warn([trouble])
-    for caller in askers { @callers.finish(caller, :refused(trouble)) }
-    return
-  }
+fn Daemon.report_suspension(edit self, trouble: Text, askers: [CallerId]) {
+  @warn([trouble])
+  for caller in askers { @callers.finish(caller, :refused(trouble)) }
+}
 
+fn Daemon.report_status(edit self, askers: [CallerId]) {
   Throttler { jobs: all, waits, unstoppable, .. } = @throttler
   warnings = status.warnings(all, waits, unstoppable)
   if not askers.is_empty() {
@@ -230,7 +254,6 @@ fn Daemon.thaw_all(edit self) {
 }
 
 fn Daemon.look_until_caught_up(edit self) {
-  @throttler.freezer.check_record()
   var stopped_count = @throttler.freezer.stopped.size
   @look()
   start = Clock.monotonic()
@@ -256,27 +279,29 @@ fn Daemon.look(edit self) {
       and used == listed
   }
 
+  everyone = @scanner.scan(Set.of(@throttler.jobs.map(job => job.session)), Clock.monotonic())
+  @throttler.update_jobs(everyone)
+
+  // This comes first, so that nothing stays stopped for foreground work that's over.
+  @drop_ended_jobs()
+  @throttler.throttle(everyone, Clock.monotonic())
+}
+
+fn Daemon.drop_ended_jobs(edit self) {
   // A job is only dropped, and its end reported, once a search has found its session empty.
   claim before Launcher.reap(_, id) {
-    last Throttler.update_jobs(_, _) returned ended
-      and last processes.find_empty(_) returned found
-      and ended.any(job => job.id == id and found.has(job.session))
+    last processes.find_empty(_) returned found
+      and (old @throttler.jobs).any(job => job.id == id and found.has(job.session))
   }
 
   claim before Throttler.remove(_, id) { Launcher.reap(_, id) returned some(_) }
 
-  everyone = @scanner.scan(Set.of(@throttler.jobs.map(job => job.session)), Clock.monotonic())
-  over = @throttler.update_jobs(everyone)
-  empty = processes.find_empty(Set.of(over.map(job => Int(job.session))))
-  for Job { id, session, .. } in over {
-    if not empty.has(session) { continue }
+  for Job { id, .. } in jobs.find_ended(@throttler.jobs) {
     exit_code = @launcher.reap(id) else continue
     @throttler.remove(id)
     Log.line("job {Int(id)} ended with exit code {exit_code}")
     if @waiting.swap_remove(id) is some(caller) { @callers.finish(caller, :ended(exit_code)) }
   }
-
-  @throttler.throttle(everyone, Clock.monotonic())
 }
 
 fn Daemon.warn(edit self, seen: [Text]) {

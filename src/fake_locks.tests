@@ -29,7 +29,7 @@ pub fn look_with(
     Job.new(JobId(at + 1), :background, ["sh"], (at + 1) * 10, if at == 0 { declared } else { [] })
   })
 
-  for edit job in all { _ = job.update(everyone) }
+  for edit job in all { job.update(everyone) }
   found = tracer.trace(everyone, all, Clock.monotonic())
   found
     .map(wait => {

@@ -10,8 +10,10 @@ pub type Priority = foreground | background
 // Sessions 0 and 1 are the kernel's and init's, so no job can have them.
 pub type Session = Int where it > 1
 
-// A loop may tangle its job again faster than it can be stopped. This is about a second.
-const updates_to_stay_tangled = 20
+// A loop may tangle its job again faster than it can be stopped, so a tangle counts for this many
+// looks. That's no fixed time: looks are up to 50 ms apart during foreground work and up to a
+// second apart otherwise, and come sooner for a caller or when one is repeated.
+const looks_to_stay_tangled = 20
 
 pub JobId is Json
 pub Priority is Json
@@ -29,11 +31,13 @@ pub type Job {
   pub readonly is_held: Bool = false,
   // Whether the latest update found a new member, or none at all. Others may have been born since.
   pub readonly is_in_flux: Bool = false,
-  // For how many more updates it counts as tangled.
+  // For how many more looks it counts as tangled.
   tangled_for: Int = 0,
-  was_empty: Bool = false,
+  // How many looks in a row have found no member.
+  empty_for: Int = 0,
 }
   claim every member in @members { member.session == @session }
+  claim @empty_for == 0 or @members.is_empty()
 
 pub fn Job.new(
   id: JobId,
@@ -50,27 +54,34 @@ pub fn Job.is_tangled(self) -> Bool { @tangled_for > 0 }
 
 pub fn Job.set_hold(edit self, is_held: Bool) { @is_held = is_held }
 
-// Takes the job's members from a list of all processes, and returns whether the job seems over.
-//
-// A listing of /proc can miss a process that's born while its parent exits. Making sure takes a
-// search, which is only worth it once the job has been empty twice in a row.
-pub fn Job.update(edit self, everyone: [Details]) -> Bool {
+// Takes the job's members from a look's list of all processes.
+pub fn Job.update(edit self, everyone: [Details]) {
   claim @is_update_of(old self, everyone)
-  claim if result { @members.is_empty() }
 
   before = Set.of(@members.map(member => member.id))
   @members = everyone.filter(process => process.session == @session and process.state != :exited)
+  @empty_for = if @members.is_empty() { @empty_for + 1 } else { 0 }
   @is_in_flux = @members.is_empty() or @members.any(member => not before.has(member.id))
   exited = everyone.filter(process => process.session == @session and process.state == :exited)
   if kin.is_tangled(@members, exited) {
-    @tangled_for = updates_to_stay_tangled
+    @tangled_for = looks_to_stay_tangled
   } else if @tangled_for > 0 {
     @tangled_for -= 1
   }
+}
 
-  seems_over = @was_empty and @members.is_empty()
-  @was_empty = @members.is_empty()
-  seems_over
+// The jobs that have no process left, and never will again.
+//
+// A listing of /proc can miss a process that's born while its parent exits. Making sure takes a
+// search, which is only worth it once a job has been empty twice in a row.
+pub fn find_ended(jobs: [Job]) -> List<Job> {
+  claim if succeeds {
+    every job in result { jobs.has(job) and job.members.is_empty() }
+  }
+
+  likely = jobs.filter(job => job.empty_for >= 2)
+  empty = processes.find_empty(Set.of(likely.map(job => Int(job.session))))
+  likely.filter(job => empty.has(job.session))
 }
 
 // It's the same job, and its members are just the live processes in its session.

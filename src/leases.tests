@@ -22,7 +22,7 @@ fn thawed(held: Holding, other: Holding, is_pause: Bool) -> List<Int> {
   give(20, other)
   everyone = [process(10), process(20)]
   var all = jobs_of([:background, :background])
-  for edit job in all { _ = job.update(everyone) }
+  for edit job in all { job.update(everyone) }
   all[0].set_hold(true)
 
   stopped = everyone.map(each => each.id).filter(id => is_pause or id.pid == 10)
@@ -44,6 +44,6 @@ test "any other job is thawed just if a stopped process has any lease" {
 test "a lease counts even if its holder was left running, as a traced one is" {
   give(11, :leased_program)
   var all = jobs_of([:background])
-  _ = all[0].update([process(10), process(11)])
+  all[0].update([process(10), process(11)])
   expect jobs_to_thaw(all, Set.of([process(10).id])).size == 1
 }

@@ -51,8 +51,9 @@ claim never uses programs except [
 claim never uses launcher.Launcher.start except [daemon.Daemon.do_round]
 claim never uses status.text except [daemon.Daemon.do_round]
 
-// A job only leaves the list by way of a look.
-claim never uses throttler.Throttler.remove except [daemon.Daemon.look]
+// A job only leaves the list when a look finds that it has ended.
+claim never uses throttler.Throttler.remove except [daemon.Daemon.drop_ended_jobs]
+claim never uses daemon.Daemon.drop_ended_jobs except [daemon.Daemon.look]
 
 // A hold only changes by way of a request.
 claim never uses daemon.Daemon.set_hold except [daemon.Daemon.do_round]

@@ -93,7 +93,7 @@ test "a need's unknown holder has lasted once it has been unknown for 200 ms" {
   list_locks([held])
   set_descriptor(10, 3, inode, held)
   var job = Job.new(JobId(1), :background, ["sh"], 10, needs_a)
-  _ = job.update([process(10)])
+  job.update([process(10)])
   start = Clock.monotonic()
   expect tracer.trace([process(10)], [job], start).is_empty()
 

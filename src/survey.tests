@@ -73,7 +73,7 @@ test "a new OFD wait is traced at once, though both ends have reused a descripto
 test "behind an outsider, a held job's awaited lock is traced at once under a reused number" {
   everyone = [10, 11, 20, 21, 30].map(pid => process(pid))
   var all = [Job.new(JobId(1), :foreground, ["sh"], 10), Job.new(JobId(2), :background, ["sh"], 20)]
-  for edit job in all { _ = job.update(everyone) }
+  for edit job in all { job.update(everyone) }
   all[1].set_hold(true)
   var tracer = tracer_that_has_read_hoards(everyone)
   outer = ["FLOCK ADVISORY WRITE 30 fe:00:7 0 EOF", "-> FLOCK ADVISORY WRITE 11 fe:00:7 0 EOF"]

@@ -67,17 +67,12 @@ pub fn Throttler.set_hold(edit self, id: JobId, is_held: Bool) {
   @jobs[at].set_hold(is_held)
 }
 
-// Finds each job's processes, and returns the jobs that seem over.
-pub fn Throttler.update_jobs(edit self, everyone: [Details]) -> List<Job> {
+// Finds each job's processes.
+pub fn Throttler.update_jobs(edit self, everyone: [Details]) {
   claim @jobs.size == (old @jobs).size
   claim every at, job in @jobs { job.is_update_of((old @jobs)[at], everyone) }
 
-  var over = List<Job>()
-  for edit job in @jobs {
-    if job.update(everyone) { over.push(job) }
-  }
-
-  over
+  for edit job in @jobs { job.update(everyone) }
 }
 
 pub fn Throttler.throttle(edit self, everyone: [Details], now: MonotonicTime) {

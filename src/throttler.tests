@@ -33,7 +33,7 @@ fn Throttler.frozen_jobs(self) -> List<Int> {
 fn Throttler.look(edit self, now: MonotonicTime) {
   everyone =
     @jobs.map(job => process(job.session, if is_frozen(job.session) { :stopped } else { :running }))
-  _ = @update_jobs(everyone)
+  @update_jobs(everyone)
   @throttle(everyone, now)
 }
 
@@ -76,7 +76,7 @@ test "behind an unknown holder, an awaited held job takes the same turns as one 
   }
 }
 
-test "a job that becomes tangled is continued at once, and is left alone for a second after" {
+test "a job that becomes tangled is continued at once, and is left alone for 20 looks" {
   var throttler = throttler_of([:background, :foreground])
   throttler.set_hold(JobId(1), true)
   throttler.look(Clock.monotonic())
@@ -89,7 +89,7 @@ test "a job that becomes tangled is continued at once, and is left alone for a s
     Details { ..process(12), parent: 11, group: 10, state: each(:running, :exited) },
   ]
 
-  _ = throttler.update_jobs(everyone)
+  throttler.update_jobs(everyone)
   throttler.throttle(everyone, Clock.monotonic())
   for _ in 0..20 {
     expect throttler.freezer.stopped.is_empty() and not is_frozen(10)

@@ -204,7 +204,7 @@ test "a wait has lasted once its process has run for 200 ms, however the looks a
   held = "POSIX ADVISORY WRITE 20 fe:00:5 0 EOF"
   list_locks([held, "-> POSIX ADVISORY WRITE 10 fe:00:5 0 EOF"])
   var job = Job.new(JobId(1), :background, ["sh"], 10)
-  _ = job.update([process(10)])
+  job.update([process(10)])
   start = Clock.monotonic()
   gap = each(50ms, 200ms, 1s)
   for look in 0..6 {
