@@ -103,7 +103,7 @@ fn waits_for_outsider(group: Set<Party>, waits: [Wait]) -> Bool {
     any party in group { leads_outside(party, waits) }
   }
 
-  waits.any(wait => group.has(wait.waiter.party()) and wait.has_outside_holder())
+  waits.any(wait => wait.is_from(group) and wait.has_outside_holder())
 }
 
 fn foreground_of(jobs: [Job]) -> List<Party> {
@@ -155,7 +155,7 @@ pub fn delayed_by_each(jobs: [Job], waits: [Wait]) -> List<List<JobId>> {
 // The waits that hold some job up. Those that are just among outsiders are none of our business.
 pub fn waits_behind(jobs: [Job], waits: [Wait]) -> List<Wait> {
   involved = follow(jobs.map(job => Party.job(job.id)), waits)
-  waits.filter(wait => involved.has(wait.waiter.party()))
+  waits.filter(wait => wait.is_from(involved))
 }
 
 // The waits whose holders have to be known promptly: those that hold some job up, and any that may
@@ -255,7 +255,9 @@ spec fn has_all_foreground(group: Set<Party>, jobs: [Job]) -> Bool {
 // Nobody in the group waits for anyone outside it.
 spec fn is_closed(group: Set<Party>, waits: [Wait]) -> Bool {
   every wait in waits {
-    if group.has(wait.waiter.party()) and wait.holder is some(holder) { group.has(holder.party) }
+    if wait.waiter.party() is some(waiter) and group.has(waiter) and wait.holder is some(holder) {
+      group.has(holder.party)
+    }
   }
 }
 

@@ -62,7 +62,7 @@ fn describe_state(allowance: Allowance, is_held: Bool, delayed: [JobId]) -> Text
 // The waits that hold some job up, with only one for each pair of parties and each kind of lock on
 // a file. A guess doesn't stand in for a certainty, and each need has lines of its own.
 fn waits_to_show(jobs: [Job], waits: [Wait]) -> List<Wait> {
-  var seen = Set<(Party, Party?, Kind, FileId, Bool, Text?)>()
+  var seen = Set<(Party?, Party?, Kind, FileId, Bool, Text?)>()
   var shown = List<Wait>()
   for wait in relief.waits_behind(jobs, waits) {
     Wait { waiter, holder, lock, is_certain, .. } = wait
@@ -104,14 +104,13 @@ fn name_of(party: Party) -> Text {
 fn describe_wait(wait: Wait) -> Text {
   holder = wait.holder.map(actor => describe_actor(actor)) else "an unknown process"
   Lock { kind, file, .. } = wait.lock
+  verb = if wait.is_certain { "waits" } else { "may be waiting" }
+  request = "{verb} for {holder}: {kind.title} on inode {file.inode} of device {file.device}"
   match wait.waiter {
-    :process(actor) => {
-      verb = if wait.is_certain { "waits" } else { "may be waiting" }
-      "{describe_actor(actor)} {verb} for {holder}: {kind.title} on inode {file.inode} of device {file.device}"
-    }
+    :process(actor) => "{describe_actor(actor)} {request}"
+    :unknown => "an unknown process {request}"
     :need(job, path) =>
       "job {Int(job)} needs {printf.replace_control_chars(path)}, held by {holder}: {kind.title}"
-    :unknown => panic("it holds no job up, so it isn't shown")
   }
 }
 

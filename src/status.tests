@@ -39,6 +39,12 @@ test "a need has a line for each party in its way and each kind of lock, and a w
       """
 }
 
+test "a wait whose waiter is unknown isn't shown, and favors nobody" {
+  all = jobs_of([:foreground, :background])
+  unexplained = Wait { ..wait(101, each(20, 101)), waiter: :unknown }
+  expect text(all, [wait(10, 100), unexplained], Set()) == text(all, [wait(10, 100)], Set())
+}
+
 test "with no foreground work, nobody is throttled or favored" {
   shown = text(jobs_of([:background, :background]), [wait(10, 20)], Set())
   expect shown.count("running") == 2

@@ -16,14 +16,15 @@ pub data Actor { party: Party, process: Details }
 // request is `unknown` if whoever made it can't be found, as with an outsider's for an OFD lock.
 pub type Waiter = process(Actor) | need(job: JobId, path: Text) | unknown
 
-pub fn Waiter.party(self) -> Party {
+pub fn Waiter.party(self) -> Party? {
   claim if self is :process(actor) { result == actor.party }
   claim if self is :need(job, _) { result == :job(job) }
+  claim if self is :unknown { result is none }
 
   match self {
     :process(actor) => actor.party
     :need(job, _) => :job(job)
-    :unknown => :outsider(0)  // No process has this pid, so no chain leads on through it.
+    :unknown => none
   }
 }
 
@@ -38,6 +39,11 @@ pub data Wait {
   // Whether it has gone on for as long as a wait is remembered. Two such waits really did overlap,
   // where a newer one may have begun after the other had ended.
   has_lasted: Bool = true,
+}
+
+// No group has an unknown waiter in it, so no chain leads on through one.
+pub fn Wait.is_from(self, group: Set<Party>) -> Bool {
+  @waiter.party() is some(party) and group.has(party)
 }
 
 // A lock that changes hands during a look seems to have no holder, so that only counts if it lasts.
