@@ -3,6 +3,7 @@ import json { Json }
 import ./jobs { Job, JobId }
 import ./locks { FileId, Kind, Listing, Lock }
 import ./lookups { Finder }
+import ./sightings
 import ./waits { Actor, Party, Wait }
 
 pub type FileName = Text where it.size > 0, "can't be empty"
@@ -112,7 +113,7 @@ pub fn Watch.find_waits(
     } else if listed.has(lock) {
       since = (@held.get(lock) else none) else now
       held[lock] = since
-      has_lasted = now - since >= waits.memory_span
+      has_lasted = now - since >= sightings.memory_span
       holdings.push(Holding { lock, is_exclusive, holder: none, has_lasted })
     }
   }
