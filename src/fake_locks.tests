@@ -2,10 +2,11 @@
 import sim
 import system { FakeDisk }
 import unix
+import ./detector { Detector }
 import ./jobs { Job, JobId }
 import ./needs { Need }
 import ./processes { Details }
-import ./waits { Actor, Tracer }
+import ./waits { Actor }
 
 with Fs, Disk, FileInfo, FileControl = FakeDisk.new()
 
@@ -20,7 +21,7 @@ pub fn set_descriptor(pid: Int, number: Int, inode: Int, lock: Str? = none) {
 
 // Any needs are job 1's.
 pub fn look_with(
-  edit tracer: Tracer,
+  edit detector: Detector,
   everyone: [Details],
   job_count: Int = 2,
   declared: [Need] = [],
@@ -30,7 +31,7 @@ pub fn look_with(
   })
 
   for edit job in all { job.update(everyone) }
-  found = tracer.trace(everyone, all, Clock.monotonic())
+  found = detector.find_waits(everyone, all, Clock.monotonic())
   found
     .map(wait => {
       arrow = if wait.is_certain { ">" } else { "?>" }
@@ -90,18 +91,18 @@ pub fn hand_over(
 // Reading a descriptor takes Linux about 10 microseconds.
 pub fn time_spent_reading() -> Duration { 10us * Fs.read.calls.size }
 
-// Job 1 waits for job 2's flock on another file, and both have many open. So what the tracer knows
-// of their descriptor 3 is out of date once that's opened anew.
-pub fn tracer_that_has_read_hoards(everyone: [Details]) -> Tracer {
+// Job 1 waits for job 2's flock on another file, and both have many open. So what the detector
+// knows of their descriptor 3 is out of date once that's opened anew.
+pub fn detector_that_has_read_hoards(everyone: [Details]) -> Detector {
   sim.set_max_delay(0ms)
   for number in 0..Hoard.many.size {
     for pid in [10, 20] { set_descriptor(pid, number, inode: 100 + number) }
   }
 
-  var tracer = Tracer.new()
+  var detector = Detector.new()
   list_locks([other_file, "-> FLOCK ADVISORY WRITE 11 fe:00:7 0 EOF"])
-  expect look_with(edit tracer, everyone) == "11 > 21"
-  tracer
+  expect look_with(edit detector, everyone) == "11 > 21"
+  detector
 }
 
 pub const other_file = "FLOCK ADVISORY WRITE 21 fe:00:7 0 EOF"

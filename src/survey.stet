@@ -13,7 +13,7 @@ pub data Focus {
   suspects: List<Actor> = [],
   inodes: Set<u64> = Set(),
   // Needed locks whose holders are known. One descriptor shows that a party still has one.
-  traced: Set<Lock> = Set(),
+  attributed: Set<Lock> = Set(),
   has_ofd_request: Bool = false,
   // Whether such a request is for a lock that nobody was waiting for at the last look.
   has_new_ofd_request: Bool = false,
@@ -22,7 +22,7 @@ pub data Focus {
 // `confirmed` are the locks that the descriptor's party has been found to have at this look.
 fn Focus.covers(self, descriptor: Descriptor, confirmed: Set<Lock>) -> Bool {
   @inodes.has(descriptor.inode)
-    or descriptor.locks.any(lock => not confirmed.has(lock) and @traced.has(lock))
+    or descriptor.locks.any(lock => not confirmed.has(lock) and @attributed.has(lock))
 }
 
 pub type Survey { tables: Map<ProcessId, Table> = Map() }
@@ -50,8 +50,8 @@ pub fn Survey.glance(edit self, focus: Focus, now: MonotonicTime) -> Map<Int, Li
   sizes = @tables.map((_, table) => table.open.size)
   listing_interval = listing_interval_per_descriptor * sizes.sum()
 
-  // Confirming the traced locks takes up to half of the reads.
-  share = fair_share(sizes, max(reads_per_glance - focus.traced.size, reads_per_glance / 2))
+  // Confirming the attributed locks takes up to half of the reads.
+  share = fair_share(sizes, max(reads_per_glance - focus.attributed.size, reads_per_glance / 2))
 
   var found = Map<Int, List<Descriptor>>()
   var locks_by_party = Map<Party, Set<Lock>>()

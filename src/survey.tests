@@ -3,14 +3,14 @@ import sim
 import system { FakeDisk }
 import tasks
 import unix
+import ./detector { Detector }
 import ./fake_locks {
   Handover, Handovers, Hoard, await_ofd_lock, hand_over, list_locks, look_with, near, other_file,
-  set_descriptor, time_spent_reading, tracer_that_has_read_hoards,
+  set_descriptor, time_spent_reading, detector_that_has_read_hoards,
 }
 import ./jobs { Job, JobId }
 import ./relief
 import ./samples { process }
-import ./waits { Tracer }
 
 with Fs, Disk, FileInfo, FileControl = FakeDisk.new()
 
@@ -31,7 +31,7 @@ test "however many files are open, a lock is followed promptly, and a quiet look
     for number in 0..hoard.size { set_descriptor((at + 2) * 10, number, inode: 100 + number) }
   }
 
-  var tracer = Tracer.new()
+  var detector = Detector.new()
   var everyone = [10, 20, 30, 40].map(pid => process(pid))
   var holders = Map<Int, Int>()
   first = Handover { to: 2, reuses_number: true, is_shared: false, has_new_waiter: true }
@@ -44,7 +44,7 @@ test "however many files are open, a lock is followed promptly, and a quiet look
     allowed = if not is_silent { 0s } else if handover.reuses_number { 2s } else { 400ms }
     expected = holders.keys().sorted().map(holder => "10 > {holder}").join(", ")
     start = Clock.monotonic()
-    while look_with(edit tracer, everyone, job_count: 4) != expected {
+    while look_with(edit detector, everyone, job_count: 4) != expected {
       expect Clock.monotonic() - start < allowed
       _ = tasks.sleep(50ms)
     }
@@ -52,33 +52,33 @@ test "however many files are open, a lock is followed promptly, and a quiet look
     for _ in 0..3 {
       _ = tasks.sleep(50ms)
       before = time_spent_reading()
-      expect look_with(edit tracer, everyone, job_count: 4) == expected
+      expect look_with(edit detector, everyone, job_count: 4) == expected
       expect time_spent_reading() - before < 50ms / 10
     }
   }
 }
 
-test "a new OFD wait is traced at once, though both ends have reused a descriptor's number" {
+test "a new OFD wait is attributed at once, though both ends have reused a descriptor's number" {
   everyone = [10, 11, 20, 21].map(pid => process(pid))
-  var tracer = tracer_that_has_read_hoards(everyone)
+  var detector = detector_that_has_read_hoards(everyone)
   list_locks([other_file, near, "-> {near}"])
   set_descriptor(10, 3, inode: 5)
   set_descriptor(20, 3, inode: 5, lock: near)
   await_ofd_lock(10)
   is_hidden = each(false, true)
   if is_hidden { file_details.chmod("/proc/10/task/10/syscall", 0) }
-  expect look_with(edit tracer, everyone) == "11 > 21, 10 {if is_hidden { "?>" } else { ">" }} 20"
+  expect look_with(edit detector, everyone) == "11 > 21, 10 {if is_hidden { "?>" } else { ">" }} 20"
 }
 
-test "behind an outsider, a held job's awaited lock is traced at once under a reused number" {
+test "behind an outsider, a held job's awaited lock is attributed at once under a reused number" {
   everyone = [10, 11, 20, 21, 30].map(pid => process(pid))
   var all = [Job.new(JobId(1), :foreground, ["sh"], 10), Job.new(JobId(2), :background, ["sh"], 20)]
   for edit job in all { job.update(everyone) }
   all[1].set_hold(true)
-  var tracer = tracer_that_has_read_hoards(everyone)
+  var detector = detector_that_has_read_hoards(everyone)
   outer = ["FLOCK ADVISORY WRITE 30 fe:00:7 0 EOF", "-> FLOCK ADVISORY WRITE 11 fe:00:7 0 EOF"]
   list_locks(outer)
-  expect relief.allowances(all, tracer.trace(everyone, all, Clock.monotonic()))[1]
+  expect relief.allowances(all, detector.find_waits(everyone, all, Clock.monotonic()))[1]
     == :throttled(:no_turns)
 
   set_descriptor(20, 3, inode: 5, lock: near)
@@ -88,18 +88,19 @@ test "behind an outsider, a held job's awaited lock is traced at once under a re
   )
 
   list_locks(outer + [near, request])
-  expect relief.allowances(all, tracer.trace(everyone, all, Clock.monotonic()))[1] == expected
+  expect relief.allowances(all, detector.find_waits(everyone, all, Clock.monotonic()))[1]
+    == expected
 }
 
 test "a skipped lock is still found under a number that was reused" {
-  var tracer = tracer_that_has_read_hoards([10, 11, 20, 21].map(pid => process(pid)))
+  var detector = detector_that_has_read_hoards([10, 11, 20, 21].map(pid => process(pid)))
   held = "POSIX ADVISORY WRITE 20 fe:00:5 0 EOF"
   list_locks([held, "-> POSIX ADVISORY WRITE 10 fe:00:5 0 EOF"])
   set_descriptor(20, 3, inode: 5, lock: held)
-  expect look_with(edit tracer, [process(10), process(20)]) == "10 > 20"
+  expect look_with(edit detector, [process(10), process(20)]) == "10 > 20"
 
   list_locks([])
-  expect look_with(edit tracer, [process(10, :stopped), process(20)]) == "10 > 20"
+  expect look_with(edit detector, [process(10, :stopped), process(20)]) == "10 > 20"
 }
 
 type Closed = List<u8> where it.size <= 3
@@ -110,10 +111,10 @@ test "a lock that's shared under any unused number is found by the next listing"
   quiet_looks: u8,
 ) {
   everyone = [10, 11, 20, 21].map(pid => process(pid))
-  var tracer = tracer_that_has_read_hoards(everyone)
+  var detector = detector_that_has_read_hoards(everyone)
   for _ in 0..quiet_looks % 12 {
     _ = tasks.sleep(50ms)
-    expect look_with(edit tracer, everyone) == "11 > 21"
+    expect look_with(edit detector, everyone) == "11 > 21"
   }
 
   set_descriptor(20, Hoard.many.size + numbers_passed_over, 7, other_file)
@@ -121,11 +122,11 @@ test "a lock that's shared under any unused number is found by the next listing"
 
   // These 2,400 descriptors are due every 48 ms, as 15,000 are every 300 ms.
   _ = tasks.sleep(50ms)
-  expect look_with(edit tracer, everyone) == "11 > 20"
+  expect look_with(edit detector, everyone) == "11 > 20"
 }
 
 test "a throttled waiter's turns don't make the descriptors be read again" {
-  var tracer = tracer_that_has_read_hoards([10, 11, 20, 21].map(pid => process(pid)))
+  var detector = detector_that_has_read_hoards([10, 11, 20, 21].map(pid => process(pid)))
   held = each(near, "POSIX ADVISORY WRITE 20 fe:00:5 0 9")
   set_descriptor(10, 3, inode: 5)
   set_descriptor(20, 3, inode: 5, lock: held)
@@ -135,24 +136,24 @@ test "a throttled waiter's turns don't make the descriptors be read again" {
     list_locks(if is_paused { [held] } else { [held, "-> {near}"] })
     before = time_spent_reading()
     waiter = process(10, if is_paused { :stopped } else { :running })
-    expect look_with(edit tracer, [waiter, process(20)]) == "10 > 20"
+    expect look_with(edit detector, [waiter, process(20)]) == "10 > 20"
     expect turn == 0 or time_spent_reading() - before < 50ms / 10
   }
 }
 
 test "a job that has a lock through many descriptors holds it until the last is closed" {
-  var tracer = Tracer.new()
+  var detector = Detector.new()
   held = "FLOCK ADVISORY WRITE 99 fe:00:5 0 EOF"
   list_locks([held, "-> FLOCK ADVISORY WRITE 10 fe:00:5 0 EOF"])
   for number in 0..Hoard.many.size { set_descriptor(20, number, inode: 5, lock: held) }
-  expect look_with(edit tracer, [process(10), process(20)]) == "10 > 20"
+  expect look_with(edit detector, [process(10), process(20)]) == "10 > 20"
 
   last = each(0, 600)
   for number in 0..Hoard.many.size {
     if number != last { set_descriptor(20, number, inode: 6) }
   }
 
-  expect look_with(edit tracer, [process(10), process(20)]) == "10 > 20"
+  expect look_with(edit detector, [process(10), process(20)]) == "10 > 20"
   set_descriptor(20, last, inode: 6)
-  expect look_with(edit tracer, [process(10), process(20)]) == "10 > unknown"
+  expect look_with(edit detector, [process(10), process(20)]) == "10 > unknown"
 }

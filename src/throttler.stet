@@ -1,5 +1,6 @@
 // Keeps the jobs, decides at each look which of them to stop, and has the freezer do it.
 import unix
+import ./detector { Detector }
 import ./freezer {
   Freezer, forgets_none, is_thawed_except, is_time_stopping, was_put_off, was_sent,
 }
@@ -8,7 +9,7 @@ import ./leases
 import ./processes { Details, ProcessId }
 import ./relief { Allowance }
 import ./rhythm { Phase, Rhythm, Turn }
-import ./waits { Tracer, Wait }
+import ./waits { Wait }
 
 // How long the daemon may wait between two looks at /proc, with and without foreground work.
 const busy_interval = 50ms
@@ -17,7 +18,7 @@ const idle_interval = 1s
 pub type Throttler {
   rhythm: Rhythm,
   pub readonly freezer: Freezer,
-  tracer: Tracer,
+  detector: Detector,
   pub readonly jobs: List<Job> = [],
   pub readonly waits: List<Wait> = [],
   // This is none while there's no foreground work.
@@ -38,7 +39,7 @@ pub HoldRefused is Shown {
 }
 
 pub fn Throttler.new(rhythm: Rhythm, take freezer: Freezer) -> Throttler {
-  Throttler { rhythm, freezer, tracer: Tracer.new() }
+  Throttler { rhythm, freezer, detector: Detector.new() }
 }
 
 pub fn Throttler.add(edit self, take job: Job) { @jobs.push(job) }
@@ -82,7 +83,7 @@ pub fn Throttler.throttle(edit self, everyone: [Details], now: MonotonicTime) {
   // processes that are due, and of all that have exited, since one may still be a group's tie.
   claim identical(@jobs, old @jobs)
   claim if succeeds {
-    last Tracer.trace(_, seen, listed, _) returned found
+    last Detector.find_waits(_, seen, listed, _) returned found
       and seen == everyone
       and listed == @jobs
       and found == @waits
@@ -91,7 +92,7 @@ pub fn Throttler.throttle(edit self, everyone: [Details], now: MonotonicTime) {
   claim before Freezer.freeze_only(_, live, exited) {
     (every process in everyone { process.state != :exited or exited.has(process) })
       and (every process in exited { process.state == :exited and everyone.has(process) })
-      and last Tracer.trace(_, _, _, _) returned found
+      and last Detector.find_waits(_, _, _, _) returned found
       and every process in live {
         is_due(process.id, old @jobs, relief.allowances(old @jobs, found), planned.phase)
       }
@@ -101,7 +102,7 @@ pub fn Throttler.throttle(edit self, everyone: [Details], now: MonotonicTime) {
   // it had stopped.
   claim before ProcessControl.signal_exact(pid, start_time, signal) {
     id = ProcessId { pid, start_time }
-    last Tracer.trace(_, _, _, _) returned found
+    last Detector.find_waits(_, _, _, _) returned found
       and if is_due(id, old @jobs, relief.allowances(old @jobs, found), planned.phase) {
         signal == :stop
       } else {
@@ -164,7 +165,7 @@ pub fn Throttler.throttle(edit self, everyone: [Details], now: MonotonicTime) {
         and planned.ends <= turn.ends <= planned.ends + @freezer.time_taken * 2)
   }
 
-  @waits = @tracer.trace(everyone, @jobs, now)
+  @waits = @detector.find_waits(everyone, @jobs, now)
   @turn = if jobs.has_foreground(@jobs) { @rhythm.turn_at(now, @turn) } else { none }
   turn = @turn else return @freezer.thaw_all()
 

@@ -90,7 +90,7 @@ def draw_mix(seed):
     for party in parties:
         for _ in range(2):
             step = draw_step(draw, kinds, is_request=False)
-            # NOTES.md says why an outsider's OFD lock isn't traced, and reports.py tests that.
+            # NOTES.md says why an outsider's OFD lock has no known holder, and reports.py tests that.
             if party.role == "outside":
                 step = step.replace("ofd", "posix")
             if not any(would_wait(holder, party, step) for holder in parties):

@@ -80,7 +80,7 @@ def test_a_hundred_needs_that_all_have_a_lock_in_their_way_cost_little(scene):
     expect_cheap(daemon, seconds=1.5)
 
     touch("go")
-    promptly(lambda: scene.status().count(f"held by job {holder.id}") == 100, "the last lock is traced")
+    promptly(lambda: scene.status().count(f"held by job {holder.id}") == 100, "the last lock's holder is found")
 
 
 def check_lock_under_a_high_number(scene, delay):

@@ -3,13 +3,14 @@ import system { FakeDisk }
 import tasks
 import unix
 import ./fake_locks { await_ofd_lock, far, list_locks, look_with, near, set_descriptor }
+import ./jobs { JobId }
 import ./samples { process }
 
 with Fs, Disk, FileInfo, FileControl = FakeDisk.new()
 
 fn look_once(pids: [Int]) -> Text {
-  var tracer = Tracer.new()
-  look_with(edit tracer, pids.map(pid => process(pid)))
+  var detector = Detector.new()
+  look_with(edit detector, pids.map(pid => process(pid)))
 }
 
 test "a writer waits for every reader that's in its way" {
@@ -22,7 +23,7 @@ test "a writer waits for every reader that's in its way" {
   expect look_once([10, 20, 21, 30]) == "10 > 20, 10 > 30 outside"
 }
 
-test "a flock is traced to whoever has its descriptor, and not to the pid in the listing" {
+test "a flock is attributed to whoever has its descriptor, and not to the pid in the listing" {
   held = "FLOCK ADVISORY WRITE 30 fe:00:5 0 EOF"
   list_locks([held, "-> FLOCK ADVISORY WRITE 10 fe:00:5 0 EOF"])
   set_descriptor(21, 3, inode: 5)
@@ -33,7 +34,7 @@ test "a flock is traced to whoever has its descriptor, and not to the pid in the
   expect look_once([10, 20, 21, 30]) == "10 > 20"
 }
 
-test "an OFD request is traced to the process that's in the call" {
+test "an OFD request is attributed to the process that's in the call" {
   held = "OFDLCK ADVISORY WRITE -1 fe:00:5 0 EOF"
   list_locks([held, "-> {held}"])
   set_descriptor(20, 3, inode: 5, lock: held)
@@ -68,15 +69,15 @@ test "a process whose calls are hidden is taken to be waiting, if it has the fil
 }
 
 test "a wait is remembered while its process is stopped, until it or the lock is gone" {
-  var tracer = Tracer.new()
+  var detector = Detector.new()
   held = "POSIX ADVISORY WRITE 20 fe:00:5 0 EOF"
   list_locks([held, "-> POSIX ADVISORY WRITE 10 fe:00:5 0 EOF"])
-  expect look_with(edit tracer, [process(10), process(20)]) == "10 > 20"
+  expect look_with(edit detector, [process(10), process(20)]) == "10 > 20"
 
   list_locks([held])
   _ = tasks.sleep(1h)
-  expect look_with(edit tracer, [process(10, :stopped), process(20)]) == "10 > 20"
-  expect look_with(edit tracer, [process(10), process(20)]) == "10 > 20"
+  expect look_with(edit detector, [process(10, :stopped), process(20)]) == "10 > 20"
+  expect look_with(edit detector, [process(10), process(20)]) == "10 > 20"
 
   var waiter = process(10, :stopped)
   match each("gave up", "released", "pid reused") {
@@ -88,7 +89,7 @@ test "a wait is remembered while its process is stopped, until it or the lock is
     else => waiter.id.start_time = 2
   }
 
-  expect look_with(edit tracer, [waiter, process(20)]) == ""
+  expect look_with(edit detector, [waiter, process(20)]) == ""
 }
 
 test "one process stands for a job's holders, unless another is waiting too" {
@@ -99,21 +100,21 @@ test "one process stands for a job's holders, unless another is waiting too" {
 }
 
 test "a lock that the listing skips is still held if a descriptor has it" {
-  var tracer = Tracer.new()
+  var detector = Detector.new()
   kind = each("POSIX", "FLOCK")
   held = "{kind} ADVISORY WRITE 20 fe:00:5 0 EOF"
   list_locks([held, "-> {kind} ADVISORY WRITE 10 fe:00:5 0 EOF"])
   set_descriptor(20, 3, inode: 5, lock: held)
-  expect look_with(edit tracer, [process(10), process(20)]) == "10 > 20"
+  expect look_with(edit detector, [process(10), process(20)]) == "10 > 20"
 
   list_locks([])
-  expect look_with(edit tracer, [process(10, :stopped), process(20)]) == "10 > 20"
+  expect look_with(edit detector, [process(10, :stopped), process(20)]) == "10 > 20"
   set_descriptor(20, 3, inode: 5)
-  expect look_with(edit tracer, [process(10, :stopped), process(20)]) == ""
+  expect look_with(edit detector, [process(10, :stopped), process(20)]) == ""
 }
 
 test "a file's OFD waiters are guessed at, until one of them has been stopped" {
-  var tracer = Tracer.new()
+  var detector = Detector.new()
   list_locks([near, "-> {near}", far, "-> {far}"])
   set_descriptor(20, 3, inode: 5, lock: near)
   set_descriptor(21, 3, inode: 5, lock: far)
@@ -124,12 +125,12 @@ test "a file's OFD waiters are guessed at, until one of them has been stopped" {
 
   guesses = "10 ?> 20, 10 ?> 21, 11 ?> 20, 11 ?> 21"
   everyone = [10, 11, 20, 21].map(pid => process(pid))
-  expect look_with(edit tracer, everyone) == guesses
+  expect look_with(edit detector, everyone) == guesses
 
   // Two are in the call and one request is listed, so nothing can be concluded yet.
   list_locks([near, "-> {near}", far])
-  expect look_with(edit tracer, everyone) == guesses
-  expect look_with(edit tracer, [process(10), process(11, :stopped), process(20), process(21)])
+  expect look_with(edit detector, everyone) == guesses
+  expect look_with(edit detector, [process(10), process(11, :stopped), process(20), process(21)])
     == "10 > 20, 11 ?> 20, 11 ?> 21"
 }
 
@@ -146,17 +147,17 @@ test "a process may wait for its own OFD lock, but not for one that it has just 
   set_descriptor(10, 3, inode: 5, lock: near)
   expect look_once([10]) == "10 > 10"
 
-  var tracer = Tracer.new()
+  var detector = Detector.new()
   list_locks([near, "-> {near}"])
   set_descriptor(10, 3, inode: 5)
   set_descriptor(20, 3, inode: 5, lock: near)
   await_ofd_lock(10)
-  expect look_with(edit tracer, [process(10), process(20)]) == "10 > 20"
+  expect look_with(edit detector, [process(10), process(20)]) == "10 > 20"
 
   list_locks([near])
   set_descriptor(10, 3, inode: 5, lock: near)
   set_descriptor(20, 3, inode: 5)
-  expect look_with(edit tracer, [process(10), process(20)]) == ""
+  expect look_with(edit detector, [process(10), process(20)]) == ""
 }
 
 test "a reader that asks to write waits for another reader, whose lock looks like its own" {
@@ -168,39 +169,39 @@ test "a reader that asks to write waits for another reader, whose lock looks lik
 }
 
 test "a wait that has been given up is forgotten, however short the job's turns are" {
-  var tracer = Tracer.new()
+  var detector = Detector.new()
   held = "POSIX ADVISORY WRITE 20 fe:00:5 0 EOF"
   list_locks([held, "-> POSIX ADVISORY WRITE 10 fe:00:5 0 EOF"])
-  expect look_with(edit tracer, [process(10), process(20)]) == "10 > 20"
+  expect look_with(edit detector, [process(10), process(20)]) == "10 > 20"
 
   list_locks([held])
   for turn in 1..=4 {
     _ = tasks.sleep(400ms)
-    expect look_with(edit tracer, [process(10, :stopped), process(20)]) == "10 > 20"
+    expect look_with(edit detector, [process(10, :stopped), process(20)]) == "10 > 20"
     _ = tasks.sleep(50ms)
-    expect look_with(edit tracer, [process(10), process(20)])
+    expect look_with(edit detector, [process(10), process(20)])
       == if turn < 4 { "10 > 20" } else { "" }
   }
 }
 
 test "a wait ends when its OFD lock is released, though the next holder's looks the same" {
-  var tracer = Tracer.new()
+  var detector = Detector.new()
   everyone = [10, 20, 21].map(pid => process(pid))
   list_locks([near, "-> {near}"])
   set_descriptor(10, 3, inode: 5)
   set_descriptor(20, 3, inode: 5, lock: near)
   await_ofd_lock(10)
-  expect look_with(edit tracer, everyone) == "10 > 20"
+  expect look_with(edit detector, everyone) == "10 > 20"
 
   // Process 10 has had its turn since.
   list_locks([near])
   set_descriptor(20, 3, inode: 5)
   set_descriptor(21, 3, inode: 5, lock: near)
-  expect look_with(edit tracer, everyone) == ""
+  expect look_with(edit detector, everyone) == ""
 }
 
 test "a wait has lasted once its process has run for 200 ms, however the looks are spaced" {
-  var tracer = Tracer.new()
+  var detector = Detector.new()
   held = "POSIX ADVISORY WRITE 20 fe:00:5 0 EOF"
   list_locks([held, "-> POSIX ADVISORY WRITE 10 fe:00:5 0 EOF"])
   var job = Job.new(JobId(1), :background, ["sh"], 10)
@@ -208,7 +209,7 @@ test "a wait has lasted once its process has run for 200 ms, however the looks a
   start = Clock.monotonic()
   gap = each(50ms, 200ms, 1s)
   for look in 0..6 {
-    found = tracer.trace([process(10), process(20)], [job], start + gap * look)
+    found = detector.find_waits([process(10), process(20)], [job], start + gap * look)
     expect found.map(wait => wait.has_lasted) == [gap * look >= 200ms]
   }
 }
