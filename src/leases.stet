@@ -3,62 +3,59 @@
 import ./jobs { Job }
 import ./locks
 import ./lookups
-import ./processes { Details, ProcessId }
+import ./processes { ProcessId }
 
-// The processes that have any lock, those whose lock is a lease, and the files that are leased.
-type Holders {
-  of_locks: Set<ProcessId> = Set(),
-  of_leases: Set<ProcessId> = Set(),
-  leased: List<Text> = [],
-}
+// What any of a job's processes has. `leased` is a path to each file that it has a lease on.
+data Holder { job: Job, has_lock: Bool = false, leased: List<Text> = [] }
 
 pub fn jobs_to_thaw(jobs: [Job], stopped: Set<ProcessId>) -> List<Job> {
-  // A held job is stopped while the others run, so a lease's running holder may be waiting for it.
-  has_held = jobs.any(job => job.is_held and has_member_in(job, stopped))
-  members = jobs.flat_map(job => job.members)
-
-  // A process that was left running may still be stuck, as a traced one is behind its tracer.
-  paused = Set.of(
-    jobs
-      .filter(job => has_member_in(job, stopped))
-      .flat_map(job => job.members)
-      .map(member => member.id)
-  )
+  // One stopped process stalls its whole job, since another may be stuck behind it, as a traced one
+  // is behind its tracer.
+  stalled = jobs.filter(job => has_member_in(job, stopped))
+  running = jobs.filter(job => not has_member_in(job, stopped))
 
   // A daemon that can't see the locks mustn't hold anything back.
-  holders = find_holders(members.filter(member => has_held or paused.has(member.id))) catch _ {
-    return copy jobs
+  {
+    holders = stalled.map(read_holder)
+    unheld_jobs_to_thaw(holders) + held_jobs_to_thaw(holders, running)
+  } catch _ {
+    stalled
   }
+}
 
-  has_stopped_lease = holders.of_leases.has_any(paused)
+// They're all thawed if a stalled job has any lease.
+fn unheld_jobs_to_thaw(stalled: [Holder]) -> List<Job> {
+  if stalled.all(holder => holder.leased.is_empty()) { return [] }
+  stalled.filter(holder => not holder.job.is_held).map(holder => holder.job)
+}
+
+// One that has a lock is thawed if any job has a lease on a program. That includes a running job,
+// which may be waiting for that lock.
+fn held_jobs_to_thaw(stalled: [Holder], running: [Job]) -> List<Job> {
+  held = stalled.filter(holder => holder.job.is_held)
+  if held.is_empty() { return [] }
 
   // Linux checks that a program or its interpreter is executable before it waits for a lease on it.
-  has_leased_program = has_held and lookups.may_include_an_executable(holders.leased)
-  jobs.filter(job => {
-    if job.is_held {
-      has_leased_program and has_member_in(job, holders.of_locks)
-    } else {
-      has_stopped_lease
-    }
-  })
+  leased = (stalled + running.map(read_holder)).flat_map(holder => holder.leased)
+  if not lookups.may_include_an_executable(leased) { return [] }
+  held.filter(holder => holder.has_lock).map(holder => holder.job)
 }
 
 fn has_member_in(job: Job, ids: Set<ProcessId>) -> Bool {
   job.members.any(member => ids.has(member.id))
 }
 
-// This goes by their descriptors, since /proc/locks may skip a line.
-fn find_holders(members: [Details]) -> Holders {
-  var holders = Holders {}
-  for member in members {
+// This goes by the descriptors, since /proc/locks may skip a line.
+fn read_holder(job: Job) -> Holder {
+  var holder = Holder { job }
+  for member in job.members {
     for descriptor in locks.read_descriptors(member) {
-      if not descriptor.locks.is_empty() { holders.of_locks.add(member.id) }
+      if not descriptor.locks.is_empty() { holder.has_lock = true }
       if descriptor.locks.any(lock => lock.kind == :lease) {
-        holders.of_leases.add(member.id)
-        holders.leased.push("/proc/{member.live_thread()}/fd/{descriptor.number}")
+        holder.leased.push("/proc/{member.live_thread()}/fd/{descriptor.number}")
       }
     }
   }
 
-  holders
+  holder
 }

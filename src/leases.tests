@@ -47,3 +47,29 @@ test "a lease counts even if its holder was left running, as a traced one is" {
   all[0].update([process(10), process(11)])
   expect jobs_to_thaw(all, Set.of([process(10).id])).size == 1
 }
+
+// Of a job's two processes, the second has the lock, and `stopped` is how many have been stopped.
+data Sample { holding: Holding, is_held: Bool, stopped: Count }
+type Count = Int where 0 <= it <= 2
+
+test "the jobs that are thawed are those that a simple model says" (samples: [Sample; 3]) {
+  var all = jobs_of([:background, :background, :background])
+  var stopped = Set<ProcessId>()
+  for at, edit job in all {
+    members = [process(job.session), process(job.session + 1)]
+    job.update(members)
+    job.set_hold(samples[at].is_held)
+    give(job.session + 1, samples[at].holding)
+    for member in members[..samples[at].stopped] { stopped.add(member.id) }
+  }
+
+  has_program = samples.any(each => each.holding == :leased_program)
+  has_stopped_lease =
+    samples.any(each => each.stopped > 0 and each.holding is :leased_data | :leased_program)
+  found = jobs_to_thaw(all, stopped).map(job => Int(job.id))
+  for at, Sample { holding, is_held, stopped: count } in samples {
+    expect found.has(at + 1)
+      == (count > 0
+        and if is_held { has_program and holding != :no_lock } else { has_stopped_lease })
+  }
+}
