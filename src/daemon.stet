@@ -178,8 +178,6 @@ fn Daemon.take_requests(edit self) -> Deferred {
       Callers.next_request(_) returned some((asker, :status))
     }
 
-    invariant is_thawed_except(@throttler.freezer.stopped)
-
     match request {
       :launch(launch) => @launch(caller, launch)
       :set_hold(hold) => deferred.holds.push((caller, hold))

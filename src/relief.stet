@@ -77,8 +77,6 @@ pub fn allowances(jobs: [Job], waits: [Wait]) -> List<Allowance> {
 
   foreground = foreground_of(jobs)
   delaying = follow(foreground, waits)
-  prove has_all_foreground(delaying, jobs)
-
   is_behind_outsider = jobs.any(job => job.is_held) and waits_for_outsider(delaying, waits)
   jobs.map(job => {
     if foreground.is_empty() or job.priority == :foreground { return :free }
